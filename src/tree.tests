@@ -1,0 +1,37 @@
+fn steps_between(tree: Tree, from: Cell, goal: Cell) -> Int {
+  var cell = from, steps = 0
+  while tree.way_toward(cell, goal) is some(way) {
+    expect tree.has_way(cell, way)
+    cell = cell.step(way)
+    steps += 1
+  }
+
+  expect cell == goal
+  steps
+}
+
+test "the full-grown tree is the whole drawing" {
+  tree = Tree.new(max_branches)
+  expect tree.cells().size == marks.size
+  expect tree.tips.size == max_branches and tree.thorns.size == 7
+}
+
+test "the only dead ends are the tips and the foot" {
+  tree = Tree.new(each(1..=max_branches))
+  for cell in tree.cells() {
+    expect (tree.ways(cell).size == 1) == (cell == foot or tree.tips.has(cell))
+  }
+}
+
+test "even the smallest tree has a thorn" { expect not Tree.new(1).thorns.is_empty() }
+
+test "there's a way between any two tips, as long there as back" {
+  tree = Tree.new(max_branches)
+  for from in tree.tips {
+    for goal in tree.tips {
+      expect steps_between(tree, from, goal) == steps_between(tree, goal, from)
+    }
+  }
+
+  expect steps_between(tree, foot, Cell { column: 34, row: 7 }) == 17
+}
