@@ -1,6 +1,6 @@
 // The state of the whole program.
-import ./tree { Tree }
+import ./day { Day }
 
-pub data App { tree: Tree }
+pub data App { day: Day }
 
-pub fn App.new() -> App { App { tree: Tree.new(10) } }
+pub fn App.new() -> App { App { day: Day.new(5) } }

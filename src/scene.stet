@@ -1,5 +1,6 @@
 // Paints the savanna and the tree.
 import extra/tui { Frame, Style }
+import ./day { Day }
 import ./grid { Cell, Direction }
 import ./picture { Picture, Rgb, blend, rgb }
 import ./tree { Tree }
@@ -9,11 +10,19 @@ const horizon: Rgb = (44, 78, 104)
 const earth: Rgb = (92, 68, 30)
 const grass: Rgb = (196, 164, 74)
 const bark: Rgb = (214, 178, 132)
+const ink: Rgb = (10, 14, 24)
+const scout_blue: Rgb = (130, 240, 255)
 
-pub fn paint(wood: Tree) -> Frame {
+pub fn paint(today: Day) -> Frame {
   var scene = Picture.new()
   paint_savanna(edit scene)
-  paint_wood(edit scene, wood)
+  paint_wood(edit scene, today.tree)
+  scene.write(today.scout.cell, "@", Style {
+    color: rgb(ink),
+    background: rgb(scout_blue),
+    bold: true,
+  })
+
   scene.frame
 }
 

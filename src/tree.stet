@@ -2,19 +2,19 @@
 import ./grid { Cell, Direction, opposite }
 
 // The full-grown tree. A ● is a hollow thorn, and a letter is the tip of a branch. Branches grow in
-// alphabetical order, each with the wood that joins it to the trunk.
+// alphabetical order, two to a bough, so that there's always a fork just short of the leaves.
 const drawing_top = 2
 
 const drawing: [Str; 18] = [
-  "                        i         g          h         j",
-  "              k         ╰────┬────╯          ╰────┬────╯         l",
-  "     m        │              │                    │              │        n",
+  "                        g         h          i         j",
+  "              l         ╰────┬────╯          ╰────┬────╯         m",
+  "     k        │              │                    │              │        n",
   "     ╰────┬───╯             ╭╯                    ╰╮             ╰───┬────╯",
-  "          ╰──────╮          │               d      │          ╭──────╯",
-  "                 ╰──●────╮  │     c         │      │  ╭────●──╯",
+  "          ╰──────╮          │               f      │          ╭──────╯",
+  "                 ╰──●────╮  │     e         │      │  ╭────●──╯",
   "                         ╰──┤     ╰────┬────╯      ├──╯",
   "                            │          │           │",
-  "         e         a        ╰──╮       │     ╭──●──╯       b         f",
+  "         a         b        ╰──╮       │     ╭──●──╯       c         d",
   "         ╰────┬────╯           ╰─●─╮   ├─────╯             ╰────┬────╯",
   "              ╰─────╮              ╰───┤               ╭────────╯",
   "                    ╰──●───╮           │      ╭──────●─╯",
@@ -27,9 +27,9 @@ const drawing: [Str; 18] = [
 ]
 
 pub const foot = Cell { column: 39, row: 19 }
-pub const max_branches = 14
+pub const max_boughs = 7
 
-pub type BranchCount = Int where 1 <= it <= max_branches
+pub type BoughCount = Int where 1 <= it <= max_boughs
 
 pub type Tree {
   // Each cell of wood, with the way that leads from it toward the foot.
@@ -89,7 +89,8 @@ fn trace_from_foot() -> Map<Cell, Direction?> {
   inward
 }
 
-pub fn Tree.new(branches: BranchCount) -> Tree {
+pub fn Tree.new(boughs: BoughCount) -> Tree {
+  branches = 2 * boughs
   tips = marks.keys().filter(cell => marks[cell] is 'a'..='z').sorted_by(cell => Int(marks[cell]))
   var inward = Map<Cell, Direction?>()
   for tip in tips[..branches] {

@@ -11,13 +11,13 @@ fn steps_between(tree: Tree, from: Cell, goal: Cell) -> Int {
 }
 
 test "the full-grown tree is the whole drawing" {
-  tree = Tree.new(max_branches)
+  tree = Tree.new(max_boughs)
   expect tree.cells().size == marks.size
-  expect tree.tips.size == max_branches and tree.thorns.size == 7
+  expect tree.tips.size == 2 * max_boughs and tree.thorns.size == 7
 }
 
 test "the only dead ends are the tips and the foot" {
-  tree = Tree.new(each(1..=max_branches))
+  tree = Tree.new(each(1..=max_boughs))
   for cell in tree.cells() {
     expect (tree.ways(cell).size == 1) == (cell == foot or tree.tips.has(cell))
   }
@@ -26,7 +26,7 @@ test "the only dead ends are the tips and the foot" {
 test "even the smallest tree has a thorn" { expect not Tree.new(1).thorns.is_empty() }
 
 test "there's a way between any two tips, as long there as back" {
-  tree = Tree.new(max_branches)
+  tree = Tree.new(max_boughs)
   for from in tree.tips {
     for goal in tree.tips {
       expect steps_between(tree, from, goal) == steps_between(tree, goal, from)

@@ -1,14 +1,33 @@
 // A Session runs the view with no terminal.
+import ./grid { Cell }
 
-// Returns the text on the screen after these keys are typed.
-fn screen_after(keys: Str) -> Text {
-  var app = App.new(), session = ui.Session.new((80, 24))
-  session.send_keys(keys)
-  frame = session.render((edit provider) => with ui.View = edit provider { show(edit app) })
-  frame.text()
+type Screen { app: App, session: ui.Session }
+
+fn Screen.new() -> Screen { Screen { app: App.new(), session: ui.Session.new((80, 24)) } }
+
+fn Screen.text(edit self) -> Text {
+  edit app = @app
+  @session.render((edit provider) => with ui.View = edit provider { show(edit app) }).text()
 }
 
-test "the screen shows the tree and the keys" {
-  expect screen_after("").contains("╰────┬────╯")
-  expect screen_after("").contains("quit")
+// Types the keys, lets some ticks pass, and returns what's on the screen.
+fn Screen.play(edit self, keys: Str, ticks: Int = 0) -> Text {
+  @session.send_keys(keys)
+  for _ in 0..ticks {
+    _ = @text()
+    @session.advance(day.tick_length)
+  }
+
+  @text()
+}
+
+test "the screen shows the tree, the scout and the keys" {
+  var screen = Screen.new()
+  expect screen.text().contains(each("╰────┬────╯", "@", "quit"))
+}
+
+test "arrows, WASD and HJKL all steer the scout" {
+  var screen = Screen.new()
+  _ = screen.play(each("\x1b[A\x1b[D", "wa", "kh"), 40)
+  expect screen.app.day.scout.cell == Cell { column: 14, row: 11 }
 }

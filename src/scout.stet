@@ -1,0 +1,54 @@
+// The player's ant. A terminal can't say when a key is let go, so one key sends it all the way to
+// the next fork or tip.
+import ./grid { Cell, Direction, opposite }
+import ./tree { Tree }
+
+pub type Scout {
+  pub readonly cell: Cell = tree.foot,
+  // The way that it will step next, or none if it's standing at a fork or a dead end.
+  heading: Direction? = none,
+  // Turns that were typed ahead, for the forks to come.
+  turns: List<Direction> = [],
+}
+
+pub fn Scout.new() -> Scout { Scout {} }
+
+pub fn Scout.is_resting(self) -> Bool { @heading is none and @turns.is_empty() }
+
+// A key that's held down repeats, and shouldn't pile up turns.
+pub fn Scout.steer(edit self, turn: Direction) {
+  if @turns.last() != some(turn) { @turns.push(turn) }
+}
+
+// Moves one cell, if it has anywhere to go.
+pub fn Scout.run(edit self, wood: Tree) {
+  while @heading is none and not @turns.is_empty() {
+    @heading = way_for_turn(wood, @cell, @turns.remove(0))
+  }
+
+  way = @heading else return
+  @cell = @cell.step(way)
+  @heading = way_onward(wood, @cell, way)
+}
+
+// How the wood carries on after a step, or none at a fork or a dead end.
+fn way_onward(wood: Tree, cell: Cell, last_step: Direction) -> Direction? {
+  [only] = wood.ways(cell).filter(way => way != opposite(last_step)) else return none
+  only
+}
+
+// Left and right also take a way that starts up or down, if it then leads to that side.
+fn way_for_turn(wood: Tree, cell: Cell, turn: Direction) -> Direction? {
+  if wood.has_way(cell, turn) { return turn }
+  ways = wood.ways(cell)
+  way = try ways.max_by(each => columns_gained(wood, cell, each, turn))
+  if columns_gained(wood, cell, way, turn) > 1 { way } else { none }
+}
+
+// How far to one side the next stop is, for a run that starts with this step.
+fn columns_gained(wood: Tree, start: Cell, first_step: Direction, side: Direction) -> Int {
+  var cell = start.step(first_step), last_step = first_step
+  while way_onward(wood, cell, last_step) is some(way) { (cell, last_step) = (cell.step(way), way) }
+
+  (cell.column - start.column) * side.across
+}

@@ -1,0 +1,43 @@
+const wood = Tree.new(tree.max_boughs)
+
+fn cell_after(turns: [Direction]) -> (Int, Int) {
+  var scout = Scout.new()
+  for turn in turns {
+    scout.steer(turn)
+    while not scout.is_resting() { scout.run(wood) }
+  }
+
+  (scout.cell.column, scout.cell.row)
+}
+
+test "one key runs around bends, as far as the next fork or tip" {
+  expect cell_after([:up]) == (39, 15)
+  expect cell_after([:up, :left]) == (14, 11)
+  expect cell_after([:up, :left, :left]) == (9, 10)
+}
+
+test "a key that leads nowhere is ignored" {
+  expect cell_after([:down, :left, :right]) == (39, 19)
+  expect cell_after([:up, :left, :left, :left, :up]) == (9, 10)
+}
+
+test "a tip can be left by down, or by the side that its twig leads to" {
+  expect cell_after([:up, :left, :left, each(Direction.down, :right)]) == (14, 11)
+}
+
+test "turns can be typed ahead, and a held key counts once" {
+  var scout = Scout.new()
+  for turn in [Direction.up, :up, :up, :left, :right] { scout.steer(turn) }
+  while not scout.is_resting() { scout.run(wood) }
+  expect scout.cell == Cell { column: 19, row: 10 }
+}
+
+test "the scout never leaves the wood" (boughs: tree.BoughCount, keys: List<Direction?>) {
+  grown = Tree.new(boughs)
+  var scout = Scout.new()
+  for key in keys {
+    if key is some(turn) { scout.steer(turn) }
+    for _ in 0..5 { scout.run(grown) }
+    expect grown.cells().has(scout.cell)
+  }
+}
