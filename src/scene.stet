@@ -3,7 +3,7 @@ import extra/tui { Frame, Style }
 import ./day { Day }
 import ./grid { Cell, Direction }
 import ./picture { Picture, Rgb, blend, rgb }
-import ./tree { Tree }
+import ./scent
 
 const zenith: Rgb = (14, 30, 58)
 const horizon: Rgb = (44, 78, 104)
@@ -12,14 +12,17 @@ const grass: Rgb = (196, 164, 74)
 const bark: Rgb = (214, 178, 132)
 const ink: Rgb = (10, 14, 24)
 const scout_blue: Rgb = (130, 240, 255)
+const scout_pink: Rgb = (255, 190, 245)
+const alarm: Rgb = (176, 40, 160)
+const stale_alarm: Rgb = (66, 46, 100)
 
 pub fn paint(today: Day) -> Frame {
   var scene = Picture.new()
   paint_savanna(edit scene)
-  paint_wood(edit scene, today.tree)
+  paint_wood(edit scene, today)
   scene.write(today.scout.cell, "@", Style {
     color: rgb(ink),
-    background: rgb(scout_blue),
+    background: rgb(if today.scout.is_laying { scout_pink } else { scout_blue }),
     bold: true,
   })
 
@@ -53,9 +56,27 @@ fn wood_glyph(ways: [Direction]) -> Str {
   }
 }
 
-fn paint_wood(edit scene: Picture, wood: Tree) {
-  for cell in wood.cells() {
-    glyph = if wood.thorns.has(cell) { "●" } else { wood_glyph(wood.ways(cell)) }
-    scene.write(cell, glyph, Style { color: rgb(bark) })
+table arrow(way: Direction) -> Str {
+  :up    => "↑"
+  :down  => "↓"
+  :left  => "←"
+  :right => "→"
+}
+
+// Arrows drift along a trail, on every third cell, to show which way it leads.
+fn trail_arrow(today: Day, cell: Cell) -> Str? {
+  way = try Direction.all.first_where(each => today.trails.strength(cell, each) > 0)
+  distance_along = cell.column * way.across + cell.row * way.downward
+  if (distance_along - today.ticks / 4).floor_mod(3) == 0 { arrow(way) } else { none }
+}
+
+fn paint_wood(edit scene: Picture, today: Day) {
+  for cell in today.tree.cells() {
+    glyph = trail_arrow(today, cell) else wood_glyph(today.tree.ways(cell))
+    strength = today.trails.arriving(cell)
+    glow = if strength > 0 { rgb(blend(stale_alarm, alarm, strength, scent.fresh)) } else { :usual }
+    scene.write(cell, glyph, Style { color: rgb(bark), background: glow })
   }
+
+  for cell in today.tree.thorns { scene.write(cell, "●", Style { color: rgb(bark) }) }
 }

@@ -1,10 +1,12 @@
 // The player's ant. A terminal can't say when a key is let go, so one key sends it all the way to
 // the next fork or tip.
 import ./grid { Cell, Direction, opposite }
+import ./scent { Trails }
 import ./tree { Tree }
 
 pub type Scout {
   pub readonly cell: Cell = tree.foot,
+  pub readonly is_laying: Bool = false,
   // The way that it will step next, or none if it's standing at a fork or a dead end.
   heading: Direction? = none,
   // Turns that were typed ahead, for the forks to come.
@@ -20,15 +22,21 @@ pub fn Scout.steer(edit self, turn: Direction) {
   if @turns.last() != some(turn) { @turns.push(turn) }
 }
 
+pub fn Scout.toggle_scent(edit self) { @is_laying = not @is_laying }
+
 // Moves one cell, if it has anywhere to go.
-pub fn Scout.run(edit self, wood: Tree) {
+pub fn Scout.run(edit self, wood: Tree, edit trails: Trails) {
   while @heading is none and not @turns.is_empty() {
     @heading = way_for_turn(wood, @cell, @turns.remove(0))
   }
 
   way = @heading else return
+  if @is_laying { trails.lay(@cell, way) }
   @cell = @cell.step(way)
   @heading = way_onward(wood, @cell, way)
+
+  // Otherwise, running back from the leaves would undo the trail that was just finished.
+  if wood.tips.has(@cell) { @is_laying = false }
 }
 
 // How the wood carries on after a step, or none at a fork or a dead end.

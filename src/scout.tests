@@ -1,10 +1,10 @@
 const wood = Tree.new(tree.max_boughs)
 
 fn cell_after(turns: [Direction]) -> (Int, Int) {
-  var scout = Scout.new()
+  var scout = Scout.new(), trails = Trails.new()
   for turn in turns {
     scout.steer(turn)
-    while not scout.is_resting() { scout.run(wood) }
+    while not scout.is_resting() { scout.run(wood, edit trails) }
   }
 
   (scout.cell.column, scout.cell.row)
@@ -26,18 +26,31 @@ test "a tip can be left by down, or by the side that its twig leads to" {
 }
 
 test "turns can be typed ahead, and a held key counts once" {
-  var scout = Scout.new()
+  var scout = Scout.new(), trails = Trails.new()
   for turn in [Direction.up, :up, :up, :left, :right] { scout.steer(turn) }
-  while not scout.is_resting() { scout.run(wood) }
+  while not scout.is_resting() { scout.run(wood, edit trails) }
   expect scout.cell == Cell { column: 19, row: 10 }
 }
 
 test "the scout never leaves the wood" (boughs: tree.BoughCount, keys: List<Direction?>) {
   grown = Tree.new(boughs)
-  var scout = Scout.new()
+  var scout = Scout.new(), trails = Trails.new()
   for key in keys {
     if key is some(turn) { scout.steer(turn) }
-    for _ in 0..5 { scout.run(grown) }
+    for _ in 0..5 { scout.run(grown, edit trails) }
     expect grown.cells().has(scout.cell)
   }
+}
+
+test "scent is laid only while it's on, and a tip turns it off" {
+  var scout = Scout.new(), trails = Trails.new()
+  scout.steer(:up)
+  while not scout.is_resting() { scout.run(wood, edit trails) }
+  scout.toggle_scent()
+  for turn in [Direction.left, :right, :down] { scout.steer(turn) }
+  while not scout.is_resting() { scout.run(wood, edit trails) }
+
+  fork = Cell { column: 14, row: 11 }
+  expect scout.cell == fork and not scout.is_laying
+  expect trails.leaving(tree.foot) == 0 and trails.strength(fork, :right) == scent.fresh
 }

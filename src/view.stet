@@ -17,7 +17,7 @@ table keys_for(turn: Direction) -> [Key; 3] {
 pub fn show(edit app: App) {
   ui.label("Ants Against the Giraffe")
   ui.canvas(height: :fixed(grid.rows), (edit frame) => frame.put_frame(0, 0, scene.paint(app.day)))
-  ui.label("arrows run   q quit")
+  ui.label("arrows run   Space scent   q quit")
 
   for turn in Direction.all {
     for key in keys_for(turn) {
@@ -25,6 +25,7 @@ pub fn show(edit app: App) {
     }
   }
 
+  if ui.is_pressed(:char(' ')) { app.day.toggle_scent() }
   if ui.every("tick", day.tick_length) { app.day.tick() }
   if ui.is_pressed(:char('q')) { ui.quit() }
 }

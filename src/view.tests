@@ -31,3 +31,9 @@ test "arrows, WASD and HJKL all steer the scout" {
   _ = screen.play(each("\x1b[A\x1b[D", "wa", "kh"), 40)
   expect screen.app.day.scout.cell == Cell { column: 14, row: 11 }
 }
+
+test "Space lays a trail, which shows its direction without color" {
+  var screen = Screen.new()
+  expect not screen.play("w", 10).contains("↑")
+  expect screen.play(" a", 40).contains("←──←")
+}

@@ -1,0 +1,82 @@
+// Alarm scent. A trail points the way that the scout ran, and fades until it's gone.
+import random
+import ./grid { Cell, Direction, opposite }
+
+// A trail loses one of these each tick, so it lasts 24 seconds.
+pub const fresh = 480
+
+pub type Strength = Int where 0 <= it <= fresh
+
+// The scent on each step, from a cell to the next one that way.
+pub type Trails { steps: Map<(Cell, Direction), Strength> = Map() }
+
+pub fn Trails.new() -> Trails { Trails {} }
+
+pub fn Trails.strength(self, cell: Cell, way: Direction) -> Strength {
+  @steps.get((cell, way)) else 0
+}
+
+// All the scent that leads away from a cell.
+pub fn Trails.leaving(self, cell: Cell) -> Int {
+  @strength(cell, :up) + @strength(cell, :down) + @strength(cell, :left) + @strength(cell, :right)
+}
+
+// The strongest scent that leads into a cell.
+pub fn Trails.arriving(self, cell: Cell) -> Strength {
+  var strongest: Strength = 0
+  for way in Direction.all {
+    strongest = max(strongest, @strength(cell.step(way), opposite(way)))
+  }
+
+  strongest
+}
+
+// Laying a step turns around any trail that ran the other way.
+pub fn Trails.lay(edit self, cell: Cell, way: Direction) {
+  @steps[(cell, way)] = fresh
+  @steps.swap_remove((cell.step(way), opposite(way)))
+}
+
+pub fn Trails.fade(edit self) {
+  @steps.retain((_, strength) => strength > 1)
+  for _, edit strength in @steps { strength -= 1 }
+}
+
+// The way that one ant takes from a cell, or none if no trail leads on.
+pub fn Trails.follow(self, cell: Cell, edit rng: random.Rng) -> Direction? {
+  // An ant never takes an unscented way, and never misses a trail.
+  claim if result is some(way) { @strength(cell, way) > 0 }
+  claim if result is none {
+    every way: Direction { @strength(cell, way) == 0 }
+  }
+
+  total = @leaving(cell)
+  if total == 0 { return none }
+  @way_for_draw(cell, rng.below(total))
+}
+
+fn Trails.way_for_draw(self, cell: Cell, draw: Int) -> Direction {
+  require 0 <= draw < @leaving(cell)
+
+  // Each way wins a run of draws that's as long as its scent is strong.
+  claim every way: Direction {
+    (result == way) == (0 <= draw - @scent_before(cell, way) < @strength(cell, way))
+  }
+
+  up = @strength(cell, :up)
+  down = @strength(cell, :down)
+  left = @strength(cell, :left)
+  if draw < up { return :up }
+  if draw < up + down { return :down }
+  if draw < up + down + left { return :left }
+  :right
+}
+
+spec fn Trails.scent_before(self, cell: Cell, way: Direction) -> Int {
+  match way {
+    :up => 0
+    :down => @strength(cell, :up)
+    :left => @strength(cell, :up) + @strength(cell, :down)
+    :right => @leaving(cell) - @strength(cell, :right)
+  }
+}
