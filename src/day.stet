@@ -1,4 +1,6 @@
 // One day in the tree, which moves on a tick at a time.
+import random
+import ./colony { Colony }
 import ./grid { Direction }
 import ./scent { Trails }
 import ./scout { Scout }
@@ -11,10 +13,21 @@ pub type Day {
   pub readonly tree: Tree,
   pub readonly scout: Scout,
   pub readonly trails: Trails,
+  pub readonly colony: Colony,
+  rng: random.Rng,
 }
+  // No ant is ever lost or made up.
+  claim @colony.ants.size == @tree.thorns.size * colony.ants_per_thorn
 
-pub fn Day.new(boughs: tree.BoughCount) -> Day {
-  Day { tree: Tree.new(boughs), scout: Scout.new(), trails: Trails.new() }
+pub fn Day.new(boughs: tree.BoughCount, seed: Int) -> Day {
+  wood = Tree.new(boughs)
+  Day {
+    tree: wood,
+    scout: Scout.new(),
+    trails: Trails.new(),
+    colony: Colony.new(wood.thorns),
+    rng: random.new(seed),
+  }
 }
 
 pub fn Day.steer(edit self, turn: Direction) { @scout.steer(turn) }
@@ -25,4 +38,5 @@ pub fn Day.tick(edit self) {
   @ticks += 1
   @trails.fade()
   @scout.run(@tree, edit @trails)
+  if @ticks % colony.ticks_per_step == 0 { @colony.march(@tree, @trails, edit @rng) }
 }

@@ -13,6 +13,9 @@ const bark: Rgb = (214, 178, 132)
 const ink: Rgb = (10, 14, 24)
 const scout_blue: Rgb = (130, 240, 255)
 const scout_pink: Rgb = (255, 190, 245)
+const ant_white: Rgb = (255, 250, 235)
+const ant_red: Rgb = (214, 48, 36)
+const amber: Rgb = (255, 176, 120)
 const alarm: Rgb = (176, 40, 160)
 const stale_alarm: Rgb = (66, 46, 100)
 
@@ -20,6 +23,7 @@ pub fn paint(today: Day) -> Frame {
   var scene = Picture.new()
   paint_savanna(edit scene)
   paint_wood(edit scene, today)
+  paint_ants(edit scene, today)
   scene.write(today.scout.cell, "@", Style {
     color: rgb(ink),
     background: rgb(if today.scout.is_laying { scout_pink } else { scout_blue }),
@@ -78,5 +82,30 @@ fn paint_wood(edit scene: Picture, today: Day) {
     scene.write(cell, glyph, Style { color: rgb(bark), background: glow })
   }
 
-  for cell in today.tree.thorns { scene.write(cell, "●", Style { color: rgb(bark) }) }
+  for cell in today.tree.thorns {
+    inside = today.colony.count_inside(cell)
+    style = Style { color: rgb(if inside > 0 { amber } else { bark }), bold: inside > 0 }
+    scene.write(cell, if inside > 0 { "●" } else { "○" }, style)
+    if inside > 0 { scene.write(label_cell(today, cell), "{inside}", style) }
+  }
+}
+
+// Where a count of two digits can go beside a cell, off the wood if there's room.
+fn label_cell(today: Day, cell: Cell) -> Cell {
+  places = [cell.shifted(1, 0), cell.shifted(-2, 0), cell.shifted(0, -1), cell.shifted(-1, -1)]
+  places.first_where(place => not today.tree.has(place) and not today.tree.has(place.step(:right)))
+    else cell.shifted(0, 1)
+}
+
+// A crowd's size is written beside it, since the scout may be standing on top.
+fn paint_ants(edit scene: Picture, today: Day) {
+  style = Style { color: rgb(ant_white), background: rgb(ant_red), bold: true }
+  for cell in today.tree.cells() {
+    crowd = today.colony.count_at(cell)
+    if crowd > 0 {
+      scene.write(cell, if crowd == 1 { "•" } else { "∷" }, style)
+    }
+
+    if crowd > 2 { scene.write(label_cell(today, cell), "{crowd}", style) }
+  }
 }

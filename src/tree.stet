@@ -106,6 +106,8 @@ pub fn Tree.new(boughs: BoughCount) -> Tree {
 
 pub fn Tree.cells(self) -> List<Cell> { @inward.keys() }
 
+pub fn Tree.has(self, cell: Cell) -> Bool { @inward.has(cell) }
+
 // Whether the wood carries on that way from a cell.
 pub fn Tree.has_way(self, cell: Cell, way: Direction) -> Bool {
   here = @inward.get(cell) else return false

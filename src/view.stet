@@ -2,7 +2,7 @@
 import extra/term_ui as ui
 import extra/tui { Key }
 import ./app { App }
-import ./day
+import ./day { Day }
 import ./grid { Direction }
 import ./scene
 
@@ -15,7 +15,7 @@ table keys_for(turn: Direction) -> [Key; 3] {
 
 // This runs again after every key or timer, so it changes the state only inside a handler.
 pub fn show(edit app: App) {
-  ui.label("Ants Against the Giraffe")
+  ui.label(status(app.day))
   ui.canvas(height: :fixed(grid.rows), (edit frame) => frame.put_frame(0, 0, scene.paint(app.day)))
   ui.label("arrows run   Space scent   q quit")
 
@@ -28,4 +28,9 @@ pub fn show(edit app: App) {
   if ui.is_pressed(:char(' ')) { app.day.toggle_scent() }
   if ui.every("tick", day.tick_length) { app.day.tick() }
   if ui.is_pressed(:char('q')) { ui.quit() }
+}
+
+fn status(today: Day) -> Text {
+  ants = today.colony.census()
+  "Ants: {ants.in_thorns} in thorns, {ants.on_branches} on branches, {ants.on_giraffe} on giraffe"
 }

@@ -3,7 +3,9 @@ import ./grid { Cell }
 
 type Screen { app: App, session: ui.Session }
 
-fn Screen.new() -> Screen { Screen { app: App.new(), session: ui.Session.new((80, 24)) } }
+fn Screen.new() -> Screen {
+  Screen { app: App.new(1), session: ui.Session.new((80, 24)) }
+}
 
 fn Screen.text(edit self) -> Text {
   edit app = @app
@@ -35,5 +37,11 @@ test "arrows, WASD and HJKL all steer the scout" {
 test "Space lays a trail, which shows its direction without color" {
   var screen = Screen.new()
   expect not screen.play("w", 10).contains("↑")
-  expect screen.play(" a", 40).contains("←──←")
+  expect screen.play(" a", 20).contains("←──←")
+}
+
+test "a trail past a thorn draws its ants out" {
+  var screen = Screen.new()
+  expect screen.text().contains("50 in thorns, 0 on branches")
+  expect screen.play(" w", 80).contains("40 in thorns, 10 on branches")
 }

@@ -1,0 +1,91 @@
+// The defenders. An ant remembers nothing but its home, and goes by the scent under its feet.
+import random
+import ./grid { Cell }
+import ./scent { Trails }
+import ./tree { Tree }
+
+pub const ants_per_thorn = 10
+
+// An ant takes a step once in this many ticks. The scout takes one every tick.
+pub const ticks_per_step = 5
+
+pub type Place = in_thorn | on_branch(Cell) | on_giraffe
+
+pub data Ant { home: Cell, place: Place }
+
+pub data Census { in_thorns: Int, on_branches: Int, on_giraffe: Int }
+
+pub type Colony { pub readonly ants: List<Ant> }
+
+pub fn Colony.new(thorns: [Cell]) -> Colony {
+  claim result.ants.size == thorns.size * ants_per_thorn
+
+  var ants = List<Ant>()
+  for home in thorns { ants.grow_by(ants_per_thorn, Ant { home, place: :in_thorn }) }
+  Colony { ants }
+}
+
+pub fn Colony.census(self) -> Census {
+  claim result.in_thorns + result.on_branches + result.on_giraffe == @ants.size
+
+  Census {
+    in_thorns: @ants.count(ant => ant.place is :in_thorn),
+    on_branches: @ants.count(ant => ant.place is :on_branch(_)),
+    on_giraffe: @ants.count(ant => ant.place is :on_giraffe),
+  }
+}
+
+pub fn Colony.count_at(self, cell: Cell) -> Int {
+  @ants.count(ant => ant.place == :on_branch(cell))
+}
+
+pub fn Colony.count_inside(self, thorn: Cell) -> Int {
+  @ants.count(ant => ant.place is :in_thorn and ant.home == thorn)
+}
+
+// Every ant on the wood takes one step. A thorn with a trail at its door lets one ant out, so they
+// leave in a column.
+pub fn Colony.march(edit self, wood: Tree, trails: Trails, edit rng: random.Rng) {
+  claim @ants.size == old @ants.size
+
+  // Wherever a trail leads on from an ant, that ant steps along one.
+  claim every i in 0..@ants.size { heeds_scent((old @ants)[i].place, @ants[i].place, trails) }
+
+  var used_doors = List<Cell>()
+  for edit ant in @ants {
+    match ant.place {
+      :in_thorn => if trails.leaving(ant.home) > 0 and not used_doors.has(ant.home) {
+        used_doors.push(ant.home)
+        ant.place = :on_branch(ant.home)
+      }
+      :on_branch(cell) => ant.place = next_place(cell, ant.home, wood, trails, edit rng)
+      :on_giraffe => {}
+    }
+  }
+}
+
+spec fn heeds_scent(before: Place, after: Place, trails: Trails) -> Bool {
+  :on_branch(from) = before else return true
+  if trails.leaving(from) == 0 { return true }
+  after is :on_branch(to)
+    and (is_scented_step(from, to, :up, trails)
+      or is_scented_step(from, to, :down, trails)
+      or is_scented_step(from, to, :left, trails)
+      or is_scented_step(from, to, :right, trails))
+}
+
+spec fn is_scented_step(from: Cell, to: Cell, way: grid.Direction, trails: Trails) -> Bool {
+  trails.strength(from, way) > 0
+    and to.column == from.column + way.across
+    and to.row == from.row + way.downward
+}
+
+// An ant follows a trail, waits where it ends, and goes home once there's no scent.
+fn next_place(cell: Cell, home: Cell, wood: Tree, trails: Trails, edit rng: random.Rng) -> Place {
+  claim heeds_scent(:on_branch(cell), result, trails)
+
+  if trails.follow(cell, edit rng) is some(way) { return :on_branch(cell.step(way)) }
+  if trails.arriving(cell) > 0 { return :on_branch(cell) }
+  way_home = wood.way_toward(cell, home) else return :in_thorn
+  :on_branch(cell.step(way_home))
+}

@@ -1,0 +1,62 @@
+const wood = Tree.new(1)
+const limb_thorn = Cell { column: 23, row: 13 }
+const fork = Cell { column: 14, row: 11 }
+
+type Nest { colony: Colony, trails: Trails, rng: random.Rng }
+
+fn Nest.new() -> Nest {
+  Nest { colony: Colony.new(wood.thorns), trails: Trails.new(), rng: random.new(1) }
+}
+
+fn Nest.lay(edit self, from: Cell, to: Cell) {
+  var cell = from
+  while wood.way_toward(cell, to) is some(way) {
+    @trails.lay(cell, way)
+    cell = cell.step(way)
+  }
+}
+
+fn Nest.march(edit self, steps: Int) {
+  for _ in 0..steps {
+    for _ in 0..ticks_per_step { @trails.fade() }
+    @colony.march(wood, @trails, edit @rng)
+  }
+}
+
+test "ants stay in a thorn that no trail passes" {
+  var nest = Nest.new()
+  nest.lay(fork, wood.tips[0])
+  nest.march(30)
+  expect nest.colony.census().on_branches == 0
+}
+
+test "ants leave in single file, gather where the trail ends, and go home when it fades" {
+  var nest = Nest.new()
+  nest.lay(limb_thorn, fork)
+  nest.march(4)
+  expect nest.colony.count_inside(limb_thorn) == 6 and nest.colony.count_at(limb_thorn) == 1
+  nest.march(30)
+  expect nest.colony.count_at(fork) == 10
+  nest.march(100)
+  expect nest.colony.ants == Nest.new().colony.ants
+}
+
+test "an old trail splits the column at a fork" {
+  var nest = Nest.new()
+  nest.lay(fork, wood.tips[0])
+  nest.march(10)
+  nest.lay(tree.foot, wood.tips[1])
+  nest.march(60)
+  (strays, arrivals) = (nest.colony.count_at(wood.tips[0]), nest.colony.count_at(wood.tips[1]))
+  expect strays > 0 and arrivals > 0 and strays + arrivals == 20
+}
+
+test "a trail back from a tip calls its guards off" {
+  var nest = Nest.new()
+  nest.lay(limb_thorn, wood.tips[0])
+  nest.march(30)
+  expect nest.colony.count_at(wood.tips[0]) == 10
+  nest.lay(wood.tips[0], fork)
+  nest.march(6)
+  expect nest.colony.count_at(fork) == 10
+}
