@@ -1,6 +1,7 @@
 // One day in the tree, which moves on a tick at a time.
 import random
 import ./colony { Colony }
+import ./crown { Crown }
 import ./grid { Direction }
 import ./scent { Trails }
 import ./scout { Scout }
@@ -14,19 +15,23 @@ pub type Day {
   pub readonly scout: Scout,
   pub readonly trails: Trails,
   pub readonly colony: Colony,
+  pub readonly crown: Crown,
   rng: random.Rng,
 }
   // No ant is ever lost or made up.
   claim @colony.ants.size == @tree.thorns.size * colony.ants_per_thorn
 
-pub fn Day.new(boughs: tree.BoughCount, seed: Int) -> Day {
+pub fn Day.new(boughs: tree.BoughCount, leaves: Int, seed: Int) -> Day {
   wood = Tree.new(boughs)
+  var rng = random.new(seed)
+  foliage = Crown.new(wood.tips, leaves, edit rng)
   Day {
     tree: wood,
     scout: Scout.new(),
     trails: Trails.new(),
     colony: Colony.new(wood.thorns),
-    rng: random.new(seed),
+    crown: foliage,
+    rng,
   }
 }
 

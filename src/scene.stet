@@ -1,5 +1,6 @@
 // Paints the savanna and the tree.
 import extra/tui { Frame, Style }
+import ./crown { Branch }
 import ./day { Day }
 import ./grid { Cell, Direction }
 import ./picture { Picture, Rgb, blend, rgb }
@@ -10,6 +11,8 @@ const horizon: Rgb = (44, 78, 104)
 const earth: Rgb = (92, 68, 30)
 const grass: Rgb = (196, 164, 74)
 const bark: Rgb = (214, 178, 132)
+const leaf: Rgb = (134, 214, 84)
+const leaf_shade: Rgb = (30, 92, 48)
 const ink: Rgb = (10, 14, 24)
 const scout_blue: Rgb = (130, 240, 255)
 const scout_pink: Rgb = (255, 190, 245)
@@ -22,6 +25,7 @@ const stale_alarm: Rgb = (66, 46, 100)
 pub fn paint(today: Day) -> Frame {
   var scene = Picture.new()
   paint_savanna(edit scene)
+  for branch in today.crown.branches { paint_leaves(edit scene, branch) }
   paint_wood(edit scene, today)
   paint_ants(edit scene, today)
   scene.write(today.scout.cell, "@", Style {
@@ -42,6 +46,33 @@ fn paint_savanna(edit scene: Picture) {
   tufts = `,.  "  ,   .'", .   ,"  . ' `.repeat(3)
   ground = Style { color: rgb(grass), background: rgb(earth) }
   scene.write(Cell { column: 0, row: grid.ground_row }, tufts, ground)
+}
+
+// Where each leaf sits in relation to its tip. A branch is eaten from the end of this list.
+const leaf_places: [(Int, Int); crown.max_leaves] = [
+  (0, -1),
+  (1, -1),
+  (-1, -1),
+  (0, -2),
+  (2, -1),
+  (-2, -1),
+  (1, -2),
+  (-1, -2),
+  (3, -1),
+  (-3, -1),
+  (2, -2),
+  (-2, -2),
+  (4, -1),
+  (-4, -1),
+  (3, -2),
+  (-3, -2),
+]
+
+fn paint_leaves(edit scene: Picture, branch: Branch) {
+  style = Style { color: rgb(leaf), background: rgb(leaf_shade) }
+  for (across, downward) in leaf_places[..branch.leaves] {
+    scene.write(branch.tip.shifted(across, downward), "♣", style)
+  }
 }
 
 // The ways are in the order of `Direction.all`.

@@ -45,3 +45,8 @@ test "a trail past a thorn draws its ants out" {
   expect screen.text().contains("50 in thorns, 0 on branches")
   expect screen.play(" w", 80).contains("40 in thorns, 10 on branches")
 }
+
+test "every leaf is drawn" {
+  var screen = Screen.new()
+  expect screen.text().count("♣") == screen.app.day.crown.leaves()
+}

@@ -1,0 +1,62 @@
+// How a giraffe picks a branch. It can't see ants, so it goes by leaves and by what it remembers.
+import ./crown { Branch }
+import ./grid { Cell }
+
+// One remembered sting makes a branch seem this many leaves barer.
+const leaves_per_sting = 3
+
+pub type Appetite {
+  // The highest row that it can reach.
+  pub readonly top_row: Int,
+  stings: Map<Cell, Size> = Map(),
+}
+
+pub fn Appetite.new(top_row: Int) -> Appetite { Appetite { top_row } }
+
+pub fn Appetite.stings_at(self, tip: Cell) -> Size { @stings.get(tip) else 0 }
+
+pub fn Appetite.remember(edit self, tip: Cell, stings: Size) {
+  @stings[tip] = @stings_at(tip) + stings
+}
+
+// Forgets one sting at each branch.
+pub fn Appetite.forget(edit self) {
+  @stings.retain((_, count) => count > 1)
+  for _, edit count in @stings { count -= 1 }
+}
+
+pub fn Appetite.can_reach(self, tip: Cell) -> Bool { tip.row >= @top_row }
+
+fn Appetite.temptation(self, branch: Branch) -> Int {
+  branch.leaves - leaves_per_sting * @stings_at(branch.tip)
+}
+
+spec fn Appetite.is_food(self, branch: Branch) -> Bool {
+  branch.leaves > 0 and branch.tip.row >= @top_row
+}
+
+// The most tempting branch, or none if there's no leaf within reach. Hunger beats any memory.
+pub fn Appetite.pick(self, branches: [Branch]) -> Branch? {
+  claim (result is none) == every branch in branches { not @is_food(branch) }
+  claim if result is some(picked) { branches.has(picked) and @is_food(picked) }
+  claim if result is some(picked) {
+    every other in branches {
+      if @is_food(other) {
+        other.leaves - 3 * @stings_at(other.tip) <= picked.leaves - 3 * @stings_at(picked.tip)
+      }
+    }
+  }
+
+  // Stings never backfire: it doesn't pass over a branch that's as leafy and has hurt it less.
+  claim if result is some(picked) {
+    every other in branches {
+      if @is_food(other) and other.leaves >= picked.leaves {
+        @stings_at(other.tip) >= @stings_at(picked.tip)
+      }
+    }
+  }
+
+  branches
+    .filter(branch => branch.leaves > 0 and @can_reach(branch.tip))
+    .max_by(branch => @temptation(branch))
+}
