@@ -3,4 +3,4 @@ import ./day { Day }
 
 pub data App { day: Day }
 
-pub fn App.new(seed: Int) -> App { App { day: Day.new(5, 130, seed) } }
+pub fn App.new(seed: Int) -> App { App { day: Day.new(:cow, 5, 130, seed) } }

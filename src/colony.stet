@@ -89,3 +89,33 @@ fn next_place(cell: Cell, home: Cell, wood: Tree, trails: Trails, edit rng: rand
   way_home = wood.way_toward(cell, home) else return :in_thorn
   :on_branch(cell.step(way_home))
 }
+
+// Up to `most` of the ants at a cell climb onto the giraffe. Returns how many did.
+pub fn Colony.climb_aboard(edit self, cell: Cell, most: Size) -> Size {
+  claim @ants.size == old @ants.size
+
+  // Only an ant that's at the cell gets on.
+  claim every i in 0..@ants.size {
+    @ants[i] == (old @ants)[i]
+      or ((old @ants)[i].place == :on_branch(cell) and @ants[i].place is :on_giraffe)
+  }
+
+  var climbed: Size = 0
+  for edit ant in @ants {
+    if ant.place == :on_branch(cell) and climbed < most {
+      ant.place = :on_giraffe
+      climbed += 1
+    }
+  }
+
+  climbed
+}
+
+// Every ant on the giraffe lands at this cell.
+pub fn Colony.shake_off(edit self, landing: Cell) {
+  claim @ants.size == old @ants.size
+
+  for edit ant in @ants {
+    if ant.place is :on_giraffe { ant.place = :on_branch(landing) }
+  }
+}

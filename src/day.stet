@@ -2,12 +2,16 @@
 import random
 import ./colony { Colony }
 import ./crown { Crown }
+import ./giraffe { Giraffe, Visitor }
 import ./grid { Direction }
 import ./scent { Trails }
 import ./scout { Scout }
 import ./tree { Tree }
 
 pub const tick_length = 50ms
+
+// From dawn to dusk, in ticks.
+pub const length = 1400
 
 pub type Day {
   pub readonly ticks: Int = 0,
@@ -16,21 +20,24 @@ pub type Day {
   pub readonly trails: Trails,
   pub readonly colony: Colony,
   pub readonly crown: Crown,
+  pub readonly giraffe: Giraffe,
   rng: random.Rng,
 }
   // No ant is ever lost or made up.
   claim @colony.ants.size == @tree.thorns.size * colony.ants_per_thorn
 
-pub fn Day.new(boughs: tree.BoughCount, leaves: Int, seed: Int) -> Day {
+pub fn Day.new(visitor: Visitor, boughs: tree.BoughCount, leaves: Int, seed: Int) -> Day {
   wood = Tree.new(boughs)
   var rng = random.new(seed)
   foliage = Crown.new(wood.tips, leaves, edit rng)
+  comes_from_left = rng.below(2) == 0
   Day {
     tree: wood,
     scout: Scout.new(),
     trails: Trails.new(),
     colony: Colony.new(wood.thorns),
     crown: foliage,
+    giraffe: Giraffe.new(visitor, comes_from_left),
     rng,
   }
 }
@@ -44,4 +51,7 @@ pub fn Day.tick(edit self) {
   @trails.fade()
   @scout.run(@tree, edit @trails)
   if @ticks % colony.ticks_per_step == 0 { @colony.march(@tree, @trails, edit @rng) }
+  @giraffe.tick(@ticks, edit @crown, edit @colony)
 }
+
+pub fn Day.is_over(self) -> Bool { @ticks >= length or @giraffe.activity is :finished }

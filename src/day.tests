@@ -1,0 +1,87 @@
+import ./grid { Cell }
+
+const fork = Cell { column: 14, row: 11 }
+const tip = Cell { column: 9, row: 10 }
+
+// A tree of one bough with every leaf on, so the calf starts at `tip`.
+fn small_day() -> Day { Day.new(:calf, 1, 32, 1) }
+
+fn Day.run(edit self, turns: [Direction]) {
+  for turn in turns {
+    @steer(turn)
+    while not @scout.is_resting() { @tick() }
+  }
+}
+
+fn Day.wait_until(edit self, is_done: fn(giraffe.Activity) -> Bool) {
+  while not is_done(@giraffe.activity) {
+    expect not @is_over()
+    @tick()
+  }
+}
+
+test "an unguarded branch loses a meal, and the giraffe moves to a leafier one" {
+  var today = small_day()
+  today.wait_until(activity => activity is :feeding(_, 0))
+  expect today.crown.branches.map(branch => branch.leaves) == [11, 16]
+  today.tick()
+  expect today.giraffe.target() == today.tree.tips[1]
+}
+
+test "guards make it flinch, and it remembers where" {
+  var today = small_day()
+  today.toggle_scent()
+  today.run([:up, :left])
+  today.wait_until(activity => activity is :reeling(false, _))
+  expect today.crown.eaten == 0 and today.colony.census().on_giraffe == 3
+  today.wait_until(activity => activity is :approaching(_))
+  expect today.giraffe.target() == today.tree.tips[1] and today.giraffe.appetite.stings_at(tip) > 0
+  expect today.colony.census().on_giraffe == 0 and today.colony.count_at(tree.foot) == 3
+}
+
+test "ants held at the fork until it bites send it bolting" {
+  var today = small_day()
+  today.toggle_scent()
+  today.run([:up])
+  today.wait_until(activity => activity is :sniffing(_, _))
+  expect today.scout.cell == fork and today.colony.count_at(fork) >= 8
+  today.run([:left])
+  today.wait_until(activity => activity is :away(_))
+  expect today.giraffe.ambushes == 1 and today.crown.eaten <= 1
+}
+
+test "the day ends early once nothing is left within reach" {
+  var today = Day.new(:calf, 1, 4, 1)
+  while not today.is_over() { today.tick() }
+  expect today.crown.leaves() == 0 and today.ticks < length
+}
+
+type Move = run(Direction) | toggle_scent | wait
+type Moves = List<Move> where it.size <= 30
+
+test "whatever the scout does, each ant is somewhere real" (
+  visitor: Visitor,
+  boughs: tree.BoughCount,
+  seed: Int,
+  moves: Moves,
+) {
+  var today = Day.new(visitor, boughs, 26 * boughs, seed)
+  today.toggle_scent()
+  today.run([:up])
+  for move in moves {
+    match move {
+      :run(turn) => today.steer(turn)
+      :toggle_scent => today.toggle_scent()
+      :wait => {}
+    }
+
+    for _ in 0..30 { today.tick() }
+    for ant in today.colony.ants {
+      expect match ant.place {
+        :in_thorn => today.tree.thorns.has(ant.home)
+        :on_branch(cell) => today.tree.has(cell)
+        :on_giraffe => today.giraffe.activity is :feeding(_, _) | :reeling(_, _)
+      }
+    }
+  }
+}

@@ -1,0 +1,146 @@
+// The giraffe walks to the branch that tempts it most, sniffs it and bites. Guards make it flinch
+// and try another. Otherwise its tongue is in among the thorns for a whole meal, and enough stings
+// in that time send it bolting.
+import ./appetite { Appetite }
+import ./colony { Colony }
+import ./crown { Crown }
+import ./grid { Cell }
+import ./tree
+
+// These are in ticks.
+const dawn_wait = 120
+pub const sniff_time = 16
+pub const meal_time = 60
+const reel_time = 24
+const bolt_time = 220
+const time_to_forget = 100
+const stride_time = 2
+
+// It takes this many stings to stop a giraffe from eating.
+pub const stings_to_flinch = 3
+
+// These are in columns.
+const neck_span = 11
+const offstage = 22
+
+pub table Visitor | title: Str     | top_row: Int | ticks_per_leaf: Int | stings_to_bolt: Int {
+  calf            | "a calf"       | 10           | 12                  | 8
+  yearling        | "a yearling"   | 6            | 10                  | 10
+  cow             | "a hungry cow" | 3            | 10                  | 12
+  bull            | "a bull"       | 2            | 8                   | 15
+  old_bull        | "the old bull" | 2            | 6                   | 18
+}
+
+pub type Activity =
+  | away(ticks_left: Int)
+  | approaching(tip: Cell)
+  | sniffing(tip: Cell, ticks_left: Int)
+  | feeding(tip: Cell, ticks_left: Int)
+  | reeling(is_routed: Bool, ticks_left: Int)
+  | finished  // There's no leaf left that it can reach.
+
+pub type Giraffe {
+  pub readonly visitor: Visitor,
+  pub readonly appetite: Appetite,
+  pub readonly activity: Activity = :away(dawn_wait),
+  pub readonly mouth: Cell,
+  pub readonly body_column: Int,
+  pub readonly ambushes: Int = 0,
+}
+
+pub fn Giraffe.new(visitor: Visitor, comes_from_left: Bool) -> Giraffe {
+  column = if comes_from_left { -offstage } else { grid.columns + offstage }
+  Giraffe {
+    visitor,
+    appetite: Appetite.new(visitor.top_row),
+    mouth: Cell { column, row: visitor.top_row },
+    body_column: column,
+  }
+}
+
+// The tip of the branch that it has picked.
+pub fn Giraffe.target(self) -> Cell? {
+  match @activity {
+    :approaching(tip) | :sniffing(tip, _) | :feeding(tip, _) => tip
+    :away(_) | :reeling(_, _) | :finished => none
+  }
+}
+
+// The tip of the branch that tempts it most, apart from its target.
+pub fn Giraffe.forecast(self, foliage: Crown) -> Cell? {
+  @appetite.pick(foliage.branches.filter(branch => some(branch.tip) != @target()))?.tip
+}
+
+pub fn Giraffe.tick(edit self, now: Int, edit foliage: Crown, edit ants: Colony) {
+  claim ants.ants.size == old ants.ants.size and foliage.at_dawn == old foliage.at_dawn
+
+  // A leaf only goes while it's feeding, and then just one at a time.
+  claim foliage.eaten == old foliage.eaten
+    or (old @activity is :feeding(_, _) and foliage.eaten == old foliage.eaten + 1)
+
+  if now % time_to_forget == 0 { @appetite.forget() }
+  match @activity {
+    :away(0) | :reeling(false, 0) | :feeding(_, 0) => @move_on(foliage, edit ants)
+    :away(ticks_left) => {
+      @stride_toward(@nearest_exit())
+      @activity = :away(ticks_left - 1)
+    }
+    :approaching(tip) => {
+      if now % stride_time == 0 { @stride_toward(tip) }
+      if @mouth == tip { @activity = :sniffing(tip, sniff_time) }
+    }
+    :sniffing(tip, 0) => @bite(tip, edit ants)
+    :sniffing(tip, ticks_left) => @activity = :sniffing(tip, ticks_left - 1)
+    :feeding(tip, ticks_left) => @feed(tip, ticks_left - 1, edit foliage, edit ants)
+    :reeling(true, 0) => {
+      ants.shake_off(tree.foot)
+      @activity = :away(bolt_time)
+    }
+    :reeling(is_routed, ticks_left) => @activity = :reeling(is_routed, ticks_left - 1)
+    :finished => {}
+  }
+}
+
+fn Giraffe.move_on(edit self, foliage: Crown, edit ants: Colony) {
+  ants.shake_off(tree.foot)
+  @activity = if @appetite.pick(foliage.branches) is some(branch) {
+    :approaching(branch.tip)
+  } else {
+    :finished
+  }
+}
+
+// It bites gingerly, so no more guards get onto it than it takes to turn it away.
+fn Giraffe.bite(edit self, tip: Cell, edit ants: Colony) {
+  stings = ants.climb_aboard(tip, stings_to_flinch)
+  @appetite.remember(tip, stings)
+  @activity = if stings == stings_to_flinch {
+    :reeling(false, reel_time)
+  } else {
+    :feeding(tip, meal_time)
+  }
+}
+
+// Each ant stings once, as it climbs on, and stays on until the meal is over.
+fn Giraffe.feed(edit self, tip: Cell, ticks_left: Int, edit foliage: Crown, edit ants: Colony) {
+  @appetite.remember(tip, ants.climb_aboard(tip, ants.ants.size))
+  @activity = :feeding(tip, ticks_left)
+  stings = ants.census().on_giraffe
+  if stings >= @visitor.stings_to_bolt {
+    @ambushes += 1
+    @activity = :reeling(true, reel_time)
+  } else if stings < stings_to_flinch and ticks_left % @visitor.ticks_per_leaf == 0 {
+    if not foliage.eat_leaf(tip) { @activity = :feeding(tip, 0) }
+  }
+}
+
+fn Giraffe.nearest_exit(self) -> Cell {
+  column = if @mouth.column < grid.columns / 2 { -offstage } else { grid.columns + offstage }
+  Cell { column, row: @visitor.top_row }
+}
+
+// The head leads, and the body follows once the neck is at full stretch.
+fn Giraffe.stride_toward(edit self, goal: Cell) {
+  @mouth = @mouth.shifted((goal.column - @mouth.column).sign(), (goal.row - @mouth.row).sign())
+  @body_column = @body_column.clamp(@mouth.column - neck_span, @mouth.column + neck_span)
+}
