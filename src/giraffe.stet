@@ -20,8 +20,8 @@ const stride_time = 2
 pub const stings_to_flinch = 3
 
 // These are in columns.
-const neck_span = 11
-const offstage = 22
+const neck_span = 13
+const offstage = 20
 
 pub table Visitor | title: Str     | top_row: Int | ticks_per_leaf: Int | stings_to_bolt: Int {
   calf            | "a calf"       | 10           | 12                  | 8
@@ -139,8 +139,11 @@ fn Giraffe.nearest_exit(self) -> Cell {
   Cell { column, row: @visitor.top_row }
 }
 
-// The head leads, and the body follows once the neck is at full stretch.
+// The head leads, held high until it's close, and the body follows once the neck is at full
+// stretch.
 fn Giraffe.stride_toward(edit self, goal: Cell) {
-  @mouth = @mouth.shifted((goal.column - @mouth.column).sign(), (goal.row - @mouth.row).sign())
+  distance = goal.column - @mouth.column
+  row = max(@visitor.top_row, goal.row - distance.abs())
+  @mouth = @mouth.shifted(distance.sign(), (row - @mouth.row).sign())
   @body_column = @body_column.clamp(@mouth.column - neck_span, @mouth.column + neck_span)
 }

@@ -45,3 +45,23 @@ pub fn Picture.write(edit self, start: Cell, text: Str, style: Style) {
     @frame.put(cell.column, cell.row, "{char}", Style { ..style, background: @backgrounds[index] })
   }
 }
+
+// Colors by position, where two rows make up one cell's height.
+pub type Pixels = Map<Cell, Rgb>
+
+// Pixels are drawn as block characters, so that they still make a shape with no color.
+pub fn Picture.draw(edit self, pixels: Pixels) {
+  for pixel, color in pixels {
+    cell = Cell { column: pixel.column, row: pixel.row.floor_div(2) }
+    upper = pixels.get(Cell { column: cell.column, row: 2 * cell.row })
+    lower = pixels.get(Cell { column: cell.column, row: 2 * cell.row + 1 })
+    match (upper, lower) {
+      (some(top), some(bottom)) => @write(cell, if top == bottom { "█" } else { "▀" }, Style {
+        color: rgb(top),
+        background: rgb(bottom),
+      })
+      (some(_), none) => @write(cell, "▀", Style { color: rgb(color) })
+      (none, _) => @write(cell, "▄", Style { color: rgb(color) })
+    }
+  }
+}

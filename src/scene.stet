@@ -2,9 +2,11 @@
 import extra/tui { Frame, Style }
 import ./crown { Branch }
 import ./day { Day }
+import ./giraffe_art
 import ./grid { Cell, Direction }
 import ./picture { Picture, Rgb, blend, rgb }
 import ./scent
+import ./tree
 
 const zenith: Rgb = (14, 30, 58)
 const horizon: Rgb = (44, 78, 104)
@@ -13,6 +15,9 @@ const grass: Rgb = (196, 164, 74)
 const bark: Rgb = (214, 178, 132)
 const leaf: Rgb = (134, 214, 84)
 const leaf_shade: Rgb = (30, 92, 48)
+const warning: Rgb = (255, 222, 70)
+const sore: Rgb = (255, 130, 120)
+const heartwood: Rgb = (84, 54, 34)
 const ink: Rgb = (10, 14, 24)
 const scout_blue: Rgb = (130, 240, 255)
 const scout_pink: Rgb = (255, 190, 245)
@@ -26,7 +31,9 @@ pub fn paint(today: Day) -> Frame {
   var scene = Picture.new()
   paint_savanna(edit scene)
   for branch in today.crown.branches { paint_leaves(edit scene, branch) }
+  scene.draw(giraffe_art.paint(today.giraffe, today.colony.census().on_giraffe, today.ticks))
   paint_wood(edit scene, today)
+  paint_intentions(edit scene, today)
   paint_ants(edit scene, today)
   scene.write(today.scout.cell, "@", Style {
     color: rgb(ink),
@@ -47,6 +54,9 @@ fn paint_savanna(edit scene: Picture) {
   ground = Style { color: rgb(grass), background: rgb(earth) }
   scene.write(Cell { column: 0, row: grid.ground_row }, tufts, ground)
 }
+
+// The trunk is wider than the path up its middle. This goes from the ground up.
+const trunk = ["▄█████▄", "▐███▌", "███", "███", "▐█▌", "▐█▌"]
 
 // Where each leaf sits in relation to its tip. A branch is eaten from the end of this list.
 const leaf_places: [(Int, Int); crown.max_leaves] = [
@@ -106,10 +116,21 @@ fn trail_arrow(today: Day, cell: Cell) -> Str? {
 }
 
 fn paint_wood(edit scene: Picture, today: Day) {
+  for above, girth in trunk {
+    scene.write(tree.foot.shifted(-girth.char_count() / 2, -above), girth, Style {
+      color: rgb(heartwood),
+    })
+  }
+
   for cell in today.tree.cells() {
     glyph = trail_arrow(today, cell) else wood_glyph(today.tree.ways(cell))
     strength = today.trails.arriving(cell)
-    glow = if strength > 0 { rgb(blend(stale_alarm, alarm, strength, scent.fresh)) } else { :usual }
+    glow = if strength > 0 {
+      rgb(blend(stale_alarm, alarm, strength, scent.fresh))
+    } else {
+      rgb(heartwood)
+    }
+
     scene.write(cell, glyph, Style { color: rgb(bark), background: glow })
   }
 
@@ -117,7 +138,35 @@ fn paint_wood(edit scene: Picture, today: Day) {
     inside = today.colony.count_inside(cell)
     style = Style { color: rgb(if inside > 0 { amber } else { bark }), bold: inside > 0 }
     scene.write(cell, if inside > 0 { "●" } else { "○" }, style)
-    if inside > 0 { scene.write(label_cell(today, cell), "{inside}", style) }
+    if inside > 0 {
+      scene.write(label_cell(today, cell), "{inside}", Style { ..style, background: rgb(ink) })
+    }
+  }
+}
+
+// Marks what the giraffe is going for, what it may want next, and where it remembers being stung.
+fn paint_intentions(edit scene: Picture, today: Day) {
+  for tip in today.tree.tips {
+    stings = today.giraffe.appetite.stings_at(tip)
+    if stings > 0 {
+      scene.write(tip.shifted(1, 0), "×{stings}", Style { color: rgb(sore), background: rgb(ink) })
+    }
+  }
+
+  if today.giraffe.forecast(today.crown) is some(tip) {
+    scene.write(tip.shifted(-3, 0), " ? ", Style {
+      color: rgb(warning),
+      background: rgb(ink),
+      bold: true,
+    })
+  }
+
+  if today.giraffe.activity is :approaching(tip) {
+    scene.write(tip.shifted(-3, 0), " ! ", Style {
+      color: rgb(ink),
+      background: rgb(warning),
+      bold: true,
+    })
   }
 }
 

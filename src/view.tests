@@ -46,7 +46,15 @@ test "a trail past a thorn draws its ants out" {
   expect screen.play(" w", 80).contains("40 in thorns, 10 on branches")
 }
 
-test "every leaf is drawn" {
+test "every leaf is drawn at dawn" {
   var screen = Screen.new()
   expect screen.text().count("♣") == screen.app.day.crown.leaves()
+}
+
+test "the giraffe's next branch is marked before it comes into view" {
+  var screen = Screen.new()
+  dawn = screen.text()
+  expect dawn.contains(" ? ") and not dawn.contains(" ! ") and not dawn.contains("▀")
+  expect screen.play("", 125).contains(" ! ")
+  expect screen.play("", 100).contains("▀")
 }
