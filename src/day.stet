@@ -27,6 +27,8 @@ pub type Day {
   claim @colony.ants.size == @tree.thorns.size * colony.ants_per_thorn
 
 pub fn Day.new(visitor: Visitor, boughs: tree.BoughCount, leaves: Int, seed: Int) -> Day {
+  claim result.crown.at_dawn == leaves and result.crown.eaten == 0
+
   wood = Tree.new(boughs)
   var rng = random.new(seed)
   foliage = Crown.new(wood.tips, leaves, edit rng)

@@ -1,0 +1,71 @@
+// Five days, each with a worse giraffe, and a tree that grows overnight from the leaves saved.
+import ./crown
+import ./day { Day }
+import ./giraffe { Visitor }
+import ./tree { BoughCount }
+
+pub const length = 5
+pub const fewest_to_live = 16
+pub const fewest_to_flower = 130
+
+const first_tree = Growth { boughs: 3, leaves: 84 }
+const leaves_per_bough = 28
+const most_leaves = tree.max_boughs * 2 * crown.max_leaves
+
+pub data Growth { boughs: BoughCount, leaves: Int }
+
+// Tomorrow's tree, or none if it dies. Every two leaves saved grow a third.
+pub fn grow(saved: Int) -> Growth? {
+  claim (result is none) == (saved < 16)
+  claim if result is some(grown) { grown.leaves == min(saved * 3 / 2, 224) }
+
+  // There's room on the branches for every leaf.
+  claim if result is some(grown) { grown.leaves <= grown.boughs * 2 * crown.max_leaves }
+
+  if saved < fewest_to_live { return none }
+  leaves = min(saved + saved / 2, most_leaves)
+  Growth { boughs: min(leaves.ceil_div(leaves_per_bough), tree.max_boughs), leaves }
+}
+
+pub proof fn saving_more_never_hurts(fewer: Size, more: Size) {
+  require fewer <= more
+
+  claim if grow(fewer) is some(small) {
+    grow(more) is some(large) and large.leaves >= small.leaves and large.boughs >= small.boughs
+  }
+}
+
+pub type Outcome = grows(Growth) | dies | survives | flowers
+
+pub type Season { pub today: Day, pub readonly saved_before: List<Int> = [], seed: Int }
+
+pub fn Season.new(seed: Int) -> Season { Season { today: dawn(0, first_tree, seed), seed } }
+
+fn dawn(days_past: Int, grown: Growth, seed: Int) -> Day {
+  claim result.crown.at_dawn == grown.leaves and result.crown.eaten == 0
+
+  Day.new(Visitor.all[days_past], grown.boughs, grown.leaves, seed +% days_past)
+}
+
+pub fn Season.day_number(self) -> Int { @saved_before.size + 1 }
+
+// What the night brings, if today ends with the leaves that are on the tree now.
+pub fn Season.outcome(self) -> Outcome {
+  saved = @today.crown.leaves()
+  grown = grow(saved) else return :dies
+  if @day_number() < length { return :grows(grown) }
+  if saved >= fewest_to_flower { :flowers } else { :survives }
+}
+
+// Starts the next day. Returns false if there isn't one.
+pub fn Season.sleep(edit self) -> Bool {
+  claim result == (old @day_number() < 5 and old @today.crown.leaves() >= 16)
+  claim if result {
+    grow(old @today.crown.leaves()) is some(grown) and @today.crown.leaves() == grown.leaves
+  }
+
+  :grows(grown) = @outcome() else return false
+  @saved_before.push(@today.crown.leaves())
+  @today = dawn(@saved_before.size, grown, @seed)
+  true
+}
