@@ -23,7 +23,7 @@ fn Day.wait_until(edit self, is_done: fn(giraffe.Activity) -> Bool) {
 test "an unguarded branch loses a meal, and the giraffe moves to a leafier one" {
   var today = small_day()
   today.wait_until(activity => activity is :feeding(_, 0))
-  expect today.crown.branches.map(branch => branch.leaves) == [11, 16]
+  expect today.crown.branches.map(branch => branch.leaves) == [10, 16]
   today.tick()
   expect today.giraffe.target() == today.tree.tips[1]
 }

@@ -12,23 +12,22 @@ const dawn_wait = 120
 pub const sniff_time = 16
 pub const meal_time = 60
 const reel_time = 24
-const bolt_time = 220
+const bolt_time = 260
 const time_to_forget = 100
 const stride_time = 2
-
-// It takes this many stings to stop a giraffe from eating.
-pub const stings_to_flinch = 3
 
 // These are in columns.
 const neck_span = 13
 const offstage = 20
 
-pub table Visitor | title: Str     | top_row: Int | ticks_per_leaf: Int | stings_to_bolt: Int {
-  calf            | "a calf"       | 10           | 12                  | 8
-  yearling        | "a yearling"   | 6            | 10                  | 10
-  cow             | "a hungry cow" | 3            | 10                  | 12
-  bull            | "a bull"       | 2            | 8                   | 15
-  old_bull        | "the old bull" | 2            | 6                   | 18
+// It takes `to_flinch` stings to keep a giraffe from eating, and `to_bolt` to drive it off.
+pub table Visitor | title: Str | top_row: Int | ticks_per_leaf: Int | to_flinch: Size
+    | to_bolt: Size {
+  calf     | "a calf"       | 10 | 10 | 3  | 6
+  yearling | "a yearling"   | 6  | 8  | 4  | 8
+  cow      | "a hungry cow" | 3  | 6  | 6  | 10
+  bull     | "a bull"       | 2  | 5  | 8  | 10
+  old_bull | "the old bull" | 2  | 4  | 11 | 14
 }
 
 pub type Activity =
@@ -112,9 +111,9 @@ fn Giraffe.move_on(edit self, foliage: Crown, edit ants: Colony) {
 
 // It bites gingerly, so no more guards get onto it than it takes to turn it away.
 fn Giraffe.bite(edit self, tip: Cell, edit ants: Colony) {
-  stings = ants.climb_aboard(tip, stings_to_flinch)
+  stings = ants.climb_aboard(tip, @visitor.to_flinch)
   @appetite.remember(tip, stings)
-  @activity = if stings == stings_to_flinch {
+  @activity = if stings == @visitor.to_flinch {
     :reeling(false, reel_time)
   } else {
     :feeding(tip, meal_time)
@@ -126,10 +125,10 @@ fn Giraffe.feed(edit self, tip: Cell, ticks_left: Int, edit foliage: Crown, edit
   @appetite.remember(tip, ants.climb_aboard(tip, ants.ants.size))
   @activity = :feeding(tip, ticks_left)
   stings = ants.census().on_giraffe
-  if stings >= @visitor.stings_to_bolt {
+  if stings >= @visitor.to_bolt {
     @ambushes += 1
     @activity = :reeling(true, reel_time)
-  } else if stings < stings_to_flinch and ticks_left % @visitor.ticks_per_leaf == 0 {
+  } else if stings < @visitor.to_flinch and ticks_left % @visitor.ticks_per_leaf == 0 {
     if not foliage.eat_leaf(tip) { @activity = :feeding(tip, 0) }
   }
 }

@@ -6,7 +6,7 @@ import ./tree { BoughCount }
 
 pub const length = 5
 pub const fewest_to_live = 16
-pub const fewest_to_flower = 130
+pub const fewest_to_flower = 150
 
 const first_tree = Growth { boughs: 3, leaves: 84 }
 const leaves_per_bough = 28

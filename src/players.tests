@@ -1,0 +1,162 @@
+// Players with one idea each, who use only the keys and what's on the screen. They check that the
+// game rewards what the brief says it should.
+import ./colony
+import ./day { Day }
+import ./giraffe
+import ./grid { Cell }
+import ./scent
+import ./tree
+import ./season { Season }
+
+type Tactic = idle | chase | guard | ambush | flood
+
+// A quick player takes this many ticks over each key.
+const ticks_per_key = 5
+
+fn wait(edit today: Day, ticks: Int) {
+  for _ in 0..ticks {
+    if not today.is_over() { today.tick() }
+  }
+}
+
+// Runs to a fork or a dead end, with the scent on or off.
+fn run_to(edit today: Day, goal: Cell, lays_scent: Bool) {
+  while not today.is_over() and today.tree.way_toward(today.scout.cell, goal) is some(way) {
+    if today.scout.is_laying != lays_scent {
+      today.toggle_scent()
+      wait(edit today, ticks_per_key)
+    }
+
+    today.steer(way)
+    wait(edit today, ticks_per_key)
+    while not today.is_over() and not today.scout.is_resting() { today.tick() }
+  }
+}
+
+// The next fork toward the foot, or the foot itself.
+fn stop_below(today: Day, start: Cell) -> Cell {
+  var cell = start
+  while today.tree.way_toward(cell, tree.foot) is some(way) {
+    cell = cell.step(way)
+    if today.tree.ways(cell).size > 2 { break }
+  }
+
+  cell
+}
+
+fn distance(today: Day, from: Cell, to: Cell) -> Int {
+  var cell = from, steps = 0
+  while today.tree.way_toward(cell, to) is some(way) { (cell, steps) = (cell.step(way), steps + 1) }
+  steps
+}
+
+// Lays a trail to a goal from below the nearest thorn, or from the foot if one thorn isn't enough.
+fn call_ants(edit today: Day, goal: Cell, wanted: Int) {
+  nearest = today.tree.thorns.min_by(thorn => distance(today, thorn, goal)) else panic("no thorn")
+  start = if today.colony.count_inside(nearest) >= wanted {
+    stop_below(today, nearest)
+  } else {
+    tree.foot
+  }
+
+  run_to(edit today, start, lays_scent: false)
+  run_to(edit today, goal, lays_scent: true)
+}
+
+fn chase(edit today: Day) {
+  if today.giraffe.activity is :feeding(tip, _) { call_ants(edit today, tip, 1) }
+}
+
+fn guard(edit today: Day) {
+  tip = today.giraffe.forecast(today.crown) else return
+  if today.trails.arriving(tip) < scent.fresh / 2 {
+    call_ants(edit today, tip, today.giraffe.visitor.to_flinch)
+  }
+}
+
+fn flood(edit today: Day) {
+  for tip in copy today.tree.tips {
+    if today.giraffe.appetite.can_reach(tip) {
+      call_ants(edit today, tip, today.giraffe.visitor.to_flinch)
+    }
+  }
+}
+
+// Gathers a column at the fork below the branch that's next, and springs it at the bite.
+fn ambush(edit today: Day) {
+  wanted = today.giraffe.visitor.to_bolt
+  fork = stop_below(today, today.giraffe.forecast(today.crown) else return)
+  call_ants(edit today, fork, wanted)
+  while not today.is_over() and today.trails.arriving(fork) > 60 {
+    if today.giraffe.activity is :sniffing(tip, _) | :feeding(tip, _)
+        and stop_below(today, tip) == fork
+        and today.colony.count_at(fork) >= 3 {
+      run_to(edit today, tip, lays_scent: true)
+      while not today.is_over() and today.giraffe.target() == tip { today.tick() }
+      run_to(edit today, fork, lays_scent: true)
+      return wait(edit today, 25)
+    }
+
+    expected = [today.giraffe.target(), today.giraffe.forecast(today.crown)]
+    if not expected.any(pick => pick is some(tip) and stop_below(today, tip) == fork) { return }
+    today.tick()
+  }
+}
+
+fn play_day(edit today: Day, tactic: Tactic) {
+  while not today.is_over() {
+    match tactic {
+      :idle => {}
+      :chase => chase(edit today)
+      :guard => guard(edit today)
+      :ambush => ambush(edit today)
+      :flood => flood(edit today)
+    }
+
+    wait(edit today, 1)
+  }
+}
+
+fn play_season(seed: Int, tactic: Tactic) -> Season {
+  var played = Season.new(seed)
+  loop {
+    play_day(edit played.today, tactic)
+    if not played.sleep() { return played }
+  }
+}
+
+const seeds = [0, 10, 20, 30, 40, 50]
+
+fn leaves_saved(tactic: Tactic) -> Int {
+  seeds.sum(seed => {
+    played = play_season(seed, tactic)
+    played.saved_before.sum() + played.today.crown.leaves()
+  })
+}
+
+test "every thorn is too far from every tip for an ant to get there during one meal" {
+  today = Day.new(:calf, each(1..=tree.max_boughs), 0, 1)
+  for thorn in today.tree.thorns {
+    for tip in today.tree.tips {
+      expect distance(today, thorn, tip) * colony.ticks_per_step > giraffe.meal_time
+    }
+  }
+}
+
+test "chasing the giraffe's mouth loses the tree" {
+  expect play_season(each(seeds), :chase).outcome() == :dies
+}
+
+test "ambushes bring the tree to flower" {
+  expect play_season(each(seeds), :ambush).outcome() == :flowers
+}
+
+test "guarding alone, or scenting everything, doesn't" {
+  expect play_season(each(seeds), each(Tactic.guard, :flood)).outcome() != :flowers
+}
+
+test "the further ahead a player thinks, the more leaves are saved" {
+  expect [Tactic.idle, :chase, :flood, :guard, :ambush]
+    .map(tactic => leaves_saved(tactic))
+    .is_sorted()
+}
