@@ -23,38 +23,92 @@ fn Screen.play(edit self, keys: Str, ticks: Int = 0) -> Text {
   @text()
 }
 
-test "the screen shows the tree, the scout and the keys" {
+fn Screen.playing() -> Screen {
   var screen = Screen.new()
+  _ = screen.play("\r")
+  screen
+}
+
+test "the screen shows the tree, the scout and the keys" {
+  var screen = Screen.playing()
   expect screen.text().contains(each("╰────┬────╯", "@", "quit"))
 }
 
 test "arrows, WASD and HJKL all steer the scout" {
-  var screen = Screen.new()
+  var screen = Screen.playing()
   _ = screen.play(each("\x1b[A\x1b[D", "wa", "kh"), 40)
-  expect screen.app.day.scout.cell == Cell { column: 14, row: 11 }
+  expect screen.app.season.today.scout.cell == Cell { column: 14, row: 11 }
 }
 
 test "Space lays a trail, which shows its direction without color" {
-  var screen = Screen.new()
+  var screen = Screen.playing()
   expect not screen.play("w", 10).contains("↑")
   expect screen.play(" a", 20).contains("←──←")
 }
 
 test "a trail past a thorn draws its ants out" {
-  var screen = Screen.new()
-  expect screen.text().contains("50 in thorns, 0 on branches")
-  expect screen.play(" w", 80).contains("40 in thorns, 10 on branches")
+  var screen = Screen.playing()
+  expect screen.text().contains("30 in thorns, 0 on branches")
+  expect screen.play(" w", 80).contains("20 in thorns, 10 on branches")
 }
 
 test "every leaf is drawn at dawn" {
-  var screen = Screen.new()
-  expect screen.text().count("♣") == screen.app.day.crown.leaves()
+  var screen = Screen.playing()
+  expect screen.text().count("♣") == screen.app.season.today.crown.leaves()
 }
 
 test "the giraffe's next branch is marked before it comes into view" {
-  var screen = Screen.new()
+  var screen = Screen.playing()
   dawn = screen.text()
   expect dawn.contains(" ? ") and not dawn.contains(" ! ") and not dawn.contains("▀")
   expect screen.play("", 125).contains(" ! ")
   expect screen.play("", 100).contains("▀")
+}
+
+test "nothing moves until the instructions are dismissed" {
+  var screen = Screen.new()
+  expect screen.play(" w", 20).contains("Press Enter to begin.")
+  expect screen.app.season.today.ticks == 0
+}
+
+test "a pause stops the clock and shows the instructions" {
+  var screen = Screen.playing()
+  expect screen.play(each("p", "?"), 40).contains("AMBUSH")
+  expect screen.app.season.today.ticks == 0
+  expect screen.play("\r", 20).contains("Day 1/5 69s")
+}
+
+test "a terminal that's too small holds the game until it's enlarged" {
+  var screen = Screen.playing()
+  screen.session.resize(each((79, 24), (80, 23)))
+  expect screen.play("", 20).contains("waiting for a terminal of 80 by 24")
+  expect screen.app.season.today.ticks == 0
+  screen.session.resize((120, 40))
+  expect screen.play("", 20).contains("Day 1/5 69s")
+}
+
+fn Screen.skip_to_dusk(edit self) -> Text {
+  while @app.stage is :playing { @app.tick() }
+  @text()
+}
+
+test "dusk reports the day, and a lost season can be started again" {
+  var screen = Screen.playing()
+  card = screen.skip_to_dusk()
+  saved = screen.app.season.today.crown.leaves()
+  expect card.contains("You saved {saved} of 84 leaves") and card.contains("a yearling")
+
+  // Keys that were meant for the scout don't dismiss the card.
+  expect screen.play(" wasd", 5).contains("Dusk on day 1")
+  expect screen.play("\r").contains("Leaves {saved * 3 / 2}/{saved * 3 / 2}")
+  expect screen.skip_to_dusk().contains("The tree is stripped")
+  expect screen.play("\r").contains("Day 1/5 70s")
+}
+
+test "any screen can be drawn at any size" (columns: u8, rows: u8, stage: app.Stage) {
+  var screen = Screen.new()
+  screen.app.stage = stage
+  screen.session.resize((Int(columns), Int(rows)))
+  _ = screen.play("q")
+  expect screen.session.has_quit()
 }

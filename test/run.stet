@@ -26,7 +26,11 @@ fn main() {
   :started(child) = exec.start(program, options) else panic("it didn't start")
   terminal = Exec.stream(child, :input) else panic("it has no terminal")
   var screen = tui.Pane.new(80, 24, 0)
-  wait_for(terminal, edit screen, "╰────┬────╯")
+  wait_for(terminal, edit screen, "Press Enter to begin")
+
+  // A trail up the trunk empties the thorn there.
+  terminal.add("\r \x1b[A".bytes)
+  wait_for(terminal, edit screen, "20 in thorns, 10 on branches")
   terminal.add("q".bytes)
 
   // Read to the end, since it can't end while the terminal's buffer is full.

@@ -1,0 +1,65 @@
+// The words on the cards that are shown while the game stands still.
+import ./giraffe { Visitor }
+import ./season { Season }
+
+pub data Card { title: Text, lines: List<Text>, prompt: Text }
+
+const instructions: List<Text> = [
+  "You are the scout, @. Arrows run to the next fork, and Space",
+  "turns your scent on or off. A trail past a thorn ● draws its ants",
+  "out. They march slowly, and gather where the trail ends.",
+  "",
+  "The giraffe is going for the branch marked !, and fancies ? next.",
+  "It likes leaves, and shuns branches where it remembers stings ×.",
+  "",
+  "GUARD   Ants already on a branch make it flinch and try another.",
+  "AMBUSH  Hold them at the fork below. As it sniffs, run the trail",
+  "        up to the leaves. Stung in mid-meal, it bolts.",
+  "",
+  "Old trails linger and split the column. Run back over one with",
+  "your scent on to turn it around.",
+]
+
+pub fn welcome() -> Card {
+  goal = "End day {season.length} with {season.fewest_to_flower} leaves, and the tree will flower."
+  Card { title: "Ants Against the Giraffe", lines: instructions + ["", goal], prompt: "begin" }
+}
+
+pub fn paused() -> Card {
+  Card { title: "Paused", lines: instructions, prompt: "carry on" }
+}
+
+pub fn dusk(current: Season) -> Card {
+  foliage = current.today.crown
+  ambushes = current.today.giraffe.ambushes.with_noun("ambush", "ambushes")
+  tally = "You saved {foliage.leaves()} of {foliage.at_dawn} leaves, with {ambushes}."
+  title = "Dusk on day {current.day_number()}"
+  match current.outcome() {
+    :grows(grown) => Card { title, lines: [tally, ""] + tomorrow(current, grown), prompt: "sleep" }
+    :dies =>
+      ending(current, "The tree is stripped", tally, "It needed {season.fewest_to_live} to live.")
+    :survives => ending(
+      current,
+      "The tree lives",
+      tally,
+      "With {season.fewest_to_flower}, it would have flowered.",
+    )
+    :flowers =>
+      ending(current, "The tree flowers!", tally, "The rains have come, and the herd moves on.")
+  }
+}
+
+fn tomorrow(current: Season, grown: season.Growth) -> List<Text> {
+  visitor = Visitor.all[current.day_number()]
+  [
+    "Overnight they grow to {grown.leaves}, on {2 * grown.boughs} branches.",
+    "",
+    "Tomorrow brings {visitor.title}, who eats faster.",
+    "It takes {visitor.to_flinch} ants to guard a branch, and {visitor.to_bolt} for an ambush.",
+  ]
+}
+
+fn ending(current: Season, title: Str, tally: Str, verdict: Str) -> Card {
+  days = (current.saved_before + [current.today.crown.leaves()]).map(saved => "{saved}").join(", ")
+  Card { title, lines: [tally, verdict, "", "Saved each day: {days}"], prompt: "plant a new tree" }
+}
