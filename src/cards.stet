@@ -11,6 +11,7 @@ const instructions: List<Text> = [
   "",
   "The giraffe is going for the branch marked !, and fancies ? next.",
   "It likes leaves, and shuns branches where it remembers stings ×.",
+  "Bluish leaves are too high for it.",
   "",
   "GUARD   Ants already on a branch make it flinch and try another.",
   "AMBUSH  Hold them at the fork below. As it sniffs, run the trail",

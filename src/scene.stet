@@ -10,6 +10,12 @@ import ./tree
 
 const zenith: Rgb = (14, 30, 58)
 const horizon: Rgb = (44, 78, 104)
+const dusk_zenith: Rgb = (40, 20, 62)
+const dusk_horizon: Rgb = (168, 74, 44)
+const sun: Rgb = (255, 236, 170)
+const blossom: Rgb = (255, 226, 90)
+const safe_leaf: Rgb = (96, 178, 160)
+const safe_shade: Rgb = (26, 74, 76)
 const earth: Rgb = (92, 68, 30)
 const grass: Rgb = (196, 164, 74)
 const bark: Rgb = (214, 178, 132)
@@ -27,10 +33,13 @@ const amber: Rgb = (255, 176, 120)
 const alarm: Rgb = (176, 40, 160)
 const stale_alarm: Rgb = (66, 46, 100)
 
-pub fn paint(today: Day) -> Frame {
+pub fn paint(today: Day, is_flowering: Bool) -> Frame {
   var scene = Picture.new()
-  paint_savanna(edit scene)
-  for branch in today.crown.branches { paint_leaves(edit scene, branch) }
+  paint_savanna(edit scene, today.ticks)
+  for branch in today.crown.branches {
+    paint_leaves(edit scene, branch, today.giraffe.appetite.can_reach(branch.tip), is_flowering)
+  }
+
   scene.draw(giraffe_art.paint(today.giraffe, today.colony.census().on_giraffe, today.ticks))
   paint_wood(edit scene, today)
   paint_intentions(edit scene, today)
@@ -44,15 +53,33 @@ pub fn paint(today: Day) -> Frame {
   scene.frame
 }
 
-fn paint_savanna(edit scene: Picture) {
+// The sky reddens through the last quarter of the day.
+fn paint_savanna(edit scene: Picture, ticks: Int) {
+  evening = day.length / 4
+  redness = (ticks - (day.length - evening)).clamp(0, evening)
+  (top, bottom) =
+    (blend(zenith, dusk_zenith, redness, evening), blend(horizon, dusk_horizon, redness, evening))
   for row in 0..grid.ground_row {
-    sky = Style { background: rgb(blend(zenith, horizon, row, grid.ground_row)) }
+    sky = Style { background: rgb(blend(top, bottom, row, grid.ground_row)) }
     scene.write(Cell { column: 0, row }, " ".repeat(grid.columns), sky)
   }
 
+  paint_sun(edit scene, ticks)
   tufts = `,.  "  ,   .'", .   ,"  . ' `.repeat(3)
   ground = Style { color: rgb(grass), background: rgb(earth) }
   scene.write(Cell { column: 0, row: grid.ground_row }, tufts, ground)
+}
+
+// The sun crosses the sky in an arc, from the left edge at dawn to the right at dusk.
+fn paint_sun(edit scene: Picture, ticks: Int) {
+  from_noon = 2 * ticks - day.length
+  corner = Cell {
+    column: (grid.columns - 4) * ticks / day.length,
+    row: (grid.ground_row - 2) * from_noon * from_noon / (day.length * day.length),
+  }
+
+  scene.write(corner, "▄██▄", Style { color: rgb(sun) })
+  scene.write(corner.step(:down), "▀██▀", Style { color: rgb(sun) })
 }
 
 // The trunk is wider than the path up its middle. This goes from the ground up.
@@ -78,10 +105,13 @@ const leaf_places: [(Int, Int); crown.max_leaves] = [
   (-3, -2),
 ]
 
-fn paint_leaves(edit scene: Picture, branch: Branch) {
-  style = Style { color: rgb(leaf), background: rgb(leaf_shade) }
+// Leaves that are too high for today's giraffe are bluer.
+fn paint_leaves(edit scene: Picture, branch: Branch, is_in_reach: Bool, is_flowering: Bool) {
+  (color, shade) = if is_in_reach { (leaf, leaf_shade) } else { (safe_leaf, safe_shade) }
   for (across, downward) in leaf_places[..branch.leaves] {
-    scene.write(branch.tip.shifted(across, downward), "♣", style)
+    is_blossom = is_flowering and (across + downward) % 2 == 0
+    style = Style { color: rgb(if is_blossom { blossom } else { color }), background: rgb(shade) }
+    scene.write(branch.tip.shifted(across, downward), if is_blossom { "✿" } else { "♣" }, style)
   }
 }
 

@@ -3,7 +3,8 @@ import extra/term_ui as ui
 import extra/tui { Frame, Key, Style }
 import ./app { App }
 import ./cards { Card }
-import ./day
+import ./commentary
+import ./day { Day }
 import ./grid { Direction }
 import ./scene
 import ./season { Season }
@@ -58,18 +59,19 @@ fn put_centered(edit frame: Frame, inner: Frame) {
 }
 
 fn screen(app: App) -> Frame {
+  is_flowering = app.stage is :dusk and app.season.outcome() is :flowers
   var frame = Frame.new((grid.columns, screen_rows))
   put_status(edit frame, app.season)
-  frame.put_frame(0, 1, scene.paint(app.season.today))
-  frame.put(1, screen_rows - 1, "arrows run   Space scent   p pause and help   q quit", Style {
-    dim: true,
-  })
-
+  frame.put_frame(0, 1, scene.paint(app.season.today, is_flowering))
   match app.stage {
-    :playing => {}
+    :playing => put_advice(edit frame, app.season.today)
     :welcome => put_centered(edit frame, boxed(cards.welcome()))
     :paused => put_centered(edit frame, boxed(cards.paused()))
-    :dusk => put_centered(edit frame, boxed(cards.dusk(app.season)))
+    :dusk => {
+      // This card sits low, so that the crown can be seen.
+      card = boxed(cards.dusk(app.season))
+      frame.put_frame((grid.columns - card.columns) / 2, screen_rows - card.rows, card)
+    }
   }
 
   frame
@@ -91,6 +93,25 @@ fn put_status(edit frame: Frame, current: Season) {
   census =
     "Ants: {ants.in_thorns} in thorns, {ants.on_branches} on branches, {ants.on_giraffe} on giraffe"
   frame.put(grid.columns - 1 - census.size, 0, census, Style {})
+}
+
+fn put_advice(edit frame: Frame, today: Day) {
+  is_ambush = today.giraffe.activity is :reeling(true, _)
+  frame.put(1, screen_rows - 2, commentary.describe(today), Style {
+    color: :yellow,
+    reverse: is_ambush,
+  })
+
+  row = screen_rows - 1
+  if today.scout.is_laying {
+    frame.put(1, row, " SCENT ON ", Style { color: :magenta, reverse: true, bold: true })
+  } else {
+    frame.put(1, row, "scent off", Style { color: :cyan })
+  }
+
+  frame.put(13, row, "Space scent  arrows run  p help  q quit", Style { dim: true })
+  needs = "guard {today.giraffe.visitor.to_flinch}, ambush {today.giraffe.visitor.to_bolt} ants"
+  frame.put(grid.columns - 1 - needs.size, row, needs, Style {})
 }
 
 fn boxed(card: Card) -> Frame {

@@ -60,9 +60,12 @@ test "every leaf is drawn at dawn" {
 test "the giraffe's next branch is marked before it comes into view" {
   var screen = Screen.playing()
   dawn = screen.text()
-  expect dawn.contains(" ? ") and not dawn.contains(" ! ") and not dawn.contains("▀")
+  expect dawn.contains(" ? ") and not dawn.contains(" ! ")
   expect screen.play("", 125).contains(" ! ")
-  expect screen.play("", 100).contains("▀")
+
+  // The sun is the only thing with this glyph until the giraffe walks in.
+  expect screen.text().count("▀") == 2
+  expect screen.play("", 100).count("▀") > 2
 }
 
 test "nothing moves until the instructions are dismissed" {
@@ -111,4 +114,30 @@ test "any screen can be drawn at any size" (columns: u8, rows: u8, stage: app.St
   screen.session.resize((Int(columns), Int(rows)))
   _ = screen.play("q")
   expect screen.session.has_quit()
+}
+
+test "an ambush, played by its keys, is announced" {
+  var screen = Screen.playing()
+  side = if screen.app.season.today.giraffe.forecast(screen.app.season.today.crown) is some(tip)
+      and tip.column < 40 {
+    "a"
+  } else {
+    "wd"
+  }
+
+  expect screen.play(" w", 10).contains("SCENT ON")
+  _ = screen.play(side, 40)
+  while not screen.play("", 1).contains("lead them up now") { expect screen.app.stage is :playing }
+
+  today = screen.app.season.today
+  _ = screen.play(if today.giraffe.mouth.column < today.scout.cell.column { "a" } else { "d" })
+  expect screen.play("", 40).contains("AMBUSH!")
+  expect screen.play("", 40).contains("It has bolted")
+}
+
+test "a tree that flowers is shown in blossom" {
+  var screen = Screen.playing()
+  while screen.app.season.sleep() {}
+  screen.app.stage = :dusk
+  expect screen.text().contains(each("The tree flowers!", "✿", "84, 126, 189, 224, 224"))
 }
