@@ -8,30 +8,31 @@ import ./picture { Picture, Rgb, blend, rgb }
 import ./scent
 import ./tree
 
-const zenith: Rgb = (14, 30, 58)
-const horizon: Rgb = (44, 78, 104)
-const dusk_zenith: Rgb = (40, 20, 62)
+// The dark colors are saturated enough not to turn gray on a terminal with 256 colors.
+const zenith: Rgb = (6, 20, 78)
+const horizon: Rgb = (20, 88, 128)
+const dusk_zenith: Rgb = (70, 12, 80)
 const dusk_horizon: Rgb = (168, 74, 44)
 const sun: Rgb = (255, 236, 170)
 const blossom: Rgb = (255, 226, 90)
 const safe_leaf: Rgb = (96, 178, 160)
-const safe_shade: Rgb = (26, 74, 76)
+const safe_shade: Rgb = (14, 88, 88)
 const earth: Rgb = (92, 68, 30)
 const grass: Rgb = (196, 164, 74)
 const bark: Rgb = (214, 178, 132)
 const leaf: Rgb = (134, 214, 84)
-const leaf_shade: Rgb = (30, 92, 48)
+const leaf_shade: Rgb = (18, 94, 32)
 const warning: Rgb = (255, 222, 70)
 const sore: Rgb = (255, 130, 120)
-const heartwood: Rgb = (84, 54, 34)
+const heartwood: Rgb = (96, 46, 18)
 const ink: Rgb = (10, 14, 24)
 const scout_blue: Rgb = (130, 240, 255)
 const scout_pink: Rgb = (255, 190, 245)
 const ant_white: Rgb = (255, 250, 235)
-const ant_red: Rgb = (214, 48, 36)
+const ant_red: Rgb = (226, 36, 24)
 const amber: Rgb = (255, 176, 120)
 const alarm: Rgb = (176, 40, 160)
-const stale_alarm: Rgb = (66, 46, 100)
+const stale_alarm: Rgb = (84, 26, 112)
 
 pub fn paint(today: Day, is_flowering: Bool) -> Frame {
   var scene = Picture.new()
