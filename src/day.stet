@@ -49,6 +49,10 @@ pub fn Day.steer(edit self, turn: Direction) { @scout.steer(turn) }
 pub fn Day.toggle_scent(edit self) { @scout.toggle_scent() }
 
 pub fn Day.tick(edit self) {
+  // No leaf goes unless the giraffe is feeding.
+  claim @crown.at_dawn == old @crown.at_dawn
+  claim old @giraffe.activity is :feeding(_, _) or @crown.eaten == old @crown.eaten
+
   @ticks += 1
   @trails.fade()
   @scout.run(@tree, edit @trails)

@@ -77,6 +77,11 @@ pub fn Giraffe.tick(edit self, now: Int, edit foliage: Crown, edit ants: Colony)
   claim foliage.eaten == old foliage.eaten
     or (old @activity is :feeding(_, _) and foliage.eaten == old foliage.eaten + 1)
 
+  // It sets off only for the branch that its appetite picks, and bites no other.
+  claim if @target() is some(tip) and old @target() != some(tip) {
+    @appetite.pick(foliage.branches) is some(picked) and picked.tip == tip
+  }
+
   if now % time_to_forget == 0 { @appetite.forget() }
   match @activity {
     :away(0) | :reeling(false, 0) | :feeding(_, 0) => @move_on(foliage, edit ants)

@@ -35,3 +35,12 @@ test "it says so if there's no terminal" {
   Terminal.attached = false
   expect main() == 1 and Log.lines.any(line => line.contains("can't use the terminal"))
 }
+
+test "a day runs by the clock, and leads to the next" {
+  run_as_written()
+  Stdin.after(1s, "\r")
+  Stdin.after(75s, "\r")
+  Stdin.after(76s, "q")
+  expect main() == 0
+  expect Stdout.out.contains("Dusk on day 1") and Stdout.out.contains("Here comes a yearling")
+}
