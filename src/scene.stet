@@ -203,6 +203,8 @@ fn paint_intentions(edit scene: Picture, today: Day) {
 
 // Where a count of two digits can go beside a cell, off the wood if there's room.
 fn label_cell(today: Day, cell: Cell) -> Cell {
+  // Both sides of a tip are kept for the giraffe's marks.
+  if today.tree.tips.has(cell) { return cell.step(:up) }
   places = [cell.shifted(1, 0), cell.shifted(-2, 0), cell.shifted(0, -1), cell.shifted(-1, -1)]
   places.first_where(place => not today.tree.has(place) and not today.tree.has(place.step(:right)))
     else cell.shifted(0, 1)

@@ -141,3 +141,12 @@ test "a tree that flowers is shown in blossom" {
   screen.app.stage = :dusk
   expect screen.text().contains(each("The tree flowers!", "✿", "84, 126, 189, 224, 224"))
 }
+
+test "the count of a branch's guards doesn't cover the count of its stings" {
+  var screen = Screen.playing()
+  tip = screen.app.season.today.giraffe.forecast(screen.app.season.today.crown) else panic("bare")
+  _ = screen.play(if tip.column < 40 { " wa" } else { " wdwd" }, 50)
+  _ = screen.play(if tip.column < screen.app.season.today.scout.cell.column { "a" } else { "d" })
+  while not screen.play("", 1).contains("it flinches") { expect screen.app.stage is :playing }
+  expect screen.app.season.today.colony.count_at(tip) > 2 and screen.text().contains("@×3")
+}
