@@ -16,3 +16,21 @@
 4. A leaf only goes when the giraffe eats it.
 5. Tomorrow's tree grows from the leaves I saved, and saving more never gives me a smaller one.
 6. Chasing the giraffe's mouth comes too late, and an ambush pays.
+
+## Other rules that a player would notice
+- A day lasts 70 seconds. It ends early if the giraffe has eaten all that it can reach.
+- The scout runs five times as fast as the column. Its scent turns itself off at a tip.
+- A trail lasts 24 seconds. Laying it again makes it fresh, and no stronger than that.
+- A thorn lets its ants out one at a time. With no scent, an ant walks back to its own thorn.
+- A branch is within reach if it's low enough for that day's giraffe, which walks anywhere. Of two
+  that tempt it equally, it takes the one that grew first.
+- Each ant stings once as it climbs on. When the giraffe leaves the branch, those ants land at the
+  foot of the trunk.
+- Stings in the middle of a meal that are too few for an ambush still stop the chewing, if they'd
+  have been enough to guard the branch.
+- The giraffe forgets one sting at each branch every five seconds. If every branch has hurt it, it
+  still goes for the most tempting.
+- After an ambush it stays away for 13 seconds, and then has to walk back.
+- The tree has two branches for each 28 leaves or part of that, up to 14 branches, so it shrinks after
+  a bad day. It always grows in the same shape, and only the spread of its leaves is random.
+- The game stands still while the terminal is too small. Nothing is saved between runs.
