@@ -43,6 +43,7 @@ pub fn Season.new(seed: Int) -> Season { Season { today: dawn(0, first_tree, see
 
 fn dawn(days_past: Int, grown: Growth, seed: Int) -> Day {
   claim result.crown.at_dawn == grown.leaves and result.crown.eaten == 0
+  claim result.tree.tips.size == 2 * grown.boughs
 
   Day.new(Visitor.all[days_past], grown.boughs, grown.leaves, seed +% days_past)
 }
@@ -61,7 +62,9 @@ pub fn Season.outcome(self) -> Outcome {
 pub fn Season.sleep(edit self) -> Bool {
   claim result == (old @day_number() < 5 and old @today.crown.leaves() >= 16)
   claim if result {
-    grow(old @today.crown.leaves()) is some(grown) and @today.crown.leaves() == grown.leaves
+    grow(old @today.crown.leaves()) is some(grown)
+      and @today.crown.leaves() == grown.leaves
+      and @today.tree.tips.size == 2 * grown.boughs
   }
 
   :grows(grown) = @outcome() else return false

@@ -90,6 +90,8 @@ fn trace_from_foot() -> Map<Cell, Direction?> {
 }
 
 pub fn Tree.new(boughs: BoughCount) -> Tree {
+  claim result.tips.size == 2 * boughs
+
   branches = 2 * boughs
   tips = marks.keys().filter(cell => marks[cell] is 'a'..='z').sorted_by(cell => Int(marks[cell]))
   var inward = Map<Cell, Direction?>()
