@@ -10,7 +10,7 @@ pub type Scout {
   // The way that it will step next, or none if it's standing at a fork or a dead end.
   heading: Direction? = none,
   // Turns that were typed ahead, for the forks to come.
-  turns: List<Direction> = [],
+  pub readonly turns: List<Direction> = [],
 }
 
 pub fn Scout.new() -> Scout { Scout {} }

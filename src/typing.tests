@@ -1,7 +1,9 @@
 // Direction keys that are typed ahead or held down, sent to the view with real times between them.
 import extra/term_ui as ui
 import ./app { App }
+import ./day { Day }
 import ./grid { Cell, Direction }
+import ./tree
 import ./view
 
 const up = "\x1b[A"
@@ -22,6 +24,12 @@ type Game { app: App, session: ui.Session }
 fn Game.new() -> Game {
   var game = Game { app: App.new(1), session: ui.Session.new((80, 24)) }
   game.press("\r")
+  game
+}
+
+fn Game.full_grown() -> Game {
+  var game = Game.new()
+  game.app.season.today = Day.new(:calf, tree.max_boughs, 224, 1)
   game
 }
 
@@ -116,4 +124,81 @@ test "a key that stays held runs through one fork after another" {
   var game = Game.new()
   game.type_keys(List.filled(67, up), 30ms)
   expect game.stopping_place() == top_fork
+}
+
+table Layout | keys: [Str; 4] {
+  arrows     | [up, down, left, right]
+  wasd       | ["w", "s", "a", "d"]
+  hjkl       | ["k", "j", "h", "l"]
+}
+
+fn Layout.key(self, turn: Direction) -> Str { @keys[Int(turn)] }
+
+// Takes a turn without the keyboard, and waits for the scout to stand still.
+fn Day.run(edit self, turn: Direction) {
+  @steer(turn)
+  while not @scout.is_resting() { @tick() }
+}
+
+// Runs to a goal a fork at a time, and returns the turns that it took.
+fn Day.run_to(edit self, goal: Cell) -> List<Direction> {
+  var route = List<Direction>()
+  while @tree.way_toward(@scout.cell, goal) is some(turn) {
+    route.push(turn)
+    @run(turn)
+  }
+
+  route
+}
+
+// The foot, the forks and the tips of the full-grown tree.
+const full_tree = tree.Tree.new(tree.max_boughs)
+const stops = full_tree.cells().filter(cell => full_tree.ways(cell).size != 2)
+
+test "every route to a tip can be typed ahead at ten keys a second" {
+  var game = Game.full_grown()
+  _ = game.app.season.today.run_to(each(stops))
+  tip = each(full_tree.tips)
+  var patient = copy game.app.season.today
+  game.type_keys(patient.run_to(tip).map(turn => Layout.arrows.key(turn)), 100ms)
+  expect game.stopping_place() == tip
+}
+
+type PressGap = Int where 100 <= it <= 400
+data Keystroke { turn: Direction, layout: Layout, ms_after: PressGap }
+type Route = List<Keystroke> where it.size <= 12
+
+test "any keys typed ahead end where they would with a wait at every fork" (
+  start: u8,
+  route: Route,
+) {
+  var game = Game.full_grown()
+  _ = game.app.season.today.run_to(stops[start % stops.size])
+  var patient = copy game.app.season.today
+  for stroke in route {
+    patient.run(stroke.turn)
+    game.press(stroke.layout.key(stroke.turn))
+    game.wait(Duration.from_ms(stroke.ms_after))
+  }
+
+  expect game.stopping_place() == patient.scout.cell
+}
+
+type RepeatGap = Int where 0 <= it < 100
+type Repeats = List<RepeatGap> where it.size <= 60
+
+test "a held key never has more than one turn waiting" (
+  start: u8,
+  turn: Direction,
+  layout: Layout,
+  ms_between: Repeats,
+) {
+  var game = Game.full_grown()
+  _ = game.app.season.today.run_to(stops[start % stops.size])
+  game.press(layout.key(turn))
+  for ms in ms_between {
+    game.wait(Duration.from_ms(ms))
+    game.press(layout.key(turn))
+    expect game.app.season.today.scout.turns == [turn]
+  }
 }
