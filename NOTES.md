@@ -16,10 +16,15 @@
 4. A leaf only goes when the giraffe eats it.
 5. Tomorrow's tree grows from the leaves I saved, and saving more never gives me a smaller one.
 6. Chasing the giraffe's mouth comes too late, and an ambush pays.
+7. A route typed ahead, with its keys at least a tenth of a second apart, ends where it would if I
+   waited at every fork.
+8. However long I hold a key, its stream of repeats never piles up turns.
 
 ## Other rules that a player would notice
 - A day lasts 70 seconds. It ends early if the giraffe has eaten all that it can reach.
 - The scout runs five times as fast as the column. Its scent turns itself off at a tip.
+- A direction is the same on arrows, WASD and HJKL, so W just after Up can be a repeat.
+- A direction key adds no turn while the game stands still, but the next one can be a repeat of it.
 - A trail lasts 24 seconds. Laying it again makes it fresh, and no stronger than that.
 - A thorn lets its ants out one at a time. With no scent, an ant walks back to its own thorn.
 - A branch is within reach if it's low enough for that day's giraffe, which walks anywhere. Of two

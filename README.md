@@ -18,6 +18,12 @@ played with none.
 | Enter | Leave a card |
 | q | Quit |
 
+Each press of a direction key is one turn, in order, and a turn that leads nowhere is skipped. A
+terminal can't say that a key is held, so a direction key is taken for a repeat if the one just before
+it was the same direction and came less than a tenth of a second earlier. A repeat adds no turn if
+that turn is already the last one waiting. A held key's first repeat comes after a longer delay, so it
+may count as a second press.
+
 A trail past a thorn `●` draws its ants out. They march slowly, the way that you ran, and gather
 where the trail ends. The giraffe is going for the branch marked `!`, and `?` is the one that tempts
 it next most. `×3` means that it remembers three stings there.
@@ -50,6 +56,8 @@ of day 5 it flowers.
 - That chasing is too late: no thorn is near enough to a tip for an ant to get there during one meal.
 - The balance. Five scripted players each play six seasons. The one who chases always loses the tree,
   and of those who defend it, only the one who sets ambushes makes it flower.
+- That a route typed ahead, with its keys at least a tenth of a second apart, ends where it would if
+  you waited at every fork, and that a held key's repeats don't pile up turns.
 - The screen and the keys.
 
 Indexes, arithmetic and preconditions that the compiler can't prove safe are checked as the game runs.

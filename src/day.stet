@@ -45,7 +45,9 @@ pub fn Day.new(visitor: Visitor, boughs: tree.BoughCount, leaves: Int, seed: Int
   }
 }
 
-pub fn Day.steer(edit self, turn: Direction) { @scout.steer(turn) }
+pub fn Day.steer(edit self, turn: Direction, is_repeat: Bool = false) {
+  @scout.steer(turn, is_repeat)
+}
 
 pub fn Day.toggle_scent(edit self) { @scout.toggle_scent() }
 

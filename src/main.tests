@@ -2,6 +2,7 @@
 import sockets { FakeSignals }
 import system { FakeEnv, FakeLog, FakeStdin, FakeStdout }
 import unix { FakeTerminal }
+import extra/tui
 
 with Env = FakeEnv.new(),
   Log = FakeLog.new(),
@@ -43,4 +44,18 @@ test "a day runs by the clock, and leads to the next" {
   Stdin.after(76s, "q")
   expect main() == 0
   expect Stdout.out.contains("Dusk on day 1") and Stdout.out.contains("Here comes a yearling")
+}
+
+test "the time between keys is taken from the clock" {
+  run_as_written()
+  (gap, row) = each((99ms, 15), (100ms, 9))
+  Stdin.after(1s, "\r")
+
+  // These lead to the left fork and back, so that the last two have to wait.
+  for index, key in ["w", "a", "s", "w", "w"] { Stdin.after(2013ms + gap * index, key) }
+  Stdin.after(8s, "q")
+  expect main() == 0
+  var screen = tui.Pane.new(80, 24, 0)
+  _ = screen.push(Stdout.out[..Stdout.out.find_bytes("\x1b[?1049l") else panic("no end")])
+  expect screen.frame(0).text().lines()[row].char_list()[39] == '@'
 }

@@ -17,9 +17,9 @@ pub fn Scout.new() -> Scout { Scout {} }
 
 pub fn Scout.is_resting(self) -> Bool { @heading is none and @turns.is_empty() }
 
-// A key that's held down repeats, and shouldn't pile up turns.
-pub fn Scout.steer(edit self, turn: Direction) {
-  if @turns.last() != some(turn) { @turns.push(turn) }
+// Each press adds a turn. A key that's held down repeats, and shouldn't pile up turns.
+pub fn Scout.steer(edit self, turn: Direction, is_repeat: Bool = false) {
+  if not is_repeat or @turns.last() != some(turn) { @turns.push(turn) }
 }
 
 pub fn Scout.toggle_scent(edit self) { @is_laying = not @is_laying }

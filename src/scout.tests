@@ -27,7 +27,9 @@ test "a tip can be left by down, or by the side that its twig leads to" {
 
 test "turns can be typed ahead, and a held key counts once" {
   var scout = Scout.new(), trails = Trails.new()
-  for turn in [Direction.up, :up, :up, :left, :right] { scout.steer(turn) }
+  scout.steer(:up)
+  for _ in 0..2 { scout.steer(:up, is_repeat: true) }
+  for turn in [Direction.left, :right] { scout.steer(turn) }
   while not scout.is_resting() { scout.run(wood, edit trails) }
   expect scout.cell == Cell { column: 19, row: 10 }
 }

@@ -126,6 +126,52 @@ test "a key that stays held runs through one fork after another" {
   expect game.stopping_place() == top_fork
 }
 
+test "the same direction is a second press from a tenth of a second on, whichever key it's on" {
+  var game = Game.at_left_fork()
+  (gap, expected) = each((99ms, foot_of_right_bough), (100ms, top_fork))
+
+  // The limit mustn't depend on where the keys fall between two ticks.
+  game.type_keys([down], each(1ms, 25ms, 49ms, 50ms))
+  game.type_keys([up, each(up, "w", "k")], gap)
+  expect game.stopping_place() == expected
+}
+
+test "keys count however quick they are, if each differs from the one before" {
+  var game = Game.at_left_fork()
+  game.type_keys([down, up, left, up], 10ms)
+  expect game.stopping_place() == top_fork
+}
+
+test "Space doesn't turn a held key's next repeat into a press" {
+  var game = Game.at_left_fork()
+  game.type_keys([down, up, " ", up], 30ms)
+  expect game.stopping_place() == foot_of_right_bough
+}
+
+test "a key that's held through a pause counts once" {
+  var game = Game.at_left_fork()
+  game.type_keys([down, up, "p"] + List.filled(10, up) + ["\r", up], 30ms)
+  expect game.stopping_place() == foot_of_right_bough
+}
+
+test "a key that's held while the terminal is too small counts once" {
+  var game = Game.at_left_fork()
+  game.type_keys([down, up], 30ms)
+  for size in [(79, 24), (80, 24)] {
+    game.session.resize(size)
+    game.type_keys(List.filled(10, up), 30ms)
+  }
+
+  expect game.stopping_place() == foot_of_right_bough
+}
+
+test "direction keys add no turn while the game stands still" {
+  var game = Game.new()
+  if each(true, false) { game.press("p") } else { game.session.resize((79, 24)) }
+  game.type_keys([up, left], 250ms)
+  expect game.stopping_place() == tree.foot
+}
+
 table Layout | keys: [Str; 4] {
   arrows     | [up, down, left, right]
   wasd       | ["w", "s", "a", "d"]

@@ -1,7 +1,7 @@
 // What the screen shows, and what each key does.
 import extra/term_ui as ui
 import extra/tui { Frame, Key, Style }
-import ./app { App }
+import ./app { App, Press }
 import ./cards { Card }
 import ./commentary
 import ./day { Day }
@@ -22,7 +22,17 @@ table keys_for(turn: Direction) -> [Key; 3] {
 // This runs again after every key or timer, so it changes the state only inside a handler.
 pub fn show(edit app: App) {
   ui.with_size((columns, rows) => {
-    if columns < grid.columns or rows < screen_rows {
+    is_too_small = columns < grid.columns or rows < screen_rows
+    if direction_pressed() is some(press) {
+      // A key can be held while the game stands still, and is still a repeat when it carries on.
+      if app.stage is :playing and not is_too_small {
+        app.steer(press)
+      } else {
+        app.last_press = press
+      }
+    }
+
+    if is_too_small {
       ui.text(
         "The game is waiting for a terminal of {grid.columns} by {screen_rows}. This one is {columns} by {rows}. Press q to quit."
       )
@@ -35,13 +45,17 @@ pub fn show(edit app: App) {
   if ui.is_pressed(:char('q')) { ui.quit() }
 }
 
-fn play(edit app: App) {
+fn direction_pressed() -> Press? {
   for turn in Direction.all {
     for key in keys_for(turn) {
-      if ui.is_pressed(key) { app.season.today.steer(turn) }
+      if ui.is_pressed(key) { return Press { turn, at: ui.elapsed() } }
     }
   }
 
+  none
+}
+
+fn play(edit app: App) {
   if ui.is_pressed(:char(' ')) { app.season.today.toggle_scent() }
   if ui.is_pressed(:char('p')) or ui.is_pressed(:char('?')) or ui.is_pressed(:escape) {
     app.stage = :paused
