@@ -48,6 +48,10 @@ of day 5 it flowers.
   feeding.
 - Tomorrow starts with half as many leaves again as were saved, up to the 224 that the tree can hold.
   Saving more never gives fewer leaves or branches.
+- When a direction key steers the scout, its turn is the last one waiting, and no earlier turn is lost
+  or overtaken. It adds exactly one turn if it came a tenth of a second or more after the direction key
+  before it, and none if it's a repeat of the last turn waiting. Reading and timing the keys, and
+  running the turns, are only tested.
 
 ## What's only tested
 - That ants and the scout stay on the wood, that ants wait at a trail's end and then go home, how

@@ -16,6 +16,26 @@ pub data App { season: Season, stage: Stage = :welcome, seed: Int, last_press: P
 pub fn App.new(seed: Int) -> App { App { season: Season.new(seed), seed } }
 
 pub fn App.steer(edit self, press: Press) {
+  spec waiting = (old @season).today.scout.turns
+
+  // However the keys are timed, none is ignored, and no turn is lost, overtaken or doubled.
+  claim @season.today.scout.turns.last() == press.turn
+  claim @season.today.scout.turns == waiting or @season.today.scout.turns == waiting + [press.turn]
+
+  // Keys that are a tenth of a second apart each add their turn, whatever is waiting.
+  claim if old @last_press is some(last) and press.at - last.at >= 100ms {
+    @season.today.scout.turns == waiting + [press.turn]
+  }
+
+  // The same direction any sooner adds nothing while its turn is the last one waiting.
+  claim if old @last_press is some(last)
+      and last.turn == press.turn
+      and press.at - last.at < 100ms {
+    if waiting.last() == press.turn { @season.today.scout.turns == waiting }
+  }
+
+  claim @last_press == press
+
   is_repeat =
     @last_press is some(last) and last.turn == press.turn and press.at - last.at < repeat_limit
   @season.today.steer(press.turn, is_repeat)
