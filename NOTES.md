@@ -1,12 +1,5 @@
 # Notes
 
-## Open questions
-- **How does an unguarded branch set up an ambush?** The spec doesn't say. Here, guards on a branch
-  only make the giraffe flinch and try another. At an unguarded one it settles in to feed, and a
-  column that arrives then sends it bolting.
-- **How does the game end?** The spec has days, but no last one. Here, a season is five days, and it
-  ends early if the tree is stripped.
-
 ## Rules that must always hold
 1. No ant is ever lost or made up. Each is in a thorn, on a branch or on the giraffe.
 2. At a fork, ants go by the scent that's really there: never down an unscented way while a trail
@@ -19,6 +12,9 @@
 7. A route typed ahead, with its keys at least a tenth of a second apart, ends where it would if I
    waited at every fork.
 8. However long I hold a key, its stream of repeats never piles up turns.
+9. Guards on a branch make the giraffe flinch and try another. At an unguarded one it settles in to
+   feed, and a column that arrives in mid-meal makes it bolt.
+10. A season is five days. It ends early if the tree is stripped.
 
 ## Other rules that a player would notice
 - A day lasts 70 seconds. It ends early if the giraffe has eaten all that it can reach.
