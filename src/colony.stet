@@ -51,8 +51,22 @@ pub fn Colony.march(edit self, wood: Tree, trails: Trails, edit rng: random.Rng)
   // Wherever a trail leads on from an ant, that ant steps along one.
   claim every i in 0..@ants.size { heeds_scent((old @ants)[i].place, @ants[i].place, trails) }
 
+  // Each of those ants makes a draw of its own, in turn, and takes the way that wins it.
+  claim every i in 0..@ants.size {
+    takes_its_draw(
+      (old @ants)[i].place,
+      @ants[i].place,
+      trails,
+      after_draws((old @ants)[..i], trails, old rng),
+    )
+  }
+
+  claim rng == after_draws(old @ants, trails, old rng)
+
   var used_doors = List<Cell>()
-  for edit ant in @ants {
+  for at, edit ant in @ants {
+    invariant rng == after_draws((old @ants)[..at], trails, old rng)
+
     match ant.place {
       :in_thorn => if trails.leaving(ant.home) > 0 and not used_doors.has(ant.home) {
         used_doors.push(ant.home)
@@ -80,9 +94,27 @@ spec fn is_scented_step(from: Cell, to: Cell, way: grid.Direction, trails: Trail
     and to.row == from.row + way.downward
 }
 
+spec fn takes_its_draw(before: Place, after: Place, trails: Trails, rng: random.Rng) -> Bool {
+  :on_branch(from) = before else return true
+  every way: grid.Direction {
+    if trails.wins(from, way, trails.draw_at(from, rng)) {
+      after is :on_branch(to) and is_scented_step(from, to, way, trails)
+    }
+  }
+}
+
+// The generator, once each of these ants that has a trail to follow has drawn from it.
+spec fn after_draws(ants: [Ant], trails: Trails, rng: random.Rng) -> random.Rng {
+  last = ants.last() else return rng
+  before = after_draws(ants[..ants.size - 1], trails, rng)
+  if last.place is :on_branch(cell) { trails.after_draw_at(cell, before) } else { before }
+}
+
 // An ant follows a trail, waits where it ends, and goes home once there's no scent.
 fn next_place(cell: Cell, home: Cell, wood: Tree, trails: Trails, edit rng: random.Rng) -> Place {
   claim heeds_scent(:on_branch(cell), result, trails)
+  claim takes_its_draw(:on_branch(cell), result, trails, old rng)
+  claim rng == trails.after_draw_at(cell, old rng)
 
   if trails.follow(cell, edit rng) is some(way) { return :on_branch(cell.step(way)) }
   if trails.arriving(cell) > 0 { return :on_branch(cell) }

@@ -60,3 +60,30 @@ test "a trail back from a tip calls its guards off" {
   nest.march(6)
   expect nest.colony.count_at(fork) == 10
 }
+
+const full_tree = Tree.new(tree.max_boughs)
+const forks = full_tree.cells().filter(cell => full_tree.ways(cell).size > 2)
+
+test "a crowd splits by the scent at any fork, whichever ways the trails lead" {
+  junction = each(forks)
+  ways = full_tree.ways(junction)
+  first = each(0..3)
+  (oldest, older, newest) = (ways[first], ways[(first + 1) % 3], ways[(first + 2) % 3])
+
+  // These come to 160, 320 and 480.
+  var trails = Trails.new(), rng = random.new(1)
+  for way in [oldest, older] {
+    trails.lay(junction, way)
+    for _ in 0..160 { trails.fade() }
+  }
+
+  trails.lay(junction, newest)
+  var crowd = Colony {
+    ants: List.filled(3000, Ant { home: limb_thorn, place: :on_branch(junction) }),
+  }
+
+  crowd.march(full_tree, trails, edit rng)
+  for (way, share) in [(oldest, 500), (older, 1000), (newest, 1500)] {
+    expect (crowd.count_at(junction.step(way)) - share).abs() < 100
+  }
+}

@@ -18,6 +18,8 @@ pub fn Trails.strength(self, cell: Cell, way: Direction) -> Strength {
 
 // All the scent that leads away from a cell.
 pub fn Trails.leaving(self, cell: Cell) -> Int {
+  claim result == Direction.all.sum(way => @strength(cell, way))
+
   @strength(cell, :up) + @strength(cell, :down) + @strength(cell, :left) + @strength(cell, :right)
 }
 
@@ -50,6 +52,10 @@ pub fn Trails.follow(self, cell: Cell, edit rng: random.Rng) -> Direction? {
     every way: Direction { @strength(cell, way) == 0 }
   }
 
+  // It makes one draw over all the scent there, and takes the way that wins it.
+  claim if result is some(way) { @wins(cell, way, @draw_at(cell, old rng)) }
+  claim rng == @after_draw_at(cell, old rng)
+
   total = @leaving(cell)
   if total == 0 { return none }
   @way_for_draw(cell, rng.below(total))
@@ -58,10 +64,7 @@ pub fn Trails.follow(self, cell: Cell, edit rng: random.Rng) -> Direction? {
 fn Trails.way_for_draw(self, cell: Cell, draw: Int) -> Direction {
   require 0 <= draw < @leaving(cell)
 
-  // Each way wins a run of draws that's as long as its scent is strong.
-  claim every way: Direction {
-    (result == way) == (0 <= draw - @scent_before(cell, way) < @strength(cell, way))
-  }
+  claim every way: Direction { (result == way) == @wins(cell, way, draw) }
 
   up = @strength(cell, :up)
   down = @strength(cell, :down)
@@ -70,6 +73,25 @@ fn Trails.way_for_draw(self, cell: Cell, draw: Int) -> Direction {
   if draw < up + down { return :down }
   if draw < up + down + left { return :left }
   :right
+}
+
+// Each way wins a run of draws that's as long as its scent is strong.
+pub spec fn Trails.wins(self, cell: Cell, way: Direction, draw: Int) -> Bool {
+  0 <= draw - @scent_before(cell, way) < @strength(cell, way)
+}
+
+// What an ant at a cell draws, if the generator is in this state.
+pub spec fn Trails.draw_at(self, cell: Cell, rng: random.Rng) -> Int {
+  if @leaving(cell) == 0 { return 0 }
+  var dice = rng
+  dice.below(@leaving(cell))
+}
+
+// The state that its draw leaves the generator in.
+pub spec fn Trails.after_draw_at(self, cell: Cell, rng: random.Rng) -> random.Rng {
+  var dice = rng
+  if @leaving(cell) > 0 { _ = dice.below(@leaving(cell)) }
+  dice
 }
 
 spec fn Trails.scent_before(self, cell: Cell, way: Direction) -> Int {
