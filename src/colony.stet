@@ -48,6 +48,9 @@ pub fn Colony.count_inside(self, thorn: Cell) -> Int {
 pub fn Colony.march(edit self, wood: Tree, trails: Trails, edit rng: random.Rng) {
   claim @ants.size == old @ants.size
 
+  // No ant jumps.
+  claim every i in 0..@ants.size { walks((old @ants)[i], @ants[i]) }
+
   // Wherever a trail leads on from an ant, that ant steps along one.
   claim every i in 0..@ants.size { heeds_scent((old @ants)[i].place, @ants[i].place, trails) }
 
@@ -75,6 +78,16 @@ pub fn Colony.march(edit self, wood: Tree, trails: Trails, edit rng: random.Rng)
       :on_branch(cell) => ant.place = next_place(cell, ant.home, wood, trails, edit rng)
       :on_giraffe => {}
     }
+  }
+}
+
+// An ant moves by one cell at most, and only goes into or out of its own thorn, at the door.
+pub spec fn walks(before: Ant, after: Ant) -> Bool {
+  after.home == before.home and match (before.place, after.place) {
+    (:on_branch(from), :on_branch(to)) =>
+      (to.column - from.column).abs() + (to.row - from.row).abs() <= 1
+    (:in_thorn, :on_branch(door)) | (:on_branch(door), :in_thorn) => door == before.home
+    else => after.place == before.place
   }
 }
 
@@ -112,6 +125,7 @@ spec fn after_draws(ants: [Ant], trails: Trails, rng: random.Rng) -> random.Rng 
 
 // An ant follows a trail, waits where it ends, and goes home once there's no scent.
 fn next_place(cell: Cell, home: Cell, wood: Tree, trails: Trails, edit rng: random.Rng) -> Place {
+  claim walks(Ant { home, place: :on_branch(cell) }, Ant { home, place: result })
   claim heeds_scent(:on_branch(cell), result, trails)
   claim takes_its_draw(:on_branch(cell), result, trails, old rng)
   claim rng == trails.after_draw_at(cell, old rng)

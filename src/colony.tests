@@ -87,3 +87,19 @@ test "a crowd splits by the scent at any fork, whichever ways the trails lead" {
     expect (crowd.count_at(junction.step(way)) - share).abs() < 100
   }
 }
+
+test "with no scent, an ant walks every step of the way to its own thorn" {
+  home = each(full_tree.thorns)
+  for start in full_tree.tips + [tree.foot] {
+    var stray = Colony { ants: [Ant { home, place: :on_branch(start) }] }
+    var rng = random.new(1), cell = start
+    while full_tree.way_toward(cell, home) is some(way) {
+      cell = cell.step(way)
+      stray.march(full_tree, Trails.new(), edit rng)
+      expect stray.count_at(cell) == 1
+    }
+
+    stray.march(full_tree, Trails.new(), edit rng)
+    expect stray.count_inside(home) == 1
+  }
+}

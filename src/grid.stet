@@ -20,6 +20,8 @@ pub table opposite(way: Direction) -> Direction {
   :right => :left
 }
 
+pub fn Cell.is_in_scene(self) -> Bool { 0 <= @column < columns and 0 <= @row < rows }
+
 pub fn Cell.step(self, way: Direction) -> Cell {
   Cell { column: @column + way.across, row: @row + way.downward }
 }

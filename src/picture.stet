@@ -31,7 +31,7 @@ pub fn Picture.new() -> Picture {
 }
 
 fn index_of(cell: Cell) -> Int? {
-  if not (0 <= cell.column < grid.columns and 0 <= cell.row < grid.rows) { return none }
+  if not cell.is_in_scene() { return none }
   cell.row * grid.columns + cell.column
 }
 

@@ -37,6 +37,22 @@ pub type Tree {
   pub readonly tips: List<Cell>,
   pub readonly thorns: List<Cell>,
 }
+  claim is_rooted(@inward, foot)
+  claim @inward.has(foot)
+  claim every thorn in @thorns { @inward.has(thorn) }
+
+// Each cell is in the scene, and its way inward leads onto more wood, or else to `loose_end`. Only
+// the foot has no way inward.
+spec fn is_rooted(inward: Map<Cell, Direction?>, loose_end: Cell) -> Bool {
+  every cell, way in inward {
+    cell.is_in_scene()
+      and if way is some(step) {
+        inward.has(cell.step(step)) or cell.step(step) == loose_end
+      } else {
+        cell == foot
+      }
+  }
+}
 
 table openings(mark: Char) -> List<Direction> {
   '─'       => [:left, :right]
@@ -54,8 +70,12 @@ table openings(mark: Char) -> List<Direction> {
   else      => []
 }
 
+// The build checks the drawing against this.
+type Traced = Map<Cell, Direction?>
+  where every cell, way in it { cell.is_in_scene() and (way is not none or cell == foot) }
+
 const marks = read_marks()
-const full_grown = trace_from_foot()
+const full_grown: Traced = trace_from_foot()
 
 fn read_marks() -> Map<Cell, Char> {
   var found = Map<Cell, Char>()
@@ -95,9 +115,14 @@ pub fn Tree.new(boughs: BoughCount) -> Tree {
   branches = 2 * boughs
   tips = marks.keys().filter(cell => marks[cell] is 'a'..='z').sorted_by(cell => Int(marks[cell]))
   var inward = Map<Cell, Direction?>()
-  for tip in tips[..branches] {
+  for done, tip in tips[..branches] {
+    invariant is_rooted(inward, foot)
+    invariant done == 0 or inward.has(foot)
+
     var cell = tip
     loop {
+      invariant is_rooted(inward, cell)
+
       inward[cell] = full_grown[cell]
       cell = cell.step(full_grown[cell] else break)
     }
@@ -123,6 +148,9 @@ pub fn Tree.ways(self, cell: Cell) -> List<Direction> {
 
 // The first step from one cell of the tree to another, or none if they're the same cell.
 pub fn Tree.way_toward(self, from: Cell, goal: Cell) -> Direction? {
+  claim (result is none) == (from == goal)
+  claim if result is some(way) { @has_way(from, way) }
+
   if from == goal { return none }
   var cell = goal
   while @inward[cell] is some(way) {
