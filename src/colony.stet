@@ -19,10 +19,20 @@ pub type Colony { pub readonly ants: List<Ant> }
 
 pub fn Colony.new(thorns: [Cell]) -> Colony {
   claim result.ants.size == thorns.size * ants_per_thorn
+  claim every ant in result.ants { ant.place is :in_thorn and thorns.has(ant.home) }
 
   var ants = List<Ant>()
   for home in thorns { ants.grow_by(ants_per_thorn, Ant { home, place: :in_thorn }) }
   Colony { ants }
+}
+
+// Each ant's home is one of this tree's thorns, and those on a branch are on its wood.
+pub spec fn Colony.lives_in(self, wood: Tree) -> Bool {
+  every ant in @ants { wood.thorns.has(ant.home) and is_on(ant.place, wood) }
+}
+
+spec fn is_on(place: Place, wood: Tree) -> Bool {
+  if place is :on_branch(cell) { wood.has(cell) }
 }
 
 pub fn Colony.census(self) -> Census {
@@ -48,8 +58,9 @@ pub fn Colony.count_inside(self, thorn: Cell) -> Int {
 pub fn Colony.march(edit self, wood: Tree, trails: Trails, edit rng: random.Rng) {
   claim @ants.size == old @ants.size
 
-  // No ant jumps.
+  // No ant jumps, or walks off the wood.
   claim every i in 0..@ants.size { walks((old @ants)[i], @ants[i]) }
+  claim if (old self).lives_in(wood) and trails.are_on(wood) { @lives_in(wood) }
 
   // Wherever a trail leads on from an ant, that ant steps along one.
   claim every i in 0..@ants.size { heeds_scent((old @ants)[i].place, @ants[i].place, trails) }
@@ -126,6 +137,7 @@ spec fn after_draws(ants: [Ant], trails: Trails, rng: random.Rng) -> random.Rng 
 // An ant follows a trail, waits where it ends, and goes home once there's no scent.
 fn next_place(cell: Cell, home: Cell, wood: Tree, trails: Trails, edit rng: random.Rng) -> Place {
   claim walks(Ant { home, place: :on_branch(cell) }, Ant { home, place: result })
+  claim if wood.has(cell) and trails.are_on(wood) { is_on(result, wood) }
   claim heeds_scent(:on_branch(cell), result, trails)
   claim takes_its_draw(:on_branch(cell), result, trails, old rng)
   claim rng == trails.after_draw_at(cell, old rng)
@@ -143,7 +155,8 @@ pub fn Colony.climb_aboard(edit self, cell: Cell, most: Size) -> Size {
   // Only an ant that's at the cell gets on.
   claim every i in 0..@ants.size {
     @ants[i] == (old @ants)[i]
-      or ((old @ants)[i].place == :on_branch(cell) and @ants[i].place is :on_giraffe)
+      or ((old @ants)[i].place == :on_branch(cell)
+        and @ants[i] == Ant { ..(old @ants)[i], place: :on_giraffe })
   }
 
   var climbed: Size = 0
@@ -160,6 +173,15 @@ pub fn Colony.climb_aboard(edit self, cell: Cell, most: Size) -> Size {
 // Every ant on the giraffe lands at this cell.
 pub fn Colony.shake_off(edit self, landing: Cell) {
   claim @ants.size == old @ants.size
+  claim every i in 0..@ants.size {
+    before = (old @ants)[i]
+    @ants[i]
+      == if before.place is :on_giraffe {
+        Ant { ..before, place: :on_branch(landing) }
+      } else {
+        before
+      }
+  }
 
   for edit ant in @ants {
     if ant.place is :on_giraffe { ant.place = :on_branch(landing) }

@@ -25,6 +25,9 @@ pub type Day {
 }
   // No ant is ever lost or made up.
   claim @colony.ants.size == @tree.thorns.size * colony.ants_per_thorn
+  // The ants, the scout and the trails are all on this tree.
+  claim @colony.lives_in(@tree)
+  claim @scout.is_on(@tree) and @trails.are_on(@tree)
 
 pub fn Day.new(visitor: Visitor, boughs: tree.BoughCount, leaves: Int, seed: Int) -> Day {
   claim result.crown.at_dawn == leaves and result.crown.eaten == 0

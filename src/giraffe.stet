@@ -2,7 +2,7 @@
 // and try another. Otherwise its tongue is in among the thorns for a whole meal, and enough stings
 // in that time send it bolting.
 import ./appetite { Appetite }
-import ./colony { Colony }
+import ./colony { Ant, Colony }
 import ./crown { Crown }
 import ./grid { Cell }
 import ./tree
@@ -73,6 +73,10 @@ pub fn Giraffe.forecast(self, foliage: Crown) -> Cell? {
 pub fn Giraffe.tick(edit self, now: Int, edit foliage: Crown, edit ants: Colony) {
   claim ants.ants.size == old ants.ants.size and foliage.at_dawn == old foliage.at_dawn
 
+  // An ant only gets on from the tip that's being bitten, and only gets off at the foot of the
+  // trunk.
+  claim every i in 0..ants.ants.size { (old self).may_move((old ants.ants)[i], ants.ants[i]) }
+
   // A leaf only goes while it's feeding, and then just one at a time.
   claim foliage.eaten == old foliage.eaten
     or (old @activity is :feeding(_, _) and foliage.eaten == old foliage.eaten + 1)
@@ -102,6 +106,15 @@ pub fn Giraffe.tick(edit self, now: Int, edit foliage: Crown, edit ants: Colony)
     }
     :reeling(is_routed, ticks_left) => @activity = :reeling(is_routed, ticks_left - 1)
     :finished => {}
+  }
+}
+
+pub spec fn Giraffe.may_move(self, before: Ant, after: Ant) -> Bool {
+  after.home == before.home and match (before.place, after.place) {
+    (:on_branch(cell), :on_giraffe) =>
+      @activity is :sniffing(tip, 0) | :feeding(tip, _) and cell == tip
+    (:on_giraffe, :on_branch(cell)) => cell == tree.foot
+    else => after.place == before.place
   }
 }
 

@@ -1,6 +1,7 @@
 // Alarm scent. A trail points the way that the scout ran, and fades until it's gone.
 import random
 import ./grid { Cell, Direction, opposite }
+import ./tree { Tree }
 
 // A trail loses one of these each tick, so it lasts 24 seconds.
 pub const fresh = 480
@@ -14,6 +15,10 @@ pub fn Trails.new() -> Trails { Trails {} }
 
 pub fn Trails.strength(self, cell: Cell, way: Direction) -> Strength {
   @steps.get((cell, way)) else 0
+}
+
+pub spec fn Trails.are_on(self, wood: Tree) -> Bool {
+  every (cell, way), _ in @steps { wood.has_way(cell, way) }
 }
 
 // All the scent that leads away from a cell.

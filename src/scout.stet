@@ -17,6 +17,10 @@ pub fn Scout.new() -> Scout { Scout {} }
 
 pub fn Scout.is_resting(self) -> Bool { @heading is none and @turns.is_empty() }
 
+pub spec fn Scout.is_on(self, wood: Tree) -> Bool {
+  wood.has(@cell) and if @heading is some(way) { wood.has_way(@cell, way) }
+}
+
 // Each press adds a turn. A key that's held down repeats, and shouldn't pile up turns.
 pub fn Scout.steer(edit self, turn: Direction, is_repeat: Bool = false) {
   if not is_repeat or @turns.last() != some(turn) { @turns.push(turn) }
@@ -26,6 +30,10 @@ pub fn Scout.toggle_scent(edit self) { @is_laying = not @is_laying }
 
 // Moves one cell, if it has anywhere to go.
 pub fn Scout.run(edit self, wood: Tree, edit trails: Trails) {
+  claim if (old self).is_on(wood) and (old trails).are_on(wood) {
+    @is_on(wood) and trails.are_on(wood)
+  }
+
   while @heading is none and not @turns.is_empty() {
     @heading = way_for_turn(wood, @cell, @turns.remove(0))
   }
@@ -41,12 +49,16 @@ pub fn Scout.run(edit self, wood: Tree, edit trails: Trails) {
 
 // How the wood carries on after a step, or none at a fork or a dead end.
 fn way_onward(wood: Tree, cell: Cell, last_step: Direction) -> Direction? {
+  claim if result is some(way) { wood.has_way(cell, way) }
+
   [only] = wood.ways(cell).filter(way => way != opposite(last_step)) else return none
   only
 }
 
 // Left and right also take a way that starts up or down, if it then leads to that side.
 fn way_for_turn(wood: Tree, cell: Cell, turn: Direction) -> Direction? {
+  claim if result is some(way) { wood.has_way(cell, way) }
+
   if wood.has_way(cell, turn) { return turn }
   ways = wood.ways(cell)
   way = try ways.max_by(each => columns_gained(wood, cell, each, turn))
