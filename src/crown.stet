@@ -24,6 +24,7 @@ pub fn Crown.new(tips: [Cell], leaves: Int, edit rng: random.Rng) -> Crown {
   require 0 <= leaves <= tips.size * max_leaves
 
   claim result.at_dawn == leaves and result.eaten == 0
+  claim result.branches.map(branch => branch.tip) == tips
 
   var branches = List<Branch>(), unplaced = leaves
   for done, tip in tips {
@@ -47,9 +48,21 @@ pub fn Crown.leaves(self) -> Int {
   @branches.sum(branch => branch.leaves)
 }
 
+// No branch has gained a leaf, and only the one with this tip has lost any.
+pub spec fn Crown.is_eaten_only_at(self, tip: Cell, before: Crown) -> Bool {
+  @branches.size == before.branches.size and every i, branch in @branches {
+    was = before.branches[i]
+    branch == was or (branch.tip == tip and was.tip == tip and branch.leaves < was.leaves)
+  }
+}
+
 // Takes one leaf from the branch with this tip. Returns false if there's none to take.
 pub fn Crown.eat_leaf(edit self, tip: Cell) -> Bool {
   claim @at_dawn == old @at_dawn and @eaten == old @eaten + if result { 1 } else { 0 }
+
+  // The leaf comes from that branch and no other, and is never refused if it's there.
+  claim result == any branch in old @branches { branch.tip == tip and branch.leaves > 0 }
+  claim @is_eaten_only_at(tip, old self)
 
   index = @branches.find_where(branch => branch.tip == tip and branch.leaves > 0) else return false
   @branches[index].leaves -= 1

@@ -55,9 +55,10 @@ pub fn Day.steer(edit self, turn: Direction, is_repeat: Bool = false) {
 pub fn Day.toggle_scent(edit self) { @scout.toggle_scent() }
 
 pub fn Day.tick(edit self) {
-  // No leaf goes unless the giraffe is feeding.
+  // No leaf goes unless the giraffe is feeding, and then only from the branch at its mouth.
   claim @crown.at_dawn == old @crown.at_dawn
   claim old @giraffe.activity is :feeding(_, _) or @crown.eaten == old @crown.eaten
+  claim @crown.is_eaten_only_at(old @giraffe.mouth, old @crown)
 
   @ticks += 1
   @trails.fade()

@@ -46,6 +46,8 @@ pub type Giraffe {
   pub readonly body_column: Int,
   pub readonly ambushes: Int = 0,
 }
+  // It only sniffs or eats what's at its mouth.
+  claim if @activity is :sniffing(tip, _) | :feeding(tip, _) { @mouth == tip }
 
 pub fn Giraffe.new(visitor: Visitor, comes_from_left: Bool) -> Giraffe {
   column = if comes_from_left { -offstage } else { grid.columns + offstage }
@@ -80,6 +82,9 @@ pub fn Giraffe.tick(edit self, now: Int, edit foliage: Crown, edit ants: Colony)
   // A leaf only goes while it's feeding, and then just one at a time.
   claim foliage.eaten == old foliage.eaten
     or (old @activity is :feeding(_, _) and foliage.eaten == old foliage.eaten + 1)
+
+  // That leaf comes from the branch at its mouth.
+  claim foliage.is_eaten_only_at(old @mouth, old foliage)
 
   // It sets off only for the branch that its appetite picks, and bites no other.
   claim if @target() is some(tip) and old @target() != some(tip) {
@@ -129,6 +134,8 @@ fn Giraffe.move_on(edit self, foliage: Crown, edit ants: Colony) {
 
 // It bites gingerly, so no more guards get onto it than it takes to turn it away.
 fn Giraffe.bite(edit self, tip: Cell, edit ants: Colony) {
+  proved require @mouth == tip
+
   stings = ants.climb_aboard(tip, @visitor.to_flinch)
   @appetite.remember(tip, stings)
   @activity = if stings == @visitor.to_flinch {
@@ -140,6 +147,8 @@ fn Giraffe.bite(edit self, tip: Cell, edit ants: Colony) {
 
 // Each ant stings once, as it climbs on, and stays on until the meal is over.
 fn Giraffe.feed(edit self, tip: Cell, ticks_left: Int, edit foliage: Crown, edit ants: Colony) {
+  proved require @mouth == tip
+
   @appetite.remember(tip, ants.climb_aboard(tip, ants.ants.size))
   @activity = :feeding(tip, ticks_left)
   stings = ants.census().on_giraffe
@@ -159,6 +168,8 @@ fn Giraffe.nearest_exit(self) -> Cell {
 // The head leads, held high until it's close, and the body follows once the neck is at full
 // stretch.
 fn Giraffe.stride_toward(edit self, goal: Cell) {
+  proved require @activity is :away(_) | :approaching(_)
+
   distance = goal.column - @mouth.column
   row = max(@visitor.top_row, goal.row - distance.abs())
   @mouth = @mouth.shifted(distance.sign(), (row - @mouth.row).sign())
