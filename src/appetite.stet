@@ -16,11 +16,17 @@ pub fn Appetite.new(top_row: Int) -> Appetite { Appetite { top_row } }
 pub fn Appetite.stings_at(self, tip: Cell) -> Size { @stings.get(tip) else 0 }
 
 pub fn Appetite.remember(edit self, tip: Cell, stings: Size) {
+  claim every cell: Cell {
+    @stings_at(cell) == (old self).stings_at(cell) + if cell == tip { stings } else { 0 }
+  }
+
   @stings[tip] = @stings_at(tip) + stings
 }
 
 // Forgets one sting at each branch.
 pub fn Appetite.forget(edit self) {
+  claim every tip: Cell { @stings_at(tip) == max((old self).stings_at(tip) - 1, 0) }
+
   @stings.retain((_, count) => count > 1)
   for _, edit count in @stings { count -= 1 }
 }
@@ -31,8 +37,13 @@ fn Appetite.temptation(self, branch: Branch) -> Int {
   branch.leaves - leaves_per_sting * @stings_at(branch.tip)
 }
 
-spec fn Appetite.is_food(self, branch: Branch) -> Bool {
+pub spec fn Appetite.is_food(self, branch: Branch) -> Bool {
   branch.leaves > 0 and branch.tip.row >= @top_row
+}
+
+// How tempting a branch should be. It's apart from `temptation` so that a slip there is caught.
+pub spec fn Appetite.appeal(self, branch: Branch) -> Int {
+  branch.leaves - 3 * @stings_at(branch.tip)
 }
 
 // The most tempting branch, or none if there's no leaf within reach. Hunger beats any memory.
@@ -41,9 +52,7 @@ pub fn Appetite.pick(self, branches: [Branch]) -> Branch? {
   claim if result is some(picked) { branches.has(picked) and @is_food(picked) }
   claim if result is some(picked) {
     every other in branches {
-      if @is_food(other) {
-        other.leaves - 3 * @stings_at(other.tip) <= picked.leaves - 3 * @stings_at(picked.tip)
-      }
+      if @is_food(other) { @appeal(other) <= @appeal(picked) }
     }
   }
 

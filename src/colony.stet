@@ -45,6 +45,9 @@ pub fn Colony.census(self) -> Census {
   }
 }
 
+// How many ants are on the giraffe.
+pub spec fn Colony.riders(self) -> Int { @ants.count(ant => ant.place is :on_giraffe) }
+
 pub fn Colony.count_at(self, cell: Cell) -> Int {
   @ants.count(ant => ant.place == :on_branch(cell))
 }
@@ -152,6 +155,8 @@ fn next_place(cell: Cell, home: Cell, wood: Tree, trails: Trails, edit rng: rand
 pub fn Colony.climb_aboard(edit self, cell: Cell, most: Size) -> Size {
   claim @ants.size == old @ants.size
 
+  claim result == min((old self).count_at(cell), most) and @riders() == (old self).riders() + result
+
   // Only an ant that's at the cell gets on.
   claim every i in 0..@ants.size {
     @ants[i] == (old @ants)[i]
@@ -173,6 +178,7 @@ pub fn Colony.climb_aboard(edit self, cell: Cell, most: Size) -> Size {
 // Every ant on the giraffe lands at this cell.
 pub fn Colony.shake_off(edit self, landing: Cell) {
   claim @ants.size == old @ants.size
+  claim @riders() == 0
   claim every i in 0..@ants.size {
     before = (old @ants)[i]
     @ants[i]

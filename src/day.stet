@@ -28,6 +28,11 @@ pub type Day {
   // The ants, the scout and the trails are all on this tree.
   claim @colony.lives_in(@tree)
   claim @scout.is_on(@tree) and @trails.are_on(@tree)
+  // From setting off until its bite, the giraffe's branch has leaves and is within its reach.
+  claim if @giraffe.activity is :approaching(tip) | :sniffing(tip, _) {
+    tip.row >= @giraffe.visitor.top_row
+      and any branch in @crown.branches { branch.tip == tip and branch.leaves > 0 }
+  }
 
 pub fn Day.new(visitor: Visitor, boughs: tree.BoughCount, leaves: Int, seed: Int) -> Day {
   claim result.crown.at_dawn == leaves and result.crown.eaten == 0

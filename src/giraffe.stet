@@ -48,6 +48,7 @@ pub type Giraffe {
 }
   // It only sniffs or eats what's at its mouth.
   claim if @activity is :sniffing(tip, _) | :feeding(tip, _) { @mouth == tip }
+  claim @appetite.top_row == @visitor.top_row
 
 pub fn Giraffe.new(visitor: Visitor, comes_from_left: Bool) -> Giraffe {
   column = if comes_from_left { -offstage } else { grid.columns + offstage }
@@ -69,6 +70,16 @@ pub fn Giraffe.target(self) -> Cell? {
 
 // The tip of the branch that tempts it most, apart from its target.
 pub fn Giraffe.forecast(self, foliage: Crown) -> Cell? {
+  spec others =
+    foliage.branches.filter(branch => some(branch.tip) != @target() and @appetite.is_food(branch))
+  claim (result is none) == others.is_empty()
+  claim if result is some(tip) {
+    any next in others {
+      next.tip == tip
+        and every other in others { @appetite.appeal(other) <= @appetite.appeal(next) }
+    }
+  }
+
   @appetite.pick(foliage.branches.filter(branch => some(branch.tip) != @target()))?.tip
 }
 
@@ -89,6 +100,19 @@ pub fn Giraffe.tick(edit self, now: Int, edit foliage: Crown, edit ants: Colony)
   // It sets off only for the branch that its appetite picks, and bites no other.
   claim if @target() is some(tip) and old @target() != some(tip) {
     @appetite.pick(foliage.branches) is some(picked) and picked.tip == tip
+  }
+
+  // It gives up for the day only when there's no leaf left within reach.
+  claim if @activity is :finished and old @activity is not :finished {
+    every branch in foliage.branches { not @appetite.is_food(branch) }
+  }
+
+  // It remembers a sting at its mouth for each ant that gets on, and forgets one at each branch
+  // every five seconds.
+  claim every tip: Cell {
+    forgotten = if now % 100 == 0 { 1 } else { 0 }
+    stings = if tip == old @mouth { max(ants.riders() - (old ants).riders(), 0) } else { 0 }
+    @appetite.stings_at(tip) == max((old @appetite).stings_at(tip) - forgotten, 0) + stings
   }
 
   if now % time_to_forget == 0 { @appetite.forget() }

@@ -1,16 +1,19 @@
 import random
+import ./scent { Trails }
 
 const left_tip = Cell { column: 9, row: 10 }
 const right_tip = Cell { column: 19, row: 10 }
 
-// A giraffe at a tree of one bough.
+const door = left_tip.step(:down)
+
+// A giraffe at a tree of one bough, with twenty ants hidden just below the left tip.
 type Visit { giraffe: Giraffe, crown: Crown, colony: Colony, ticks: Int = 0 }
 
 fn Visit.new(visitor: Visitor, left_leaves: Int = 16, right_leaves: Int = 16) -> Visit {
   var rng = random.new(1), foliage = Crown.new([left_tip, right_tip], 32, edit rng)
   for _ in left_leaves..16 { expect foliage.eat_leaf(left_tip) }
   for _ in right_leaves..16 { expect foliage.eat_leaf(right_tip) }
-  Visit { giraffe: Giraffe.new(visitor, true), crown: foliage, colony: Colony.new([]) }
+  Visit { giraffe: Giraffe.new(visitor, true), crown: foliage, colony: Colony.new([door, door]) }
 }
 
 fn Visit.tick(edit self) {
@@ -29,6 +32,14 @@ fn Visit.wait_until(edit self, is_done: fn(Activity) -> Bool) -> Int {
   @ticks - start
 }
 
+// Puts more ants on the left tip, in no time.
+fn Visit.send(edit self, count: Int) {
+  var trails = Trails.new(), rng = random.new(1)
+  trails.lay(door, :up)
+  wanted = @colony.count_at(left_tip) + count
+  while @colony.count_at(left_tip) < wanted { @colony.march(tree.Tree.new(1), trails, edit rng) }
+}
+
 fn Visit.leaves(self) -> List<Int> { @crown.branches.map(branch => Int(branch.leaves)) }
 
 test "a meal ends when its branch is bare, and the next branch is left alone" {
@@ -45,4 +56,40 @@ test "each day's giraffe takes more leaves in a meal" {
   _ = visit.wait_until(activity => activity is :feeding(_, _))
   _ = visit.wait_until(activity => activity is not :feeding(_, _))
   expect visit.leaves() == [16 - [6, 8, 10, 12, 15][Int(visit.giraffe.visitor)], 16]
+}
+
+test "it remembers the stings of a meal, and goes by them" {
+  // Without the stings, the ten leaves that its meal leaves would beat the five.
+  var visit = Visit.new(:calf, right_leaves: 5)
+  _ = visit.wait_until(activity => activity is :feeding(_, 1))
+  visit.send(2)
+  visit.tick()
+  expect visit.giraffe.appetite.stings_at(left_tip) == 2 and visit.leaves() == [10, 5]
+  expect visit.giraffe.appetite.stings_at(right_tip) == 0
+  visit.tick()
+  expect visit.giraffe.target() == right_tip
+}
+
+test "it forgets one sting at each branch every five seconds" {
+  var visit = Visit.new(:calf)
+  visit.giraffe.appetite.remember(left_tip, 3)
+  visit.giraffe.appetite.remember(right_tip, 1)
+  for (ticks, stings) in [
+    (99, [3, 1]),
+    (100, [2, 0]),
+    (199, [2, 0]),
+    (200, [1, 0]),
+    (300, [0, 0]),
+  ] {
+    while visit.ticks < ticks { visit.tick() }
+    expect [left_tip, right_tip].map(tip => Int(visit.giraffe.appetite.stings_at(tip))) == stings
+  }
+}
+
+test "the forecast is the other branch, as long as it has a leaf" {
+  leaves = each(0..=16)
+  var visit = Visit.new(:calf, right_leaves: leaves)
+  expect visit.giraffe.forecast(visit.crown) == left_tip
+  _ = visit.wait_until(activity => activity is :approaching(_))
+  expect visit.giraffe.forecast(visit.crown) == if leaves > 0 { some(right_tip) } else { none }
 }
