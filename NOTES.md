@@ -1,5 +1,11 @@
 # Notes
 
+## Open question
+Should a giraffe that has just flinched always try a different branch? Rule 9 says that it tries
+another, and rule 3 that it goes for the most tempting. They disagree when the guarded branch is so
+much leafier that it still comes first after the stings, which does happen in play. Today rule 3 wins,
+so it bites the same branch again, and any guards that are left sting it again.
+
 ## Rules that must always hold
 1. No ant is ever lost or made up. Each is in a thorn, on a branch or on the giraffe.
 2. At a fork, ants go by the scent that's really there: never down an unscented way while a trail

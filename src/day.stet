@@ -28,6 +28,8 @@ pub type Day {
   // The ants, the scout and the trails are all on this tree.
   claim @colony.lives_in(@tree)
   claim @scout.is_on(@tree) and @trails.are_on(@tree)
+  // No ant is left on a giraffe that has moved on, so each meal starts with no stings.
+  claim @giraffe.activity is :feeding(_, _) | :reeling(_, _) or @colony.riders() == 0
   // From setting off until its bite, the giraffe's branch has leaves and is within its reach.
   claim if @giraffe.activity is :approaching(tip) | :sniffing(tip, _) {
     tip.row >= @giraffe.visitor.top_row

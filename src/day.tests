@@ -50,6 +50,20 @@ test "ants held at the fork until it bites send it bolting" {
   expect today.giraffe.ambushes == 1 and today.crown.eaten <= 1
 }
 
+test "after an ambush it stays away for 13 seconds, and then has to walk back" {
+  var today = small_day()
+  today.toggle_scent()
+  today.run([:up])
+  today.wait_until(activity => activity is :sniffing(_, _))
+  today.run([:left])
+  today.wait_until(activity => activity is :away(_))
+  left_at = today.ticks
+  while tick_length * (today.ticks - left_at) < 13s { today.tick() }
+  expect today.giraffe.activity is :away(_) and not today.giraffe.mouth.is_in_scene()
+  today.tick()
+  expect today.giraffe.activity is :approaching(_) and not today.giraffe.mouth.is_in_scene()
+}
+
 test "the day ends early once nothing is left within reach" {
   var today = Day.new(:calf, 1, 4, 1)
   while not today.is_over() { today.tick() }

@@ -115,6 +115,46 @@ pub fn Giraffe.tick(edit self, now: Int, edit foliage: Crown, edit ants: Colony)
     @appetite.stings_at(tip) == max((old @appetite).stings_at(tip) - forgotten, 0) + stings
   }
 
+  // At its bite, it flinches if the branch has enough guards, and otherwise settles in to feed.
+  claim if old @activity is :sniffing(tip, 0) {
+    if (old ants).count_at(tip) >= @visitor.to_flinch {
+      @activity is :reeling(false, _)
+    } else {
+      @activity == :feeding(tip, 60)
+    }
+  }
+
+  // In mid-meal, every ant at the tip gets on, and it bolts just when they come to enough.
+  claim if old @activity is :feeding(tip, ticks_left) and ticks_left != 0 {
+    ants.riders() == (old ants).riders() + (old ants).count_at(tip)
+      and (@activity is :reeling(true, _)) == (ants.riders() >= @visitor.to_bolt)
+  }
+
+  // Nothing else makes it bolt, and each bolt counts as one ambush.
+  claim if @activity is :reeling(true, _) and old @activity is not :reeling(true, _) {
+    old @activity is :feeding(_, _)
+      and ants.riders() >= @visitor.to_bolt
+      and @ambushes == old @ambushes + 1
+  } else {
+    @ambushes == old @ambushes
+  }
+
+  // With as many ants on it as would guard a branch, it's too sore to chew.
+  claim if ants.riders() >= @visitor.to_flinch { foliage.eaten == old foliage.eaten }
+
+  // After an ambush it counts off 13 seconds away, and then sets off again.
+  claim if old @activity is :reeling(true, ticks_left) {
+    @activity == if ticks_left == 0 { Activity.away(260) } else { :reeling(true, ticks_left - 1) }
+  }
+
+  claim if old @activity is :away(ticks_left) {
+    if ticks_left == 0 {
+      @activity is :approaching(_) | :finished
+    } else {
+      @activity == :away(ticks_left - 1)
+    }
+  }
+
   if now % time_to_forget == 0 { @appetite.forget() }
   match @activity {
     :away(0) | :reeling(false, 0) | :feeding(_, 0) => @move_on(foliage, edit ants)

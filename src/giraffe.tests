@@ -93,3 +93,67 @@ test "the forecast is the other branch, as long as it has a leaf" {
   _ = visit.wait_until(activity => activity is :approaching(_))
   expect visit.giraffe.forecast(visit.crown) == if leaves > 0 { some(right_tip) } else { none }
 }
+
+// The numbers that the game was balanced with, apart from the table that they check.
+table guards_needed(visitor: Visitor) -> Int {
+  :calf     => 3
+  :yearling => 4
+  :cow      => 6
+  :bull     => 8
+  :old_bull => 11
+}
+
+table stings_to_bolt(visitor: Visitor) -> Int {
+  :calf         => 6
+  :yearling     => 8
+  :cow or :bull => 10
+  :old_bull     => 14
+}
+
+test "it takes exactly its number of guards to make each giraffe flinch and try another" {
+  (visitor, guards) = (each(Visitor.all), each(0..=20))
+  var visit = Visit.new(visitor)
+  visit.send(guards)
+  _ = visit.wait_until(activity => activity is :feeding(_, _) | :reeling(_, _))
+  expect visit.colony.census().on_giraffe == min(guards, guards_needed(visitor))
+  expect (visit.giraffe.activity is :feeding(_, _)) == (guards < guards_needed(visitor))
+  _ = visit.wait_until(activity => activity is :approaching(_))
+  expect (visit.crown.eaten == 0) == (guards >= guards_needed(visitor))
+  expect visit.giraffe.target() == right_tip and visit.giraffe.ambushes == 0
+}
+
+test "stings in mid-meal are chewed through, stop the chewing or make it bolt, by their number" {
+  (visitor, stings) = (each(Visitor.all), each(0..=20))
+  var visit = Visit.new(visitor), unstung = Visit.new(visitor)
+  _ = unstung.wait_until(activity => activity is :feeding(_, 0))
+  _ = visit.wait_until(activity => activity is :feeding(_, 30))
+  eaten_before = visit.crown.eaten
+  visit.send(stings)
+  _ = visit.wait_until(activity => activity is :approaching(_) | :away(_))
+
+  is_sore = stings >= guards_needed(visitor)
+  expect visit.crown.eaten == if is_sore { eaten_before } else { unstung.crown.eaten }
+  has_bolted = stings >= stings_to_bolt(visitor)
+  expect (visit.giraffe.activity is :away(_)) == has_bolted
+  expect visit.giraffe.ambushes == if has_bolted { 1 } else { 0 }
+  expect visit.colony.count_at(tree.foot) == stings
+}
+
+test "stings add up over a meal, along with those of too few guards" {
+  var visit = Visit.new(:calf)
+  visit.send(2)
+  _ = visit.wait_until(activity => activity is :feeding(_, _))
+  for stings in 3..=6 {
+    visit.send(1)
+    visit.tick()
+    expect (visit.giraffe.activity is :reeling(true, _)) == (stings == 6)
+  }
+}
+
+test "it goes back to a guarded branch that still tempts it most" {
+  var visit = Visit.new(:calf, right_leaves: 4)
+  visit.send(3)
+  _ = visit.wait_until(activity => activity is :reeling(false, _))
+  _ = visit.wait_until(activity => activity is :approaching(_))
+  expect visit.giraffe.target() == left_tip
+}
