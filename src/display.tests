@@ -1,0 +1,118 @@
+// What the screen says about a day, set beside the day itself while ants march, guard and ambush.
+import extra/term_ui as ui
+import ./app { App }
+import ./day { Day }
+import ./giraffe { Visitor }
+import ./grid { Cell, Direction }
+import ./tree
+import ./view
+
+// The screen's lines. The scene starts on the second.
+fn screen_for(today: Day) -> List<Text> {
+  var state = App.new(1), session = ui.Session.new((80, 24))
+  state.season.today = today
+  state.stage = :playing
+  frame = session.render((edit provider) => with ui.View = edit provider { view.show(edit state) })
+  frame.text().lines().map(line => line + " ".repeat(80 - line.char_count()))
+}
+
+fn text_at(screen: [Text], start: Cell, width: Int) -> Text {
+  var text = ""
+  for char in screen[start.row + 1].char_list()[start.column..].first_items(width) {
+    text.push_char(char)
+  }
+
+  text
+}
+
+fn Day.run(edit self, turns: [Direction]) {
+  for turn in turns { @steer(turn) }
+  while not @scout.is_resting() { @tick() }
+}
+
+// Plays a day on one bough, with an ambush at the first bite and guards on that branch afterward.
+// Keeps the day as it was each time that the number of ants on the giraffe changed, and every
+// second.
+fn moments_of(visitor: Visitor) -> List<Day> {
+  var today = Day.new(visitor, 1, 32, 1), moments = List<Day>(), is_sprung = false
+  today.toggle_scent()
+  today.run([:up])
+  while today.ticks < 900 and not today.is_over() {
+    riders = today.colony.census().on_giraffe
+    today.tick()
+    if not is_sprung and today.giraffe.activity is :sniffing(_, _) {
+      today.steer(:left)
+      is_sprung = true
+    }
+
+    if today.ticks % 20 == 0 or today.colony.census().on_giraffe != riders { moments.push(today) }
+  }
+
+  moments
+}
+
+test "the status line counts every ant where it is, and every leaf" {
+  var most_riders = 0
+  for today in moments_of(each(Visitor.calf, :old_bull)) {
+    var inside = 0, walking = 0, riding = 0
+    for ant in today.colony.ants {
+      match ant.place {
+        :in_thorn => inside += 1
+        :on_branch(_) => walking += 1
+        :on_giraffe => riding += 1
+      }
+    }
+
+    status = screen_for(today)[0]
+    expect status.contains("Ants: {inside} in thorns, {walking} on branches, {riding} on giraffe")
+    expect status.contains("Leaves {32 - today.crown.eaten}/32")
+    most_riders = max(most_riders, riding)
+  }
+
+  expect most_riders >= 6
+}
+
+test "each ant on a branch is drawn, and each thorn says how many are inside" {
+  for today in moments_of(:calf) {
+    screen = screen_for(today)
+    for cell in today.tree.cells() {
+      crowd = today.colony.ants.count(ant => ant.place == :on_branch(cell))
+      inside = today.colony.ants.count(ant => ant.place is :in_thorn and ant.home == cell)
+      glyph = text_at(screen, cell, 1)
+      if cell != today.scout.cell {
+        expect (glyph == "•") == (crowd == 1) and (glyph == "∷") == (crowd > 1)
+        expect (glyph == "●") == (crowd == 0 and inside > 0)
+      }
+
+      around = [-1, 0, 1].map(row => text_at(screen, cell.shifted(-2, row), 5)).join(" ")
+      if crowd > 2 { expect around.contains("{crowd}") }
+      if crowd <= 2 and inside > 0 { expect around.contains("{inside}") }
+    }
+  }
+}
+
+test "the marks are beside the branches that they're about" {
+  var has_seen_stings = false
+  for today in moments_of(:calf) {
+    screen = screen_for(today)
+    for tip in today.tree.tips {
+      mark = text_at(screen, tip.shifted(-2, 0), 1)
+      expect (mark == "!") == (today.giraffe.activity == :approaching(tip))
+      expect (mark == "?") == (today.giraffe.forecast(today.crown) == tip)
+
+      stings = today.giraffe.appetite.stings_at(tip)
+      label = text_at(screen, tip.shifted(1, 0), 3)
+      expect if stings > 0 { label.starts_with("×{stings}") } else { not label.contains("×") }
+      if stings > 0 { has_seen_stings = true }
+    }
+  }
+
+  expect has_seen_stings
+}
+
+test "the screen gives the numbers that today's giraffe goes by" {
+  visitor = each(Visitor.all)
+  screen = screen_for(Day.new(visitor, tree.max_boughs, 224, 1))
+  expect screen[23].contains("guard {visitor.to_flinch}, ambush {visitor.to_bolt} ants")
+  expect screen[0].contains("Leaves 224/224") and screen[0].contains("Ants: 70 in thorns")
+}
