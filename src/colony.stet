@@ -80,8 +80,26 @@ pub fn Colony.march(edit self, wood: Tree, trails: Trails, edit rng: random.Rng)
 
   claim rng == after_draws(old @ants, trails, old rng)
 
+  // An ant with no trail to follow waits where one ends, or else takes a step toward home.
+  claim every i in 0..@ants.size {
+    waits_or_goes_home((old @ants)[i], @ants[i].place, wood, trails)
+  }
+
+  // Of the ants in a thorn, just the first comes out, and only if a trail leads from the door.
+  claim every i, ant in old @ants {
+    if ant.place is :in_thorn {
+      (@ants[i].place is not :in_thorn)
+        == (trails.leaving(ant.home) > 0 and not (old @ants)[..i].has(ant))
+    }
+  }
+
   var used_doors = List<Cell>()
   for at, edit ant in @ants {
+    invariant every home: Cell {
+      used_doors.has(home)
+        == (trails.leaving(home) > 0 and (old @ants)[..at].has(Ant { home, place: :in_thorn }))
+    }
+
     invariant rng == after_draws((old @ants)[..at], trails, old rng)
 
     match ant.place {
@@ -130,6 +148,17 @@ spec fn takes_its_draw(before: Place, after: Place, trails: Trails, rng: random.
   }
 }
 
+spec fn waits_or_goes_home(ant: Ant, after: Place, wood: Tree, trails: Trails) -> Bool {
+  :on_branch(cell) = ant.place else return true
+  if trails.leaving(cell) > 0 { return true }
+  if trails.arriving(cell) > 0 { return after == ant.place }
+  if wood.way_toward(cell, ant.home) is some(way) {
+    after == :on_branch(cell.step(way))
+  } else {
+    after is :in_thorn
+  }
+}
+
 // The generator, once each of these ants that has a trail to follow has drawn from it.
 spec fn after_draws(ants: [Ant], trails: Trails, rng: random.Rng) -> random.Rng {
   last = ants.last() else return rng
@@ -144,6 +173,7 @@ fn next_place(cell: Cell, home: Cell, wood: Tree, trails: Trails, edit rng: rand
   claim heeds_scent(:on_branch(cell), result, trails)
   claim takes_its_draw(:on_branch(cell), result, trails, old rng)
   claim rng == trails.after_draw_at(cell, old rng)
+  claim waits_or_goes_home(Ant { home, place: :on_branch(cell) }, result, wood, trails)
 
   if trails.follow(cell, edit rng) is some(way) { return :on_branch(cell.step(way)) }
   if trails.arriving(cell) > 0 { return :on_branch(cell) }

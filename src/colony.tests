@@ -103,3 +103,14 @@ test "with no scent, an ant walks every step of the way to its own thorn" {
     expect stray.count_inside(home) == 1
   }
 }
+
+test "the faintest trail draws an ant from every thorn at once, and holds it at its end" {
+  var trails = Trails.new(), rng = random.new(1), ants = Colony.new(full_tree.thorns)
+  for thorn in full_tree.thorns { trails.lay(thorn, full_tree.ways(thorn)[0]) }
+  for _ in 1..scent.fresh { trails.fade() }
+  for _ in 0..4 { ants.march(full_tree, trails, edit rng) }
+  for thorn in full_tree.thorns {
+    expect ants.count_inside(thorn) == 6 and ants.count_at(thorn) == 1
+    expect ants.count_at(thorn.step(full_tree.ways(thorn)[0])) == 3
+  }
+}

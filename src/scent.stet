@@ -30,6 +30,8 @@ pub fn Trails.leaving(self, cell: Cell) -> Int {
 
 // The strongest scent that leads into a cell.
 pub fn Trails.arriving(self, cell: Cell) -> Strength {
+  claim (result > 0) == any way: Direction { @strength(cell.step(way), opposite(way)) > 0 }
+
   var strongest: Strength = 0
   for way in Direction.all {
     strongest = max(strongest, @strength(cell.step(way), opposite(way)))
@@ -40,11 +42,26 @@ pub fn Trails.arriving(self, cell: Cell) -> Strength {
 
 // Laying a step turns around any trail that ran the other way.
 pub fn Trails.lay(edit self, cell: Cell, way: Direction) {
+  claim @strength(cell, way) == fresh and @strength(cell.step(way), opposite(way)) == 0
+
+  // The scent on every other step is left alone.
+  claim every step: (Cell, Direction) {
+    step == (cell, way)
+      or step == (cell.step(way), opposite(way))
+      or @strength(step.0, step.1) == (old self).strength(step.0, step.1)
+  }
+
   @steps[(cell, way)] = fresh
   @steps.swap_remove((cell.step(way), opposite(way)))
 }
 
 pub fn Trails.fade(edit self) {
+  claim every cell: Cell {
+    every way: Direction {
+      @strength(cell, way) == max((old self).strength(cell, way) - 1, 0)
+    }
+  }
+
   @steps.retain((_, strength) => strength > 1)
   for _, edit strength in @steps { strength -= 1 }
 }

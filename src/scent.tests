@@ -31,3 +31,11 @@ test "an old trail at a third of the strength draws off a quarter of the ants" {
 
   expect 900 < strays < 1100
 }
+
+test "laying a trail again makes it fresh, and no stronger than that" {
+  var trails = Trails.new()
+  trails.lay(fork, :left)
+  trails.wait(each(0, 1, fresh - 1))
+  trails.lay(fork, :left)
+  expect trails.leaving(fork) == fresh
+}
