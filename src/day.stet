@@ -3,7 +3,7 @@ import random
 import ./colony { Colony }
 import ./crown { Crown }
 import ./giraffe { Giraffe, Visitor }
-import ./grid { Direction }
+import ./grid { Cell, Direction }
 import ./scent { Trails }
 import ./scout { Scout }
 import ./tree { Tree }
@@ -67,6 +67,29 @@ pub fn Day.tick(edit self) {
   claim old @giraffe.activity is :feeding(_, _) or @crown.eaten == old @crown.eaten
   claim @crown.is_eaten_only_at(old @giraffe.mouth, old @crown)
 
+  claim @ticks == old @ticks + 1
+
+  // Every trail fades by one, apart from at the two ends of a step that the scout has just laid.
+  claim every cell: Cell {
+    every way: Direction {
+      @trails.strength(cell, way) == max((old @trails).strength(cell, way) - 1, 0)
+        or (old @scout.is_laying
+          and @scout.cell != old @scout.cell
+          and (cell == old @scout.cell or cell == @scout.cell))
+    }
+  }
+
+  // The ants march on every fifth tick, by the scent as it is then, and never use a draw twice.
+  claim Colony.march.calls.size == if @ticks % 5 == 0 { 1 } else { 0 }
+  claim before Colony.march(_, _, _, rng) { rng == old @rng }
+  claim Colony.march called or @rng == old @rng
+  claim every Colony.march(_, _, trails, rng) returned _ {
+    identical(trails, @trails) and rng == @rng
+  }
+
+  // The giraffe moves once, by the day's clock.
+  claim Giraffe.tick.calls.size == 1 and Giraffe.tick(now: @ticks) called
+
   @ticks += 1
   @trails.fade()
   @scout.run(@tree, edit @trails)
@@ -74,4 +97,8 @@ pub fn Day.tick(edit self) {
   @giraffe.tick(@ticks, edit @crown, edit @colony)
 }
 
-pub fn Day.is_over(self) -> Bool { @ticks >= length or @giraffe.activity is :finished }
+pub fn Day.is_over(self) -> Bool {
+  claim result == (@ticks * tick_length.ms() >= 70_000 or @giraffe.activity is :finished)
+
+  @ticks >= length or @giraffe.activity is :finished
+}

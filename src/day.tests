@@ -1,5 +1,3 @@
-import ./grid { Cell }
-
 const fork = Cell { column: 14, row: 11 }
 const tip = Cell { column: 9, row: 10 }
 
@@ -62,6 +60,17 @@ test "after an ambush it stays away for 13 seconds, and then has to walk back" {
   expect today.giraffe.activity is :away(_) and not today.giraffe.mouth.is_in_scene()
   today.tick()
   expect today.giraffe.activity is :approaching(_) and not today.giraffe.mouth.is_in_scene()
+}
+
+test "a day lasts 70 seconds, and a trail 24" {
+  var today = Day.new(:calf, tree.max_boughs, 224, 1)
+  today.toggle_scent()
+  today.steer(:up)
+  today.tick()
+  while today.trails.leaving(tree.foot) > 0 { today.tick() }
+  expect tick_length * (today.ticks - 1) == 24s
+  while not today.is_over() { today.tick() }
+  expect tick_length * today.ticks == 70s
 }
 
 test "the day ends early once nothing is left within reach" {
