@@ -12,6 +12,8 @@ pub type Scout {
   // Turns that were typed ahead, for the forks to come.
   pub readonly turns: List<Direction> = [],
 }
+  // Only running uses up a turn.
+  claim every method except [run] { (old @turns).is_prefix_of(@turns) }
 
 pub fn Scout.new() -> Scout { Scout {} }
 
@@ -34,7 +36,28 @@ pub fn Scout.run(edit self, wood: Tree, edit trails: Trails) {
     @is_on(wood) and trails.are_on(wood)
   }
 
+  // Turns are used in order, and only at a stop. None is passed over if the wood goes that way.
+  claim @turns.size <= old @turns.size and @turns == (old @turns)[old @turns.size - @turns.size..]
+  claim old @heading is none or @turns == old @turns
+  claim every i in 0..old @turns.size - @turns.size {
+    turn = (old @turns)[i]
+    if wood.has_way(old @cell, turn) {
+      @turns == (old @turns)[i + 1..] and @cell == (old @cell).step(turn)
+    }
+  }
+
+  // Its scent goes on the step that it takes, and a tip turns it off.
+  claim if old @is_laying and @cell != old @cell {
+    every way: Direction {
+      if @cell == (old @cell).step(way) { trails.strength(old @cell, way) == scent.fresh }
+    }
+  }
+
+  claim @is_laying == (old @is_laying and (@cell == old @cell or not wood.tips.has(@cell)))
+
   while @heading is none and not @turns.is_empty() {
+    invariant if (old self).is_on(wood) { @is_on(wood) }
+
     @heading = way_for_turn(wood, @cell, @turns.remove(0))
   }
 

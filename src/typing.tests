@@ -230,6 +230,16 @@ test "any keys typed ahead end where they would with a wait at every fork" (
   expect game.stopping_place() == patient.scout.cell
 }
 
+test "a long route isn't lost or cut short, with Space pressed along the way" {
+  var game = Game.full_grown(), patient = copy game.app.season.today
+  for tip in [full_tree.tips[10], full_tree.tips[13], full_tree.tips[0], full_tree.tips[6]] {
+    game.type_keys(patient.run_to(tip).map(turn => Layout.arrows.key(turn)) + [" "], 100ms)
+  }
+
+  expect game.app.season.today.scout.turns.size > 12
+  expect game.stopping_place() == full_tree.tips[6]
+}
+
 type RepeatGap = Int where 0 <= it < 100
 type Repeats = List<RepeatGap> where it.size <= 60
 
