@@ -56,6 +56,13 @@ pub fn Appetite.pick(self, branches: [Branch]) -> Branch? {
     }
   }
 
+  // Of two that tempt it equally, it takes the one that grew first.
+  claim if result is some(picked) {
+    every i, other in branches {
+      if @is_food(other) and @appeal(other) == @appeal(picked) { branches[..=i].has(picked) }
+    }
+  }
+
   // Stings never backfire: it doesn't pass over a branch that's as leafy and has hurt it less.
   claim if result is some(picked) {
     every other in branches {

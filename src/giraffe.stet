@@ -130,6 +130,16 @@ pub fn Giraffe.tick(edit self, now: Int, edit foliage: Crown, edit ants: Colony)
       and (@activity is :reeling(true, _)) == (ants.riders() >= @visitor.to_bolt)
   }
 
+  // A meal only runs down, so it never waits for a late column.
+  claim if old @activity is :feeding(_, before) and @activity is :feeding(_, after) {
+    after == before - 1 or after == 0
+  }
+
+  // When a meal or a flinch is over, it chooses again.
+  claim if old @activity is :feeding(_, 0) | :reeling(false, 0) {
+    @activity is :approaching(_) | :finished
+  }
+
   // Nothing else makes it bolt, and each bolt counts as one ambush.
   claim if @activity is :reeling(true, _) and old @activity is not :reeling(true, _) {
     old @activity is :feeding(_, _)

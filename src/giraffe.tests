@@ -157,3 +157,13 @@ test "it goes back to a guarded branch that still tempts it most" {
   _ = visit.wait_until(activity => activity is :approaching(_))
   expect visit.giraffe.target() == left_tip
 }
+
+test "a giraffe that's left alone gets to every branch within its reach, and to no other" {
+  (visitor, reachable) =
+    each((Visitor.calf, 4), (:yearling, 6), (:cow, 10), (:bull, 14), (:old_bull, 14))
+  var rng = random.new(1), ants = Colony.new([]), animal = Giraffe.new(visitor, each(true, false))
+  var foliage = Crown.new(tree.Tree.new(tree.max_boughs).tips, 224, edit rng)
+  for now in 1..10_000 { animal.tick(now, edit foliage, edit ants) }
+  expect animal.activity is :finished and foliage.eaten == 16 * reachable
+  expect foliage.branches.all(branch => (branch.leaves == 0) == (branch.tip.row >= visitor.top_row))
+}
