@@ -33,9 +33,9 @@ it next most. `×3` means that it remembers three stings there.
   trail up to the leaves. Stung in the middle of a meal, it bolts.
 - **Old trails** linger and split the column. Run back over one with your scent on to turn it around.
 
-Each night, every two leaves that you saved grow a third, and a bigger tree has more thorns. Each day
-brings a hungrier giraffe. With fewer than 16 leaves at dusk the tree dies, and with 150 at the end
-of day 5 it flowers.
+Each night, every two leaves that you saved grow a third, and most new boughs come with a thorn. Each
+day brings a hungrier giraffe. With fewer than 16 leaves at dusk the tree dies, and with 150 at the
+end of day 5 it flowers.
 
 ## What's proved
 - All day, there are ten ants for each thorn, and the counts in thorns, on branches and on the giraffe

@@ -43,12 +43,26 @@ pub fn App.steer(edit self, press: Press) {
 }
 
 pub fn App.tick(edit self) {
+  claim @stage == if @season.today.is_over() { Stage.dusk } else { old @stage }
+
   @season.today.tick()
   if @season.today.is_over() { @stage = :dusk }
 }
 
 // Leaves the current card. After a season's last dusk, a new one begins.
 pub fn App.carry_on(edit self) {
+  claim old @stage is :dusk or identical(@season, old @season)
+  claim if old @stage is :dusk {
+    day_number = (old @season).day_number()
+    saved = (old @season).today.crown.leaves()
+    if day_number < 5 and saved >= 16 {
+      @season.day_number() == day_number + 1
+        and @season.today.crown.leaves() == min(saved * 3 / 2, 224)
+    } else {
+      @season.day_number() == 1
+    }
+  }
+
   if @stage is :dusk and not @season.sleep() {
     @seed = @seed +% season.length
     @season = Season.new(@seed)

@@ -19,6 +19,12 @@ pub fn grow(saved: Int) -> Growth? {
   claim (result is none) == (saved < 16)
   claim if result is some(grown) { grown.leaves == min(saved * 3 / 2, 224) }
 
+  // It has a bough for each 28 leaves or part of that, up to seven.
+  claim if result is some(grown) {
+    28 * (grown.boughs - 1) < grown.leaves
+      and (grown.leaves <= 28 * grown.boughs or grown.boughs == 7)
+  }
+
   // There's room on the branches for every leaf.
   claim if result is some(grown) { grown.leaves <= grown.boughs * 2 * crown.max_leaves }
 
@@ -38,8 +44,13 @@ pub proof fn saving_more_never_hurts(fewer: Size, more: Size) {
 pub type Outcome = grows(Growth) | dies | survives | flowers
 
 pub type Season { pub today: Day, pub readonly saved_before: List<Int> = [], seed: Int }
+  claim @saved_before.size < 5
 
-pub fn Season.new(seed: Int) -> Season { Season { today: dawn(0, first_tree, seed), seed } }
+pub fn Season.new(seed: Int) -> Season {
+  claim result.day_number() == 1
+
+  Season { today: dawn(0, first_tree, seed), seed }
+}
 
 fn dawn(days_past: Int, grown: Growth, seed: Int) -> Day {
   claim result.crown.at_dawn == grown.leaves and result.crown.eaten == 0
@@ -52,6 +63,13 @@ pub fn Season.day_number(self) -> Int { @saved_before.size + 1 }
 
 // What the night brings, if today ends with the leaves that are on the tree now.
 pub fn Season.outcome(self) -> Outcome {
+  claim match result {
+    :dies => @today.crown.leaves() < 16
+    :grows(grown) => @day_number() < 5 and grow(@today.crown.leaves()) == grown
+    :survives => @day_number() == 5 and 16 <= @today.crown.leaves() < 150
+    :flowers => @day_number() == 5 and @today.crown.leaves() >= 150
+  }
+
   saved = @today.crown.leaves()
   grown = grow(saved) else return :dies
   if @day_number() < length { return :grows(grown) }
@@ -66,6 +84,8 @@ pub fn Season.sleep(edit self) -> Bool {
       and @today.crown.leaves() == grown.leaves
       and @today.tree.tips.size == 2 * grown.boughs
   }
+
+  claim @day_number() == old @day_number() + if result { 1 } else { 0 }
 
   :grows(grown) = @outcome() else return false
   @saved_before.push(@today.crown.leaves())

@@ -35,3 +35,11 @@ test "there's a way between any two tips, as long there as back" {
 
   expect steps_between(tree, foot, Cell { column: 34, row: 7 }) == 17
 }
+
+test "a bigger tree keeps all of a smaller one, and each bough but the third adds a thorn" {
+  boughs = each(1..max_boughs)
+  (small, big) = (Tree.new(boughs), Tree.new(boughs + 1))
+  expect small.cells().all(cell => big.has(cell)) and big.tips[..small.tips.size] == small.tips
+  expect small.thorns.all(thorn => big.thorns.has(thorn))
+  expect big.thorns.size == small.thorns.size + if boughs + 1 == 3 { 0 } else { 1 }
+}

@@ -150,3 +150,29 @@ test "the count of a branch's guards doesn't cover the count of its stings" {
   while not screen.play("", 1).contains("it flinches") { expect screen.app.stage is :playing }
   expect screen.app.season.today.colony.count_at(tip) > 2 and screen.text().contains("@×3")
 }
+
+test "Enter leads through five days, and then to a new tree" {
+  var screen = Screen.playing()
+  for number in 1..=5 {
+    expect screen.text().contains("Day {number}/5 70s")
+    screen.app.stage = :dusk
+    _ = screen.play("\r")
+  }
+
+  expect screen.text().contains("Day 1/5 70s") and screen.text().contains("Leaves 84/84")
+}
+
+test "dusk comes early to a tree that's been stripped" {
+  var screen = Screen.playing()
+  screen.app.season.today = Day.new(:calf, 1, 4, 1)
+  expect screen.skip_to_dusk().contains("The tree is stripped")
+  expect screen.app.season.today.ticks < day.length / 2
+}
+
+test "a tree that falls short of flowering just lives" {
+  var screen = Screen.playing()
+  while screen.app.season.sleep() {}
+  screen.app.season.today = Day.new(:old_bull, 7, 149, 1)
+  screen.app.stage = :dusk
+  expect screen.text().contains("The tree lives") and not screen.text().contains("✿")
+}
