@@ -1,5 +1,6 @@
 // What the screen says about a day, set beside the day itself while ants march, guard and ambush.
 import extra/term_ui as ui
+import extra/tui
 import ./app { App }
 import ./day { Day }
 import ./giraffe { Visitor }
@@ -7,14 +8,19 @@ import ./grid { Cell, Direction }
 import ./tree
 import ./view
 
-// The screen's lines. The scene starts on the second.
-fn screen_for(today: Day) -> List<Text> {
+fn frame_for(today: Day) -> tui.Frame {
   var state = App.new(1), session = ui.Session.new((80, 24))
   state.season.today = today
   state.stage = :playing
-  frame = session.render((edit provider) => with ui.View = edit provider { view.show(edit state) })
-  frame.text().lines().map(line => line + " ".repeat(80 - line.char_count()))
+  session.render((edit provider) => with ui.View = edit provider { view.show(edit state) })
 }
+
+// The screen's lines. The scene starts on the second.
+fn screen_for(today: Day) -> List<Text> {
+  frame_for(today).text().lines().map(line => line + " ".repeat(80 - line.char_count()))
+}
+
+fn runs_for(today: Day) -> List<tui.Run> { frame_for(today).runs().flat_map(row => row) }
 
 fn text_at(screen: [Text], start: Cell, width: Int) -> Text {
   var text = ""
@@ -115,4 +121,55 @@ test "the screen gives the numbers that today's giraffe goes by" {
   screen = screen_for(Day.new(visitor, tree.max_boughs, 224, 1))
   expect screen[23].contains("guard {visitor.to_flinch}, ambush {visitor.to_bolt} ants")
   expect screen[0].contains("Leaves 224/224") and screen[0].contains("Ants: 70 in thorns")
+}
+
+test "leaves vanish from the screen as they're eaten, down to a bare branch" {
+  var today = Day.new(:calf, 1, 20, 1)
+  while not today.is_over() {
+    today.tick()
+
+    // Its own branch's leaves aren't counted, since a mark or a count may cover some.
+    if today.giraffe.activity is :feeding(tip, 0) {
+      other = today.crown.branches.first_where(branch => branch.tip != tip) else panic("two tips")
+      screen = screen_for(today)
+      drawn = [-1, -2].sum(row => text_at(screen, other.tip.shifted(-4, row), 9).count("♣"))
+      expect drawn == other.leaves
+    }
+  }
+
+  expect today.crown.leaves() == 0
+}
+
+test "leaves that are too high for today's giraffe are bluer" {
+  today = Day.new(each(Visitor.all), tree.max_boughs, 224, 1)
+  too_high = today.crown.branches.count(branch => branch.tip.row < today.giraffe.visitor.top_row)
+  bluish = runs_for(today).filter(run => run.style.color == :rgb(96, 178, 160))
+  expect bluish.is_empty() == (too_high == 0)
+}
+
+test "as ants file onto the giraffe in mid-meal, they're shown on it, and the third makes it sore" {
+  var today = Day.new(:calf, 1, 32, 1)
+
+  // A trail that's begun this far ahead of it brings the column in mid-meal.
+  while not (today.giraffe.target() is some(tip)
+      and (today.giraffe.mouth.column - tip.column).abs() < 30) {
+    today.tick()
+  }
+
+  today.toggle_scent()
+  today.run([:up, :left, :left])
+
+  red = tui.Color.rgb(255, 40, 30)
+  for riders in 0..6 {
+    while today.giraffe.activity is not :feeding(_, _)
+        or today.colony.census().on_giraffe < riders {
+      expect not today.is_over()
+      today.tick()
+    }
+
+    expect today.colony.census().on_giraffe == riders
+    expect runs_for(today).any(run => run.style.color == red or run.style.background == red)
+      == (riders > 0)
+    expect screen_for(today)[22].contains("Too sore to chew") == (riders >= 3)
+  }
 }

@@ -81,6 +81,11 @@ test "a pause stops the clock and shows the instructions" {
   expect screen.play("\r", 20).contains("Day 1/5 69s")
 }
 
+test "Esc pauses too" {
+  var screen = Screen.playing()
+  expect screen.play("\x1b", 40).contains("Paused")
+}
+
 test "a terminal that's too small holds the game until it's enlarged" {
   var screen = Screen.playing()
   screen.session.resize(each((79, 24), (80, 23)))
