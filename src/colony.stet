@@ -19,7 +19,7 @@ pub type Colony { pub readonly ants: List<Ant> }
 
 pub fn Colony.new(thorns: [Cell]) -> Colony {
   claim result.ants.size == thorns.size * ants_per_thorn
-  claim every ant in result.ants { ant.place is :in_thorn and thorns.has(ant.home) }
+  claim every i, ant in result.ants { ant == Ant { home: thorns[i / 10], place: :in_thorn } }
 
   var ants = List<Ant>()
   for home in thorns { ants.grow_by(ants_per_thorn, Ant { home, place: :in_thorn }) }

@@ -62,6 +62,16 @@ test "after an ambush it stays away for 13 seconds, and then has to walk back" {
   expect today.giraffe.activity is :approaching(_) and not today.giraffe.mouth.is_in_scene()
 }
 
+test "a column splits between two trails as the day runs" {
+  var today = Day.new(:calf, 1, 32, each(0..5))
+  today.toggle_scent()
+  today.run([:up, :left, :down])
+  today.toggle_scent()
+  today.run([:right])
+  for _ in 0..130 { today.tick() }
+  expect today.tree.tips.all(each_tip => today.colony.count_at(each_tip) > 0)
+}
+
 test "a day lasts 70 seconds, and a trail 24" {
   var today = Day.new(:calf, tree.max_boughs, 224, 1)
   today.toggle_scent()

@@ -62,6 +62,12 @@ pub fn Giraffe.new(visitor: Visitor, comes_from_left: Bool) -> Giraffe {
 
 // The tip of the branch that it has picked.
 pub fn Giraffe.target(self) -> Cell? {
+  claim if @activity is :approaching(tip) | :sniffing(tip, _) | :feeding(tip, _) {
+    result == tip
+  } else {
+    result is none
+  }
+
   match @activity {
     :approaching(tip) | :sniffing(tip, _) | :feeding(tip, _) => tip
     :away(_) | :reeling(_, _) | :finished => none
@@ -84,6 +90,7 @@ pub fn Giraffe.forecast(self, foliage: Crown) -> Cell? {
 }
 
 pub fn Giraffe.tick(edit self, now: Int, edit foliage: Crown, edit ants: Colony) {
+  claim @visitor == old @visitor
   claim ants.ants.size == old ants.ants.size and foliage.at_dawn == old foliage.at_dawn
 
   // An ant only gets on from the tip that's being bitten, and only gets off at the foot of the
@@ -124,20 +131,13 @@ pub fn Giraffe.tick(edit self, now: Int, edit foliage: Crown, edit ants: Colony)
     }
   }
 
+  // No meal starts without that bite.
+  claim if @activity is :feeding(_, _) { old @activity is :sniffing(_, 0) | :feeding(_, _) }
+
   // In mid-meal, every ant at the tip gets on, and it bolts just when they come to enough.
   claim if old @activity is :feeding(tip, ticks_left) and ticks_left != 0 {
     ants.riders() == (old ants).riders() + (old ants).count_at(tip)
       and (@activity is :reeling(true, _)) == (ants.riders() >= @visitor.to_bolt)
-  }
-
-  // A meal only runs down, so it never waits for a late column.
-  claim if old @activity is :feeding(_, before) and @activity is :feeding(_, after) {
-    after == before - 1 or after == 0
-  }
-
-  // When a meal or a flinch is over, it chooses again.
-  claim if old @activity is :feeding(_, 0) | :reeling(false, 0) {
-    @activity is :approaching(_) | :finished
   }
 
   // Nothing else makes it bolt, and each bolt counts as one ambush.
@@ -151,6 +151,25 @@ pub fn Giraffe.tick(edit self, now: Int, edit foliage: Crown, edit ants: Colony)
 
   // With as many ants on it as would guard a branch, it's too sore to chew.
   claim if ants.riders() >= @visitor.to_flinch { foliage.eaten == old foliage.eaten }
+
+  // With fewer, it takes each leaf that's due, as long as the branch has one.
+  claim if old @activity is :feeding(tip, ticks_left)
+      and ticks_left > 0
+      and (ticks_left - 1) % @visitor.ticks_per_leaf == 0
+      and ants.riders() < @visitor.to_flinch {
+    (foliage.eaten > old foliage.eaten)
+      == any branch in old foliage.branches { branch.tip == tip and branch.leaves > 0 }
+  }
+
+  // A meal only runs down, so it never waits for a late column.
+  claim if old @activity is :feeding(_, before) and @activity is :feeding(_, after) {
+    after == before - 1 or after == 0
+  }
+
+  // When a meal or a flinch is over, it chooses again.
+  claim if old @activity is :feeding(_, 0) | :reeling(false, 0) {
+    @activity is :approaching(_) | :finished
+  }
 
   // After an ambush it counts off 13 seconds away, and then sets off again.
   claim if old @activity is :reeling(true, ticks_left) {
