@@ -86,7 +86,12 @@ pub fn Giraffe.forecast(self, foliage: Crown) -> Cell? {
     }
   }
 
-  @appetite.pick(foliage.branches.filter(branch => some(branch.tip) != @target()))?.tip
+  picked = try @appetite.pick(foliage.branches.filter(branch => some(branch.tip) != @target()))
+
+  // This is the branch that the second claim asks for. Without the hint, its proof is slow.
+  prove others.has(picked)
+    and every other in others { @appetite.appeal(other) <= @appetite.appeal(picked) }
+  picked.tip
 }
 
 pub fn Giraffe.tick(edit self, now: Int, edit foliage: Crown, edit ants: Colony) {
