@@ -35,6 +35,8 @@ pub type Day {
     tip.row >= @giraffe.visitor.top_row
       and any branch in @crown.branches { branch.tip == tip and branch.leaves > 0 }
   }
+  // Nothing but a tick moves an ant or the giraffe, or changes a leaf or a trail.
+  claim every method except [tick] { identical(self, Day { ..old self, scout: @scout }) }
 
 pub fn Day.new(visitor: Visitor, boughs: tree.BoughCount, leaves: Int, seed: Int) -> Day {
   claim result.crown.at_dawn == leaves and result.crown.eaten == 0
@@ -85,6 +87,14 @@ pub fn Day.tick(edit self) {
   claim Colony.march called or @rng == old @rng
   claim every Colony.march(_, _, trails, rng) returned _ {
     identical(trails, @trails) and rng == @rng
+  }
+
+  // Apart from that march, an ant only moves to get onto the giraffe, or to land at the foot.
+  claim every i, before in old @colony.ants {
+    after = @colony.ants[i]
+    after.place is :on_giraffe
+      or (before.place is :on_giraffe and after.place == :on_branch(tree.foot))
+      or if @ticks % 5 == 0 { colony.walks(before, after) } else { after == before }
   }
 
   // The giraffe moves once, by the day's clock.
