@@ -36,6 +36,9 @@ pub fn Scout.run(edit self, wood: Tree, edit trails: Trails) {
     @is_on(wood) and trails.are_on(wood)
   }
 
+  // It only stands still at a stop, with no turn left to take.
+  claim @cell != old @cell or (old @heading is none and @turns.is_empty())
+
   // Turns are used in order, and only at a stop. None is passed over if the wood goes that way.
   claim @turns.size <= old @turns.size and @turns == (old @turns)[old @turns.size - @turns.size..]
   claim old @heading is none or @turns == old @turns
