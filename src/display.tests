@@ -173,3 +173,66 @@ test "as ants file onto the giraffe in mid-meal, they're shown on it, and the th
     expect screen_for(today)[22].contains("Too sore to chew") == (riders >= 3)
   }
 }
+
+const left_tip = Cell { column: 9, row: 10 }
+const right_tip = Cell { column: 19, row: 10 }
+const fork = Cell { column: 14, row: 11 }
+const trunk_thorn = Cell { column: 39, row: 17 }
+
+fn Day.wait_until(edit self, is_done: fn(Day) -> Bool) {
+  while not is_done(self) {
+    expect not @is_over()
+    @tick()
+  }
+}
+
+// A day on one bough, with ten ants waiting at the fork below the leaves.
+fn crowd_at_fork() -> Day {
+  var today = Day.new(:calf, 1, 32, 1)
+  today.toggle_scent()
+  today.run([:up])
+  today.wait_until(now => now.colony.count_at(fork) >= 10)
+  today
+}
+
+test "the count of a crowd on its way up to a branch doesn't cover the ?" {
+  var today = crowd_at_fork()
+  today.run([:right])
+  while today.colony.count_at(right_tip) == 0 {
+    today.tick()
+    expect text_at(screen_for(today), right_tip.shifted(-2, 0), 1) == "?"
+  }
+}
+
+test "the count of guards that are called off a branch doesn't cover its stings" {
+  var today = crowd_at_fork()
+  today.run([:left])
+  today.wait_until(now => now.giraffe.activity is :reeling(_, _))
+  today.toggle_scent()
+  today.run([:down])
+  for _ in 0..30 {
+    today.tick()
+    expect text_at(screen_for(today), left_tip.shifted(1, 0), 1) == "×"
+  }
+}
+
+test "the count of a branch's guards doesn't cover its leaves" {
+  var today = Day.new(:calf, 1, 4, 1)
+  today.toggle_scent()
+  today.run([:up, :left])
+  today.wait_until(now => now.colony.count_at(left_tip) > 2)
+  expect frame_for(today).text().count("♣") == 4
+}
+
+test "three ants that walk past a thorn of ten aren't shown as thirty" {
+  var today = Day.new(:calf, 1, 32, 1)
+  today.steer(:up)
+  today.wait_until(now => now.scout.cell.row < trunk_thorn.row)
+  today.toggle_scent()
+  today.run([:left])
+
+  // These are the guards that made the giraffe flinch, on their way home from the foot.
+  today.wait_until(now => now.colony.count_at(trunk_thorn) == 3)
+  expect today.colony.count_inside(trunk_thorn) == 10
+  expect not screen_for(today)[1..].any(line => line.contains("30"))
+}
