@@ -1,4 +1,5 @@
 // What the screen says about a day, set beside the day itself while ants march, guard and ambush.
+import random
 import extra/term_ui as ui
 import extra/tui
 import ./app { App }
@@ -7,6 +8,12 @@ import ./giraffe { Visitor }
 import ./grid { Cell, Direction }
 import ./tree
 import ./view
+
+// Places on the first bough.
+const left_tip = Cell { column: 9, row: 10 }
+const right_tip = Cell { column: 19, row: 10 }
+const fork = Cell { column: 14, row: 11 }
+const trunk_thorn = Cell { column: 39, row: 17 }
 
 fn frame_for(today: Day) -> tui.Frame {
   var state = App.new(1), session = ui.Session.new((80, 24))
@@ -78,42 +85,122 @@ test "the status line counts every ant where it is, and every leaf" {
   expect most_riders >= 6
 }
 
-test "each ant on a branch is drawn, and each thorn says how many are inside" {
-  for today in moments_of(:calf) {
-    screen = screen_for(today)
-    for cell in today.tree.cells() {
-      crowd = today.colony.ants.count(ant => ant.place == :on_branch(cell))
-      inside = today.colony.ants.count(ant => ant.place is :in_thorn and ant.home == cell)
-      glyph = text_at(screen, cell, 1)
-      if cell != today.scout.cell {
-        expect (glyph == "•") == (crowd == 1) and (glyph == "∷") == (crowd > 1)
-        expect (glyph == "●") == (crowd == 0 and inside > 0)
-      }
+// A whole run of digits, as a player would read it.
+data Number { start: Cell, digits: Text }
 
-      around = [-1, 0, 1].map(row => text_at(screen, cell.shifted(-2, row), 5)).join(" ")
-      if crowd > 2 { expect around.contains("{crowd}") }
-      if crowd <= 2 and inside > 0 { expect around.contains("{inside}") }
+// Those in the scene, apart from the counts of stings.
+fn numbers_on(screen: [Text]) -> List<Number> {
+  var found = List<Number>()
+  for row in 0..grid.rows {
+    line = screen[row + 1].char_list()
+    for column, char in line {
+      if char.is_digit() and (column == 0 or line[column - 1] is not '0'..='9' | '×') {
+        start = Cell { column, row }
+        found.push(Number { start, digits: digits_at(screen, start) })
+      }
     }
+  }
+
+  found
+}
+
+fn digits_at(screen: [Text], start: Cell) -> Text {
+  rest = screen[start.row + 1].char_list()[start.column..]
+  text_at(screen, start, rest.find_where(char => not char.is_digit()) else rest.size)
+}
+
+fn Number.says(self, count: Int, beside: Cell) -> Bool {
+  @digits == "{count}"
+    and (beside.row - @start.row).abs() <= 1
+    and -1 <= beside.column - @start.column <= @digits.size
+}
+
+// Every ant is drawn, and every number is the count of a crowd or a thorn that it touches. Only a
+// crowd on a cell that's `may_skip` can go without one.
+fn expect_ants_shown(screen: [Text], today: Day, may_skip: fn(Cell) -> Bool) {
+  numbers = numbers_on(screen)
+  var counts = List<(Cell, Int)>()
+  for cell in today.tree.cells() {
+    crowd = today.colony.ants.count(ant => ant.place == :on_branch(cell))
+    inside = today.colony.ants.count(ant => ant.place is :in_thorn and ant.home == cell)
+    glyph = text_at(screen, cell, 1)
+    expect glyph.to_int() is none
+    expect (glyph == "@") == (cell == today.scout.cell)
+    if cell != today.scout.cell {
+      expect (glyph == "•") == (crowd == 1) and (glyph == "∷") == (crowd > 1)
+      expect (glyph == "●") == (crowd == 0 and inside > 0)
+    }
+
+    if crowd > 2 {
+      counts.push((cell, crowd))
+      expect may_skip(cell) or numbers.any(number => number.says(crowd, cell))
+    }
+
+    if inside > 0 {
+      counts.push((cell, inside))
+      expect numbers.any(number => number.says(inside, cell))
+    }
+  }
+
+  for number in numbers {
+    expect counts.any(((cell, count)) => number.says(count, cell))
+  }
+
+  expect numbers.size <= counts.size
+}
+
+fn expect_marks_shown(screen: [Text], today: Day) {
+  for tip in today.tree.tips {
+    mark = text_at(screen, tip.shifted(-2, 0), 1)
+    expect (mark == "!") == (today.giraffe.activity == :approaching(tip))
+    expect (mark == "?") == (today.giraffe.forecast(today.crown) == tip)
+
+    stings = today.giraffe.appetite.stings_at(tip)
+    expect (text_at(screen, tip.shifted(1, 0), 1) == "×") == (stings > 0)
+    if stings > 0 { expect digits_at(screen, tip.shifted(2, 0)) == "{stings}" }
   }
 }
 
-test "the marks are beside the branches that they're about" {
-  var has_seen_stings = false
-  for today in moments_of(:calf) {
-    screen = screen_for(today)
-    for tip in today.tree.tips {
-      mark = text_at(screen, tip.shifted(-2, 0), 1)
-      expect (mark == "!") == (today.giraffe.activity == :approaching(tip))
-      expect (mark == "?") == (today.giraffe.forecast(today.crown) == tip)
+// Only the giraffe, which is drawn in blocks, may be in front of a leaf.
+fn expect_leaves_shown(screen: [Text], today: Day) {
+  for branch in today.crown.branches {
+    spray = [-1, -2].map(row => text_at(screen, branch.tip.shifted(-4, row), 9)).join("")
+    blocks = spray.char_list().count(char => char is '█' | '▀' | '▄')
+    expect spray.count("♣") <= branch.leaves <= spray.count("♣") + blocks
+  }
+}
 
-      stings = today.giraffe.appetite.stings_at(tip)
-      label = text_at(screen, tip.shifted(1, 0), 3)
-      expect if stings > 0 { label.starts_with("×{stings}") } else { not label.contains("×") }
-      if stings > 0 { has_seen_stings = true }
+test "each ant on a branch is drawn, and each thorn says how many are inside" {
+  for today in moments_of(:calf) { expect_ants_shown(screen_for(today), today, _ => false) }
+}
+
+test "the marks are beside the branches that they're about" {
+  moments = moments_of(:calf)
+  for today in moments { expect_marks_shown(screen_for(today), today) }
+  expect moments.any(today => today.giraffe.appetite.stings_at(left_tip) > 0)
+}
+
+test "wherever the ants are led, the screen shows them, their counts, the marks and the leaves" {
+  (visitor, boughs) = (each(Visitor.all), each(1..=tree.max_boughs))
+  seed = 10 * boughs + Int(visitor)
+  var today = Day.new(visitor, boughs, 26 * boughs, seed), whim = random.new(seed)
+  while not today.is_over() {
+    // The scout wanders, mostly with its scent on, which breaks the column into many crowds.
+    if today.scout.is_resting() and whim.below(15) == 0 {
+      if not today.scout.is_laying or whim.below(3) == 0 { today.toggle_scent() }
+      today.steer(Direction.all[whim.below(4)])
+    }
+
+    today.tick()
+    if today.ticks % 10 == 0 {
+      screen = screen_for(today)
+
+      // Between two forks, a crowd can be hemmed in so that there's nowhere to write its count.
+      expect_ants_shown(screen, today, cell => today.tree.ways(cell).size == 2)
+      expect_marks_shown(screen, today)
+      expect_leaves_shown(screen, today)
     }
   }
-
-  expect has_seen_stings
 }
 
 test "the screen gives the numbers that today's giraffe goes by" {
@@ -173,11 +260,6 @@ test "as ants file onto the giraffe in mid-meal, they're shown on it, and the th
     expect screen_for(today)[22].contains("Too sore to chew") == (riders >= 3)
   }
 }
-
-const left_tip = Cell { column: 9, row: 10 }
-const right_tip = Cell { column: 19, row: 10 }
-const fork = Cell { column: 14, row: 11 }
-const trunk_thorn = Cell { column: 39, row: 17 }
 
 fn Day.wait_until(edit self, is_done: fn(Day) -> Bool) {
   while not is_done(self) {
