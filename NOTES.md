@@ -40,4 +40,7 @@ so it bites the same branch again, and any guards that are left sting it again.
 - After an ambush it stays away for 13 seconds, and then has to walk back.
 - The tree has two branches for each 28 leaves or part of that, up to 14 branches, so it shrinks after
   a bad day. It always grows in the same shape, and only the spread of its leaves is random.
+- A thorn with ants in it, and a crowd of three or more, has its count beside it. A count never covers
+  the wood, a leaf, a mark or another count, so a crowd between two forks can go without one while
+  there's no room.
 - The game stands still while the terminal is too small. Nothing is saved between runs.

@@ -4,6 +4,7 @@ import ./crown { Branch }
 import ./day { Day }
 import ./giraffe_art
 import ./grid { Cell, Direction }
+import ./layout { Layout }
 import ./picture { Picture, Rgb, blend, rgb }
 import ./scent
 import ./tree
@@ -43,8 +44,9 @@ pub fn paint(today: Day, is_flowering: Bool) -> Frame {
 
   scene.draw(giraffe_art.paint(today.giraffe, today.colony.census().on_giraffe, today.ticks))
   paint_wood(edit scene, today)
-  paint_intentions(edit scene, today)
+  for mark in marks(today) { scene.write(mark.start, mark.text, mark.style) }
   paint_ants(edit scene, today)
+  paint_counts(edit scene, today)
   scene.write(today.scout.cell, "@", Style {
     color: rgb(ink),
     background: rgb(if today.scout.is_laying { scout_pink } else { scout_blue }),
@@ -169,56 +171,77 @@ fn paint_wood(edit scene: Picture, today: Day) {
     inside = today.colony.count_inside(cell)
     style = Style { color: rgb(if inside > 0 { amber } else { bark }), bold: inside > 0 }
     scene.write(cell, if inside > 0 { "●" } else { "○" }, style)
-    if inside > 0 {
-      scene.write(label_cell(today, cell), "{inside}", Style { ..style, background: rgb(ink) })
-    }
   }
 }
 
-// Marks what the giraffe is going for, what it may want next, and where it remembers being stung.
-fn paint_intentions(edit scene: Picture, today: Day) {
+data Mark { start: Cell, text: Text, style: Style }
+
+// What the giraffe is going for, what it may want next, and where it remembers being stung.
+fn marks(today: Day) -> List<Mark> {
+  var found = List<Mark>()
   for tip in today.tree.tips {
     stings = today.giraffe.appetite.stings_at(tip)
+    style = Style { color: rgb(sore), background: rgb(ink) }
     if stings > 0 {
-      scene.write(tip.shifted(1, 0), "×{stings}", Style { color: rgb(sore), background: rgb(ink) })
+      found.push(Mark { start: tip.shifted(1, 0), text: "×{stings}", style })
     }
   }
 
   if today.giraffe.forecast(today.crown) is some(tip) {
-    scene.write(tip.shifted(-3, 0), " ? ", Style {
-      color: rgb(warning),
-      background: rgb(ink),
-      bold: true,
-    })
+    style = Style { color: rgb(warning), background: rgb(ink), bold: true }
+    found.push(Mark { start: tip.shifted(-3, 0), text: " ? ", style })
   }
 
   if today.giraffe.activity is :approaching(tip) {
-    scene.write(tip.shifted(-3, 0), " ! ", Style {
-      color: rgb(ink),
-      background: rgb(warning),
-      bold: true,
-    })
+    style = Style { color: rgb(ink), background: rgb(warning), bold: true }
+    found.push(Mark { start: tip.shifted(-3, 0), text: " ! ", style })
   }
+
+  found
 }
 
-// Where a count of two digits can go beside a cell, off the wood if there's room.
-fn label_cell(today: Day, cell: Cell) -> Cell {
-  // Both sides of a tip are kept for the giraffe's marks.
-  if today.tree.tips.has(cell) { return cell.step(:up) }
-  places = [cell.shifted(1, 0), cell.shifted(-2, 0), cell.shifted(0, -1), cell.shifted(-1, -1)]
-  places.first_where(place => not today.tree.has(place) and not today.tree.has(place.step(:right)))
-    else cell.shifted(0, 1)
-}
+const ant_style = Style { color: rgb(ant_white), background: rgb(ant_red), bold: true }
 
-// A crowd's size is written beside it, since the scout may be standing on top.
 fn paint_ants(edit scene: Picture, today: Day) {
-  style = Style { color: rgb(ant_white), background: rgb(ant_red), bold: true }
   for cell in today.tree.cells() {
     crowd = today.colony.count_at(cell)
     if crowd > 0 {
-      scene.write(cell, if crowd == 1 { "•" } else { "∷" }, style)
+      scene.write(cell, if crowd == 1 { "•" } else { "∷" }, ant_style)
     }
-
-    if crowd > 2 { scene.write(label_cell(today, cell), "{crowd}", style) }
   }
+}
+
+// Counts stay off the wood, the leaves and the giraffe's marks.
+fn room_for_counts(today: Day) -> Layout {
+  var room = Layout.new()
+  for cell in today.tree.cells() { room.reserve(cell) }
+  for branch in today.crown.branches {
+    for (across, downward) in leaf_places[..branch.leaves] {
+      room.reserve(branch.tip.shifted(across, downward))
+    }
+  }
+
+  for mark in marks(today) { room.reserve_label(mark.start, mark.text.char_count()) }
+  room
+}
+
+// A crowd's size is written beside it, since the scout may be standing on top.
+fn paint_counts(edit scene: Picture, today: Day) {
+  var room = room_for_counts(today)
+  for thorn in today.tree.thorns {
+    inside = today.colony.count_inside(thorn)
+    style = Style { color: rgb(amber), background: rgb(ink), bold: true }
+    if inside > 0 { write_count(edit scene, edit room, thorn, inside, style) }
+  }
+
+  // Those at forks and tips go first, since that's where a player holds them.
+  for cell in today.tree.cells().sorted_by(each => today.tree.ways(each).size == 2) {
+    crowd = today.colony.count_at(cell)
+    if crowd > 2 { write_count(edit scene, edit room, cell, crowd, ant_style) }
+  }
+}
+
+fn write_count(edit scene: Picture, edit room: Layout, cell: Cell, count: Int, style: Style) {
+  digits = "{count}"
+  if room.place_label(cell, digits.size) is some(start) { scene.write(start, digits, style) }
 }
