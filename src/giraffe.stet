@@ -109,8 +109,10 @@ pub fn Giraffe.tick(edit self, now: Int, edit foliage: Crown, edit ants: Colony)
   // That leaf comes from the branch at its mouth.
   claim foliage.is_eaten_only_at(old @mouth, old foliage)
 
-  // It sets off only for the branch that its appetite picks, and bites no other.
-  claim if @target() is some(tip) and old @target() != some(tip) {
+  // It sets off only for the branch that its appetite picks, and bites no other. That goes for a
+  // second helping at the same branch too.
+  claim if @target() is some(tip)
+      and (old @target() != some(tip) or old @activity is :feeding(_, 0)) {
     @appetite.pick(foliage.branches) is some(picked) and picked.tip == tip
   }
 
@@ -127,6 +129,15 @@ pub fn Giraffe.tick(edit self, now: Int, edit foliage: Crown, edit ants: Colony)
     @appetite.stings_at(tip) == max((old @appetite).stings_at(tip) - forgotten, 0) + stings
   }
 
+  // It can't see ants, so nothing turns it from its branch before the bite.
+  claim if old @activity is :approaching(tip) {
+    @activity == :approaching(tip) or (@activity is :sniffing(_, _) and @mouth == tip)
+  }
+
+  claim if old @activity is :sniffing(tip, ticks_left) and ticks_left != 0 {
+    @activity == :sniffing(tip, ticks_left - 1)
+  }
+
   // At its bite, it flinches if the branch has enough guards, and otherwise settles in to feed.
   claim if old @activity is :sniffing(tip, 0) {
     if (old ants).count_at(tip) >= @visitor.to_flinch {
@@ -134,6 +145,11 @@ pub fn Giraffe.tick(edit self, now: Int, edit foliage: Crown, edit ants: Colony)
     } else {
       @activity == :feeding(tip, 60)
     }
+  }
+
+  // The guards sting at that bite, up to as many as it takes.
+  claim if old @activity is :sniffing(tip, 0) {
+    ants.riders() == (old ants).riders() + min((old ants).count_at(tip), @visitor.to_flinch)
   }
 
   // No meal starts without that bite.
@@ -166,9 +182,27 @@ pub fn Giraffe.tick(edit self, now: Int, edit foliage: Crown, edit ants: Colony)
       == any branch in old foliage.branches { branch.tip == tip and branch.leaves > 0 }
   }
 
+  // It takes no leaf before it's due.
+  claim if old @activity is :feeding(_, ticks_left) and foliage.eaten != old foliage.eaten {
+    ticks_left != 0 and (ticks_left - 1) % @visitor.ticks_per_leaf == 0
+  }
+
+  // Unless it bolts, only a bare branch cuts a meal short, so a column has all of it to arrive in.
+  claim if old @activity is :feeding(tip, ticks_left) and ticks_left != 0 {
+    @activity is :reeling(true, _)
+      or @activity == :feeding(tip, ticks_left - 1)
+      or (@activity == :feeding(tip, 0)
+        and every branch in foliage.branches { branch.tip != tip or branch.leaves == 0 })
+  }
+
   // A meal only runs down, so it never waits for a late column.
   claim if old @activity is :feeding(_, before) and @activity is :feeding(_, after) {
     after == before - 1 or after == 0
+  }
+
+  // A flinch only runs down, so guards never drive it off.
+  claim if old @activity is :reeling(false, ticks_left) and ticks_left != 0 {
+    @activity == :reeling(false, ticks_left - 1)
   }
 
   // When a meal or a flinch is over, it chooses again.
