@@ -71,13 +71,14 @@ pub fn Day.tick(edit self) {
 
   claim @ticks == old @ticks + 1
 
-  // Every trail fades by one, apart from at the two ends of a step that the scout has just laid.
+  // The scout takes one step, if it has anywhere to go.
+  claim Scout.run.calls.size == 1
+
+  // Every trail fades by one, apart from the step that the scout has just laid or turned around.
   claim every cell: Cell {
     every way: Direction {
-      @trails.strength(cell, way) == max((old @trails).strength(cell, way) - 1, 0)
-        or (old @scout.is_laying
-          and @scout.cell != old @scout.cell
-          and (cell == old @scout.cell or cell == @scout.cell))
+      faded = max((old @trails).strength(cell, way) - 1, 0)
+      @trails.strength(cell, way) == (old @scout).scent_after(@scout.cell, cell, way, faded)
     }
   }
 

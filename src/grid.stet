@@ -26,6 +26,10 @@ pub fn Cell.step(self, way: Direction) -> Cell {
   Cell { column: @column + way.across, row: @row + way.downward }
 }
 
+pub spec fn Cell.leads_to(self, next: Cell, way: Direction) -> Bool {
+  next.column == @column + way.across and next.row == @row + way.downward
+}
+
 pub fn Cell.shifted(self, across: Int, downward: Int) -> Cell {
   Cell { column: @column + across, row: @row + downward }
 }

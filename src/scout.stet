@@ -49,6 +49,9 @@ pub fn Scout.run(edit self, wood: Tree, edit trails: Trails) {
     }
   }
 
+  // It never jumps, which would leave a gap in its trail.
+  claim @cell == old @cell or any way: Direction { (old @cell).leads_to(@cell, way) }
+
   // Its scent goes on the step that it takes, and a tip turns it off.
   claim if old @is_laying and @cell != old @cell {
     every way: Direction {
@@ -57,6 +60,14 @@ pub fn Scout.run(edit self, wood: Tree, edit trails: Trails) {
   }
 
   claim @is_laying == (old @is_laying and (@cell == old @cell or not wood.tips.has(@cell)))
+
+  // Old trails linger: it changes no scent but that on the step that it takes.
+  claim every cell: Cell {
+    every way: Direction {
+      trails.strength(cell, way)
+        == (old self).scent_after(@cell, cell, way, (old trails).strength(cell, way))
+    }
+  }
 
   while @heading is none and not @turns.is_empty() {
     invariant if (old self).is_on(wood) { @is_on(wood) }
@@ -71,6 +82,13 @@ pub fn Scout.run(edit self, wood: Tree, edit trails: Trails) {
 
   // Otherwise, running back from the leaves would undo the trail that was just finished.
   if wood.tips.has(@cell) { @is_laying = false }
+}
+
+// What becomes of the scent that leads one way from a cell, when the scout steps to `next`.
+pub spec fn Scout.scent_after(self, next: Cell, cell: Cell, way: Direction, was: Int) -> Int {
+  if @is_laying and cell == @cell and cell.leads_to(next, way) { return scent.fresh }
+  if @is_laying and cell == next and cell.leads_to(@cell, way) { return 0 }
+  was
 }
 
 // How the wood carries on after a step, or none at a fork or a dead end.
