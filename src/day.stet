@@ -1,6 +1,6 @@
 // One day in the tree, which moves on a tick at a time.
 import random
-import ./colony { Colony }
+import ./colony { Ant, Colony }
 import ./crown { Crown }
 import ./giraffe { Giraffe, Visitor }
 import ./grid { Cell, Direction }
@@ -96,6 +96,15 @@ pub fn Day.tick(edit self) {
     after.place is :on_giraffe
       or (before.place is :on_giraffe and after.place == :on_branch(tree.foot))
       or if @ticks % 5 == 0 { colony.walks(before, after) } else { after == before }
+  }
+
+  // It only gets on at the tip that's being bitten, where it was or has just marched to.
+  claim every i, before in old @colony.ants {
+    if @colony.ants[i].place is :on_giraffe and before.place is not :on_giraffe {
+      old @giraffe.activity is :sniffing(tip, 0) | :feeding(tip, _)
+        and (before.place == :on_branch(tip)
+          or (@ticks % 5 == 0 and colony.walks(before, Ant { ..before, place: :on_branch(tip) })))
+    }
   }
 
   // The giraffe moves once, by the day's clock.
