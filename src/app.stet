@@ -36,6 +36,9 @@ pub fn App.steer(edit self, press: Press) {
 
   claim @last_press == press
 
+  // A key takes no time off the day.
+  claim @season.today.ticks == old @season.today.ticks
+
   is_repeat =
     @last_press is some(last) and last.turn == press.turn and press.at - last.at < repeat_limit
   @season.today.steer(press.turn, is_repeat)
@@ -45,13 +48,18 @@ pub fn App.steer(edit self, press: Press) {
 pub fn App.tick(edit self) {
   claim @stage == if @season.today.is_over() { Stage.dusk } else { old @stage }
 
+  // Each beat of the clock is one tick of the same day.
+  claim @season.today.ticks == old @season.today.ticks + 1
+  claim @season.day_number() == (old @season).day_number()
+
   @season.today.tick()
   if @season.today.is_over() { @stage = :dusk }
 }
 
 // Leaves the current card. After a season's last dusk, a new one begins.
 pub fn App.carry_on(edit self) {
-  claim old @stage is :dusk or identical(@season, old @season)
+  claim @stage is :playing
+  claim if old @stage is :dusk { @season.today.ticks == 0 } else { identical(@season, old @season) }
   claim if old @stage is :dusk {
     day_number = (old @season).day_number()
     saved = (old @season).today.crown.leaves()

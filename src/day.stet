@@ -40,7 +40,7 @@ pub type Day {
 
 pub fn Day.new(visitor: Visitor, boughs: tree.BoughCount, leaves: Int, seed: Int) -> Day {
   claim result.crown.at_dawn == leaves and result.crown.eaten == 0
-  claim result.tree.tips.size == 2 * boughs
+  claim result.tree.tips.size == 2 * boughs and result.ticks == 0
 
   wood = Tree.new(boughs)
   var rng = random.new(seed)

@@ -47,14 +47,14 @@ pub type Season { pub today: Day, pub readonly saved_before: List<Int> = [], see
   claim @saved_before.size < 5
 
 pub fn Season.new(seed: Int) -> Season {
-  claim result.day_number() == 1
+  claim result.day_number() == 1 and result.today.ticks == 0
 
   Season { today: dawn(0, first_tree, seed), seed }
 }
 
 fn dawn(days_past: Int, grown: Growth, seed: Int) -> Day {
   claim result.crown.at_dawn == grown.leaves and result.crown.eaten == 0
-  claim result.tree.tips.size == 2 * grown.boughs
+  claim result.tree.tips.size == 2 * grown.boughs and result.ticks == 0
 
   Day.new(Visitor.all[days_past], grown.boughs, grown.leaves, seed +% days_past)
 }
@@ -83,6 +83,7 @@ pub fn Season.sleep(edit self) -> Bool {
     grow(old @today.crown.leaves()) is some(grown)
       and @today.crown.leaves() == grown.leaves
       and @today.tree.tips.size == 2 * grown.boughs
+      and @today.ticks == 0
   }
 
   claim @day_number() == old @day_number() + if result { 1 } else { 0 }
