@@ -143,6 +143,20 @@ test "every thorn is too far from every tip for an ant to get there during one m
   }
 }
 
+test "ants called from their thorns as it starts to sniff are too late to stop its chewing" {
+  var today = Day.new(each(giraffe.Visitor.all), tree.max_boughs, 224, 1)
+  while today.giraffe.activity is not :sniffing(_, _) { today.tick() }
+  arrived_at = today.ticks
+  while today.giraffe.activity is :sniffing(_, _) | :feeding(_, _) { today.tick() }
+
+  // At best, each thorn lets an ant out at once, and another at every step.
+  steps = (today.ticks - arrived_at) / colony.ticks_per_step
+  for tip in today.tree.tips {
+    in_time = today.tree.thorns.sum(thorn => max(steps + 1 - distance(today, thorn, tip), 0))
+    expect in_time < today.giraffe.visitor.to_flinch
+  }
+}
+
 test "chasing the giraffe's mouth loses the tree" {
   expect play_season(each(seeds), :chase).outcome() == :dies
 }

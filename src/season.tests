@@ -19,6 +19,14 @@ test "each day has its own giraffe, and a tree grown from the day before" {
   expect season.outcome() == :flowers
 }
 
+test "a tree that comes back to the same size has its leaves spread anew" {
+  var season = Season.new(each(0..5))
+  first_spread = season.today.crown.branches
+  season.today = Day.new(:calf, 3, 56, 1)
+  expect season.sleep() and season.today.crown.leaves() == 84
+  expect season.today.crown.branches != first_spread
+}
+
 test "the last dusk decides between flowering, surviving and dying" {
   (saved, outcome) = each(
     (15, Outcome.dies),
