@@ -1,10 +1,21 @@
 # Notes
 
-## Open question
-Should a giraffe that has just flinched always try a different branch? Rule 9 says that it tries
-another, and rule 3 that it goes for the most tempting. They disagree when the guarded branch is so
-much leafier that it still comes first after the stings, which does happen in play. Today rule 3 wins,
-so it bites the same branch again, and any guards that are left sting it again.
+## Open questions
+- **Should a giraffe that has just flinched always try a different branch?** Rule 9 says that it tries
+  another, and rule 3 that it goes for the most tempting. They disagree when the guarded branch is so
+  much leafier that it still comes first after the stings. Today rule 3 wins, so it bites the same
+  branch again, and eats if too few guards are left. With one branch kept guarded through a first day,
+  that's about one flinch in 15. The other way is to pass over that branch while any other has leaves,
+  and the scripted players win and lose just as often with that.
+- **Must chasing never work at all?** The spec says that it always arrives too late, and rule 9 that
+  a column that arrives in mid-meal makes the giraffe bolt. Ants called from their thorns are too late,
+  but those that are already out nearby may not be. Today rule 9 wins, so a player who only chases gets
+  an ambush about one day in 17, and still loses the tree. The other way is for only ants that were
+  waiting at the fork below to count.
+- **Should holding Space keep the scent on?** Today each of its repeats turns the scent on or off, so
+  holding it lays a broken trail. The other way is to skip its repeats, as for a direction key.
+- **Should letters work with Caps Lock on?** Today only lowercase ones do, so with it on, WASD, HJKL, p
+  and q do nothing. The other way is to take either case.
 
 ## Rules that must always hold
 1. No ant is ever lost or made up. Each is in a thorn, on a branch or on the giraffe.
@@ -25,12 +36,16 @@ so it bites the same branch again, and any guards that are left sting it again.
 ## Other rules that a player would notice
 - A day lasts 70 seconds. It ends early if the giraffe has eaten all that it can reach.
 - The scout runs five times as fast as the column. Its scent turns itself off at a tip.
+- Left or Right also takes a way that starts up or down, if it leads to that side and none goes
+  straight there.
 - A direction is the same on arrows, WASD and HJKL, so W just after Up can be a repeat.
 - A direction key adds no turn while the game stands still, but the next one can be a repeat of it.
 - A trail lasts 24 seconds. Laying it again makes it fresh, and no stronger than that.
 - A thorn lets its ants out one at a time. With no scent, an ant walks back to its own thorn.
 - A branch is within reach if it's low enough for that day's giraffe, which walks anywhere. Of two
   that tempt it equally, it takes the one that grew first.
+- The `?` goes by what the giraffe remembers now, so it can move as stings are forgotten. It's never
+  on the branch that's being eaten, though the giraffe may choose that one again.
 - Each ant stings once as it climbs on. When the giraffe leaves the branch, those ants land at the
   foot of the trunk.
 - Stings in the middle of a meal that are too few for an ambush still stop the chewing, if they'd

@@ -48,14 +48,16 @@ of the screen and the keyboard. None says that a step of the game finishes, or c
 - **Forks (2).** When the ants march, each one that has a trail leading on from it makes a new draw
   over all the scent there, and steps the way that wins it. Each way wins a share of the possible
   draws that's equal to its share of the scent. That the draws come out evenly is only tested.
-- **Trails.** The scout's scent makes the step that it takes fresh, and a trail loses the same amount
-  each tick. A thorn with a trail at its door lets out one ant a step. An ant waits where a trail ends,
-  and with no scent takes the step that the tree says leads home. That it gets there is only tested.
+- **Trails.** The scout's scent makes the step that it takes fresh, and wipes any that ran the other
+  way on that step. Every other trail loses the same amount each tick. A thorn with a trail at its door
+  lets out one ant a step. An ant waits where a trail ends, and with no scent takes the step that the
+  tree says leads home. That it gets there is only tested.
 - **The giraffe's choice (3).** It sets off only for a branch that has leaves and is within reach, and
-  no other such branch has more leaves, after taking off three for each sting remembered there. It
-  gives up only when there's no such branch. It remembers a sting at that branch for each ant that gets
-  on, and forgets one at each branch every five seconds. Its forecast, for the `?`, is the best of the
-  other branches by the same measure. That it arrives and bites is only tested.
+  no other such branch has more leaves, after taking off three for each sting remembered there. That
+  goes for a second helping too, and nothing turns it aside before its bite. It gives up only when
+  there's no such branch. It remembers a sting at that branch for each ant that gets on, and forgets one
+  at each branch every five seconds. Its forecast, for the `?`, is the best of the other branches by the
+  same measure. That it arrives is only tested.
 - **Leaves (4).** The leaves on the tree and those eaten add up to those at dawn. None goes unless the
   giraffe is feeding, and then only from the branch at its mouth.
 - **Growth (5).** Tomorrow starts with half as many leaves again as were saved, up to the 224 that the
@@ -66,24 +68,28 @@ of the screen and the keyboard. None says that a step of the game finishes, or c
   its turns in order, and skips none where the wood goes straight that way. Reading and timing the
   keys, and where a route ends, are only tested.
 - **Guards and ambushes (9).** At its bite, the giraffe flinches if the branch has that day's number of
-  guards, and otherwise starts a meal of three seconds at most. Every ant that reaches the tip during
-  the meal gets on. With as many on it as would guard a branch it takes no leaf, and with fewer it eats
-  on. It bolts when they come to that day's number for an ambush, and at no other time, and then stays
-  away for 13 seconds. After a flinch it chooses afresh, which can be the same branch (see NOTES.md).
+  guards at its tip, and otherwise starts a meal of three seconds, which only a bare branch or an ambush
+  cuts short. Every ant that reaches the tip during the meal gets on. With as many on it as would guard
+  a branch it takes no leaf, and with fewer it eats on, at that day's pace. It bolts when they come to
+  that day's number for an ambush, and at no other time, and then stays away for 13 seconds. After a
+  flinch it chooses afresh, which can be the same branch (see NOTES.md).
 - **The season (10).** A day is over after 70 seconds' worth of ticks, or once the giraffe gives up.
   Leaving the card at dusk starts the next day, or a new season if that was day 5 or fewer than 16
   leaves were left. The tree flowers just when day 5 ends with 150 or more.
 
 ## What's only tested
 - That chasing is too late (6): no thorn is near enough to a tip for an ant to get there during one
-  meal.
-- The balance (6). Five scripted players each play six seasons. The one who chases always loses the
-  tree, and of those who defend it, only the one who sets ambushes makes it flower.
+  meal, or for enough to stop the chewing if they're called at the sniff. Ants that are already out can
+  be in time (see NOTES.md).
+- The balance (6). Five scripted players each play six seasons. In those, the one who chases always
+  loses the tree, and only the one who sets ambushes makes it flower. In other seasons, guarding alone
+  does now and then.
 - Each giraffe's own numbers: its reach, how fast it eats, and the ants that it takes to guard against
   it or ambush it. The proofs hold for whatever its table says.
 - That a route typed ahead, with its keys at least a tenth of a second apart, ends where it would if
   you waited at every fork, and that a held key's repeats don't pile up turns.
 - The keys, and that ticks keep time with the clock.
-- The screen, including that its counts of ants and leaves and its `!`, `?` and `×` match the game.
+- The screen, including that its counts of ants and leaves and its `!`, `?` and `×` match the game,
+  and that no count of ants hides anything or runs into another.
 
 Indexes, arithmetic and preconditions that the compiler can't prove safe are checked as the game runs.
