@@ -1,4 +1,4 @@
-// Direction keys that are typed ahead or held down, sent to the view with real times between them.
+// Keys that are typed ahead or held down, sent to the view with real times between them.
 import extra/term_ui as ui
 import ./app { App }
 import ./day { Day }
@@ -12,7 +12,9 @@ const right = "\x1b[C"
 const left = "\x1b[D"
 
 // Places on the first day's tree.
+const first_fork = Cell { column: 39, row: 15 }
 const left_fork = Cell { column: 14, row: 11 }
+const leftmost_tip = Cell { column: 9, row: 10 }
 const foot_of_right_bough = Cell { column: 39, row: 14 }
 const top_fork = Cell { column: 39, row: 8 }
 const top_left_tip = Cell { column: 34, row: 7 }
@@ -257,4 +259,68 @@ test "a held key never has more than one turn waiting" (
     game.press(layout.key(turn))
     expect game.app.season.today.scout.turns == [turn]
   }
+}
+
+fn Game.is_laying(self) -> Bool { @app.season.today.scout.is_laying }
+
+// A keyboard waits longer before a held key's first repeat than between the others.
+fn Game.hold_space(edit self, repeats: Int) {
+  @press(" ")
+  @wait(400ms)
+  @type_keys(List.filled(repeats, " "), 30ms)
+}
+
+test "holding Space leaves the scent on, whether it began on or off" {
+  var game = Game.new()
+  if each(true, false) { game.type_keys([" "], 1s) }
+  game.hold_space(each(2, 3, 10, 11))
+  expect game.is_laying()
+}
+
+test "a run after holding Space draws the ants out" {
+  var game = Game.new()
+  game.hold_space(11)
+  game.type_keys([up, left], 250ms)
+  game.wait(16s)
+  today = game.app.season.today
+  expect today.scout.cell == left_fork and today.colony.count_at(left_fork) == 20
+  expect today.colony.census().in_thorns == 10
+}
+
+test "Space is a second tap from a tenth of a second on" {
+  var game = Game.new()
+  (gap, expected) = each((100ms, [true, false, true, false]), (99ms, [true, true, true, true]))
+
+  // The limit mustn't depend on where the keys fall between two ticks.
+  game.wait(each(0ms, 1ms, 25ms, 49ms))
+  for is_on in expected {
+    game.type_keys([" "], gap)
+    expect game.is_laying() == is_on
+  }
+}
+
+test "a direction key between two Spaces makes both count, however quick they are" {
+  var game = Game.new()
+  game.press(" {up} ")
+  expect game.stopping_place() == first_fork and not game.is_laying()
+}
+
+test "a hold lays an unbroken trail to a tip, and then the scent is off until a new press" {
+  var game = Game.new()
+  game.type_keys([up, left, left], 250ms)
+  game.hold_space(1)
+  var cell = game.app.season.today.scout.cell
+  game.type_keys(List.filled(each(100, 101) - 1, " "), 30ms)
+
+  today = copy game.app.season.today
+  expect today.scout.cell == leftmost_tip and not game.is_laying()
+  expect cell.column > left_fork.column
+  while today.tree.way_toward(cell, leftmost_tip) is some(way) {
+    expect today.trails.strength(cell, way) > 0
+    cell = cell.step(way)
+  }
+
+  game.wait(300ms)
+  game.hold_space(each(0, 10, 11))
+  expect game.is_laying()
 }
