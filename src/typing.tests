@@ -324,3 +324,110 @@ test "a hold lays an unbroken trail to a tip, and then the scent is off until a 
   game.hold_space(each(0, 10, 11))
   expect game.is_laying()
 }
+
+// Lets time pass, and returns each step that the scout took.
+fn Game.steps_during(edit self, time: Duration) -> List<(Cell, Cell)> {
+  var steps = List<(Cell, Cell)>(), remaining = time
+  while remaining > 0ms {
+    from = @app.season.today.scout.cell
+    @wait(min(remaining, day.tick_length))
+    remaining -= day.tick_length
+    if @app.season.today.scout.cell != from { steps.push((from, @app.season.today.scout.cell)) }
+  }
+
+  steps
+}
+
+type FirstDelay = Int where 100 <= it <= 700
+
+test "from a held Space's second repeat, every step has scent as far as a tip, and none after it" (
+  start: u8,
+  goal: u8,
+  began_on: Bool,
+  first_delay: FirstDelay,
+  ms_between: RepeatGap,
+) {
+  var game = Game.full_grown()
+  _ = game.app.season.today.run_to(stops[start % stops.size])
+  if began_on { game.type_keys([" "], 1s) }
+
+  // The route goes to a tip, and on to the foot.
+  var patient = copy game.app.season.today
+  route = patient.run_to(full_tree.tips[goal % full_tree.tips.size]) + patient.run_to(tree.foot)
+  for turn in route { game.app.season.today.steer(turn) }
+  game.type_keys([" "], Duration.from_ms(first_delay))
+  game.press(" ")
+
+  var has_met_tip = false
+  for repeat in 2..=100 {
+    for (from, to) in game.steps_during(Duration.from_ms(ms_between)) {
+      if repeat > 2 {
+        expect (game.app.season.today.trails.strength(from, way(from, to)) > 0) != has_met_tip
+      }
+
+      if full_tree.tips.has(to) { has_met_tip = true }
+    }
+
+    game.press(" ")
+    expect game.is_laying() != has_met_tip
+  }
+}
+
+fn way(from: Cell, to: Cell) -> Direction {
+  full_tree.way_toward(from, to) else panic("a step leads to another cell")
+}
+
+type Action = space | steer(Direction) | pause | enter | shrink | enlarge | dusk
+data Move { action: Action, ms_after: Gap, spaces_after: FewRepeats }
+type Gap = Int where 0 <= it <= 200
+type FewRepeats = Int where 0 <= it <= 8
+type Moves = List<Move> where it.size <= 12
+
+// What Space should do, worked out the slow way from all that has happened.
+type Event = space(at: Duration, is_repeat: Bool) | direction | tip
+
+fn is_repeat(history: [Event], now: Duration) -> Bool {
+  history.last_where(event => event is not :tip) is some(:space(at, _)) and now - at < 100ms
+}
+
+fn is_past_tip(history: [Event]) -> Bool {
+  history.last_where(event => event is :tip | :space(_, false)) is some(:tip)
+}
+
+test "whatever came before, a tap turns the scent on or off, and a repeat only on" (
+  start: u8,
+  moves: Moves,
+) {
+  var game = Game.full_grown(), history = List<Event>(), now = 0ms, is_too_small = false
+  _ = game.app.season.today.run_to(stops[start % stops.size])
+  for move in moves {
+    for action in [move.action] + List.filled(move.spaces_after, Action.space) {
+      match action {
+        :space => {
+          is_held = is_repeat(history, now)
+          history.push(:space(now, is_held))
+          was_on = game.is_laying()
+          is_still = game.app.stage is not :playing or is_too_small
+          game.press(" ")
+          expect game.is_laying()
+            == if is_still or is_past_tip(history) { was_on } else { is_held or not was_on }
+        }
+        :steer(turn) => {
+          history.push(:direction)
+          game.press(Layout.arrows.key(turn))
+        }
+        :pause => game.press("p")
+        :enter => game.press("\r")
+        :shrink | :enlarge => {
+          is_too_small = action is :shrink
+          game.session.resize((if is_too_small { 79 } else { 80 }, 24))
+        }
+        :dusk => game.app.stage = :dusk
+      }
+
+      gap = Duration.from_ms(move.ms_after)
+      now += gap
+      if game.steps_during(gap).any(((_, to)) => full_tree.tips.has(to)) { history.push(:tip) }
+    }
+  }
+}
