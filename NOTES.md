@@ -12,8 +12,6 @@
   but those that are already out nearby may not be. Today rule 9 wins, so a player who only chases gets
   an ambush about one day in 17, and still loses the tree. The other way is for only ants that were
   waiting at the fork below to count.
-- **Should holding Space keep the scent on?** Today each of its repeats turns the scent on or off, so
-  holding it lays a broken trail. The other way is to skip its repeats, as for a direction key.
 - **Should letters work with Caps Lock on?** Today only lowercase ones do, so with it on, WASD, HJKL, p
   and q do nothing. The other way is to take either case.
 
@@ -32,6 +30,8 @@
 9. Guards on a branch make the giraffe flinch and try another. At an unguarded one it settles in to
    feed, and a column that arrives in mid-meal makes it bolt.
 10. A season is five days. It ends early if the tree is stripped.
+11. While I hold Space, my trail has no gap from its second repeat until a tip turns the scent off.
+12. Taps of Space that are a tenth of a second or more apart each turn the scent on or off.
 
 ## Other rules that a player would notice
 - A day lasts 70 seconds. It ends early if the giraffe has eaten all that it can reach.
@@ -40,6 +40,9 @@
   straight there.
 - A direction is the same on arrows, WASD and HJKL, so W just after Up can be a repeat.
 - A direction key adds no turn while the game stands still, but the next one can be a repeat of it.
+- A direction key between two Spaces makes the second a press, even while the game stands still.
+- A hold of Space that has run into a tip lays no more scent, even if the scout runs on or a new day
+  begins. A new hold does, even if it began while the game stood still.
 - A trail lasts 24 seconds. Laying it again makes it fresh, and no stronger than that.
 - A thorn lets its ants out one at a time. With no scent, an ant walks back to its own thorn.
 - A branch is within reach if it's low enough for that day's giraffe, which walks anywhere. Of two

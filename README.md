@@ -13,7 +13,7 @@ played with none.
 | Key | What it does |
 |-|-|
 | Arrows, WASD or HJKL | Run to the next fork or tip. Turns can be typed ahead |
-| Space | Turn your scent on or off |
+| Space | Turn your scent on or off. Hold it to keep the scent on |
 | p, ? or Esc | Pause, and show the instructions |
 | Enter | Leave a card |
 | q | Quit |
@@ -23,6 +23,17 @@ terminal can't say that a key is held, so a direction key is taken for a repeat 
 it was the same direction and came less than a tenth of a second earlier. A repeat adds no turn if
 that turn is already the last one waiting. A held key's first repeat comes after a longer delay, so it
 may count as a second press.
+
+A Space is a repeat if it comes less than a tenth of a second after the Space before it, with no
+direction key between them. A repeat turns the scent on or leaves it on, and any other Space turns it
+on or off. The scent turns itself off when you arrive at a tip, and then repeats change nothing until
+there's been a Space that isn't one. So a hold that runs into a tip leaves the scent off, and one that
+starts on a tip turns it on. While the game stands still, Space does nothing, but the next one can be
+a repeat of it.
+
+A held Space's first repeat can't be told from a second press, so it counts as one. The scent can be
+off from then until the next repeat, and if you're running, that can leave a gap in your trail. Letting
+go doesn't turn the scent off.
 
 A trail past a thorn `●` draws its ants out. They march slowly, the way that you ran, and gather
 where the trail ends. The giraffe is going for the branch marked `!`, and `?` is the one that tempts

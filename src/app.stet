@@ -2,8 +2,8 @@
 import ./grid { Direction }
 import ./season { Season }
 
-// A terminal can't say that a key is held, so the same direction again within this time is taken
-// for a repeat.
+// A terminal can't say that a key is held, so the same direction or Space again within this time is
+// taken for a repeat.
 const repeat_limit = 100ms
 
 // A direction key, and how long after the program started it came.
@@ -11,7 +11,16 @@ pub data Press { turn: Direction, at: Duration }
 
 pub type Stage = welcome | playing | paused | dusk
 
-pub data App { season: Season, stage: Stage = :welcome, seed: Int, last_press: Press? = none }
+pub data App {
+  season: Season,
+  stage: Stage = :welcome,
+  seed: Int,
+  last_press: Press? = none,
+  // When the last Space came, unless a direction key has come since.
+  last_space: Duration? = none,
+  // Whether the scout has arrived at a tip since the last Space that wasn't a repeat.
+  has_met_tip: Bool = false,
+}
 
 pub fn App.new(seed: Int) -> App { App { season: Season.new(seed), seed } }
 
@@ -42,7 +51,22 @@ pub fn App.steer(edit self, press: Press) {
   is_repeat =
     @last_press is some(last) and last.turn == press.turn and press.at - last.at < repeat_limit
   @season.today.steer(press.turn, is_repeat)
+  @note_direction(press)
+}
+
+// A key can be held while the game stands still, and is still a repeat when it carries on.
+pub fn App.note_direction(edit self, press: Press) {
   @last_press = press
+  @last_space = none
+}
+
+// A tap turns the scent on or off. A repeat turns it on, unless the hold has run into a tip.
+pub fn App.press_space(edit self, at: Duration, is_still: Bool) {
+  is_repeat = @last_space is some(last) and at - last < repeat_limit
+  @last_space = at
+  if not is_repeat { @has_met_tip = false }
+  if is_still or @has_met_tip { return }
+  if not is_repeat or not @season.today.scout.is_laying { @season.today.toggle_scent() }
 }
 
 pub fn App.tick(edit self) {
@@ -52,7 +76,10 @@ pub fn App.tick(edit self) {
   claim @season.today.ticks == old @season.today.ticks + 1
   claim @season.day_number() == (old @season).day_number()
 
+  from = @season.today.scout.cell
   @season.today.tick()
+  to = @season.today.scout.cell
+  if to != from and @season.today.tree.tips.has(to) { @has_met_tip = true }
   if @season.today.is_over() { @stage = :dusk }
 }
 

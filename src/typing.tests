@@ -431,3 +431,44 @@ test "whatever came before, a tap turns the scent on or off, and a repeat only o
     }
   }
 }
+
+fn Game.stand_still(edit self, is_paused: Bool) {
+  if is_paused { @press("p") } else { @session.resize((79, 24)) }
+}
+
+fn Game.carry_on(edit self) {
+  @session.resize((80, 24))
+  @press("\r")
+}
+
+test "Space does nothing while the game stands still, but the next one can be a repeat of it" {
+  var game = Game.new()
+  began_on = each(true, false)
+  if began_on { game.type_keys([" "], 1s) }
+  game.stand_still(is_paused: each(true, false))
+  game.hold_space(each(2, 3))
+  expect game.is_laying() == began_on
+  game.carry_on()
+  game.press(" ")
+  expect game.is_laying()
+}
+
+test "after a tip, a new hold gives scent even if it began while the game stood still" {
+  var game = Game.at_left_fork()
+  game.press(left)
+  expect game.stopping_place() == leftmost_tip
+  game.stand_still(is_paused: each(true, false))
+  game.hold_space(3)
+  game.carry_on()
+  game.press(" ")
+  expect game.is_laying()
+}
+
+test "a hold that has run into a tip gives no scent on the next day" {
+  var game = Game.new()
+  game.type_keys([up, left, left], 250ms)
+  game.hold_space(100)
+  game.app.stage = :dusk
+  game.type_keys(["\r", " ", " "], 30ms)
+  expect game.app.season.day_number() == 2 and not game.is_laying()
+}

@@ -23,14 +23,12 @@ table keys_for(turn: Direction) -> [Key; 3] {
 pub fn show(edit app: App) {
   ui.with_size((columns, rows) => {
     is_too_small = columns < grid.columns or rows < screen_rows
+    is_still = is_too_small or app.stage is not :playing
     if direction_pressed() is some(press) {
-      // A key can be held while the game stands still, and is still a repeat when it carries on.
-      if app.stage is :playing and not is_too_small {
-        app.steer(press)
-      } else {
-        app.last_press = press
-      }
+      if is_still { app.note_direction(press) } else { app.steer(press) }
     }
+
+    if ui.is_pressed(:char(' ')) { app.press_space(ui.elapsed(), is_still) }
 
     if is_too_small {
       ui.text(
@@ -56,7 +54,6 @@ fn direction_pressed() -> Press? {
 }
 
 fn play(edit app: App) {
-  if ui.is_pressed(:char(' ')) { app.season.today.toggle_scent() }
   if ui.is_pressed(:char('p')) or ui.is_pressed(:char('?')) or ui.is_pressed(:escape) {
     app.stage = :paused
   }
