@@ -19,6 +19,24 @@ test "q quits, and the terminal is put back" {
   expect Stdout.out.contains("thorns")
 }
 
+test "Q quits from play, from a card, and in a terminal that's too small" {
+  run_as_written()
+  (keys, size, shown) = each(
+    ("\r", (80, 24), "Here comes a calf"),
+    ("", (80, 24), "Press Enter to begin"),
+    ("", (40, 10), "waiting"),
+  )
+
+  Terminal.columns = size.0
+  Terminal.rows = size.1
+  Stdin.after(1s, keys)
+  Stdin.after(2s, "Q")
+
+  // If the Q is ignored, this ends the program with another code.
+  Stdin.after(3s, "\x03")
+  expect main() == 0 and Stdout.out.contains(shown)
+}
+
 test "Ctrl-C isn't a success" {
   run_as_written()
   Stdin.after(1s, "\x03")

@@ -138,6 +138,18 @@ test "the same direction is a second press from a tenth of a second on, whicheve
   expect game.stopping_place() == expected
 }
 
+test "capital letters steer too" {
+  var game = Game.new()
+  game.type_keys(each(["W", "A"], ["K", "H"]), 250ms)
+  expect game.stopping_place() == left_fork
+}
+
+test "a letter can be a repeat of itself in the other case" {
+  var game = Game.at_left_fork()
+  game.type_keys(["S", "W", "w", "W", "w", "W", "w", "W", "w", "W"], 30ms)
+  expect game.stopping_place() == foot_of_right_bough
+}
+
 test "keys count however quick they are, if each differs from the one before" {
   var game = Game.at_left_fork()
   game.type_keys([down, up, left, up], 10ms)

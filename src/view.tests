@@ -76,7 +76,7 @@ test "nothing moves until the instructions are dismissed" {
 
 test "a pause stops the clock and shows the instructions" {
   var screen = Screen.playing()
-  expect screen.play(each("p", "?"), 40).contains("AMBUSH")
+  expect screen.play(each("p", "P", "?"), 40).contains("AMBUSH")
   expect screen.app.season.today.ticks == 0
   expect screen.play("\r", 20).contains("Day 1/5 69s")
 }
