@@ -121,6 +121,20 @@ test "any screen can be drawn at any size" (columns: u8, rows: u8, stage: app.St
   expect screen.session.has_quit()
 }
 
+test "every letter does the same in either case, on every screen" {
+  letter = each("abcdefghijklmnopqrstuvwxyz".char_list())
+  (stage, size) = (each(app.Stage.all), each((80, 24), (40, 10)))
+  var lower = Screen.new(), upper = Screen.new()
+  (lower.app.stage, upper.app.stage) = (stage, stage)
+  lower.session.resize(size)
+  upper.session.resize(size)
+
+  expect upper.play("{letter.upper_ascii()}") == lower.play("{letter}")
+  expect upper.session.has_quit() == lower.session.has_quit()
+  expect upper.app.stage == lower.app.stage and upper.app.last_press == lower.app.last_press
+  expect upper.app.season.today.scout == lower.app.season.today.scout
+}
+
 test "an ambush, played by its keys, is announced" {
   var screen = Screen.playing()
   side = if screen.app.season.today.giraffe.forecast(screen.app.season.today.crown) is some(tip)
