@@ -12,8 +12,6 @@
   but those that are already out nearby may not be. Today rule 9 wins, so a player who only chases gets
   an ambush about one day in 17, and still loses the tree. The other way is for only ants that were
   waiting at the fork below to count.
-- **Should letters work with Caps Lock on?** Today only lowercase ones do, so with it on, WASD, HJKL, p
-  and q do nothing. The other way is to take either case.
 
 ## Rules that must always hold
 1. No ant is ever lost or made up. Each is in a thorn, on a branch or on the giraffe.
@@ -32,13 +30,15 @@
 10. A season is five days. It ends early if the tree is stripped.
 11. While I hold Space, my trail has no gap from its second repeat until a tip turns the scent off.
 12. Taps of Space that are a tenth of a second or more apart each turn the scent on or off.
+13. Caps Lock never changes what a letter does.
 
 ## Other rules that a player would notice
 - A day lasts 70 seconds. It ends early if the giraffe has eaten all that it can reach.
 - The scout runs five times as fast as the column. Its scent turns itself off at a tip.
 - Left or Right also takes a way that starts up or down, if it leads to that side and none goes
   straight there.
-- A direction is the same on arrows, WASD and HJKL, so W just after Up can be a repeat.
+- A direction is the same on arrows, WASD and HJKL, in either case, so W just after w or Up can be a
+  repeat.
 - A direction key adds no turn while the game stands still, but the next one can be a repeat of it.
 - A direction key between two Spaces makes the second a press, even while the game stands still.
 - A hold of Space that has run into a tip lays no more scent, even if the scout runs on or a new day

@@ -18,6 +18,8 @@ played with none.
 | Enter | Leave a card |
 | q | Quit |
 
+Letters work in either case.
+
 Each press of a direction key is one turn, in order, and a turn that leads nowhere is skipped. A
 terminal can't say that a key is held, so a direction key is taken for a repeat if the one just before
 it was the same direction and came less than a tenth of a second earlier. A repeat adds no turn if

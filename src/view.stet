@@ -28,7 +28,7 @@ pub fn show(edit app: App) {
       if is_still { app.note_direction(press) } else { app.steer(press) }
     }
 
-    if ui.is_pressed(:char(' ')) { app.press_space(ui.elapsed(), is_still) }
+    if is_pressed(:char(' ')) { app.press_space(ui.elapsed(), is_still) }
 
     if is_too_small {
       ui.text(
@@ -36,17 +36,22 @@ pub fn show(edit app: App) {
       )
     } else {
       ui.canvas((edit frame) => put_centered(edit frame, screen(app)))
-      if app.stage is :playing { play(edit app) } else if ui.is_pressed(:enter) { app.carry_on() }
+      if app.stage is :playing { play(edit app) } else if is_pressed(:enter) { app.carry_on() }
     }
   })
 
-  if ui.is_pressed(:char('q')) { ui.quit() }
+  if is_pressed(:char('q')) { ui.quit() }
+}
+
+// Every key is read through this, so that a letter counts in either case.
+fn is_pressed(key: Key) -> Bool {
+  ui.is_pressed(key) or (key is :char(letter) and ui.is_pressed(:char(letter.upper_ascii())))
 }
 
 fn direction_pressed() -> Press? {
   for turn in Direction.all {
     for key in keys_for(turn) {
-      if ui.is_pressed(key) { return Press { turn, at: ui.elapsed() } }
+      if is_pressed(key) { return Press { turn, at: ui.elapsed() } }
     }
   }
 
@@ -54,9 +59,7 @@ fn direction_pressed() -> Press? {
 }
 
 fn play(edit app: App) {
-  if ui.is_pressed(:char('p')) or ui.is_pressed(:char('?')) or ui.is_pressed(:escape) {
-    app.stage = :paused
-  }
+  if is_pressed(:char('p')) or is_pressed(:char('?')) or is_pressed(:escape) { app.stage = :paused }
 
   if ui.every("tick", day.tick_length) { app.tick() }
 }
