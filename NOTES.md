@@ -1,12 +1,6 @@
 # Notes
 
 ## Open questions
-- **Should a giraffe that has just flinched always try a different branch?** Rule 9 says that it tries
-  another, and rule 3 that it goes for the most tempting. They disagree when the guarded branch is so
-  much leafier that it still comes first after the stings. Today rule 3 wins, so it bites the same
-  branch again, and eats if too few guards are left. With one branch kept guarded through a first day,
-  that's about one flinch in 15. The other way is to pass over that branch while any other has leaves,
-  and the scripted players win and lose just as often with that.
 - **Must chasing never work at all?** The spec says that it always arrives too late, and rule 9 that
   a column that arrives in mid-meal makes the giraffe bolt. Ants called from their thorns are too late,
   but those that are already out nearby may not be. Today rule 9 wins, so a player who only chases gets
@@ -25,8 +19,9 @@
 7. A route typed ahead, with its keys at least a tenth of a second apart, ends where it would if I
    waited at every fork.
 8. However long I hold a key, its stream of repeats never piles up turns.
-9. Guards on a branch make the giraffe flinch and try another. At an unguarded one it settles in to
-   feed, and a column that arrives in mid-meal makes it bolt.
+9. Guards on a branch make the giraffe flinch and choose again, and a branch that's still the most
+   tempting gets a second bite. At an unguarded one it settles in to feed, and a column that arrives in
+   mid-meal makes it bolt.
 10. A season is five days. It ends early if the tree is stripped.
 11. While I hold Space, my trail has no gap from its second repeat until a tip turns the scent off.
 12. Taps of Space that are a tenth of a second or more apart each turn the scent on or off.

@@ -41,7 +41,8 @@ A trail past a thorn `●` draws its ants out. They march slowly, the way that y
 where the trail ends. The giraffe is going for the branch marked `!`, and `?` is the one that tempts
 it next most. `×3` means that it remembers three stings there.
 
-- **Guard** a branch by leading ants onto it. The giraffe flinches, and tries another.
+- **Guard** a branch by leading ants onto it. The giraffe flinches, and chooses again. A branch that's
+  still the most tempting gets a second bite.
 - **Ambush** it by leaving the branch unguarded, with ants at the fork below. As it sniffs, run the
   trail up to the leaves. Stung in the middle of a meal, it bolts.
 - **Old trails** linger and split the column. Run back over one with your scent on to turn it around.
@@ -85,7 +86,7 @@ of the screen and the keyboard. None says that a step of the game finishes, or c
   cuts short. Every ant that reaches the tip during the meal gets on. With as many on it as would guard
   a branch it takes no leaf, and with fewer it eats on, at that day's pace. It bolts when they come to
   that day's number for an ambush, and at no other time, and then stays away for 13 seconds. After a
-  flinch it chooses afresh, which can be the same branch (see NOTES.md).
+  flinch it chooses afresh, which can be the same branch.
 - **The season (10).** A day is over after 70 seconds' worth of ticks, or once the giraffe gives up.
   Leaving the card at dusk starts the next day, or a new season if that was day 5 or fewer than 16
   leaves were left. The tree flowers just when day 5 ends with 150 or more.

@@ -13,7 +13,8 @@ const instructions: List<Text> = [
   "It likes leaves, and shuns branches where it remembers stings ×.",
   "Bluish leaves are too high for it.",
   "",
-  "GUARD   Ants already on a branch make it flinch and try another.",
+  "GUARD   Ants already on a branch make it flinch and choose again.",
+  "        A branch that's still the most tempting gets a second bite.",
   "AMBUSH  Hold them at the fork below. As it sniffs, run the trail",
   "        up to the leaves. Stung in mid-meal, it bolts.",
   "",

@@ -1,5 +1,5 @@
 // The giraffe walks to the branch that tempts it most, sniffs it and bites. Guards make it flinch
-// and try another. Otherwise its tongue is in among the thorns for a whole meal, and enough stings
+// and choose again. Otherwise its tongue is in among the thorns for a whole meal, and enough stings
 // in that time send it bolting.
 import ./appetite { Appetite }
 import ./colony { Ant, Colony }

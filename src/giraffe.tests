@@ -110,7 +110,7 @@ table stings_to_bolt(visitor: Visitor) -> Int {
   :old_bull     => 14
 }
 
-test "it takes exactly its number of guards to make each giraffe flinch and try another" {
+test "it takes exactly its number of guards to make each giraffe flinch and choose again" {
   (visitor, guards) = (each(Visitor.all), each(0..=20))
   var visit = Visit.new(visitor)
   visit.send(guards)
@@ -150,12 +150,16 @@ test "stings add up over a meal, along with those of too few guards" {
   }
 }
 
-test "it goes back to a guarded branch that still tempts it most" {
-  var visit = Visit.new(:calf, right_leaves: 4)
+test "after a flinch it goes back to the same branch, if that still tempts it most" {
+  (right_leaves, expected) = each((4, left_tip), (11, right_tip))
+  var visit = Visit.new(:calf, right_leaves: right_leaves)
+
+  // It may or may not forget a sting as it flinches.
+  visit.ticks = each(0..100)
   visit.send(3)
   _ = visit.wait_until(activity => activity is :reeling(false, _))
   _ = visit.wait_until(activity => activity is :approaching(_))
-  expect visit.giraffe.target() == left_tip
+  expect visit.giraffe.target() == expected
 }
 
 test "a giraffe that's left alone gets to every branch within its reach, and to no other" {

@@ -81,6 +81,16 @@ test "a pause stops the clock and shows the instructions" {
   expect screen.play("\r", 20).contains("Day 1/5 69s")
 }
 
+test "the instructions fit the smallest terminal, and say that a guarded branch can be bitten again" {
+  var screen = Screen.new()
+  (stage, card) = each((app.Stage.welcome, cards.welcome()), (app.Stage.paused, cards.paused()))
+  screen.app.stage = stage
+  frame = boxed(card)
+  expect frame.columns <= 80 and frame.rows <= 24
+  expect card.lines.all(line => screen.text().contains(line))
+  expect screen.text().contains(each("choose again", "most tempting gets a second bite"))
+}
+
 test "Esc pauses too" {
   var screen = Screen.playing()
   expect screen.play("\x1b", 40).contains("Paused")
