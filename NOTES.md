@@ -1,11 +1,7 @@
 # Notes
 
 ## Open questions
-- **Must chasing never work at all?** The spec says that it always arrives too late, and rule 9 that
-  a column that arrives in mid-meal makes the giraffe bolt. Ants called from their thorns are too late,
-  but those that are already out nearby may not be. Today rule 9 wins, so a player who only chases gets
-  an ambush about one day in 17, and still loses the tree. The other way is for only ants that were
-  waiting at the fork below to count.
+None.
 
 ## Rules that must always hold
 1. No ant is ever lost or made up. Each is in a thorn, on a branch or on the giraffe.
@@ -15,7 +11,8 @@
    and never for one that's bare or out of its reach.
 4. A leaf only goes when the giraffe eats it.
 5. Tomorrow's tree grows from the leaves I saved, and saving more never gives me a smaller one.
-6. Chasing the giraffe's mouth comes too late, and an ambush pays.
+6. Chasing means calling ants from their thorns once the giraffe is at the branch, and it always comes
+   too late to stop that meal. An ambush pays.
 7. A route typed ahead, with its keys at least a tenth of a second apart, ends where it would if I
    waited at every fork.
 8. However long I hold a key, its stream of repeats never piles up turns.
@@ -44,8 +41,8 @@
   that tempt it equally, it takes the one that grew first.
 - The `?` goes by what the giraffe remembers now, so it can move as stings are forgotten. It's never
   on the branch that's being eaten, though the giraffe may choose that one again.
-- Each ant stings once as it climbs on. When the giraffe leaves the branch, those ants land at the
-  foot of the trunk.
+- Any ant that reaches the tip during a meal climbs on and stings once, wherever it came from. When the
+  giraffe leaves the branch, those ants land at the foot of the trunk.
 - Stings in the middle of a meal that are too few for an ambush still stop the chewing, if they'd
   have been enough to guard the branch.
 - The giraffe forgets one sting at each branch every five seconds. If every branch has hurt it, it

@@ -94,7 +94,7 @@ of the screen and the keyboard. None says that a step of the game finishes, or c
 ## What's only tested
 - That chasing is too late (6): no thorn is near enough to a tip for an ant to get there during one
   meal, or for enough to stop the chewing if they're called at the sniff. Ants that are already out can
-  be in time (see NOTES.md).
+  be in time, and that isn't chasing.
 - The balance (6). Five scripted players each play six seasons. In those, the one who chases always
   loses the tree, and only the one who sets ambushes makes it flower. In other seasons, guarding alone
   does now and then.
