@@ -81,6 +81,11 @@ of the screen and the keyboard. None says that a step of the game finishes, or c
   after the direction key before it, and none if it's a repeat of the last turn waiting. The scout uses
   its turns in order, and skips none where the wood goes straight that way. Reading and timing the
   keys, and where a route ends, are only tested.
+- **Space (11, 12).** In play, a Space turns the scent on or off if it came a tenth of a second or more
+  after the last, or a direction key has steered the scout since. Any other never turns it off, and
+  turns it on unless the scout has arrived at a tip since the last Space that wasn't a repeat. Steering
+  leaves the scent as it is, and so does every tick but one that brings the scout to a tip. Reading and
+  timing the keys, and a hold that goes on through a card or a small terminal, are only tested.
 - **Guards and ambushes (9).** At its bite, the giraffe flinches if the branch has that day's number of
   guards at its tip, and otherwise starts a meal of three seconds, which only a bare branch or an ambush
   cuts short. Every ant that reaches the tip during the meal gets on. With as many on it as would guard
@@ -102,7 +107,10 @@ of the screen and the keyboard. None says that a step of the game finishes, or c
   it or ambush it. The proofs hold for whatever its table says.
 - That a route typed ahead, with its keys at least a tenth of a second apart, ends where it would if
   you waited at every fork, and that a held key's repeats don't pile up turns.
-- The keys, and that ticks keep time with the clock.
+- That a held Space leaves no gap in the trail from its second repeat to a tip (11), from the keys to
+  the scent on each step.
+- The keys, including that every letter does the same in either case on every screen (13), and that
+  ticks keep time with the clock.
 - The screen, including that its counts of ants and leaves and its `!`, `?` and `×` match the game,
   and that no count of ants hides anything or runs into another.
 

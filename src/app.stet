@@ -24,6 +24,8 @@ pub data App {
 
 pub fn App.new(seed: Int) -> App { App { season: Season.new(seed), seed } }
 
+fn App.is_laying(self) -> Bool { @season.today.scout.is_laying }
+
 pub fn App.steer(edit self, press: Press) {
   spec waiting = (old @season).today.scout.turns
 
@@ -45,6 +47,10 @@ pub fn App.steer(edit self, press: Press) {
 
   claim @last_press == press
 
+  // It ends a hold of Space, and leaves the scent as it is.
+  claim @last_space is none and @has_met_tip == old @has_met_tip
+  claim @is_laying() == (old self).is_laying()
+
   // A key takes no time off the day.
   claim @season.today.ticks == old @season.today.ticks
 
@@ -62,11 +68,25 @@ pub fn App.note_direction(edit self, press: Press) {
 
 // A tap turns the scent on or off. A repeat turns it on, unless the hold has run into a tip.
 pub fn App.press_space(edit self, at: Duration, is_still: Bool) {
+  spec is_tap = if old @last_space is some(last) { at - last >= 100ms } else { true }
+  spec was_on = (old self).is_laying()
+
+  // Every tap counts, whatever came before it.
+  claim if is_tap and not is_still { @is_laying() != was_on }
+
+  // A repeat never breaks a trail, and only a tip keeps it from giving scent.
+  claim if not is_tap and not is_still { @is_laying() == (was_on or not old @has_met_tip) }
+  claim @has_met_tip == (old @has_met_tip and not is_tap)
+
+  // While the game stands still it does nothing, but the next one can be a repeat of it.
+  claim if is_still { identical(@season, old @season) }
+  claim @last_space == at
+
   is_repeat = @last_space is some(last) and at - last < repeat_limit
   @last_space = at
   if not is_repeat { @has_met_tip = false }
   if is_still or @has_met_tip { return }
-  if not is_repeat or not @season.today.scout.is_laying { @season.today.toggle_scent() }
+  if not is_repeat or not @is_laying() { @season.today.toggle_scent() }
 }
 
 pub fn App.tick(edit self) {
@@ -75,6 +95,17 @@ pub fn App.tick(edit self) {
   // Each beat of the clock is one tick of the same day.
   claim @season.today.ticks == old @season.today.ticks + 1
   claim @season.day_number() == (old @season).day_number()
+
+  // Only arriving at a tip turns the scent off, or stops a hold of Space.
+  spec scout = (old @season).today.scout
+  claim if @season.today.scout.cell != scout.cell
+      and @season.today.tree.tips.has(@season.today.scout.cell) {
+    @has_met_tip and not @is_laying()
+  } else {
+    @has_met_tip == old @has_met_tip and @is_laying() == scout.is_laying
+  }
+
+  claim @last_space == old @last_space
 
   from = @season.today.scout.cell
   @season.today.tick()
