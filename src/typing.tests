@@ -465,6 +465,16 @@ test "Space does nothing while the game stands still, but the next one can be a 
   expect game.is_laying()
 }
 
+test "a direction key between two Spaces counts even while the game stands still" {
+  var game = Game.new()
+  game.press(" ")
+  game.stand_still(is_paused: each(true, false))
+  game.press(up)
+  game.carry_on()
+  game.press(" ")
+  expect not game.is_laying()
+}
+
 test "after a tip, a new hold gives scent even if it began while the game stood still" {
   var game = Game.at_left_fork()
   game.press(left)
