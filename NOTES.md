@@ -4,11 +4,14 @@
 None.
 
 ## Rules that must always hold
-1. No ant is ever lost or made up. Each is in a thorn, on a branch or on the giraffe.
+In a dry season, what these say of the giraffe holds for each of the two.
+
+1. No ant is ever lost or made up. Each is in a thorn, on a branch or on just one giraffe, and stings
+   only that one.
 2. At a fork, ants go by the scent that's really there: never down an unscented way while a trail
    leads on, and more of them down the stronger trail.
 3. The giraffe goes for the branch that tempts it most, by its leaves and the stings it remembers,
-   and never for one that's bare or out of its reach.
+   and never for one that's bare, out of its reach or taken by the other giraffe.
 4. A leaf only goes when the giraffe eats it.
 5. Tomorrow's tree grows from the leaves I saved, and saving more never gives me a smaller one.
 6. Chasing means calling ants from their thorns once the giraffe is at the branch, and it always comes
@@ -23,9 +26,13 @@ None.
 11. While I hold Space, my trail has no gap from its second repeat until a tip turns the scent off.
 12. Taps of Space that are a tenth of a second or more apart each turn the scent on or off.
 13. Caps Lock never changes what a letter does.
+14. No branch is ever taken by both giraffes at once, and neither waits while there's a free one that
+    it could eat.
+15. An ordinary season plays exactly as it did before there were dry ones.
 
 ## Other rules that a player would notice
-- A day lasts 70 seconds. It ends early if the giraffe has eaten all that it can reach.
+- A day lasts 70 seconds. It ends early once every giraffe has given up, which each does only when it
+  comes to choose and has no leaf within its reach.
 - The scout runs five times as fast as the column. Its scent turns itself off at a tip.
 - Left or Right also takes a way that starts up or down, if it leads to that side and none goes
   straight there.
@@ -39,8 +46,11 @@ None.
 - A thorn lets its ants out one at a time. With no scent, an ant walks back to its own thorn.
 - A branch is within reach if it's low enough for that day's giraffe, which walks anywhere. Of two
   that tempt it equally, it takes the one that grew first.
+- The `!` stays up from when a giraffe sets off until its bite.
 - The `?` goes by what the giraffe remembers now, so it can move as stings are forgotten. It's never
-  on the branch that's being eaten, though the giraffe may choose that one again.
+  on the branch that's being eaten, though the giraffe may choose that one again. Nor is it on one
+  that the other giraffe has taken, but it doesn't allow for what the other will take next.
+- A feeding giraffe's whole body is on the screen.
 - Any ant that reaches the tip during a meal climbs on and stings once, wherever it came from. When the
   giraffe leaves the branch, those ants land at the foot of the trunk.
 - Stings in the middle of a meal that are too few for an ambush still stop the chewing, if they'd
@@ -48,6 +58,13 @@ None.
 - The giraffe forgets one sting at each branch every five seconds. If every branch has hurt it, it
   still goes for the most tempting.
 - After an ambush it stays away for 13 seconds, and then has to walk back.
+- Two giraffes that run off at the same moment make one stampede. One that runs off just as the other
+  chooses again makes none.
+- When both choose at once, the leader can't have the branch that the companion is still at. A branch
+  that one runs off from is free to the other at that same moment.
+- A giraffe that waits stands where it is, which can be off the screen.
+- The advice is about the giraffe that's sniffing, or else one that's been ambushed, is feeding, has
+  flinched, is walking to a branch or is away, in that order.
 - The tree has two branches for each 28 leaves or part of that, up to 14 branches, so it shrinks after
   a bad day. It always grows in the same shape, and only the spread of its leaves is random.
 - A thorn with ants in it, and a crowd of three or more, has its count beside it. A count never covers
