@@ -103,24 +103,22 @@ fn ambush(edit today: Day) {
   }
 }
 
-fn play_day(edit today: Day, tactic: Tactic) {
-  while not today.is_over() {
-    match tactic {
-      :idle => {}
-      :chase => chase(edit today)
-      :guard => guard(edit today)
-      :ambush => ambush(edit today)
-      :flood => flood(edit today)
-    }
-
-    wait(edit today, 1)
+fn take_turn(edit today: Day, tactic: Tactic) {
+  match tactic {
+    :idle => {}
+    :chase => chase(edit today)
+    :guard => guard(edit today)
+    :ambush => ambush(edit today)
+    :flood => flood(edit today)
   }
+
+  wait(edit today, 1)
 }
 
 fn play_season(seed: Int, tactic: Tactic) -> Season {
   var played = Season.new(seed)
   loop {
-    play_day(edit played.today, tactic)
+    while not played.today.is_over() { take_turn(edit played.today, tactic) }
     if not played.sleep() { return played }
   }
 }
@@ -173,4 +171,52 @@ test "the further ahead a player thinks, the more leaves are saved" {
   expect [Tactic.idle, :chase, :flood, :guard, :ambush]
     .map(tactic => leaves_saved(tactic))
     .is_sorted()
+}
+
+// One number for all that can be seen of a day's ants, leaves and giraffe.
+fn fingerprint(today: Day) -> Int {
+  animal = today.giraffe
+  ants = today.colony.census()
+  doing: List<Int> = match animal.activity {
+    :away(ticks_left) => [1, ticks_left]
+    :approaching(tip) => [2, tip.column]
+    :sniffing(_, ticks_left) => [3, ticks_left]
+    :feeding(_, ticks_left) => [4, ticks_left]
+    :reeling(is_routed, ticks_left) => [if is_routed { 5 } else { 6 }, ticks_left]
+    else => [7]
+  }
+
+  var facts = doing + [today.ticks, animal.mouth.column, animal.mouth.row, animal.ambushes]
+  facts.extend([ants.in_thorns, ants.on_branches, animal.forecast(today.crown)?.column else -1])
+  for branch in today.crown.branches {
+    facts.extend([branch.leaves, animal.appetite.stings_at(branch.tip)])
+    facts.push(today.colony.count_at(branch.tip))
+  }
+
+  var sum = 0
+  for fact in facts { sum = (31 * sum + fact) % 1_000_000_007 }
+  sum
+}
+
+fn fingerprint_of(tactic: Tactic) -> Int {
+  var sum = 0
+  for seed in seeds {
+    var played = Season.new(seed)
+    loop {
+      while not played.today.is_over() {
+        take_turn(edit played.today, tactic)
+        sum = (31 * sum + fingerprint(played.today)) % 1_000_000_007
+      }
+
+      if not played.sleep() { break }
+    }
+  }
+
+  sum
+}
+
+// These numbers were recorded before the game had a dry season.
+test "an ordinary season plays exactly as it always has" {
+  expect Tactic.all.map(tactic => fingerprint_of(tactic))
+    == [846181941, 845475366, 904285897, 181026157, 362722624]
 }
