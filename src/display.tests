@@ -152,7 +152,8 @@ fn expect_ants_shown(screen: [Text], today: Day, may_skip: fn(Cell) -> Bool) {
 fn expect_marks_shown(screen: [Text], today: Day) {
   for tip in today.tree.tips {
     mark = text_at(screen, tip.shifted(-2, 0), 1)
-    expect (mark == "!") == (today.giraffe.activity == :approaching(tip))
+    expect (mark == "!")
+      == (today.giraffe.activity is :approaching(goal) | :sniffing(goal, _) and goal == tip)
     expect (mark == "?") == (today.giraffe.forecast(today.crown) == tip)
 
     stings = today.giraffe.appetite.stings_at(tip)
@@ -317,4 +318,15 @@ test "three ants that walk past a thorn of ten aren't shown as thirty" {
   today.wait_until(now => now.colony.count_at(trunk_thorn) == 3)
   expect today.colony.count_inside(trunk_thorn) == 10
   expect not screen_for(today)[1..].any(line => line.contains("30"))
+}
+
+test "the ! stays up all through the sniff, and goes at the bite" {
+  var today = Day.new(:calf, 1, 32, 1)
+  today.wait_until(now => now.giraffe.activity is :sniffing(_, _))
+  while today.giraffe.activity is :sniffing(_, _) {
+    expect text_at(screen_for(today), left_tip.shifted(-2, 0), 1) == "!"
+    today.tick()
+  }
+
+  expect text_at(screen_for(today), left_tip.shifted(-2, 0), 1) != "!"
 }

@@ -192,7 +192,7 @@ fn marks(today: Day) -> List<Mark> {
     found.push(Mark { start: tip.shifted(-3, 0), text: " ? ", style })
   }
 
-  if today.giraffe.activity is :approaching(tip) {
+  if today.giraffe.activity is :approaching(tip) | :sniffing(tip, _) {
     style = Style { color: rgb(ink), background: rgb(warning), bold: true }
     found.push(Mark { start: tip.shifted(-3, 0), text: " ! ", style })
   }
