@@ -19,6 +19,11 @@ const stride_time = 2
 // These are in columns.
 const neck_span = 13
 const offstage = 20
+const half_body = 6
+
+// With its body's middle between these columns, all of the body is in the scene.
+const leftmost_stand = half_body
+const rightmost_stand = grid.columns - 1 - half_body
 
 // It takes `to_flinch` stings to keep a giraffe from eating, and `to_bolt` to drive it off.
 pub table Visitor | title: Str | top_row: Int | ticks_per_leaf: Int | to_flinch: Size
@@ -48,6 +53,10 @@ pub type Giraffe {
 }
   // It only sniffs or eats what's at its mouth.
   claim if @activity is :sniffing(tip, _) | :feeding(tip, _) { @mouth == tip }
+  // From its bite until it leaves the branch, it stands in view.
+  claim if @activity is :sniffing(_, 0) | :feeding(_, _) | :reeling(_, _) {
+    6 <= @body_column <= 73
+  }
   claim @appetite.top_row == @visitor.top_row
 
 pub fn Giraffe.new(visitor: Visitor, comes_from_left: Bool) -> Giraffe {
@@ -235,7 +244,7 @@ pub fn Giraffe.tick(edit self, now: Int, edit foliage: Crown, edit ants: Colony)
       if @mouth == tip { @activity = :sniffing(tip, sniff_time) }
     }
     :sniffing(tip, 0) => @bite(tip, edit ants)
-    :sniffing(tip, ticks_left) => @activity = :sniffing(tip, ticks_left - 1)
+    :sniffing(tip, ticks_left) => @sniff(tip, ticks_left - 1)
     :feeding(tip, ticks_left) => @feed(tip, ticks_left - 1, edit foliage, edit ants)
     :reeling(true, 0) => {
       ants.shake_off(tree.foot)
@@ -262,6 +271,14 @@ fn Giraffe.move_on(edit self, foliage: Crown, edit ants: Colony) {
   } else {
     :finished
   }
+}
+
+// At an outer branch, the body catches up as it sniffs, a column a tick, to be in view by the bite.
+fn Giraffe.sniff(edit self, tip: Cell, ticks_left: Int) {
+  proved require @mouth == tip
+
+  @body_column = @body_column.clamp(leftmost_stand - ticks_left, rightmost_stand + ticks_left)
+  @activity = :sniffing(tip, ticks_left)
 }
 
 // It bites gingerly, so no more guards get onto it than it takes to turn it away.
