@@ -5,17 +5,14 @@ import ./grid { Cell }
 // One remembered sting makes a branch seem this many leaves barer.
 const leaves_per_sting = 3
 
-pub type Appetite {
-  // The highest row that it can reach.
-  pub readonly top_row: Int,
-  stings: Map<Cell, Size> = Map(),
-}
+// Where giraffes have been stung, and how often.
+pub type Memory { stings: Map<Cell, Size> = Map() }
 
-pub fn Appetite.new(top_row: Int) -> Appetite { Appetite { top_row } }
+pub fn Memory.new() -> Memory { Memory {} }
 
-pub fn Appetite.stings_at(self, tip: Cell) -> Size { @stings.get(tip) else 0 }
+pub fn Memory.stings_at(self, tip: Cell) -> Size { @stings.get(tip) else 0 }
 
-pub fn Appetite.remember(edit self, tip: Cell, stings: Size) {
+pub fn Memory.remember(edit self, tip: Cell, stings: Size) {
   claim every cell: Cell {
     @stings_at(cell) == (old self).stings_at(cell) + if cell == tip { stings } else { 0 }
   }
@@ -24,55 +21,55 @@ pub fn Appetite.remember(edit self, tip: Cell, stings: Size) {
 }
 
 // Forgets one sting at each branch.
-pub fn Appetite.forget(edit self) {
+pub fn Memory.forget(edit self) {
   claim every tip: Cell { @stings_at(tip) == max((old self).stings_at(tip) - 1, 0) }
 
   @stings.retain((_, count) => count > 1)
   for _, edit count in @stings { count -= 1 }
 }
 
-pub fn Appetite.can_reach(self, tip: Cell) -> Bool { tip.row >= @top_row }
-
-fn Appetite.temptation(self, branch: Branch) -> Int {
+fn Memory.temptation(self, branch: Branch) -> Int {
   branch.leaves - leaves_per_sting * @stings_at(branch.tip)
 }
 
-pub spec fn Appetite.is_food(self, branch: Branch) -> Bool {
-  branch.leaves > 0 and branch.tip.row >= @top_row
+pub spec fn is_food(branch: Branch, top_row: Int) -> Bool {
+  branch.leaves > 0 and branch.tip.row >= top_row
 }
 
 // How tempting a branch should be. It's apart from `temptation` so that a slip there is caught.
-pub spec fn Appetite.appeal(self, branch: Branch) -> Int {
+pub spec fn Memory.appeal(self, branch: Branch) -> Int {
   branch.leaves - 3 * @stings_at(branch.tip)
 }
 
 // The most tempting branch, or none if there's no leaf within reach. Hunger beats any memory.
-pub fn Appetite.pick(self, branches: [Branch]) -> Branch? {
-  claim (result is none) == every branch in branches { not @is_food(branch) }
-  claim if result is some(picked) { branches.has(picked) and @is_food(picked) }
+pub fn Memory.pick(self, branches: [Branch], top_row: Int) -> Branch? {
+  claim (result is none) == every branch in branches { not is_food(branch, top_row) }
+  claim if result is some(picked) { branches.has(picked) and is_food(picked, top_row) }
   claim if result is some(picked) {
     every other in branches {
-      if @is_food(other) { @appeal(other) <= @appeal(picked) }
+      if is_food(other, top_row) { @appeal(other) <= @appeal(picked) }
     }
   }
 
   // Of two that tempt it equally, it takes the one that grew first.
   claim if result is some(picked) {
     every i, other in branches {
-      if @is_food(other) and @appeal(other) == @appeal(picked) { branches[..=i].has(picked) }
+      if is_food(other, top_row) and @appeal(other) == @appeal(picked) {
+        branches[..=i].has(picked)
+      }
     }
   }
 
   // Stings never backfire: it doesn't pass over a branch that's as leafy and has hurt it less.
   claim if result is some(picked) {
     every other in branches {
-      if @is_food(other) and other.leaves >= picked.leaves {
+      if is_food(other, top_row) and other.leaves >= picked.leaves {
         @stings_at(other.tip) >= @stings_at(picked.tip)
       }
     }
   }
 
   branches
-    .filter(branch => branch.leaves > 0 and @can_reach(branch.tip))
+    .filter(branch => branch.leaves > 0 and branch.tip.row >= top_row)
     .max_by(branch => @temptation(branch))
 }

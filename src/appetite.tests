@@ -3,29 +3,29 @@ const lush = Branch { tip: Cell { column: 9, row: 10 }, leaves: 14 }
 const thin = Branch { tip: Cell { column: 19, row: 10 }, leaves: 9 }
 
 test "it picks the leafiest branch that it can reach" {
-  expect Appetite.new(10).pick([thin, high, lush]) == lush
-  expect Appetite.new(2).pick([thin, high, lush]) == high
+  expect Memory.new().pick([thin, high, lush], 10) == lush
+  expect Memory.new().pick([thin, high, lush], 2) == high
 }
 
 test "it picks nothing that's bare or too high" {
-  expect Appetite.new(10).pick([]) is none
-  expect Appetite.new(10).pick([high, Branch { ..lush, leaves: 0 }]) is none
+  expect Memory.new().pick([], 10) is none
+  expect Memory.new().pick([high, Branch { ..lush, leaves: 0 }], 10) is none
 }
 
 test "a tie goes to the older branch" {
-  expect Appetite.new(10).pick([lush, Branch { ..thin, leaves: 14 }]) == lush
+  expect Memory.new().pick([lush, Branch { ..thin, leaves: 14 }], 10) == lush
 }
 
 test "stings turn it away until it forgets them" {
-  var appetite = Appetite.new(10)
-  appetite.remember(lush.tip, 2)
-  expect appetite.pick([lush, thin]) == thin
-  appetite.forget()
-  expect appetite.pick([lush, thin]) == lush
+  var memory = Memory.new()
+  memory.remember(lush.tip, 2)
+  expect memory.pick([lush, thin], 10) == thin
+  memory.forget()
+  expect memory.pick([lush, thin], 10) == lush
 }
 
 test "it goes back to the last leaves, however much they hurt" {
-  var appetite = Appetite.new(10)
-  appetite.remember(thin.tip, 70)
-  expect appetite.pick([high, thin]) == thin
+  var memory = Memory.new()
+  memory.remember(thin.tip, 70)
+  expect memory.pick([high, thin], 10) == thin
 }

@@ -33,7 +33,7 @@ pub fn paused() -> Card {
 
 pub fn dusk(current: Season) -> Card {
   foliage = current.today.crown
-  ambushes = current.today.giraffe.ambushes.with_noun("ambush", "ambushes")
+  ambushes = current.today.herd.leader.ambushes.with_noun("ambush", "ambushes")
   tally = "You saved {foliage.leaves()} of {foliage.at_dawn} leaves, with {ambushes}."
   title = "Dusk on day {current.day_number()}"
   match current.outcome() {

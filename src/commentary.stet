@@ -2,7 +2,7 @@
 import ./day { Day }
 
 pub fn describe(today: Day) -> Text {
-  animal = today.giraffe
+  animal = today.herd.leader
   stings = today.colony.census().on_giraffe
   match animal.activity {
     :away(_) if animal.ambushes > 0 => "It has bolted! Get ready for its return at the ?."

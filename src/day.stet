@@ -2,8 +2,9 @@
 import random
 import ./colony { Ant, Colony }
 import ./crown { Crown }
-import ./giraffe { Giraffe, Visitor }
+import ./giraffe { Visitor }
 import ./grid { Cell, Direction }
+import ./herd { Herd }
 import ./scent { Trails }
 import ./scout { Scout }
 import ./tree { Tree }
@@ -20,7 +21,7 @@ pub type Day {
   pub readonly trails: Trails,
   pub readonly colony: Colony,
   pub readonly crown: Crown,
-  pub readonly giraffe: Giraffe,
+  pub readonly herd: Herd,
   rng: random.Rng,
 }
   // No ant is ever lost or made up.
@@ -29,10 +30,10 @@ pub type Day {
   claim @colony.lives_in(@tree)
   claim @scout.is_on(@tree) and @trails.are_on(@tree)
   // No ant is left on a giraffe that has moved on, so each meal starts with no stings.
-  claim @giraffe.activity is :feeding(_, _) | :reeling(_, _) or @colony.riders() == 0
+  claim @herd.leader.activity is :feeding(_, _) | :reeling(_, _) or @colony.riders() == 0
   // From setting off until its bite, the giraffe's branch has leaves and is within its reach.
-  claim if @giraffe.activity is :approaching(tip) | :sniffing(tip, _) {
-    tip.row >= @giraffe.visitor.top_row
+  claim if @herd.leader.activity is :approaching(tip) | :sniffing(tip, _) {
+    tip.row >= @herd.leader.visitor.top_row
       and any branch in @crown.branches { branch.tip == tip and branch.leaves > 0 }
   }
   // Nothing but a tick moves an ant or the giraffe, or changes a leaf or a trail.
@@ -52,7 +53,7 @@ pub fn Day.new(visitor: Visitor, boughs: tree.BoughCount, leaves: Int, seed: Int
     trails: Trails.new(),
     colony: Colony.new(wood.thorns),
     crown: foliage,
-    giraffe: Giraffe.new(visitor, comes_from_left),
+    herd: Herd.new(visitor, comes_from_left),
     rng,
   }
 }
@@ -63,11 +64,14 @@ pub fn Day.steer(edit self, turn: Direction, is_repeat: Bool = false) {
 
 pub fn Day.toggle_scent(edit self) { @scout.toggle_scent() }
 
+// The tip of the branch that tempts the giraffe most, apart from its target.
+pub fn Day.forecast(self) -> Cell? { @herd.leader.forecast(@crown, @herd.memory) }
+
 pub fn Day.tick(edit self) {
   // No leaf goes unless the giraffe is feeding, and then only from the branch at its mouth.
   claim @crown.at_dawn == old @crown.at_dawn
-  claim old @giraffe.activity is :feeding(_, _) or @crown.eaten == old @crown.eaten
-  claim @crown.is_eaten_only_at(old @giraffe.mouth, old @crown)
+  claim old @herd.leader.activity is :feeding(_, _) or @crown.eaten == old @crown.eaten
+  claim @crown.is_eaten_only_at(old @herd.leader.mouth, old @crown)
 
   claim @ticks == old @ticks + 1
 
@@ -101,24 +105,24 @@ pub fn Day.tick(edit self) {
   // It only gets on at the tip that's being bitten, where it was or has just marched to.
   claim every i, before in old @colony.ants {
     if @colony.ants[i].place is :on_giraffe and before.place is not :on_giraffe {
-      old @giraffe.activity is :sniffing(tip, 0) | :feeding(tip, _)
+      old @herd.leader.activity is :sniffing(tip, 0) | :feeding(tip, _)
         and (before.place == :on_branch(tip)
           or (@ticks % 5 == 0 and colony.walks(before, Ant { ..before, place: :on_branch(tip) })))
     }
   }
 
-  // The giraffe moves once, by the day's clock.
-  claim Giraffe.tick.calls.size == 1 and Giraffe.tick(now: @ticks) called
+  // The herd moves once, by the day's clock.
+  claim Herd.tick.calls.size == 1 and Herd.tick(now: @ticks) called
 
   @ticks += 1
   @trails.fade()
   @scout.run(@tree, edit @trails)
   if @ticks % colony.ticks_per_step == 0 { @colony.march(@tree, @trails, edit @rng) }
-  @giraffe.tick(@ticks, edit @crown, edit @colony)
+  @herd.tick(@ticks, edit @crown, edit @colony)
 }
 
 pub fn Day.is_over(self) -> Bool {
-  claim result == (@ticks * tick_length.ms() >= 70_000 or @giraffe.activity is :finished)
+  claim result == (@ticks * tick_length.ms() >= 70_000 or @herd.leader.activity is :finished)
 
-  @ticks >= length or @giraffe.activity is :finished
+  @ticks >= length or @herd.leader.activity is :finished
 }

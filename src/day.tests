@@ -12,7 +12,7 @@ fn Day.run(edit self, turns: [Direction]) {
 }
 
 fn Day.wait_until(edit self, is_done: fn(giraffe.Activity) -> Bool) {
-  while not is_done(@giraffe.activity) {
+  while not is_done(@herd.leader.activity) {
     expect not @is_over()
     @tick()
   }
@@ -23,7 +23,7 @@ test "an unguarded branch loses a meal, and the giraffe moves to a leafier one" 
   today.wait_until(activity => activity is :feeding(_, 0))
   expect today.crown.branches.map(branch => branch.leaves) == [10, 16]
   today.tick()
-  expect today.giraffe.target() == today.tree.tips[1]
+  expect today.herd.leader.target() == today.tree.tips[1]
 }
 
 test "guards make it flinch, and it remembers where" {
@@ -33,7 +33,7 @@ test "guards make it flinch, and it remembers where" {
   today.wait_until(activity => activity is :reeling(false, _))
   expect today.crown.eaten == 0 and today.colony.census().on_giraffe == 3
   today.wait_until(activity => activity is :approaching(_))
-  expect today.giraffe.target() == today.tree.tips[1] and today.giraffe.appetite.stings_at(tip) > 0
+  expect today.herd.leader.target() == today.tree.tips[1] and today.herd.memory.stings_at(tip) > 0
   expect today.colony.census().on_giraffe == 0 and today.colony.count_at(tree.foot) == 3
 }
 
@@ -45,7 +45,7 @@ test "ants held at the fork until it bites send it bolting" {
   expect today.scout.cell == fork and today.colony.count_at(fork) >= 8
   today.run([:left])
   today.wait_until(activity => activity is :away(_))
-  expect today.giraffe.ambushes == 1 and today.crown.eaten <= 1
+  expect today.herd.leader.ambushes == 1 and today.crown.eaten <= 1
 }
 
 test "after an ambush it stays away for 13 seconds, and then has to walk back" {
@@ -57,9 +57,9 @@ test "after an ambush it stays away for 13 seconds, and then has to walk back" {
   today.wait_until(activity => activity is :away(_))
   left_at = today.ticks
   while tick_length * (today.ticks - left_at) < 13s { today.tick() }
-  expect today.giraffe.activity is :away(_) and not today.giraffe.mouth.is_in_scene()
+  expect today.herd.leader.activity is :away(_) and not today.herd.leader.mouth.is_in_scene()
   today.tick()
-  expect today.giraffe.activity is :approaching(_) and not today.giraffe.mouth.is_in_scene()
+  expect today.herd.leader.activity is :approaching(_) and not today.herd.leader.mouth.is_in_scene()
 }
 
 test "a column splits between two trails as the day runs" {
@@ -113,7 +113,7 @@ test "whatever the scout does, each ant is somewhere real" (
       expect match ant.place {
         :in_thorn => today.tree.thorns.has(ant.home)
         :on_branch(cell) => today.tree.has(cell)
-        :on_giraffe => today.giraffe.activity is :feeding(_, _) | :reeling(_, _)
+        :on_giraffe => today.herd.leader.activity is :feeding(_, _) | :reeling(_, _)
       }
     }
   }

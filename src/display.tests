@@ -53,7 +53,7 @@ fn moments_of(visitor: Visitor) -> List<Day> {
   while today.ticks < 900 and not today.is_over() {
     riders = today.colony.census().on_giraffe
     today.tick()
-    if not is_sprung and today.giraffe.activity is :sniffing(_, _) {
+    if not is_sprung and today.herd.leader.activity is :sniffing(_, _) {
       today.steer(:left)
       is_sprung = true
     }
@@ -153,10 +153,10 @@ fn expect_marks_shown(screen: [Text], today: Day) {
   for tip in today.tree.tips {
     mark = text_at(screen, tip.shifted(-2, 0), 1)
     expect (mark == "!")
-      == (today.giraffe.activity is :approaching(goal) | :sniffing(goal, _) and goal == tip)
-    expect (mark == "?") == (today.giraffe.forecast(today.crown) == tip)
+      == (today.herd.leader.activity is :approaching(goal) | :sniffing(goal, _) and goal == tip)
+    expect (mark == "?") == (today.forecast() == tip)
 
-    stings = today.giraffe.appetite.stings_at(tip)
+    stings = today.herd.memory.stings_at(tip)
     expect (text_at(screen, tip.shifted(1, 0), 1) == "×") == (stings > 0)
     if stings > 0 { expect digits_at(screen, tip.shifted(2, 0)) == "{stings}" }
   }
@@ -178,7 +178,7 @@ test "each ant on a branch is drawn, and each thorn says how many are inside" {
 test "the marks are beside the branches that they're about" {
   moments = moments_of(:calf)
   for today in moments { expect_marks_shown(screen_for(today), today) }
-  expect moments.any(today => today.giraffe.appetite.stings_at(left_tip) > 0)
+  expect moments.any(today => today.herd.memory.stings_at(left_tip) > 0)
 }
 
 test "wherever the ants are led, the screen shows them, their counts, the marks and the leaves" {
@@ -217,7 +217,7 @@ test "leaves vanish from the screen as they're eaten, down to a bare branch" {
     today.tick()
 
     // Its own branch's leaves aren't counted, since a mark or a count may cover some.
-    if today.giraffe.activity is :feeding(tip, 0) {
+    if today.herd.leader.activity is :feeding(tip, 0) {
       other = today.crown.branches.first_where(branch => branch.tip != tip) else panic("two tips")
       screen = screen_for(today)
       drawn = [-1, -2].sum(row => text_at(screen, other.tip.shifted(-4, row), 9).count("♣"))
@@ -230,7 +230,8 @@ test "leaves vanish from the screen as they're eaten, down to a bare branch" {
 
 test "leaves that are too high for today's giraffe are bluer" {
   today = Day.new(each(Visitor.all), tree.max_boughs, 224, 1)
-  too_high = today.crown.branches.count(branch => branch.tip.row < today.giraffe.visitor.top_row)
+  too_high =
+    today.crown.branches.count(branch => branch.tip.row < today.herd.leader.visitor.top_row)
   bluish = runs_for(today).filter(run => run.style.color == :rgb(96, 178, 160))
   expect bluish.is_empty() == (too_high == 0)
 }
@@ -239,8 +240,8 @@ test "as ants file onto the giraffe in mid-meal, they're shown on it, and the th
   var today = Day.new(:calf, 1, 32, 1)
 
   // A trail that's begun this far ahead of it brings the column in mid-meal.
-  while not (today.giraffe.target() is some(tip)
-      and (today.giraffe.mouth.column - tip.column).abs() < 30) {
+  while not (today.herd.leader.target() is some(tip)
+      and (today.herd.leader.mouth.column - tip.column).abs() < 30) {
     today.tick()
   }
 
@@ -249,7 +250,7 @@ test "as ants file onto the giraffe in mid-meal, they're shown on it, and the th
 
   red = tui.Color.rgb(255, 40, 30)
   for riders in 0..6 {
-    while today.giraffe.activity is not :feeding(_, _)
+    while today.herd.leader.activity is not :feeding(_, _)
         or today.colony.census().on_giraffe < riders {
       expect not today.is_over()
       today.tick()
@@ -290,7 +291,7 @@ test "the count of a crowd on its way up to a branch doesn't cover the ?" {
 test "the count of guards that are called off a branch doesn't cover its stings" {
   var today = crowd_at_fork()
   today.run([:left])
-  today.wait_until(now => now.giraffe.activity is :reeling(_, _))
+  today.wait_until(now => now.herd.leader.activity is :reeling(_, _))
   today.toggle_scent()
   today.run([:down])
   for _ in 0..30 {
@@ -322,8 +323,8 @@ test "three ants that walk past a thorn of ten aren't shown as thirty" {
 
 test "the ! stays up all through the sniff, and goes at the bite" {
   var today = Day.new(:calf, 1, 32, 1)
-  today.wait_until(now => now.giraffe.activity is :sniffing(_, _))
-  while today.giraffe.activity is :sniffing(_, _) {
+  today.wait_until(now => now.herd.leader.activity is :sniffing(_, _))
+  while today.herd.leader.activity is :sniffing(_, _) {
     expect text_at(screen_for(today), left_tip.shifted(-2, 0), 1) == "!"
     today.tick()
   }

@@ -1,7 +1,7 @@
 // The giraffe walks to the branch that tempts it most, sniffs it and bites. Guards make it flinch
 // and choose again. Otherwise its tongue is in among the thorns for a whole meal, and enough stings
 // in that time send it bolting.
-import ./appetite { Appetite }
+import ./appetite { Memory, is_food }
 import ./colony { Ant, Colony }
 import ./crown { Crown }
 import ./grid { Cell }
@@ -13,7 +13,6 @@ pub const sniff_time = 16
 pub const meal_time = 60
 const reel_time = 24
 const bolt_time = 260
-const time_to_forget = 100
 const stride_time = 2
 
 // These are in columns.
@@ -45,7 +44,6 @@ pub type Activity =
 
 pub type Giraffe {
   pub readonly visitor: Visitor,
-  pub readonly appetite: Appetite,
   pub readonly activity: Activity = :away(dawn_wait),
   pub readonly mouth: Cell,
   pub readonly body_column: Int,
@@ -57,16 +55,10 @@ pub type Giraffe {
   claim if @activity is :sniffing(_, 0) | :feeding(_, _) | :reeling(_, _) {
     6 <= @body_column <= 73
   }
-  claim @appetite.top_row == @visitor.top_row
 
 pub fn Giraffe.new(visitor: Visitor, comes_from_left: Bool) -> Giraffe {
   column = if comes_from_left { -offstage } else { grid.columns + offstage }
-  Giraffe {
-    visitor,
-    appetite: Appetite.new(visitor.top_row),
-    mouth: Cell { column, row: visitor.top_row },
-    body_column: column,
-  }
+  Giraffe { visitor, mouth: Cell { column, row: visitor.top_row }, body_column: column }
 }
 
 // The tip of the branch that it has picked.
@@ -84,26 +76,33 @@ pub fn Giraffe.target(self) -> Cell? {
 }
 
 // The tip of the branch that tempts it most, apart from its target.
-pub fn Giraffe.forecast(self, foliage: Crown) -> Cell? {
-  spec others =
-    foliage.branches.filter(branch => some(branch.tip) != @target() and @appetite.is_food(branch))
+pub fn Giraffe.forecast(self, foliage: Crown, memory: Memory) -> Cell? {
+  spec others = foliage.branches.filter(
+    branch => some(branch.tip) != @target() and is_food(branch, @visitor.top_row)
+  )
   claim (result is none) == others.is_empty()
   claim if result is some(tip) {
     any next in others {
-      next.tip == tip
-        and every other in others { @appetite.appeal(other) <= @appetite.appeal(next) }
+      next.tip == tip and every other in others { memory.appeal(other) <= memory.appeal(next) }
     }
   }
 
-  picked = try @appetite.pick(foliage.branches.filter(branch => some(branch.tip) != @target()))
+  rest = foliage.branches.filter(branch => some(branch.tip) != @target())
+  picked = try memory.pick(rest, @visitor.top_row)
 
   // This is the branch that the second claim asks for. Without the hint, its proof is slow.
   prove others.has(picked)
-    and every other in others { @appetite.appeal(other) <= @appetite.appeal(picked) }
+    and every other in others { memory.appeal(other) <= memory.appeal(picked) }
   picked.tip
 }
 
-pub fn Giraffe.tick(edit self, now: Int, edit foliage: Crown, edit ants: Colony) {
+pub fn Giraffe.tick(
+  edit self,
+  now: Int,
+  edit memory: Memory,
+  edit foliage: Crown,
+  edit ants: Colony,
+) {
   claim @visitor == old @visitor
   claim ants.ants.size == old ants.ants.size and foliage.at_dawn == old foliage.at_dawn
 
@@ -122,20 +121,18 @@ pub fn Giraffe.tick(edit self, now: Int, edit foliage: Crown, edit ants: Colony)
   // second helping at the same branch too.
   claim if @target() is some(tip)
       and (old @target() != some(tip) or old @activity is :feeding(_, 0)) {
-    @appetite.pick(foliage.branches) is some(picked) and picked.tip == tip
+    memory.pick(foliage.branches, @visitor.top_row) is some(picked) and picked.tip == tip
   }
 
   // It gives up for the day only when there's no leaf left within reach.
   claim if @activity is :finished and old @activity is not :finished {
-    every branch in foliage.branches { not @appetite.is_food(branch) }
+    every branch in foliage.branches { not is_food(branch, @visitor.top_row) }
   }
 
-  // It remembers a sting at its mouth for each ant that gets on, and forgets one at each branch
-  // every five seconds.
+  // A sting is remembered at its mouth for each ant that gets on.
   claim every tip: Cell {
-    forgotten = if now % 100 == 0 { 1 } else { 0 }
     stings = if tip == old @mouth { max(ants.riders() - (old ants).riders(), 0) } else { 0 }
-    @appetite.stings_at(tip) == max((old @appetite).stings_at(tip) - forgotten, 0) + stings
+    memory.stings_at(tip) == (old memory).stings_at(tip) + stings
   }
 
   // It can't see ants, so nothing turns it from its branch before the bite.
@@ -232,9 +229,8 @@ pub fn Giraffe.tick(edit self, now: Int, edit foliage: Crown, edit ants: Colony)
     }
   }
 
-  if now % time_to_forget == 0 { @appetite.forget() }
   match @activity {
-    :away(0) | :reeling(false, 0) | :feeding(_, 0) => @move_on(foliage, edit ants)
+    :away(0) | :reeling(false, 0) | :feeding(_, 0) => @move_on(memory, foliage, edit ants)
     :away(ticks_left) => {
       @stride_toward(@nearest_exit())
       @activity = :away(ticks_left - 1)
@@ -243,9 +239,9 @@ pub fn Giraffe.tick(edit self, now: Int, edit foliage: Crown, edit ants: Colony)
       if now % stride_time == 0 { @stride_toward(tip) }
       if @mouth == tip { @activity = :sniffing(tip, sniff_time) }
     }
-    :sniffing(tip, 0) => @bite(tip, edit ants)
+    :sniffing(tip, 0) => @bite(tip, edit memory, edit ants)
     :sniffing(tip, ticks_left) => @sniff(tip, ticks_left - 1)
-    :feeding(tip, ticks_left) => @feed(tip, ticks_left - 1, edit foliage, edit ants)
+    :feeding(tip, ticks_left) => @feed(tip, ticks_left - 1, edit memory, edit foliage, edit ants)
     :reeling(true, 0) => {
       ants.shake_off(tree.foot)
       @activity = :away(bolt_time)
@@ -264,9 +260,9 @@ pub spec fn Giraffe.may_move(self, before: Ant, after: Ant) -> Bool {
   }
 }
 
-fn Giraffe.move_on(edit self, foliage: Crown, edit ants: Colony) {
+fn Giraffe.move_on(edit self, memory: Memory, foliage: Crown, edit ants: Colony) {
   ants.shake_off(tree.foot)
-  @activity = if @appetite.pick(foliage.branches) is some(branch) {
+  @activity = if memory.pick(foliage.branches, @visitor.top_row) is some(branch) {
     :approaching(branch.tip)
   } else {
     :finished
@@ -282,11 +278,11 @@ fn Giraffe.sniff(edit self, tip: Cell, ticks_left: Int) {
 }
 
 // It bites gingerly, so no more guards get onto it than it takes to turn it away.
-fn Giraffe.bite(edit self, tip: Cell, edit ants: Colony) {
+fn Giraffe.bite(edit self, tip: Cell, edit memory: Memory, edit ants: Colony) {
   proved require @mouth == tip
 
   stings = ants.climb_aboard(tip, @visitor.to_flinch)
-  @appetite.remember(tip, stings)
+  memory.remember(tip, stings)
   @activity = if stings == @visitor.to_flinch {
     :reeling(false, reel_time)
   } else {
@@ -295,10 +291,17 @@ fn Giraffe.bite(edit self, tip: Cell, edit ants: Colony) {
 }
 
 // Each ant stings once, as it climbs on, and stays on until the meal is over.
-fn Giraffe.feed(edit self, tip: Cell, ticks_left: Int, edit foliage: Crown, edit ants: Colony) {
+fn Giraffe.feed(
+  edit self,
+  tip: Cell,
+  ticks_left: Int,
+  edit memory: Memory,
+  edit foliage: Crown,
+  edit ants: Colony,
+) {
   proved require @mouth == tip
 
-  @appetite.remember(tip, ants.climb_aboard(tip, ants.ants.size))
+  memory.remember(tip, ants.climb_aboard(tip, ants.ants.size))
   @activity = :feeding(tip, ticks_left)
   stings = ants.census().on_giraffe
   if stings >= @visitor.to_bolt {

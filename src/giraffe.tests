@@ -1,4 +1,5 @@
 import random
+import ./herd { Herd }
 import ./scent { Trails }
 
 const left_tip = Cell { column: 9, row: 10 }
@@ -7,24 +8,24 @@ const right_tip = Cell { column: 19, row: 10 }
 const door = left_tip.step(:down)
 
 // A giraffe at a tree of one bough, with twenty ants hidden just below the left tip.
-type Visit { giraffe: Giraffe, crown: Crown, colony: Colony, ticks: Int = 0 }
+type Visit { herd: Herd, crown: Crown, colony: Colony, ticks: Int = 0 }
 
 fn Visit.new(visitor: Visitor, left_leaves: Int = 16, right_leaves: Int = 16) -> Visit {
   var rng = random.new(1), foliage = Crown.new([left_tip, right_tip], 32, edit rng)
   for _ in left_leaves..16 { expect foliage.eat_leaf(left_tip) }
   for _ in right_leaves..16 { expect foliage.eat_leaf(right_tip) }
-  Visit { giraffe: Giraffe.new(visitor, true), crown: foliage, colony: Colony.new([door, door]) }
+  Visit { herd: Herd.new(visitor, true), crown: foliage, colony: Colony.new([door, door]) }
 }
 
 fn Visit.tick(edit self) {
   @ticks += 1
-  @giraffe.tick(@ticks, edit @crown, edit @colony)
+  @herd.tick(@ticks, edit @crown, edit @colony)
 }
 
 // Returns how many ticks it took.
 fn Visit.wait_until(edit self, is_done: fn(Activity) -> Bool) -> Int {
   start = @ticks
-  while not is_done(@giraffe.activity) {
+  while not is_done(@herd.leader.activity) {
     expect @ticks - start < 1000
     @tick()
   }
@@ -46,7 +47,7 @@ test "a meal ends when its branch is bare, and the next branch is left alone" {
   var visit = Visit.new(each(Visitor.all), left_leaves: 3, right_leaves: 2)
   _ = visit.wait_until(activity => activity is :feeding(_, _))
   expect visit.wait_until(activity => activity is not :feeding(_, _)) < meal_time
-  expect visit.leaves() == [0, 2] and visit.giraffe.target() == right_tip
+  expect visit.leaves() == [0, 2] and visit.herd.leader.target() == right_tip
   _ = visit.wait_until(activity => activity is :finished)
   expect visit.leaves() == [0, 0]
 }
@@ -55,7 +56,7 @@ test "each day's giraffe takes more leaves in a meal" {
   var visit = Visit.new(each(Visitor.all))
   _ = visit.wait_until(activity => activity is :feeding(_, _))
   _ = visit.wait_until(activity => activity is not :feeding(_, _))
-  expect visit.leaves() == [16 - [6, 8, 10, 12, 15][Int(visit.giraffe.visitor)], 16]
+  expect visit.leaves() == [16 - [6, 8, 10, 12, 15][Int(visit.herd.leader.visitor)], 16]
 }
 
 test "it remembers the stings of a meal, and goes by them" {
@@ -64,34 +65,19 @@ test "it remembers the stings of a meal, and goes by them" {
   _ = visit.wait_until(activity => activity is :feeding(_, 1))
   visit.send(2)
   visit.tick()
-  expect visit.giraffe.appetite.stings_at(left_tip) == 2 and visit.leaves() == [10, 5]
-  expect visit.giraffe.appetite.stings_at(right_tip) == 0
+  expect visit.herd.memory.stings_at(left_tip) == 2 and visit.leaves() == [10, 5]
+  expect visit.herd.memory.stings_at(right_tip) == 0
   visit.tick()
-  expect visit.giraffe.target() == right_tip
-}
-
-test "it forgets one sting at each branch every five seconds" {
-  var visit = Visit.new(:calf)
-  visit.giraffe.appetite.remember(left_tip, 3)
-  visit.giraffe.appetite.remember(right_tip, 1)
-  for (ticks, stings) in [
-    (99, [3, 1]),
-    (100, [2, 0]),
-    (199, [2, 0]),
-    (200, [1, 0]),
-    (300, [0, 0]),
-  ] {
-    while visit.ticks < ticks { visit.tick() }
-    expect [left_tip, right_tip].map(tip => Int(visit.giraffe.appetite.stings_at(tip))) == stings
-  }
+  expect visit.herd.leader.target() == right_tip
 }
 
 test "the forecast is the other branch, as long as it has a leaf" {
   leaves = each(0..=16)
   var visit = Visit.new(:calf, right_leaves: leaves)
-  expect visit.giraffe.forecast(visit.crown) == left_tip
+  expect visit.herd.leader.forecast(visit.crown, visit.herd.memory) == left_tip
   _ = visit.wait_until(activity => activity is :approaching(_))
-  expect visit.giraffe.forecast(visit.crown) == if leaves > 0 { some(right_tip) } else { none }
+  expect visit.herd.leader.forecast(visit.crown, visit.herd.memory)
+    == if leaves > 0 { some(right_tip) } else { none }
 }
 
 // The numbers that the game was balanced with, apart from the table that they check.
@@ -116,10 +102,10 @@ test "it takes exactly its number of guards to make each giraffe flinch and choo
   visit.send(guards)
   _ = visit.wait_until(activity => activity is :feeding(_, _) | :reeling(_, _))
   expect visit.colony.census().on_giraffe == min(guards, guards_needed(visitor))
-  expect (visit.giraffe.activity is :feeding(_, _)) == (guards < guards_needed(visitor))
+  expect (visit.herd.leader.activity is :feeding(_, _)) == (guards < guards_needed(visitor))
   _ = visit.wait_until(activity => activity is :approaching(_))
   expect (visit.crown.eaten == 0) == (guards >= guards_needed(visitor))
-  expect visit.giraffe.target() == right_tip and visit.giraffe.ambushes == 0
+  expect visit.herd.leader.target() == right_tip and visit.herd.leader.ambushes == 0
 }
 
 test "stings in mid-meal are chewed through, stop the chewing or make it bolt, by their number" {
@@ -134,8 +120,8 @@ test "stings in mid-meal are chewed through, stop the chewing or make it bolt, b
   is_sore = stings >= guards_needed(visitor)
   expect visit.crown.eaten == if is_sore { eaten_before } else { unstung.crown.eaten }
   has_bolted = stings >= stings_to_bolt(visitor)
-  expect (visit.giraffe.activity is :away(_)) == has_bolted
-  expect visit.giraffe.ambushes == if has_bolted { 1 } else { 0 }
+  expect (visit.herd.leader.activity is :away(_)) == has_bolted
+  expect visit.herd.leader.ambushes == if has_bolted { 1 } else { 0 }
   expect visit.colony.count_at(tree.foot) == stings
 }
 
@@ -146,7 +132,7 @@ test "stings add up over a meal, along with those of too few guards" {
   for stings in 3..=6 {
     visit.send(1)
     visit.tick()
-    expect (visit.giraffe.activity is :reeling(true, _)) == (stings == 6)
+    expect (visit.herd.leader.activity is :reeling(true, _)) == (stings == 6)
   }
 }
 
@@ -159,15 +145,15 @@ test "after a flinch it goes back to the same branch, if that still tempts it mo
   visit.send(3)
   _ = visit.wait_until(activity => activity is :reeling(false, _))
   _ = visit.wait_until(activity => activity is :approaching(_))
-  expect visit.giraffe.target() == expected
+  expect visit.herd.leader.target() == expected
 }
 
 test "a giraffe that's left alone gets to every branch within its reach, and to no other" {
   (visitor, reachable) =
     each((Visitor.calf, 4), (:yearling, 6), (:cow, 10), (:bull, 14), (:old_bull, 14))
-  var rng = random.new(1), ants = Colony.new([]), animal = Giraffe.new(visitor, each(true, false))
+  var rng = random.new(1), ants = Colony.new([]), animals = Herd.new(visitor, each(true, false))
   var foliage = Crown.new(tree.Tree.new(tree.max_boughs).tips, 224, edit rng)
-  for now in 1..10_000 { animal.tick(now, edit foliage, edit ants) }
-  expect animal.activity is :finished and foliage.eaten == 16 * reachable
+  for now in 1..10_000 { animals.tick(now, edit foliage, edit ants) }
+  expect animals.leader.activity is :finished and foliage.eaten == 16 * reachable
   expect foliage.branches.all(branch => (branch.leaves == 0) == (branch.tip.row >= visitor.top_row))
 }

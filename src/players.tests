@@ -64,40 +64,40 @@ fn call_ants(edit today: Day, goal: Cell, wanted: Int) {
 }
 
 fn chase(edit today: Day) {
-  if today.giraffe.activity is :feeding(tip, _) { call_ants(edit today, tip, 1) }
+  if today.herd.leader.activity is :feeding(tip, _) { call_ants(edit today, tip, 1) }
 }
 
 fn guard(edit today: Day) {
-  tip = today.giraffe.forecast(today.crown) else return
+  tip = today.forecast() else return
   if today.trails.arriving(tip) < scent.fresh / 2 {
-    call_ants(edit today, tip, today.giraffe.visitor.to_flinch)
+    call_ants(edit today, tip, today.herd.leader.visitor.to_flinch)
   }
 }
 
 fn flood(edit today: Day) {
   for tip in copy today.tree.tips {
-    if today.giraffe.appetite.can_reach(tip) {
-      call_ants(edit today, tip, today.giraffe.visitor.to_flinch)
+    if today.herd.can_reach(tip) {
+      call_ants(edit today, tip, today.herd.leader.visitor.to_flinch)
     }
   }
 }
 
 // Gathers a column at the fork below the branch that's next, and springs it at the bite.
 fn ambush(edit today: Day) {
-  wanted = today.giraffe.visitor.to_bolt
-  fork = stop_below(today, today.giraffe.forecast(today.crown) else return)
+  wanted = today.herd.leader.visitor.to_bolt
+  fork = stop_below(today, today.forecast() else return)
   call_ants(edit today, fork, wanted)
   while not today.is_over() and today.trails.arriving(fork) > 60 {
-    if today.giraffe.activity is :sniffing(tip, _) | :feeding(tip, _)
+    if today.herd.leader.activity is :sniffing(tip, _) | :feeding(tip, _)
         and stop_below(today, tip) == fork
         and today.colony.count_at(fork) >= 3 {
       run_to(edit today, tip, lays_scent: true)
-      while not today.is_over() and today.giraffe.target() == tip { today.tick() }
+      while not today.is_over() and today.herd.leader.target() == tip { today.tick() }
       run_to(edit today, fork, lays_scent: true)
       return wait(edit today, 25)
     }
 
-    expected = [today.giraffe.target(), today.giraffe.forecast(today.crown)]
+    expected = [today.herd.leader.target(), today.forecast()]
     if not expected.any(pick => pick is some(tip) and stop_below(today, tip) == fork) { return }
     today.tick()
   }
@@ -143,15 +143,15 @@ test "every thorn is too far from every tip for an ant to get there during one m
 
 test "ants called from their thorns as it starts to sniff are too late to stop its chewing" {
   var today = Day.new(each(giraffe.Visitor.all), tree.max_boughs, 224, 1)
-  while today.giraffe.activity is not :sniffing(_, _) { today.tick() }
+  while today.herd.leader.activity is not :sniffing(_, _) { today.tick() }
   arrived_at = today.ticks
-  while today.giraffe.activity is :sniffing(_, _) | :feeding(_, _) { today.tick() }
+  while today.herd.leader.activity is :sniffing(_, _) | :feeding(_, _) { today.tick() }
 
   // At best, each thorn lets an ant out at once, and another at every step.
   steps = (today.ticks - arrived_at) / colony.ticks_per_step
   for tip in today.tree.tips {
     in_time = today.tree.thorns.sum(thorn => max(steps + 1 - distance(today, thorn, tip), 0))
-    expect in_time < today.giraffe.visitor.to_flinch
+    expect in_time < today.herd.leader.visitor.to_flinch
   }
 }
 
@@ -175,7 +175,7 @@ test "the further ahead a player thinks, the more leaves are saved" {
 
 // One number for all that can be seen of a day's ants, leaves and giraffe.
 fn fingerprint(today: Day) -> Int {
-  animal = today.giraffe
+  animal = today.herd.leader
   ants = today.colony.census()
   doing: List<Int> = match animal.activity {
     :away(ticks_left) => [1, ticks_left]
@@ -187,9 +187,9 @@ fn fingerprint(today: Day) -> Int {
   }
 
   var facts = doing + [today.ticks, animal.mouth.column, animal.mouth.row, animal.ambushes]
-  facts.extend([ants.in_thorns, ants.on_branches, animal.forecast(today.crown)?.column else -1])
+  facts.extend([ants.in_thorns, ants.on_branches, today.forecast()?.column else -1])
   for branch in today.crown.branches {
-    facts.extend([branch.leaves, animal.appetite.stings_at(branch.tip)])
+    facts.extend([branch.leaves, today.herd.memory.stings_at(branch.tip)])
     facts.push(today.colony.count_at(branch.tip))
   }
 

@@ -39,10 +39,10 @@ pub fn paint(today: Day, is_flowering: Bool) -> Frame {
   var scene = Picture.new()
   paint_savanna(edit scene, today.ticks)
   for branch in today.crown.branches {
-    paint_leaves(edit scene, branch, today.giraffe.appetite.can_reach(branch.tip), is_flowering)
+    paint_leaves(edit scene, branch, today.herd.can_reach(branch.tip), is_flowering)
   }
 
-  scene.draw(giraffe_art.paint(today.giraffe, today.colony.census().on_giraffe, today.ticks))
+  scene.draw(giraffe_art.paint(today.herd.leader, today.colony.census().on_giraffe, today.ticks))
   paint_wood(edit scene, today)
   for mark in marks(today) { scene.write(mark.start, mark.text, mark.style) }
   paint_ants(edit scene, today)
@@ -180,19 +180,19 @@ data Mark { start: Cell, text: Text, style: Style }
 fn marks(today: Day) -> List<Mark> {
   var found = List<Mark>()
   for tip in today.tree.tips {
-    stings = today.giraffe.appetite.stings_at(tip)
+    stings = today.herd.memory.stings_at(tip)
     style = Style { color: rgb(sore), background: rgb(ink) }
     if stings > 0 {
       found.push(Mark { start: tip.shifted(1, 0), text: "×{stings}", style })
     }
   }
 
-  if today.giraffe.forecast(today.crown) is some(tip) {
+  if today.forecast() is some(tip) {
     style = Style { color: rgb(warning), background: rgb(ink), bold: true }
     found.push(Mark { start: tip.shifted(-3, 0), text: " ? ", style })
   }
 
-  if today.giraffe.activity is :approaching(tip) | :sniffing(tip, _) {
+  if today.herd.leader.activity is :approaching(tip) | :sniffing(tip, _) {
     style = Style { color: rgb(ink), background: rgb(warning), bold: true }
     found.push(Mark { start: tip.shifted(-3, 0), text: " ! ", style })
   }

@@ -10,7 +10,7 @@ test grow {
 test "each day has its own giraffe, and a tree grown from the day before" {
   var season = Season.new(1), boughs = List<Int>()
   for visitor in Visitor.all {
-    expect season.today.giraffe.visitor == visitor
+    expect season.today.herd.leader.visitor == visitor
     boughs.push(season.today.tree.tips.size / 2)
     expect season.sleep() == (visitor != :old_bull)
   }

@@ -110,7 +110,7 @@ fn put_status(edit frame: Frame, current: Season) {
 }
 
 fn put_advice(edit frame: Frame, today: Day) {
-  is_ambush = today.giraffe.activity is :reeling(true, _)
+  is_ambush = today.herd.leader.activity is :reeling(true, _)
   frame.put(1, screen_rows - 2, commentary.describe(today), Style {
     color: :yellow,
     reverse: is_ambush,
@@ -124,7 +124,8 @@ fn put_advice(edit frame: Frame, today: Day) {
   }
 
   frame.put(13, row, "Space scent  arrows run  p help  q quit", Style { dim: true })
-  needs = "guard {today.giraffe.visitor.to_flinch}, ambush {today.giraffe.visitor.to_bolt} ants"
+  needs =
+    "guard {today.herd.leader.visitor.to_flinch}, ambush {today.herd.leader.visitor.to_bolt} ants"
   frame.put(grid.columns - 1 - needs.size, row, needs, Style {})
 }
 

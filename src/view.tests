@@ -147,8 +147,7 @@ test "every letter does the same in either case, on every screen" {
 
 test "an ambush, played by its keys, is announced" {
   var screen = Screen.playing()
-  side = if screen.app.season.today.giraffe.forecast(screen.app.season.today.crown) is some(tip)
-      and tip.column < 40 {
+  side = if screen.app.season.today.forecast() is some(tip) and tip.column < 40 {
     "a"
   } else {
     "wd"
@@ -159,7 +158,7 @@ test "an ambush, played by its keys, is announced" {
   while not screen.play("", 1).contains("lead them up now") { expect screen.app.stage is :playing }
 
   today = screen.app.season.today
-  _ = screen.play(if today.giraffe.mouth.column < today.scout.cell.column { "a" } else { "d" })
+  _ = screen.play(if today.herd.leader.mouth.column < today.scout.cell.column { "a" } else { "d" })
   expect screen.play("", 40).contains("AMBUSH!")
   expect screen.play("", 40).contains("It has bolted")
 }
@@ -173,7 +172,7 @@ test "a tree that flowers is shown in blossom" {
 
 test "the count of a branch's guards doesn't cover the count of its stings" {
   var screen = Screen.playing()
-  tip = screen.app.season.today.giraffe.forecast(screen.app.season.today.crown) else panic("bare")
+  tip = screen.app.season.today.forecast() else panic("bare")
   _ = screen.play(if tip.column < 40 { " wa" } else { " wdwd" }, 50)
   _ = screen.play(if tip.column < screen.app.season.today.scout.cell.column { "a" } else { "d" })
   while not screen.play("", 1).contains("it flinches") { expect screen.app.stage is :playing }
