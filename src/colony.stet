@@ -1,5 +1,6 @@
 // The defenders. An ant remembers nothing but its home, and goes by the scent under its feet.
 import random
+import ./giraffe { Role }
 import ./grid { Cell }
 import ./scent { Trails }
 import ./tree { Tree }
@@ -9,7 +10,7 @@ pub const ants_per_thorn = 10
 // An ant takes a step once in this many ticks. The scout takes one every tick.
 pub const ticks_per_step = 5
 
-pub type Place = in_thorn | on_branch(Cell) | on_giraffe
+pub type Place = in_thorn | on_branch(Cell) | on_giraffe(Role)
 
 pub data Ant { home: Cell, place: Place }
 
@@ -37,16 +38,17 @@ spec fn is_on(place: Place, wood: Tree) -> Bool {
 
 pub fn Colony.census(self) -> Census {
   claim result.in_thorns + result.on_branches + result.on_giraffe == @ants.size
+  claim result.on_giraffe == @riders(:leader) + @riders(:companion)
 
   Census {
     in_thorns: @ants.count(ant => ant.place is :in_thorn),
     on_branches: @ants.count(ant => ant.place is :on_branch(_)),
-    on_giraffe: @ants.count(ant => ant.place is :on_giraffe),
+    on_giraffe: @ants.count(ant => ant.place is :on_giraffe(_)),
   }
 }
 
-// How many ants are on the giraffe.
-pub spec fn Colony.riders(self) -> Int { @ants.count(ant => ant.place is :on_giraffe) }
+// How many ants are on one giraffe.
+pub fn Colony.riders(self, role: Role) -> Int { @ants.count(ant => ant.place == :on_giraffe(role)) }
 
 pub fn Colony.count_at(self, cell: Cell) -> Int {
   @ants.count(ant => ant.place == :on_branch(cell))
@@ -108,7 +110,7 @@ pub fn Colony.march(edit self, wood: Tree, trails: Trails, edit rng: random.Rng)
         ant.place = :on_branch(ant.home)
       }
       :on_branch(cell) => ant.place = next_place(cell, ant.home, wood, trails, edit rng)
-      :on_giraffe => {}
+      :on_giraffe(_) => {}
     }
   }
 }
@@ -181,23 +183,24 @@ fn next_place(cell: Cell, home: Cell, wood: Tree, trails: Trails, edit rng: rand
   :on_branch(cell.step(way_home))
 }
 
-// Up to `most` of the ants at a cell climb onto the giraffe. Returns how many did.
-pub fn Colony.climb_aboard(edit self, cell: Cell, most: Size) -> Size {
+// Up to `most` of the ants at a cell climb onto a giraffe. Returns how many did.
+pub fn Colony.climb_aboard(edit self, role: Role, cell: Cell, most: Size) -> Size {
   claim @ants.size == old @ants.size
 
-  claim result == min((old self).count_at(cell), most) and @riders() == (old self).riders() + result
+  claim result == min((old self).count_at(cell), most)
+  claim @riders(role) == (old self).riders(role) + result
 
   // Only an ant that's at the cell gets on.
   claim every i in 0..@ants.size {
     @ants[i] == (old @ants)[i]
       or ((old @ants)[i].place == :on_branch(cell)
-        and @ants[i] == Ant { ..(old @ants)[i], place: :on_giraffe })
+        and @ants[i] == Ant { ..(old @ants)[i], place: :on_giraffe(role) })
   }
 
   var climbed: Size = 0
   for edit ant in @ants {
     if ant.place == :on_branch(cell) and climbed < most {
-      ant.place = :on_giraffe
+      ant.place = :on_giraffe(role)
       climbed += 1
     }
   }
@@ -205,14 +208,14 @@ pub fn Colony.climb_aboard(edit self, cell: Cell, most: Size) -> Size {
   climbed
 }
 
-// Every ant on the giraffe lands at this cell.
-pub fn Colony.shake_off(edit self, landing: Cell) {
+// Every ant on one giraffe lands at this cell.
+pub fn Colony.shake_off(edit self, role: Role, landing: Cell) {
   claim @ants.size == old @ants.size
-  claim @riders() == 0
+  claim @riders(role) == 0
   claim every i in 0..@ants.size {
     before = (old @ants)[i]
     @ants[i]
-      == if before.place is :on_giraffe {
+      == if before.place == :on_giraffe(role) {
         Ant { ..before, place: :on_branch(landing) }
       } else {
         before
@@ -220,6 +223,6 @@ pub fn Colony.shake_off(edit self, landing: Cell) {
   }
 
   for edit ant in @ants {
-    if ant.place is :on_giraffe { ant.place = :on_branch(landing) }
+    if ant.place == :on_giraffe(role) { ant.place = :on_branch(landing) }
   }
 }

@@ -114,3 +114,12 @@ test "the faintest trail draws an ant from every thorn at once, and holds it at 
     expect ants.count_at(thorn.step(full_tree.ways(thorn)[0])) == 3
   }
 }
+
+test "ants on one giraffe aren't counted on the other, or shaken off with its ants" {
+  (first, second) = each((Role.leader, Role.companion), (:companion, :leader))
+  var crowd = Colony { ants: List.filled(10, Ant { home: limb_thorn, place: :on_branch(fork) }) }
+  expect crowd.climb_aboard(first, fork, 6) == 6 and crowd.climb_aboard(second, fork, 6) == 4
+  expect crowd.riders(first) == 6 and crowd.riders(second) == 4 and crowd.census().on_giraffe == 10
+  crowd.shake_off(first, tree.foot)
+  expect crowd.count_at(tree.foot) == 6 and crowd.riders(first) == 0 and crowd.riders(second) == 4
+}

@@ -30,7 +30,7 @@ pub type Day {
   claim @colony.lives_in(@tree)
   claim @scout.is_on(@tree) and @trails.are_on(@tree)
   // No ant is left on a giraffe that has moved on, so each meal starts with no stings.
-  claim @herd.leader.activity is :feeding(_, _) | :reeling(_, _) or @colony.riders() == 0
+  claim @herd.leader.activity is :feeding(_, _) | :reeling(_, _) or @colony.riders(:leader) == 0
   // From setting off until its bite, the giraffe's branch has leaves and is within its reach.
   claim if @herd.leader.activity is :approaching(tip) | :sniffing(tip, _) {
     tip.row >= @herd.leader.visitor.top_row
@@ -97,14 +97,14 @@ pub fn Day.tick(edit self) {
   // Apart from that march, an ant only moves to get onto the giraffe, or to land at the foot.
   claim every i, before in old @colony.ants {
     after = @colony.ants[i]
-    after.place is :on_giraffe
-      or (before.place is :on_giraffe and after.place == :on_branch(tree.foot))
+    after.place is :on_giraffe(_)
+      or (before.place is :on_giraffe(_) and after.place == :on_branch(tree.foot))
       or if @ticks % 5 == 0 { colony.walks(before, after) } else { after == before }
   }
 
   // It only gets on at the tip that's being bitten, where it was or has just marched to.
   claim every i, before in old @colony.ants {
-    if @colony.ants[i].place is :on_giraffe and before.place is not :on_giraffe {
+    if @colony.ants[i].place is :on_giraffe(_) and before.place is not :on_giraffe(_) {
       old @herd.leader.activity is :sniffing(tip, 0) | :feeding(tip, _)
         and (before.place == :on_branch(tip)
           or (@ticks % 5 == 0 and colony.walks(before, Ant { ..before, place: :on_branch(tip) })))

@@ -113,7 +113,8 @@ test "whatever the scout does, each ant is somewhere real" (
       expect match ant.place {
         :in_thorn => today.tree.thorns.has(ant.home)
         :on_branch(cell) => today.tree.has(cell)
-        :on_giraffe => today.herd.leader.activity is :feeding(_, _) | :reeling(_, _)
+        :on_giraffe(role) =>
+          role is :leader and today.herd.leader.activity is :feeding(_, _) | :reeling(_, _)
       }
     }
   }

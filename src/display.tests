@@ -72,7 +72,7 @@ test "the status line counts every ant where it is, and every leaf" {
       match ant.place {
         :in_thorn => inside += 1
         :on_branch(_) => walking += 1
-        :on_giraffe => riding += 1
+        :on_giraffe(_) => riding += 1
       }
     }
 

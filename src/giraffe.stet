@@ -34,6 +34,9 @@ pub table Visitor | title: Str | top_row: Int | ticks_per_leaf: Int | to_flinch:
   old_bull | "the old bull" | 2  | 4  | 11 | 14
 }
 
+// An ordinary day's giraffe is a leader with no companion.
+pub type Role = leader | companion
+
 pub type Activity =
   | away(ticks_left: Int)
   | approaching(tip: Cell)
@@ -44,6 +47,7 @@ pub type Activity =
 
 pub type Giraffe {
   pub readonly visitor: Visitor,
+  pub readonly role: Role,
   pub readonly activity: Activity = :away(dawn_wait),
   pub readonly mouth: Cell,
   pub readonly body_column: Int,
@@ -56,9 +60,9 @@ pub type Giraffe {
     6 <= @body_column <= 73
   }
 
-pub fn Giraffe.new(visitor: Visitor, comes_from_left: Bool) -> Giraffe {
+pub fn Giraffe.new(visitor: Visitor, role: Role, comes_from_left: Bool) -> Giraffe {
   column = if comes_from_left { -offstage } else { grid.columns + offstage }
-  Giraffe { visitor, mouth: Cell { column, row: visitor.top_row }, body_column: column }
+  Giraffe { visitor, role, mouth: Cell { column, row: visitor.top_row }, body_column: column }
 }
 
 // The tip of the branch that it has picked.
@@ -103,11 +107,11 @@ pub fn Giraffe.tick(
   edit foliage: Crown,
   edit ants: Colony,
 ) {
-  claim @visitor == old @visitor
+  claim @visitor == old @visitor and @role == old @role
   claim ants.ants.size == old ants.ants.size and foliage.at_dawn == old foliage.at_dawn
 
   // An ant only gets on from the tip that's being bitten, and only gets off at the foot of the
-  // trunk.
+  // trunk. None gets on or off the other giraffe.
   claim every i in 0..ants.ants.size { (old self).may_move((old ants.ants)[i], ants.ants[i]) }
 
   // A leaf only goes while it's feeding, and then just one at a time.
@@ -131,7 +135,12 @@ pub fn Giraffe.tick(
 
   // A sting is remembered at its mouth for each ant that gets on.
   claim every tip: Cell {
-    stings = if tip == old @mouth { max(ants.riders() - (old ants).riders(), 0) } else { 0 }
+    stings = if tip == old @mouth {
+      max(ants.riders(@role) - (old ants).riders(@role), 0)
+    } else {
+      0
+    }
+
     memory.stings_at(tip) == (old memory).stings_at(tip) + stings
   }
 
@@ -155,7 +164,8 @@ pub fn Giraffe.tick(
 
   // The guards sting at that bite, up to as many as it takes.
   claim if old @activity is :sniffing(tip, 0) {
-    ants.riders() == (old ants).riders() + min((old ants).count_at(tip), @visitor.to_flinch)
+    ants.riders(@role)
+      == (old ants).riders(@role) + min((old ants).count_at(tip), @visitor.to_flinch)
   }
 
   // No meal starts without that bite.
@@ -163,27 +173,27 @@ pub fn Giraffe.tick(
 
   // In mid-meal, every ant at the tip gets on, and it bolts just when they come to enough.
   claim if old @activity is :feeding(tip, ticks_left) and ticks_left != 0 {
-    ants.riders() == (old ants).riders() + (old ants).count_at(tip)
-      and (@activity is :reeling(true, _)) == (ants.riders() >= @visitor.to_bolt)
+    ants.riders(@role) == (old ants).riders(@role) + (old ants).count_at(tip)
+      and (@activity is :reeling(true, _)) == (ants.riders(@role) >= @visitor.to_bolt)
   }
 
   // Nothing else makes it bolt, and each bolt counts as one ambush.
   claim if @activity is :reeling(true, _) and old @activity is not :reeling(true, _) {
     old @activity is :feeding(_, _)
-      and ants.riders() >= @visitor.to_bolt
+      and ants.riders(@role) >= @visitor.to_bolt
       and @ambushes == old @ambushes + 1
   } else {
     @ambushes == old @ambushes
   }
 
   // With as many ants on it as would guard a branch, it's too sore to chew.
-  claim if ants.riders() >= @visitor.to_flinch { foliage.eaten == old foliage.eaten }
+  claim if ants.riders(@role) >= @visitor.to_flinch { foliage.eaten == old foliage.eaten }
 
   // With fewer, it takes each leaf that's due, as long as the branch has one.
   claim if old @activity is :feeding(tip, ticks_left)
       and ticks_left > 0
       and (ticks_left - 1) % @visitor.ticks_per_leaf == 0
-      and ants.riders() < @visitor.to_flinch {
+      and ants.riders(@role) < @visitor.to_flinch {
     (foliage.eaten > old foliage.eaten)
       == any branch in old foliage.branches { branch.tip == tip and branch.leaves > 0 }
   }
@@ -243,7 +253,7 @@ pub fn Giraffe.tick(
     :sniffing(tip, ticks_left) => @sniff(tip, ticks_left - 1)
     :feeding(tip, ticks_left) => @feed(tip, ticks_left - 1, edit memory, edit foliage, edit ants)
     :reeling(true, 0) => {
-      ants.shake_off(tree.foot)
+      ants.shake_off(@role, tree.foot)
       @activity = :away(bolt_time)
     }
     :reeling(is_routed, ticks_left) => @activity = :reeling(is_routed, ticks_left - 1)
@@ -253,15 +263,15 @@ pub fn Giraffe.tick(
 
 pub spec fn Giraffe.may_move(self, before: Ant, after: Ant) -> Bool {
   after.home == before.home and match (before.place, after.place) {
-    (:on_branch(cell), :on_giraffe) =>
-      @activity is :sniffing(tip, 0) | :feeding(tip, _) and cell == tip
-    (:on_giraffe, :on_branch(cell)) => cell == tree.foot
+    (:on_branch(cell), :on_giraffe(role)) =>
+      role == @role and @activity is :sniffing(tip, 0) | :feeding(tip, _) and cell == tip
+    (:on_giraffe(role), :on_branch(cell)) => role == @role and cell == tree.foot
     else => after.place == before.place
   }
 }
 
 fn Giraffe.move_on(edit self, memory: Memory, foliage: Crown, edit ants: Colony) {
-  ants.shake_off(tree.foot)
+  ants.shake_off(@role, tree.foot)
   @activity = if memory.pick(foliage.branches, @visitor.top_row) is some(branch) {
     :approaching(branch.tip)
   } else {
@@ -281,7 +291,7 @@ fn Giraffe.sniff(edit self, tip: Cell, ticks_left: Int) {
 fn Giraffe.bite(edit self, tip: Cell, edit memory: Memory, edit ants: Colony) {
   proved require @mouth == tip
 
-  stings = ants.climb_aboard(tip, @visitor.to_flinch)
+  stings = ants.climb_aboard(@role, tip, @visitor.to_flinch)
   memory.remember(tip, stings)
   @activity = if stings == @visitor.to_flinch {
     :reeling(false, reel_time)
@@ -301,9 +311,9 @@ fn Giraffe.feed(
 ) {
   proved require @mouth == tip
 
-  memory.remember(tip, ants.climb_aboard(tip, ants.ants.size))
+  memory.remember(tip, ants.climb_aboard(@role, tip, ants.ants.size))
   @activity = :feeding(tip, ticks_left)
-  stings = ants.census().on_giraffe
+  stings = ants.riders(@role)
   if stings >= @visitor.to_bolt {
     @ambushes += 1
     @activity = :reeling(true, reel_time)

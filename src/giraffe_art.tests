@@ -7,7 +7,7 @@ import ./tree { Tree }
 test "at any tip, from either side, a feeding giraffe's body and legs are all in the scene" {
   tip = each(Tree.new(tree.max_boughs).tips)
   var rng = random.new(1), foliage = Crown.new([tip], 16, edit rng), ants = Colony.new([])
-  var animal = Giraffe.new(:bull, each(true, false)), memory = Memory.new(), now = 0
+  var animal = Giraffe.new(:bull, :leader, each(true, false)), memory = Memory.new(), now = 0
   while animal.activity is not :feeding(_, _) {
     stood_at = animal.body_column
     now += 1

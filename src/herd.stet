@@ -11,7 +11,7 @@ const time_to_forget = 100
 pub type Herd { pub readonly leader: Giraffe, pub readonly memory: Memory }
 
 pub fn Herd.new(leader: Visitor, leads_from_left: Bool) -> Herd {
-  Herd { leader: Giraffe.new(leader, leads_from_left), memory: Memory.new() }
+  Herd { leader: Giraffe.new(leader, :leader, leads_from_left), memory: Memory.new() }
 }
 
 pub fn Herd.can_reach(self, tip: Cell) -> Bool { tip.row >= @leader.visitor.top_row }
@@ -24,7 +24,12 @@ pub fn Herd.tick(edit self, now: Int, edit foliage: Crown, edit ants: Colony) {
   // five seconds.
   claim every tip: Cell {
     forgotten = if now % 100 == 0 { 1 } else { 0 }
-    stings = if tip == old @leader.mouth { max(ants.riders() - (old ants).riders(), 0) } else { 0 }
+    stings = if tip == old @leader.mouth {
+      max(ants.riders(:leader) - (old ants).riders(:leader), 0)
+    } else {
+      0
+    }
+
     @memory.stings_at(tip) == max((old @memory).stings_at(tip) - forgotten, 0) + stings
   }
 
