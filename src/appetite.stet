@@ -36,25 +36,33 @@ pub spec fn is_food(branch: Branch, top_row: Int) -> Bool {
   branch.leaves > 0 and branch.tip.row >= top_row
 }
 
+// `taken` is the tip of the other giraffe's branch.
+pub spec fn is_free_food(branch: Branch, top_row: Int, taken: Cell?) -> Bool {
+  is_food(branch, top_row) and some(branch.tip) != taken
+}
+
 // How tempting a branch should be. It's apart from `temptation` so that a slip there is caught.
 pub spec fn Memory.appeal(self, branch: Branch) -> Int {
   branch.leaves - 3 * @stings_at(branch.tip)
 }
 
-// The most tempting branch, or none if there's no leaf within reach. Hunger beats any memory.
-pub fn Memory.pick(self, branches: [Branch], top_row: Int) -> Branch? {
-  claim (result is none) == every branch in branches { not is_food(branch, top_row) }
-  claim if result is some(picked) { branches.has(picked) and is_food(picked, top_row) }
+// The most tempting free branch, or none if none within reach has a leaf. Hunger beats any memory.
+pub fn Memory.pick(self, branches: [Branch], top_row: Int, taken: Cell? = none) -> Branch? {
+  claim (result is none) == every branch in branches { not is_free_food(branch, top_row, taken) }
+  claim if result is some(picked) {
+    branches.has(picked) and is_free_food(picked, top_row, taken)
+  }
+
   claim if result is some(picked) {
     every other in branches {
-      if is_food(other, top_row) { @appeal(other) <= @appeal(picked) }
+      if is_free_food(other, top_row, taken) { @appeal(other) <= @appeal(picked) }
     }
   }
 
   // Of two that tempt it equally, it takes the one that grew first.
   claim if result is some(picked) {
     every i, other in branches {
-      if is_food(other, top_row) and @appeal(other) == @appeal(picked) {
+      if is_free_food(other, top_row, taken) and @appeal(other) == @appeal(picked) {
         branches[..=i].has(picked)
       }
     }
@@ -63,13 +71,13 @@ pub fn Memory.pick(self, branches: [Branch], top_row: Int) -> Branch? {
   // Stings never backfire: it doesn't pass over a branch that's as leafy and has hurt it less.
   claim if result is some(picked) {
     every other in branches {
-      if is_food(other, top_row) and other.leaves >= picked.leaves {
+      if is_free_food(other, top_row, taken) and other.leaves >= picked.leaves {
         @stings_at(other.tip) >= @stings_at(picked.tip)
       }
     }
   }
 
   branches
-    .filter(branch => branch.leaves > 0 and branch.tip.row >= top_row)
+    .filter(branch => branch.leaves > 0 and branch.tip.row >= top_row and some(branch.tip) != taken)
     .max_by(branch => @temptation(branch))
 }

@@ -29,3 +29,8 @@ test "it goes back to the last leaves, however much they hurt" {
   memory.remember(thin.tip, 70)
   expect memory.pick([high, thin], 10) == thin
 }
+
+test "it passes over a branch that's taken, even for none" {
+  expect Memory.new().pick([thin, high, lush], 10, lush.tip) == thin
+  expect Memory.new().pick([high, lush], 10, lush.tip) is none
+}

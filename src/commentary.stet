@@ -18,6 +18,7 @@ pub fn describe(today: Day) -> Text {
     :feeding(_, _) => "Munch, munch. Ants that are still in their thorns won't get there in time."
     :reeling(true, _) => "AMBUSH! {stings} ants swarm up its nose!"
     :reeling(false, _) => "The guards sting, and it flinches. It will remember that branch."
+    :waiting => "It's waiting for a branch."
     :finished => "It has eaten all that it can reach."
   }
 }

@@ -2,7 +2,7 @@
 import random
 import ./colony { Ant, Colony }
 import ./crown { Crown }
-import ./giraffe { Visitor }
+import ./giraffe { Role, Visitor }
 import ./grid { Cell, Direction }
 import ./herd { Herd }
 import ./scent { Trails }
@@ -29,17 +29,31 @@ pub type Day {
   // The ants, the scout and the trails are all on this tree.
   claim @colony.lives_in(@tree)
   claim @scout.is_on(@tree) and @trails.are_on(@tree)
-  // No ant is left on a giraffe that has moved on, so each meal starts with no stings.
-  claim @herd.leader.activity is :feeding(_, _) | :reeling(_, _) or @colony.riders(:leader) == 0
-  // From setting off until its bite, the giraffe's branch has leaves and is within its reach.
-  claim if @herd.leader.activity is :approaching(tip) | :sniffing(tip, _) {
-    tip.row >= @herd.leader.visitor.top_row
-      and any branch in @crown.branches { branch.tip == tip and branch.leaves > 0 }
+  // No ant is left on a giraffe that has moved on, or isn't there, so each meal starts with no
+  // stings.
+  claim every role: Role {
+    @herd.member(role)?.activity is some(:feeding(_, _) | :reeling(_, _))
+      or @colony.riders(role) == 0
   }
-  // Nothing but a tick moves an ant or the giraffe, or changes a leaf or a trail.
+  // From setting off until its bite, a giraffe's branch has leaves and is within its reach.
+  claim every role: Role {
+    if @herd.member(role) is some(animal)
+        and animal.activity is :approaching(tip) | :sniffing(tip, _) {
+      tip.row >= animal.visitor.top_row
+        and any branch in @crown.branches { branch.tip == tip and branch.leaves > 0 }
+    }
+  }
+  claim @herd.has_no_needless_wait(@crown)
+  // Nothing but a tick moves an ant or a giraffe, or changes a leaf or a trail.
   claim every method except [tick] { identical(self, Day { ..old self, scout: @scout }) }
 
-pub fn Day.new(visitor: Visitor, boughs: tree.BoughCount, leaves: Int, seed: Int) -> Day {
+pub fn Day.new(
+  visitor: Visitor,
+  boughs: tree.BoughCount,
+  leaves: Int,
+  seed: Int,
+  companion: Visitor? = none,
+) -> Day {
   claim result.crown.at_dawn == leaves and result.crown.eaten == 0
   claim result.tree.tips.size == 2 * boughs and result.ticks == 0
 
@@ -53,7 +67,7 @@ pub fn Day.new(visitor: Visitor, boughs: tree.BoughCount, leaves: Int, seed: Int
     trails: Trails.new(),
     colony: Colony.new(wood.thorns),
     crown: foliage,
-    herd: Herd.new(visitor, comes_from_left),
+    herd: Herd.new(visitor, companion, comes_from_left),
     rng,
   }
 }
@@ -64,14 +78,16 @@ pub fn Day.steer(edit self, turn: Direction, is_repeat: Bool = false) {
 
 pub fn Day.toggle_scent(edit self) { @scout.toggle_scent() }
 
-// The tip of the branch that tempts the giraffe most, apart from its target.
-pub fn Day.forecast(self) -> Cell? { @herd.leader.forecast(@crown, @herd.memory) }
+// The tip of the branch that tempts a giraffe most, apart from its target and the other's branch.
+pub fn Day.forecast(self, role: Role = :leader) -> Cell? {
+  animal = try @herd.member(role)
+  animal.forecast(@crown, @herd.memory, @herd.taken_from(role))
+}
 
 pub fn Day.tick(edit self) {
-  // No leaf goes unless the giraffe is feeding, and then only from the branch at its mouth.
+  // No leaf goes unless a giraffe is feeding, and then only from the branch at its mouth.
   claim @crown.at_dawn == old @crown.at_dawn
-  claim old @herd.leader.activity is :feeding(_, _) or @crown.eaten == old @crown.eaten
-  claim @crown.is_eaten_only_at(old @herd.leader.mouth, old @crown)
+  claim (old @herd).accounts_for_leaves(old @crown, @crown)
 
   claim @ticks == old @ticks + 1
 
@@ -94,7 +110,7 @@ pub fn Day.tick(edit self) {
     identical(trails, @trails) and rng == @rng
   }
 
-  // Apart from that march, an ant only moves to get onto the giraffe, or to land at the foot.
+  // Apart from that march, an ant only moves to get onto a giraffe, or to land at the foot.
   claim every i, before in old @colony.ants {
     after = @colony.ants[i]
     after.place is :on_giraffe(_)
@@ -102,10 +118,12 @@ pub fn Day.tick(edit self) {
       or if @ticks % 5 == 0 { colony.walks(before, after) } else { after == before }
   }
 
-  // It only gets on at the tip that's being bitten, where it was or has just marched to.
+  // It only gets onto a giraffe at the tip which that one is biting, where it was or has just
+  // marched to.
   claim every i, before in old @colony.ants {
-    if @colony.ants[i].place is :on_giraffe(_) and before.place is not :on_giraffe(_) {
-      old @herd.leader.activity is :sniffing(tip, 0) | :feeding(tip, _)
+    if @colony.ants[i].place is :on_giraffe(role) and before.place != :on_giraffe(role) {
+      (old @herd).member(role) is some(animal)
+        and animal.activity is :sniffing(tip, 0) | :feeding(tip, _)
         and (before.place == :on_branch(tip)
           or (@ticks % 5 == 0 and colony.walks(before, Ant { ..before, place: :on_branch(tip) })))
     }
@@ -122,7 +140,9 @@ pub fn Day.tick(edit self) {
 }
 
 pub fn Day.is_over(self) -> Bool {
-  claim result == (@ticks * tick_length.ms() >= 70_000 or @herd.leader.activity is :finished)
+  spec have_given_up = @herd.leader.activity is :finished
+    and if @herd.companion is some(second) { second.activity is :finished }
+  claim result == (@ticks * tick_length.ms() >= 70_000 or have_given_up)
 
-  @ticks >= length or @herd.leader.activity is :finished
+  @ticks >= length or @herd.has_given_up()
 }

@@ -1,7 +1,7 @@
 // The giraffe walks to the branch that tempts it most, sniffs it and bites. Guards make it flinch
 // and choose again. Otherwise its tongue is in among the thorns for a whole meal, and enough stings
 // in that time send it bolting.
-import ./appetite { Memory, is_food }
+import ./appetite { Memory, is_food, is_free_food }
 import ./colony { Ant, Colony }
 import ./crown { Crown }
 import ./grid { Cell }
@@ -43,6 +43,7 @@ pub type Activity =
   | sniffing(tip: Cell, ticks_left: Int)
   | feeding(tip: Cell, ticks_left: Int)
   | reeling(is_routed: Bool, ticks_left: Int)
+  | waiting   // Its only food is the other giraffe's branch.
   | finished  // There's no leaf left that it can reach.
 
 pub type Giraffe {
@@ -55,6 +56,8 @@ pub type Giraffe {
 }
   // It only sniffs or eats what's at its mouth.
   claim if @activity is :sniffing(tip, _) | :feeding(tip, _) { @mouth == tip }
+  // It never takes a branch that's too high for it.
+  claim if @taken() is some(tip) { tip.row >= @visitor.top_row }
   // From its bite until it leaves the branch, it stands in view.
   claim if @activity is :sniffing(_, 0) | :feeding(_, _) | :reeling(_, _) {
     6 <= @body_column <= 73
@@ -75,14 +78,30 @@ pub fn Giraffe.target(self) -> Cell? {
 
   match @activity {
     :approaching(tip) | :sniffing(tip, _) | :feeding(tip, _) => tip
-    :away(_) | :reeling(_, _) | :finished => none
+    :away(_) | :reeling(_, _) | :waiting | :finished => none
   }
 }
 
-// The tip of the branch that tempts it most, apart from its target.
-pub fn Giraffe.forecast(self, foliage: Crown, memory: Memory) -> Cell? {
+// The tip of the branch that it has set off for and hasn't left.
+pub fn Giraffe.taken(self) -> Cell? {
+  claim match @activity {
+    :approaching(tip) | :sniffing(tip, _) | :feeding(tip, _) => result == tip
+    :reeling(_, _) => result == @mouth
+    :away(_) | :waiting | :finished => result is none
+  }
+
+  if @activity is :reeling(_, _) { @mouth } else { @target() }
+}
+
+// Whether it picks a branch on its next tick.
+pub fn Giraffe.is_choosing(self) -> Bool {
+  @activity is :away(0) | :reeling(false, 0) | :feeding(_, 0) | :waiting
+}
+
+// The tip of the branch that tempts it most, apart from its target and the other giraffe's branch.
+pub fn Giraffe.forecast(self, foliage: Crown, memory: Memory, taken: Cell?) -> Cell? {
   spec others = foliage.branches.filter(
-    branch => some(branch.tip) != @target() and is_food(branch, @visitor.top_row)
+    branch => some(branch.tip) != @target() and is_free_food(branch, @visitor.top_row, taken)
   )
   claim (result is none) == others.is_empty()
   claim if result is some(tip) {
@@ -92,7 +111,7 @@ pub fn Giraffe.forecast(self, foliage: Crown, memory: Memory) -> Cell? {
   }
 
   rest = foliage.branches.filter(branch => some(branch.tip) != @target())
-  picked = try memory.pick(rest, @visitor.top_row)
+  picked = try memory.pick(rest, @visitor.top_row, taken)
 
   // This is the branch that the second claim asks for. Without the hint, its proof is slow.
   prove others.has(picked)
@@ -100,9 +119,11 @@ pub fn Giraffe.forecast(self, foliage: Crown, memory: Memory) -> Cell? {
   picked.tip
 }
 
+// `taken` is the tip of the other giraffe's branch.
 pub fn Giraffe.tick(
   edit self,
   now: Int,
+  taken: Cell?,
   edit memory: Memory,
   edit foliage: Crown,
   edit ants: Colony,
@@ -125,13 +146,26 @@ pub fn Giraffe.tick(
   // second helping at the same branch too.
   claim if @target() is some(tip)
       and (old @target() != some(tip) or old @activity is :feeding(_, 0)) {
-    memory.pick(foliage.branches, @visitor.top_row) is some(picked) and picked.tip == tip
+    memory.pick(foliage.branches, @visitor.top_row, taken) is some(picked) and picked.tip == tip
   }
 
   // It gives up for the day only when there's no leaf left within reach.
   claim if @activity is :finished and old @activity is not :finished {
     every branch in foliage.branches { not is_food(branch, @visitor.top_row) }
   }
+
+  // It waits just when its only food is taken.
+  claim if @activity is :waiting {
+    (any branch in foliage.branches { is_food(branch, @visitor.top_row) })
+      and every branch in foliage.branches { not is_free_food(branch, @visitor.top_row, taken) }
+  }
+
+  // It keeps its branch until it chooses again or runs off, and takes one only by choosing.
+  claim (old self).is_choosing()
+    or @taken() == if old @activity is :reeling(true, 0) { none } else { (old self).taken() }
+
+  // Once it has given up, it doesn't come back.
+  claim if old @activity is :finished { @activity is :finished }
 
   // A sting is remembered at its mouth for each ant that gets on.
   claim every tip: Cell {
@@ -221,9 +255,9 @@ pub fn Giraffe.tick(
     @activity == :reeling(false, ticks_left - 1)
   }
 
-  // When a meal or a flinch is over, it chooses again.
-  claim if old @activity is :feeding(_, 0) | :reeling(false, 0) {
-    @activity is :approaching(_) | :finished
+  // When a meal or a flinch is over, it chooses again, as it does all through a wait.
+  claim if old @activity is :feeding(_, 0) | :reeling(false, 0) | :waiting {
+    @activity is :approaching(_) | :waiting | :finished
   }
 
   // After an ambush it counts off 13 seconds away, and then sets off again.
@@ -233,14 +267,15 @@ pub fn Giraffe.tick(
 
   claim if old @activity is :away(ticks_left) {
     if ticks_left == 0 {
-      @activity is :approaching(_) | :finished
+      @activity is :approaching(_) | :waiting | :finished
     } else {
       @activity == :away(ticks_left - 1)
     }
   }
 
   match @activity {
-    :away(0) | :reeling(false, 0) | :feeding(_, 0) => @move_on(memory, foliage, edit ants)
+    :away(0) | :reeling(false, 0) | :feeding(_, 0) | :waiting =>
+      @move_on(taken, memory, foliage, edit ants)
     :away(ticks_left) => {
       @stride_toward(@nearest_exit())
       @activity = :away(ticks_left - 1)
@@ -257,7 +292,7 @@ pub fn Giraffe.tick(
       @activity = :away(bolt_time)
     }
     :reeling(is_routed, ticks_left) => @activity = :reeling(is_routed, ticks_left - 1)
-    :finished => {}
+    :finished => @stride_toward(@nearest_exit())
   }
 }
 
@@ -270,10 +305,12 @@ pub spec fn Giraffe.may_move(self, before: Ant, after: Ant) -> Bool {
   }
 }
 
-fn Giraffe.move_on(edit self, memory: Memory, foliage: Crown, edit ants: Colony) {
+fn Giraffe.move_on(edit self, taken: Cell?, memory: Memory, foliage: Crown, edit ants: Colony) {
   ants.shake_off(@role, tree.foot)
-  @activity = if memory.pick(foliage.branches, @visitor.top_row) is some(branch) {
+  @activity = if memory.pick(foliage.branches, @visitor.top_row, taken) is some(branch) {
     :approaching(branch.tip)
+  } else if memory.pick(foliage.branches, @visitor.top_row) is not none {
+    :waiting
   } else {
     :finished
   }
@@ -330,7 +367,7 @@ fn Giraffe.nearest_exit(self) -> Cell {
 // The head leads, held high until it's close, and the body follows once the neck is at full
 // stretch.
 fn Giraffe.stride_toward(edit self, goal: Cell) {
-  proved require @activity is :away(_) | :approaching(_)
+  proved require @activity is :away(_) | :approaching(_) | :finished
 
   distance = goal.column - @mouth.column
   row = max(@visitor.top_row, goal.row - distance.abs())

@@ -14,7 +14,7 @@ fn Visit.new(visitor: Visitor, left_leaves: Int = 16, right_leaves: Int = 16) ->
   var rng = random.new(1), foliage = Crown.new([left_tip, right_tip], 32, edit rng)
   for _ in left_leaves..16 { expect foliage.eat_leaf(left_tip) }
   for _ in right_leaves..16 { expect foliage.eat_leaf(right_tip) }
-  Visit { herd: Herd.new(visitor, true), crown: foliage, colony: Colony.new([door, door]) }
+  Visit { herd: Herd.new(visitor, none, true), crown: foliage, colony: Colony.new([door, door]) }
 }
 
 fn Visit.tick(edit self) {
@@ -74,9 +74,9 @@ test "it remembers the stings of a meal, and goes by them" {
 test "the forecast is the other branch, as long as it has a leaf" {
   leaves = each(0..=16)
   var visit = Visit.new(:calf, right_leaves: leaves)
-  expect visit.herd.leader.forecast(visit.crown, visit.herd.memory) == left_tip
+  expect visit.herd.leader.forecast(visit.crown, visit.herd.memory, none) == left_tip
   _ = visit.wait_until(activity => activity is :approaching(_))
-  expect visit.herd.leader.forecast(visit.crown, visit.herd.memory)
+  expect visit.herd.leader.forecast(visit.crown, visit.herd.memory, none)
     == if leaves > 0 { some(right_tip) } else { none }
 }
 
@@ -151,7 +151,9 @@ test "after a flinch it goes back to the same branch, if that still tempts it mo
 test "a giraffe that's left alone gets to every branch within its reach, and to no other" {
   (visitor, reachable) =
     each((Visitor.calf, 4), (:yearling, 6), (:cow, 10), (:bull, 14), (:old_bull, 14))
-  var rng = random.new(1), ants = Colony.new([]), animals = Herd.new(visitor, each(true, false))
+  var rng = random.new(1)
+  var ants = Colony.new([])
+  var animals = Herd.new(visitor, none, each(true, false))
   var foliage = Crown.new(tree.Tree.new(tree.max_boughs).tips, 224, edit rng)
   for now in 1..10_000 { animals.tick(now, edit foliage, edit ants) }
   expect animals.leader.activity is :finished and foliage.eaten == 16 * reachable

@@ -11,7 +11,7 @@ test "at any tip, from either side, a feeding giraffe's body and legs are all in
   while animal.activity is not :feeding(_, _) {
     stood_at = animal.body_column
     now += 1
-    animal.tick(now, edit memory, edit foliage, edit ants)
+    animal.tick(now, none, edit memory, edit foliage, edit ants)
     expect (animal.body_column - stood_at).abs() <= 1
   }
 

@@ -1,38 +1,124 @@
-// The day's giraffe, and what it remembers.
-import ./appetite { Memory }
+// The day's giraffe, or its pair of them. They share a memory, and never a branch.
+import ./appetite { Memory, is_free_food }
 import ./colony { Colony }
 import ./crown { Crown }
-import ./giraffe { Giraffe, Visitor }
+import ./giraffe { Giraffe, Role, Visitor }
 import ./grid { Cell }
 
 // This is in ticks.
 const time_to_forget = 100
 
-pub type Herd { pub readonly leader: Giraffe, pub readonly memory: Memory }
+pub type Herd {
+  pub readonly leader: Giraffe,
+  pub readonly companion: Giraffe?,
+  pub readonly memory: Memory,
+}
+  claim @leader.role is :leader and if @companion is some(second) { second.role is :companion }
+  claim if @companion is some(second) { @leader.visitor.top_row <= second.visitor.top_row }
+  // No branch is ever taken by both.
+  claim @leader.taken() is none or @leader.taken() != @companion?.taken()
 
-pub fn Herd.new(leader: Visitor, leads_from_left: Bool) -> Herd {
-  Herd { leader: Giraffe.new(leader, :leader, leads_from_left), memory: Memory.new() }
+pub fn Herd.new(leader: Visitor, companion: Visitor?, leads_from_left: Bool) -> Herd {
+  // The leader chooses first. If it were the shorter, it could be left waiting for a branch that
+  // the companion leaves a moment later.
+  require if companion is some(second) { leader.top_row <= second.top_row }
+
+  Herd {
+    leader: Giraffe.new(leader, :leader, leads_from_left),
+    companion: companion.map(visitor => Giraffe.new(visitor, :companion, not leads_from_left)),
+    memory: Memory.new(),
+  }
 }
 
-pub fn Herd.can_reach(self, tip: Cell) -> Bool { tip.row >= @leader.visitor.top_row }
+// The leader is first.
+pub fn Herd.giraffes(self) -> List<Giraffe> {
+  if @companion is some(second) { [@leader, second] } else { [@leader] }
+}
+
+pub fn Herd.member(self, role: Role) -> Giraffe? {
+  match role {
+    :leader => @leader
+    :companion => @companion
+  }
+}
+
+// The tip of the branch that the other giraffe has taken.
+pub fn Herd.taken_from(self, role: Role) -> Cell? {
+  match role {
+    :leader => @companion?.taken()
+    :companion => @leader.taken()
+  }
+}
+
+pub fn Herd.can_reach(self, tip: Cell) -> Bool {
+  @giraffes().any(animal => tip.row >= animal.visitor.top_row)
+}
+
+pub fn Herd.has_given_up(self) -> Bool { @giraffes().all(animal => animal.activity is :finished) }
+
+pub fn Herd.ambushes(self) -> Int { @giraffes().sum(animal => animal.ambushes) }
 
 pub fn Herd.tick(edit self, now: Int, edit foliage: Crown, edit ants: Colony) {
-  // The giraffe moves once, by the day's clock.
-  claim Giraffe.tick.calls.size == 1 and Giraffe.tick(now: now) called
+  // Each giraffe moves once, by the day's clock.
+  claim Giraffe.tick.calls.size == @giraffes().size
+  claim before Giraffe.tick(now: time) { time == now }
 
-  // A sting is remembered for each ant that gets on, and one is forgotten at each branch every
-  // five seconds.
+  // A sting is remembered for each ant that gets on either, and one is forgotten at each branch
+  // every five seconds.
   claim every tip: Cell {
     forgotten = if now % 100 == 0 { 1 } else { 0 }
-    stings = if tip == old @leader.mouth {
-      max(ants.riders(:leader) - (old ants).riders(:leader), 0)
-    } else {
-      0
-    }
-
-    @memory.stings_at(tip) == max((old @memory).stings_at(tip) - forgotten, 0) + stings
+    @memory.stings_at(tip)
+      == max((old @memory).stings_at(tip) - forgotten, 0)
+        + (old self).stings(:leader, tip, old ants, ants)
+        + (old self).stings(:companion, tip, old ants, ants)
   }
 
+  // Neither waits while there's a free branch that it could eat.
+  claim @has_no_needless_wait(foliage)
+
   if now % time_to_forget == 0 { @memory.forget() }
-  @leader.tick(now, edit @memory, edit foliage, edit ants)
+  edit second =
+    @companion else return @leader.tick(now, none, edit @memory, edit foliage, edit ants)
+
+  // One that's choosing goes last, so that it sees at once if the other has run off from a branch.
+  // When both are, the leader goes first.
+  if @leader.is_choosing() and not second.is_choosing() {
+    second.tick(now, @leader.taken(), edit @memory, edit foliage, edit ants)
+    @leader.tick(now, second.taken(), edit @memory, edit foliage, edit ants)
+  } else {
+    @leader.tick(now, second.taken(), edit @memory, edit foliage, edit ants)
+    second.tick(now, @leader.taken(), edit @memory, edit foliage, edit ants)
+  }
+}
+
+// How many ants have got onto one giraffe at a tip.
+spec fn Herd.stings(self, role: Role, tip: Cell, before: Colony, after: Colony) -> Int {
+  if @member(role)?.mouth == tip { max(after.riders(role) - before.riders(role), 0) } else { 0 }
+}
+
+// No branch has gained a leaf, and none has lost one unless a giraffe was feeding there.
+pub spec fn Herd.accounts_for_leaves(self, before: Crown, after: Crown) -> Bool {
+  (after.eaten == before.eaten
+      or @feeds_at(@leader.mouth)
+      or (@companion is some(second) and @feeds_at(second.mouth)))
+    and after.branches.size == before.branches.size
+    and every i, branch in after.branches {
+      was = before.branches[i]
+      branch == was or (branch.tip == was.tip and branch.leaves < was.leaves and @feeds_at(was.tip))
+    }
+}
+
+spec fn Herd.feeds_at(self, tip: Cell) -> Bool {
+  (@leader.activity is :feeding(_, _) and @leader.mouth == tip)
+    or (@companion is some(second) and second.activity is :feeding(_, _) and second.mouth == tip)
+}
+
+pub spec fn Herd.has_no_needless_wait(self, foliage: Crown) -> Bool {
+  every role: Role {
+    if @member(role) is some(animal) and animal.activity is :waiting {
+      every branch in foliage.branches {
+        not is_free_food(branch, animal.visitor.top_row, @taken_from(role))
+      }
+    }
+  }
 }

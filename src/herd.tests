@@ -1,11 +1,61 @@
 import random
+import ./scent { Trails }
+import ./tree { Tree }
 
-const left_tip = Cell { column: 9, row: 10 }
-const right_tip = Cell { column: 19, row: 10 }
+const tips = Tree.new(tree.max_boughs).tips
 
-test "it forgets one sting at each branch every five seconds" {
+// Three of the four lowest branches.
+const left_tip = tips[0]
+const right_tip = tips[1]
+const far_tip = tips[3]
+
+// A yearling and a calf at a full-grown tree, with twenty ants hidden just below each low tip.
+type Visit { herd: Herd, crown: Crown, colony: Colony, ticks: Int = 0 }
+
+// The first branches have these leaves, and all the rest have `others`.
+fn Visit.new(leaves: [Int], others: Int = 0) -> Visit {
+  var rng = random.new(1), foliage = Crown.new(tips, 16 * tips.size, edit rng)
+  for index, tip in tips {
+    for _ in (leaves.get(index) else others)..16 { expect foliage.eat_leaf(tip) }
+  }
+
+  doors = tips[..4].map(tip => tip.step(:down))
+  Visit {
+    herd: Herd.new(:yearling, :calf, true),
+    crown: foliage,
+    colony: Colony.new(doors + doors),
+  }
+}
+
+fn Visit.yearling(self) -> Giraffe { @herd.leader }
+
+fn Visit.calf(self) -> Giraffe { @herd.companion else panic("a visit has a pair") }
+
+fn Visit.tick(edit self) {
+  @ticks += 1
+  @herd.tick(@ticks, edit @crown, edit @colony)
+}
+
+fn Visit.wait_until(edit self, is_done: fn(Visit) -> Bool) {
+  while not is_done(self) {
+    expect @ticks < 1400
+    @tick()
+  }
+}
+
+// Puts this many ants on each of some low tips, in no time. Any on the other tips walk home.
+fn Visit.send(edit self, goals: [Cell], count: Int) {
+  var trails = Trails.new(), rng = random.new(1)
+  for tip in goals { trails.lay(tip.step(:down), :up) }
+  while @colony.count_at(goals[0]) < count { @colony.march(Tree.new(2), trails, edit rng) }
+  expect goals.all(tip => @colony.count_at(tip) == count)
+}
+
+test "one giraffe or two forget one sting at each branch every five seconds" {
   var rng = random.new(1), foliage = Crown.new([left_tip, right_tip], 32, edit rng)
-  var animals = Herd.new(:calf, true), ants = Colony.new([]), now = 0
+  var animals = Herd.new(:calf, each(none, some(Visitor.calf)), true)
+  var ants = Colony.new([])
+  var now = 0
   animals.memory.remember(left_tip, 3)
   animals.memory.remember(right_tip, 1)
   for (ticks, stings) in [
@@ -22,4 +72,108 @@ test "it forgets one sting at each branch every five seconds" {
 
     expect [left_tip, right_tip].map(tip => Int(animals.memory.stings_at(tip))) == stings
   }
+}
+
+test "when both choose at once, the leader has the most tempting branch and the companion the next" {
+  (stings, picks) = each((0, (left_tip, right_tip)), (3, (right_tip, tips[2])))
+  var visit = Visit.new([16, 12, 9, 5], others: 8)
+  visit.wait_until(now => now.ticks == 120)
+  expect visit.yearling().mouth.column < 0 and visit.calf().mouth.column >= grid.columns
+  visit.herd.memory.remember(left_tip, stings)
+  visit.tick()
+  expect visit.yearling().target() == picks.0 and visit.calf().target() == picks.1
+}
+
+test "the stings that one gets warn the other" {
+  // Unwarned, the calf would leave the 9 leaves of its own branch for the 16.
+  var visit = Visit.new([16, 0, 14, 15])
+  visit.send([left_tip], 4)
+  visit.wait_until(now => now.calf().activity is :feeding(_, 0))
+  expect visit.yearling().taken() == tips[2] and visit.crown.branches[0].leaves == 16
+  visit.tick()
+  expect visit.calf().target() == far_tip
+}
+
+test "with one branch for two, the calf waits through every helping, and then both give up" {
+  var visit = Visit.new([16])
+  visit.wait_until(now => now.ticks == 121)
+  while visit.crown.leaves() > 0 {
+    expect visit.yearling().taken() == left_tip and visit.calf().activity is :waiting
+    visit.tick()
+  }
+
+  expect visit.calf().activity is :finished and not visit.herd.has_given_up()
+  visit.wait_until(now => now.herd.has_given_up())
+  expect visit.ticks < 600
+}
+
+test "a branch stays taken through a flinch" {
+  var visit = Visit.new([16])
+  visit.send([left_tip], 4)
+  visit.wait_until(now => now.yearling().activity is :reeling(false, _))
+  while visit.yearling().activity is not :feeding(_, _) {
+    expect visit.yearling().taken() == left_tip and visit.calf().activity is :waiting
+    visit.tick()
+  }
+}
+
+test "one that's waiting sets off as the other runs off, and not while that's still reeling" {
+  var visit = Visit.new([16])
+  visit.wait_until(now => now.yearling().activity is :feeding(_, _))
+  visit.send([left_tip], 8)
+  while visit.yearling().activity is not :away(_) {
+    expect visit.calf().activity is :waiting
+    visit.tick()
+  }
+
+  expect visit.calf().activity == :approaching(left_tip)
+
+  // The leader is just as quick, when it's the one that's left waiting.
+  visit.wait_until(now => now.yearling().activity is :waiting)
+  visit.wait_until(now => now.calf().activity is :feeding(_, _))
+  visit.send([left_tip], 6)
+  while visit.calf().activity is not :away(_) {
+    expect visit.yearling().activity is :waiting
+    visit.tick()
+  }
+
+  expect visit.yearling().activity == :approaching(left_tip)
+}
+
+test "one with no leaf in reach walks off, and the other eats on" {
+  low_leaves = each(0, 1)
+  var visit = Visit.new([0, low_leaves, 0, 0, 16])
+  expect visit.herd.can_reach(tips[4]) and not visit.herd.can_reach(tips[6])
+  visit.wait_until(now => now.calf().activity is :finished)
+  expect visit.calf().mouth.is_in_scene() == (low_leaves > 0) and visit.crown.leaves() > 0
+  visit.wait_until(now => now.herd.has_given_up())
+  expect visit.crown.leaves() == 0 and not visit.calf().mouth.is_in_scene()
+}
+
+test "three guards make the calf flinch, and not the yearling" {
+  var visit = Visit.new([16, 0, 0, 15])
+  visit.send([left_tip, far_tip], 3)
+  visit.wait_until(now => now.colony.census().on_giraffe == 6)
+  expect visit.calf().activity is :reeling(false, _) and visit.yearling().activity is :feeding(_, _)
+}
+
+test "an ambush counts only its victim's ants, and drives off only its victim" {
+  var visit = Visit.new([16, 0, 0, 15])
+  visit.wait_until(now => now.herd.giraffes().all(animal => animal.activity is :feeding(_, _)))
+  visit.send([left_tip, far_tip], 5)
+  visit.tick()
+  expect visit.colony.census().on_giraffe == 10
+  expect visit.herd.giraffes().all(animal => animal.activity is :feeding(_, _))
+
+  visit.send([far_tip], 1)
+  visit.tick()
+  expect visit.calf().activity is :reeling(true, _)
+  visit.wait_until(now => now.calf().activity is :away(_))
+  expect visit.colony.count_at(tree.foot) == 6 and visit.yearling().activity is :feeding(_, _)
+  while visit.yearling().activity is :feeding(_, _) {
+    expect visit.colony.riders(:leader) == 5
+    visit.tick()
+  }
+
+  expect visit.colony.count_at(tree.foot) == 11 and visit.herd.ambushes() == 1
 }
