@@ -52,10 +52,11 @@ pub type Giraffe {
   pub readonly activity: Activity = :away(dawn_wait),
   pub readonly mouth: Cell,
   pub readonly body_column: Int,
-  pub readonly ambushes: Int = 0,
+  pub readonly ambushes: Size = 0,
 }
   // It only sniffs or eats what's at its mouth.
   claim if @activity is :sniffing(tip, _) | :feeding(tip, _) { @mouth == tip }
+  claim if @activity is :reeling(true, _) { @ambushes > 0 }
   // It never takes a branch that's too high for it.
   claim if @taken() is some(tip) { tip.row >= @visitor.top_row }
   // From its bite until it leaves the branch, it stands in view.
@@ -96,6 +97,16 @@ pub fn Giraffe.taken(self) -> Cell? {
 // Whether it picks a branch on its next tick.
 pub fn Giraffe.is_choosing(self) -> Bool {
   @activity is :away(0) | :reeling(false, 0) | :feeding(_, 0) | :waiting
+}
+
+// Whether it's away after an ambush, and not just at dawn.
+pub fn Giraffe.has_bolted(self) -> Bool { @activity is :away(_) and @ambushes > 0 }
+
+// Starts its time away afresh.
+pub fn Giraffe.stay_away(edit self) {
+  proved require @activity is :away(_)
+
+  @activity = :away(bolt_time)
 }
 
 // The tip of the branch that tempts it most, apart from its target and the other giraffe's branch.

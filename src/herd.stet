@@ -12,11 +12,14 @@ pub type Herd {
   pub readonly leader: Giraffe,
   pub readonly companion: Giraffe?,
   pub readonly memory: Memory,
+  pub readonly stampedes: Int = 0,
 }
   claim @leader.role is :leader and if @companion is some(second) { second.role is :companion }
   claim if @companion is some(second) { @leader.visitor.top_row <= second.visitor.top_row }
   // No branch is ever taken by both.
   claim @leader.taken() is none or @leader.taken() != @companion?.taken()
+  // Two that have stampeded come back together.
+  claim if @is_stampeding() { @companion?.activity == @leader.activity }
 
 pub fn Herd.new(leader: Visitor, companion: Visitor?, leads_from_left: Bool) -> Herd {
   // The leader chooses first. If it were the shorter, it could be left waiting for a branch that
@@ -58,6 +61,10 @@ pub fn Herd.has_given_up(self) -> Bool { @giraffes().all(animal => animal.activi
 
 pub fn Herd.ambushes(self) -> Int { @giraffes().sum(animal => animal.ambushes) }
 
+pub fn Herd.is_stampeding(self) -> Bool {
+  @leader.has_bolted() and @companion is some(second) and second.has_bolted()
+}
+
 pub fn Herd.tick(edit self, now: Int, edit foliage: Crown, edit ants: Colony) {
   // Each giraffe moves once, by the day's clock.
   claim Giraffe.tick.calls.size == @giraffes().size
@@ -76,6 +83,15 @@ pub fn Herd.tick(edit self, now: Int, edit foliage: Crown, edit ants: Colony) {
   // Neither waits while there's a free branch that it could eat.
   claim @has_no_needless_wait(foliage)
 
+  // It's a stampede just when one runs off and the other is then away after an ambush. Both stay
+  // away for 13 seconds from then.
+  claim if (old self).is_about_to_bolt() and @is_stampeding() {
+    @stampedes == old @stampedes + 1 and @leader.activity == :away(260)
+  } else {
+    @stampedes == old @stampedes
+  }
+
+  was_stampeding = @is_stampeding()
   if now % time_to_forget == 0 { @memory.forget() }
   edit second =
     @companion else return @leader.tick(now, none, edit @memory, edit foliage, edit ants)
@@ -89,6 +105,16 @@ pub fn Herd.tick(edit self, now: Int, edit foliage: Crown, edit ants: Colony) {
     @leader.tick(now, second.taken(), edit @memory, edit foliage, edit ants)
     second.tick(now, @leader.taken(), edit @memory, edit foliage, edit ants)
   }
+
+  if @leader.has_bolted() and second.has_bolted() and not was_stampeding {
+    @leader.stay_away()
+    second.stay_away()
+    @stampedes += 1
+  }
+}
+
+spec fn Herd.is_about_to_bolt(self) -> Bool {
+  @leader.activity == :reeling(true, 0) or @companion?.activity == :reeling(true, 0)
 }
 
 // How many ants have got onto one giraffe at a tip.

@@ -177,3 +177,63 @@ test "an ambush counts only its victim's ants, and drives off only its victim" {
 
   expect visit.colony.count_at(tree.foot) == 11 and visit.herd.ambushes() == 1
 }
+
+// A giraffe that will run off from a branch on its next tick.
+fn about_to_bolt(visitor: Visitor, role: Role, tip: Cell) -> Giraffe {
+  var visit = Visit.new(tips[..4].map(each => if each == tip { 16 } else { 0 }))
+  var animal = Giraffe.new(visitor, role, true), memory = Memory.new(), now = 0
+  while animal.activity != :reeling(true, 0) {
+    if animal.activity is :feeding(_, _) { visit.send([tip], visitor.to_bolt) }
+    now += 1
+    animal.tick(now, none, edit memory, edit visit.crown, edit visit.colony)
+  }
+
+  animal
+}
+
+// Plays on until this tick, on which one of the two runs off from a branch.
+fn Visit.run_off_at(edit self, role: Role, ticks: Int) {
+  while @ticks < ticks - 1 { @tick() }
+  match role {
+    :leader => @herd.leader = about_to_bolt(:yearling, role, left_tip)
+    :companion => @herd.companion = about_to_bolt(:calf, role, far_tip)
+  }
+}
+
+// The ticks on which the yearling and the calf next set off, once each is away.
+fn Visit.returns(edit self) -> List<Int> {
+  @tick()
+  Role.all.map(role => {
+    var later = copy self
+    later.wait_until(now => now.herd.member(role)?.activity is not some(:away(_)))
+    later.ticks
+  })
+}
+
+// There are 20 ticks to a second, and a giraffe chooses on the tick after its time is up.
+test "one that runs off while the other is still away makes a stampede, and they return together" {
+  (first, second) = each((Role.companion, Role.leader), (:leader, :companion))
+  second_at = each(20 * 20, 20 * 20 + 1, 28 * 20, 33 * 20)
+  var visit = Visit.new([], others: 16)
+  visit.run_off_at(first, 20 * 20)
+  visit.run_off_at(second, second_at)
+  back_at = second_at + 13 * 20 + 1
+  expect visit.returns() == [back_at, back_at]
+  expect visit.herd.is_stampeding() and visit.herd.ambushes() == 2
+
+  visit.wait_until(now => now.ticks == back_at)
+  expect visit.herd.stampedes == 1 and not visit.herd.is_stampeding()
+  best = visit.herd.memory.pick(visit.crown.branches, Visitor.yearling.top_row)
+  expect visit.yearling().target() == best?.tip and visit.calf().activity is :approaching(_)
+}
+
+test "one that runs off once the other is back makes no stampede" {
+  (first, second) = each((Role.companion, Role.leader), (:leader, :companion))
+  second_at = each(33 * 20 + 1, 34 * 20)
+  var visit = Visit.new([4, 4, 16, 4, 16])
+  visit.run_off_at(first, 20 * 20)
+  expect visit.returns()[Int(first)] == 33 * 20 + 1
+  visit.run_off_at(second, second_at)
+  expect visit.returns()[Int(second)] == second_at + 13 * 20 + 1
+  expect visit.herd.stampedes == 0 and visit.herd.ambushes() == 2
+}
