@@ -123,9 +123,10 @@ pub fn App.carry_on(edit self) {
     saved = (old @season).today.crown.leaves()
     if day_number < 5 and saved >= 16 {
       @season.day_number() == day_number + 1
-        and @season.today.crown.leaves() == min(saved * 3 / 2, 224)
+        and @season.today.crown.leaves() == min(saved * 3 / 2, @season.climate.cap())
+        and @season.climate == (old @season).climate
     } else {
-      @season.day_number() == 1
+      @season.day_number() == 1 and @season.climate is :ordinary
     }
   }
 

@@ -1,6 +1,6 @@
 // The words on the cards that are shown while the game stands still.
 import ./giraffe { Visitor }
-import ./season { Season }
+import ./season { Climate, Season }
 
 pub data Card { title: Text, lines: List<Text>, prompt: Text }
 
@@ -23,7 +23,7 @@ const instructions: List<Text> = [
 ]
 
 pub fn welcome() -> Card {
-  goal = "End day {season.length} with {season.fewest_to_flower} leaves, and the tree will flower."
+  goal = "End day {season.length} with {Climate.ordinary.fewest_to_flower} leaves, and the tree will flower."
   Card { title: "Ants Against the Giraffe", lines: instructions + ["", goal], prompt: "begin" }
 }
 
@@ -44,7 +44,7 @@ pub fn dusk(current: Season) -> Card {
       current,
       "The tree lives",
       tally,
-      "With {season.fewest_to_flower}, it would have flowered.",
+      "With {current.climate.fewest_to_flower}, it would have flowered.",
     )
     :flowers =>
       ending(current, "The tree flowers!", tally, "The rains have come, and the herd moves on.")

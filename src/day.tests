@@ -89,16 +89,33 @@ test "the day ends early once nothing is left within reach" {
   expect today.crown.leaves() == 0 and today.ticks < length
 }
 
+test "with two giraffes, the day ends early only when both have given up" {
+  var today = Day.new(:yearling, 3, 30, each(0..5), :calf), ticks_alone = 0
+  while not today.is_over() {
+    if today.herd.giraffes().any(animal => animal.activity is :finished) { ticks_alone += 1 }
+    today.tick()
+  }
+
+  expect today.crown.leaves() == 0 and today.ticks < length and ticks_alone > 0
+}
+
 type Move = run(Direction) | toggle_scent | wait
 type Moves = List<Move> where it.size <= 30
 
 test "whatever the scout does, each ant is somewhere real" (
   visitor: Visitor,
+  companion: Visitor?,
   boughs: tree.BoughCount,
   seed: Int,
   moves: Moves,
 ) {
-  var today = Day.new(visitor, boughs, 26 * boughs, seed)
+  // The taller of two leads.
+  var today = if companion is some(other) and other.top_row < visitor.top_row {
+    Day.new(other, boughs, 26 * boughs, seed, visitor)
+  } else {
+    Day.new(visitor, boughs, 26 * boughs, seed, companion)
+  }
+
   today.toggle_scent()
   today.run([:up])
   for move in moves {
@@ -114,7 +131,7 @@ test "whatever the scout does, each ant is somewhere real" (
         :in_thorn => today.tree.thorns.has(ant.home)
         :on_branch(cell) => today.tree.has(cell)
         :on_giraffe(role) =>
-          role is :leader and today.herd.leader.activity is :feeding(_, _) | :reeling(_, _)
+          today.herd.member(role)?.activity is some(:feeding(_, _) | :reeling(_, _))
       }
     }
   }
