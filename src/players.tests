@@ -2,11 +2,11 @@
 // game rewards what the brief says it should.
 import ./colony
 import ./day { Day }
-import ./giraffe
+import ./giraffe { Giraffe, Role }
 import ./grid { Cell }
 import ./scent
 import ./tree
-import ./season { Season }
+import ./season { Climate, Season }
 
 type Tactic = idle | chase | guard | ambush | flood
 
@@ -64,7 +64,9 @@ fn call_ants(edit today: Day, goal: Cell, wanted: Int) {
 }
 
 fn chase(edit today: Day) {
-  if today.herd.leader.activity is :feeding(tip, _) { call_ants(edit today, tip, 1) }
+  for animal in today.herd.giraffes() {
+    if animal.activity is :feeding(tip, _) { return call_ants(edit today, tip, 1) }
+  }
 }
 
 fn guard(edit today: Day) {
@@ -103,20 +105,92 @@ fn ambush(edit today: Day) {
   }
 }
 
+// About how many ticks it is until a giraffe's bite, if it's on its way to one.
+fn ticks_to_bite(animal: Giraffe) -> Int? {
+  match animal.activity {
+    :approaching(tip) => 2 * (tip.column - animal.mouth.column).abs() + giraffe.sniff_time
+    :sniffing(_, ticks_left) => ticks_left
+    :feeding(_, ticks_left) => ticks_left - giraffe.meal_time
+    else => none
+  }
+}
+
+// The ants on the wood that are within this many steps of a fork.
+fn ants_near(today: Day, fork: Cell, steps: Int) -> Int {
+  today.colony.ants.count(
+    ant => ant.place is :on_branch(cell) and distance(today, cell, fork) <= steps
+  )
+}
+
+// The nearest stop from which a trail up to a fork passes enough ants, or else the foot.
+fn start_for(today: Day, fork: Cell, wanted: Int) -> Cell {
+  var cell = fork, passed = today.colony.count_at(fork)
+  while today.tree.way_toward(cell, tree.foot) is some(way) {
+    cell = cell.step(way)
+    passed += today.colony.count_inside(cell) + today.colony.count_at(cell)
+    if today.tree.ways(cell).size > 2 and passed >= wanted { break }
+  }
+
+  cell
+}
+
+// Waits at the fork for a giraffe's bite, leads the column up, and then calls back what's left.
+fn spring(edit today: Day, role: Role, tip: Cell) {
+  fork = stop_below(today, tip)
+  run_to(edit today, fork, lays_scent: false)
+  while not today.is_over() and today.herd.member(role)?.activity == :approaching(tip) {
+    today.tick()
+  }
+
+  run_to(edit today, tip, lays_scent: true)
+  while not today.is_over() and today.herd.member(role)?.target() == tip { today.tick() }
+  run_to(edit today, fork, lays_scent: true)
+}
+
+// Springs a column on either giraffe, and will wait longer for the leader, which eats more. In
+// between, it keeps columns at the forks below their marks.
+fn ambush_both(edit today: Day) {
+  for animal in today.herd.giraffes() {
+    tip = animal.target() else continue
+    time_left = ticks_to_bite(animal) else continue
+    fork = stop_below(today, tip)
+    time_to_spare = time_left - 3 * distance(today, today.scout.cell, fork) / 2
+    patience = if animal.role is :leader { 150 } else { 70 }
+    column = ants_near(today, fork, 6 + time_left / colony.ticks_per_step)
+    if -40 < time_to_spare < patience and column >= animal.visitor.to_bolt {
+      return spring(edit today, animal.role, tip)
+    }
+  }
+
+  for animal in today.herd.giraffes() {
+    is_far_off = ticks_to_bite(animal) is some(time_left) and time_left > 60
+    tip = (if is_far_off { animal.target() } else { today.forecast(animal.role) }) else continue
+    fork = stop_below(today, tip)
+    if today.trails.arriving(fork) < 150 {
+      run_to(edit today, start_for(today, fork, animal.visitor.to_bolt), lays_scent: false)
+      return run_to(edit today, fork, lays_scent: true)
+    }
+  }
+}
+
 fn take_turn(edit today: Day, tactic: Tactic) {
   match tactic {
     :idle => {}
     :chase => chase(edit today)
     :guard => guard(edit today)
-    :ambush => ambush(edit today)
+    :ambush => if today.herd.companion is none {
+      ambush(edit today)
+    } else {
+      ambush_both(edit today)
+    }
     :flood => flood(edit today)
   }
 
   wait(edit today, 1)
 }
 
-fn play_season(seed: Int, tactic: Tactic) -> Season {
-  var played = Season.new(seed)
+fn play_season(seed: Int, tactic: Tactic, climate: Climate = :ordinary) -> Season {
+  var played = Season.new(seed, climate)
   loop {
     while not played.today.is_over() { take_turn(edit played.today, tactic) }
     if not played.sleep() { return played }
@@ -219,4 +293,13 @@ fn fingerprint_of(tactic: Tactic) -> Int {
 test "an ordinary season plays exactly as it always has" {
   expect Tactic.all.map(tactic => fingerprint_of(tactic))
     == [846181941, 845475366, 904285897, 181026157, 362722624]
+}
+
+test "doing nothing, or only chasing, loses the tree in a dry season" {
+  expect play_season(each(seeds), each(Tactic.idle, :chase), :dry).outcome() == :dies
+}
+
+test "ambushing both giraffes brings the tree to flower in some dry seasons, and not in all" {
+  flowered = seeds.count(seed => play_season(seed, :ambush, :dry).outcome() is :flowers)
+  expect 0 < flowered < seeds.size
 }
