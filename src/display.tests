@@ -4,8 +4,9 @@ import extra/term_ui as ui
 import extra/tui
 import ./app { App }
 import ./day { Day }
-import ./giraffe { Visitor }
+import ./giraffe { Giraffe, Visitor }
 import ./grid { Cell, Direction }
+import ./season { Climate }
 import ./tree
 import ./view
 
@@ -149,12 +150,29 @@ fn expect_ants_shown(screen: [Text], today: Day, may_skip: fn(Cell) -> Bool) {
   expect numbers.size <= counts.size
 }
 
+fn is_bound_for(animal: Giraffe, tip: Cell) -> Bool {
+  animal.activity is :approaching(goal) | :sniffing(goal, _) and goal == tip
+}
+
+fn letter_of(animal: Giraffe) -> Str {
+  if animal.role is :leader { "A" } else { "B" }
+}
+
 fn expect_marks_shown(screen: [Text], today: Day) {
   for tip in today.tree.tips {
-    mark = text_at(screen, tip.shifted(-2, 0), 1)
-    expect (mark == "!")
-      == (today.herd.leader.activity is :approaching(goal) | :sniffing(goal, _) and goal == tip)
-    expect (mark == "?") == (today.forecast() == tip)
+    if today.herd.companion is none {
+      mark = text_at(screen, tip.shifted(-2, 0), 1)
+      expect (mark == "!") == is_bound_for(today.herd.leader, tip)
+      expect (mark == "?") == (today.forecast() == tip)
+    } else {
+      signs = text_at(screen, tip.shifted(-4, 0), 4)
+      for animal in today.herd.giraffes() {
+        letter = letter_of(animal)
+        expect signs.contains("{letter}!") == is_bound_for(animal, tip)
+        expect signs.contains("{letter}?") == (today.forecast(animal.role) == tip)
+        expect not (signs.contains("{letter}?") and today.herd.taken_from(animal.role) == tip)
+      }
+    }
 
     stings = today.herd.memory.stings_at(tip)
     expect (text_at(screen, tip.shifted(1, 0), 1) == "×") == (stings > 0)
@@ -181,10 +199,9 @@ test "the marks are beside the branches that they're about" {
   expect moments.any(today => today.herd.memory.stings_at(left_tip) > 0)
 }
 
-test "wherever the ants are led, the screen shows them, their counts, the marks and the leaves" {
-  (visitor, boughs) = (each(Visitor.all), each(1..=tree.max_boughs))
-  seed = 10 * boughs + Int(visitor)
-  var today = Day.new(visitor, boughs, 26 * boughs, seed), whim = random.new(seed)
+// Plays a day with a scout that wanders, and checks the screen twice a second.
+fn expect_wandering_shown(take start: Day, seed: Int) {
+  var today = start, whim = random.new(seed)
   while not today.is_over() {
     // The scout wanders, mostly with its scent on, which breaks the column into many crowds.
     if today.scout.is_resting() and whim.below(15) == 0 {
@@ -202,6 +219,33 @@ test "wherever the ants are led, the screen shows them, their counts, the marks 
       expect_leaves_shown(screen, today)
     }
   }
+}
+
+test "wherever the ants are led, the screen shows them, their counts, the marks and the leaves" {
+  (visitor, boughs) = (each(Visitor.all), each(1..=tree.max_boughs))
+  seed = 10 * boughs + Int(visitor)
+  expect_wandering_shown(Day.new(visitor, boughs, 26 * boughs, seed), seed)
+}
+
+fn dry_day(days_past: Int, boughs: tree.BoughCount, leaves: Int, seed: Int) -> Day {
+  (leader, companion) = Climate.dry.visitors(days_past)
+  Day.new(leader, boughs, leaves, seed, companion)
+}
+
+test "with two giraffes too, no mark or count hides another, wherever the ants are led" {
+  (days_past, boughs) = (each(0..5), each(1..=tree.max_boughs))
+  seed = 10 * boughs + days_past
+  expect_wandering_shown(dry_day(days_past, boughs, 26 * boughs, seed), seed)
+}
+
+test "two giraffes can have their ? on one branch, until one of them takes it" {
+  var today = dry_day(0, 1, 32, 1)
+  expect text_at(screen_for(today), left_tip.shifted(-4, 0), 4) == "A?B?"
+  today.wait_until(now => now.herd.leader.target() is not none)
+  screen = screen_for(today)
+  expect text_at(screen, left_tip.shifted(-4, 0), 4) == "  A!"
+  expect text_at(screen, right_tip.shifted(-4, 0), 4) == "  B!"
+  expect not screen[1..=grid.rows].any(line => line.contains("?"))
 }
 
 test "the screen gives the numbers that today's giraffe goes by" {
@@ -234,6 +278,34 @@ test "leaves that are too high for today's giraffe are bluer" {
     today.crown.branches.count(branch => branch.tip.row < today.herd.leader.visitor.top_row)
   bluish = runs_for(today).filter(run => run.style.color == :rgb(96, 178, 160))
   expect bluish.is_empty() == (too_high == 0)
+}
+
+test "with two giraffes, leaves are bluer only if neither can reach them" {
+  today = dry_day(each(0..5), tree.max_boughs, 196, 1)
+  too_high = today.crown.branches.filter(
+    branch => today.herd.giraffes().all(animal => branch.tip.row < animal.visitor.top_row)
+  )
+  bluish = runs_for(today).filter(run => run.style.color == :rgb(96, 178, 160))
+  expect bluish.sum(run => run.text.count("♣")) == too_high.sum(branch => branch.leaves)
+}
+
+test "the top line counts the ants on both giraffes" {
+  var today = dry_day(0, 1, 32, 1), was_on_both = false
+  today.toggle_scent()
+  today.run([:up, :left, :down])
+  today.toggle_scent()
+  today.run([:right])
+  while today.ticks < 600 {
+    today.tick()
+    (first, second) = (today.colony.riders(:leader), today.colony.riders(:companion))
+    if first > 0 and second > 0 {
+      was_on_both = true
+      status = screen_for(today)[0]
+      expect status.contains(" {first + second} on giraffes") and status.contains("/32 ")
+    }
+  }
+
+  expect was_on_both
 }
 
 test "as ants file onto the giraffe in mid-meal, they're shown on it, and the third makes it sore" {

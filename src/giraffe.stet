@@ -35,7 +35,10 @@ pub table Visitor | title: Str | top_row: Int | ticks_per_leaf: Int | to_flinch:
 }
 
 // An ordinary day's giraffe is a leader with no companion.
-pub type Role = leader | companion
+pub table Role | letter: Str {
+  leader       | "A"
+  companion    | "B"
+}
 
 pub type Activity =
   | away(ticks_left: Int)

@@ -2,6 +2,7 @@
 import extra/tui { Frame, Style }
 import ./crown { Branch }
 import ./day { Day }
+import ./giraffe { Giraffe, Role }
 import ./giraffe_art
 import ./grid { Cell, Direction }
 import ./layout { Layout }
@@ -24,6 +25,7 @@ const bark: Rgb = (214, 178, 132)
 const leaf: Rgb = (134, 214, 84)
 const leaf_shade: Rgb = (18, 94, 32)
 const warning: Rgb = (255, 222, 70)
+const second_warning: Rgb = (200, 206, 255)
 const sore: Rgb = (255, 130, 120)
 const heartwood: Rgb = (96, 46, 18)
 const ink: Rgb = (10, 14, 24)
@@ -42,7 +44,11 @@ pub fn paint(today: Day, is_flowering: Bool) -> Frame {
     paint_leaves(edit scene, branch, today.herd.can_reach(branch.tip), is_flowering)
   }
 
-  scene.draw(giraffe_art.paint(today.herd.leader, today.colony.census().on_giraffe, today.ticks))
+  // The companion is the smaller, so it goes in front.
+  for animal in today.herd.giraffes() {
+    scene.draw(giraffe_art.paint(animal, today.colony.riders(animal.role), today.ticks))
+  }
+
   paint_wood(edit scene, today)
   for mark in marks(today) { scene.write(mark.start, mark.text, mark.style) }
   paint_ants(edit scene, today)
@@ -108,7 +114,7 @@ const leaf_places: [(Int, Int); crown.max_leaves] = [
   (-3, -2),
 ]
 
-// Leaves that are too high for today's giraffe are bluer.
+// Leaves that are too high for all of today's giraffes are bluer.
 fn paint_leaves(edit scene: Picture, branch: Branch, is_in_reach: Bool, is_flowering: Bool) {
   (color, shade) = if is_in_reach { (leaf, leaf_shade) } else { (safe_leaf, safe_shade) }
   for (across, downward) in leaf_places[..branch.leaves] {
@@ -176,7 +182,16 @@ fn paint_wood(edit scene: Picture, today: Day) {
 
 data Mark { start: Cell, text: Text, style: Style }
 
-// What the giraffe is going for, what it may want next, and where it remembers being stung.
+table color_of(role: Role) -> Rgb {
+  :leader    => warning
+  :companion => second_warning
+}
+
+fn bold_on(role: Role) -> Style {
+  Style { color: rgb(ink), background: rgb(color_of(role)), bold: true }
+}
+
+// What each giraffe is going for, what it may want next, and where stings are remembered.
 fn marks(today: Day) -> List<Mark> {
   var found = List<Mark>()
   for tip in today.tree.tips {
@@ -187,14 +202,31 @@ fn marks(today: Day) -> List<Mark> {
     }
   }
 
-  if today.forecast() is some(tip) {
-    style = Style { color: rgb(warning), background: rgb(ink), bold: true }
-    found.push(Mark { start: tip.shifted(-3, 0), text: " ? ", style })
+  // In a pair, each sign has its giraffe's letter, and two on one branch stand side by side.
+  var signed = List<Cell>()
+  for animal in reverse today.herd.giraffes() {
+    for (tip, sign, style) in signs(today, animal) {
+      text = if today.herd.companion is none { " {sign} " } else { "{animal.role.letter}{sign}" }
+      signed.push(tip)
+      start = tip.shifted(-text.size * signed.count(each => each == tip), 0)
+      found.push(Mark { start, text, style })
+    }
   }
 
-  if today.herd.leader.activity is :approaching(tip) | :sniffing(tip, _) {
-    style = Style { color: rgb(ink), background: rgb(warning), bold: true }
-    found.push(Mark { start: tip.shifted(-3, 0), text: " ! ", style })
+  found
+}
+
+// A giraffe's `?` and `!`, with their tips.
+fn signs(today: Day, animal: Giraffe) -> List<(Cell, Text, Style)> {
+  var found = List<(Cell, Text, Style)>()
+  if today.forecast(animal.role) is some(tip) {
+    found.push(
+      (tip, "?", Style { color: rgb(color_of(animal.role)), background: rgb(ink), bold: true })
+    )
+  }
+
+  if animal.activity is :approaching(tip) | :sniffing(tip, _) {
+    found.push((tip, "!", bold_on(animal.role)))
   }
 
   found
@@ -211,7 +243,7 @@ fn paint_ants(edit scene: Picture, today: Day) {
   }
 }
 
-// Counts stay off the wood, the leaves and the giraffe's marks.
+// Counts stay off the wood, the leaves and the giraffes' marks.
 fn room_for_counts(today: Day) -> Layout {
   var room = Layout.new()
   for cell in today.tree.cells() { room.reserve(cell) }

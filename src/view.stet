@@ -104,8 +104,8 @@ fn put_status(edit frame: Frame, current: Season) {
   })
 
   ants = today.colony.census()
-  census =
-    "Ants: {ants.in_thorns} in thorns, {ants.on_branches} on branches, {ants.on_giraffe} on giraffe"
+  animals = if today.herd.companion is none { "giraffe" } else { "giraffes" }
+  census = "Ants: {ants.in_thorns} in thorns, {ants.on_branches} on branches, {ants.on_giraffe} on {animals}"
   frame.put(grid.columns - 1 - census.size, 0, census, Style {})
 }
 
