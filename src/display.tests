@@ -89,10 +89,11 @@ test "the status line counts every ant where it is, and every leaf" {
 // A whole run of digits, as a player would read it.
 data Number { start: Cell, digits: Text }
 
-// Those in the scene, apart from the counts of stings.
+// Those in the scene, apart from the counts of stings and a pair's numbers on the ground.
 fn numbers_on(screen: [Text]) -> List<Number> {
   var found = List<Number>()
   for row in 0..grid.rows {
+    if row == grid.ground_row and screen[row + 1].contains(": guard ") { continue }
     line = screen[row + 1].char_list()
     for column, char in line {
       if char.is_digit() and (column == 0 or line[column - 1] is not '0'..='9' | '×') {
@@ -180,6 +181,23 @@ fn expect_marks_shown(screen: [Text], today: Day) {
   }
 }
 
+// Each has its numbers on the ground, and its letter on its body if that's in view.
+fn expect_pair_named(screen: [Text], today: Day) {
+  for animal in today.herd.giraffes() {
+    (letter, visitor) = (letter_of(animal), animal.visitor)
+    needs = "guard {visitor.to_flinch}, ambush {visitor.to_bolt} ants"
+    expect screen[grid.ground_row + 1].contains(
+      "{letter} {visitor.name.replace("_", " ")}: {needs}"
+    )
+    if 3 <= animal.body_column < grid.columns - 3 {
+      side = [13, 14, 15, 16, 17].map(
+        row => text_at(screen, Cell { column: animal.body_column - 3, row }, 7)
+      )
+      expect side.join("").count(letter) == 1
+    }
+  }
+}
+
 // Only the giraffe, which is drawn in blocks, may be in front of a leaf.
 fn expect_leaves_shown(screen: [Text], today: Day) {
   for branch in today.crown.branches {
@@ -217,6 +235,7 @@ fn expect_wandering_shown(take start: Day, seed: Int) {
       expect_ants_shown(screen, today, cell => today.tree.ways(cell).size == 2)
       expect_marks_shown(screen, today)
       expect_leaves_shown(screen, today)
+      if today.herd.companion is not none { expect_pair_named(screen, today) }
     }
   }
 }

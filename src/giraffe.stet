@@ -25,13 +25,13 @@ const leftmost_stand = half_body
 const rightmost_stand = grid.columns - 1 - half_body
 
 // It takes `to_flinch` stings to keep a giraffe from eating, and `to_bolt` to drive it off.
-pub table Visitor | title: Str | top_row: Int | ticks_per_leaf: Int | to_flinch: Size
+pub table Visitor | noun: Str | title: Str | top_row: Int | ticks_per_leaf: Int | to_flinch: Size
     | to_bolt: Size {
-  calf     | "a calf"       | 10 | 10 | 3  | 6
-  yearling | "a yearling"   | 6  | 8  | 4  | 8
-  cow      | "a hungry cow" | 3  | 6  | 6  | 10
-  bull     | "a bull"       | 2  | 5  | 8  | 10
-  old_bull | "the old bull" | 2  | 4  | 11 | 14
+  calf     | "calf"     | "a calf"       | 10 | 10 | 3  | 6
+  yearling | "yearling" | "a yearling"   | 6  | 8  | 4  | 8
+  cow      | "cow"      | "a hungry cow" | 3  | 6  | 6  | 10
+  bull     | "bull"     | "a bull"       | 2  | 5  | 8  | 10
+  old_bull | "old bull" | "the old bull" | 2  | 4  | 11 | 14
 }
 
 // An ordinary day's giraffe is a leader with no companion.

@@ -5,6 +5,8 @@ import ./picture { Pixels, Rgb }
 
 const coat: Rgb = (226, 176, 84)
 const patch: Rgb = (160, 96, 40)
+const pale_coat: Rgb = (222, 214, 200)
+const pale_patch: Rgb = (128, 116, 140)
 const muzzle: Rgb = (244, 220, 168)
 const dark: Rgb = (52, 32, 20)
 const tongue: Rgb = (140, 110, 220)
@@ -35,11 +37,7 @@ table leg_length(visitor: Visitor) -> Int {
 // A pixel's row counts half cells.
 pub fn paint(animal: Giraffe, riders: Int, ticks: Int) -> Pixels {
   facing = if animal.mouth.column >= animal.body_column { 1 } else { -1 }
-  belly = Cell {
-    column: animal.body_column,
-    row: 2 * grid.ground_row - 1 - leg_length(animal.visitor),
-  }
-
+  belly = belly_of(animal)
   shake = if animal.activity is :reeling(_, _) { 2 + ticks / 2 % 2 * 2 } else { 0 }
   mouth = Cell { column: animal.mouth.column - facing * shake, row: 2 * animal.mouth.row - 1 }
 
@@ -54,7 +52,27 @@ pub fn paint(animal: Giraffe, riders: Int, ticks: Int) -> Pixels {
   }
 
   for (back, up) in perches.first_items(riders) { pixels[mouth.shifted(-back * facing, -up)] = ant }
+  if animal.role is :companion {
+    for _, edit color in pixels { color = paler(color) }
+  }
+
   pixels
+}
+
+fn paler(color: Rgb) -> Rgb {
+  if color == coat { pale_coat } else if color == patch { pale_patch } else { color }
+}
+
+fn belly_of(animal: Giraffe) -> Cell {
+  Cell { column: animal.body_column, row: 2 * grid.ground_row - 1 - leg_length(animal.visitor) }
+}
+
+// The cells on its side where a letter could go, from the middle outward. These aren't pixels.
+pub fn flank(animal: Giraffe) -> List<Cell> {
+  middle = Cell { column: animal.body_column, row: (belly_of(animal).row - 1) / 2 }
+  [0, -1, 1].flat_map(
+    downward => [0, 1, -1, 2, -2, 3, -3].map(across => middle.shifted(across, downward))
+  )
 }
 
 // `corner` is the sprite's bottom pixel on the side that it faces.

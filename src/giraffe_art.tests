@@ -2,6 +2,7 @@ import random
 import ./appetite { Memory }
 import ./colony { Colony }
 import ./crown { Crown }
+import ./giraffe { Role }
 import ./tree { Tree }
 
 test "at any tip, from either side, a feeding giraffe's body and legs are all in the scene" {
@@ -20,4 +21,10 @@ test "at any tip, from either side, a feeding giraffe's body and legs are all in
   for pixel, _ in paint(animal, 0, now) {
     expect pixel.row < shoulder_row or 0 <= pixel.column < grid.columns
   }
+}
+
+test "a companion has a paler coat than its leader" {
+  role = each(Role.all)
+  colors = paint(Giraffe.new(:yearling, role, true), 0, 0).values()
+  expect colors.has(coat) == (role is :leader) and colors.has(pale_coat) == (role is :companion)
 }

@@ -21,6 +21,11 @@ pub fn Layout.place_label(edit self, beside: Cell, width: Int) -> Cell? {
   sides = [(1, 0), (-width, 0), (0, -1), (1 - width, -1), (0, 1), (1 - width, 1)]
   corners = [(1, -1), (-width, -1), (1, 1), (-width, 1)]
   places = (sides[..] + corners).map(((across, downward)) => beside.shifted(across, downward))
+  @place_among(places, width)
+}
+
+// Reserves the first of these places that's free, or returns none.
+pub fn Layout.place_among(edit self, places: [Cell], width: Int) -> Cell? {
   start = try places.first_where(place => @is_free(place, width))
   @reserve_label(start, width)
   start

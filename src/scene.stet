@@ -52,7 +52,12 @@ pub fn paint(today: Day, is_flowering: Bool) -> Frame {
   paint_wood(edit scene, today)
   for mark in marks(today) { scene.write(mark.start, mark.text, mark.style) }
   paint_ants(edit scene, today)
-  paint_counts(edit scene, today)
+  var room = room_for_counts(today)
+  paint_counts(edit scene, edit room, today)
+  if today.herd.companion is not none {
+    for animal in today.herd.giraffes() { paint_name(edit scene, edit room, animal) }
+  }
+
   scene.write(today.scout.cell, "@", Style {
     color: rgb(ink),
     background: rgb(if today.scout.is_laying { scout_pink } else { scout_blue }),
@@ -258,8 +263,7 @@ fn room_for_counts(today: Day) -> Layout {
 }
 
 // A crowd's size is written beside it, since the scout may be standing on top.
-fn paint_counts(edit scene: Picture, today: Day) {
-  var room = room_for_counts(today)
+fn paint_counts(edit scene: Picture, edit room: Layout, today: Day) {
   for thorn in today.tree.thorns {
     inside = today.colony.count_inside(thorn)
     style = Style { color: rgb(amber), background: rgb(ink), bold: true }
@@ -276,4 +280,17 @@ fn paint_counts(edit scene: Picture, today: Day) {
 fn write_count(edit scene: Picture, edit room: Layout, cell: Cell, count: Int, style: Style) {
   digits = "{count}"
   if room.place_label(cell, digits.size) is some(start) { scene.write(start, digits, style) }
+}
+
+// Each of a pair has its letter on its side, and its name and numbers along the ground.
+fn paint_name(edit scene: Picture, edit room: Layout, animal: Giraffe) {
+  (role, visitor) = (animal.role, animal.visitor)
+  if room.place_among(giraffe_art.flank(animal), 1) is some(cell) {
+    scene.write(cell, role.letter, bold_on(role))
+  }
+
+  text = " {role.letter} {visitor.noun}: guard {visitor.to_flinch}, ambush {visitor.to_bolt} ants "
+  column = if role is :leader { 0 } else { grid.columns - text.size }
+  style = Style { color: rgb(color_of(role)), background: rgb(ink) }
+  scene.write(Cell { column, row: grid.ground_row }, text, style)
 }

@@ -124,9 +124,13 @@ fn put_advice(edit frame: Frame, today: Day) {
   }
 
   frame.put(13, row, "Space scent  arrows run  p help  q quit", Style { dim: true })
-  needs =
-    "guard {today.herd.leader.visitor.to_flinch}, ambush {today.herd.leader.visitor.to_bolt} ants"
-  frame.put(grid.columns - 1 - needs.size, row, needs, Style {})
+
+  // A pair's numbers don't fit here, so the scene has them.
+  if today.herd.companion is none {
+    visitor = today.herd.leader.visitor
+    needs = "guard {visitor.to_flinch}, ambush {visitor.to_bolt} ants"
+    frame.put(grid.columns - 1 - needs.size, row, needs, Style {})
+  }
 }
 
 fn boxed(card: Card) -> Frame {
