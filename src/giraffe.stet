@@ -112,6 +112,23 @@ pub fn Giraffe.stay_away(edit self) {
   @activity = :away(bolt_time)
 }
 
+// Two that stand at the tree edge apart, a column a tick, so that neither's body hides the other's.
+pub fn Giraffe.step_aside(edit self, other: Giraffe) {
+  claim identical(self, Giraffe { ..old self, body_column: @body_column })
+
+  is_crowded = (@body_column - other.body_column).abs() <= 2 * half_body
+  if not (is_crowded and @is_standing() and other.is_standing()) { return }
+  is_on_left = (@mouth.column, Int(@role)) < (other.mouth.column, Int(other.role))
+  column = @body_column + if is_on_left { -1 } else { 1 }
+  if leftmost_stand <= column <= rightmost_stand and (column - @mouth.column).abs() <= neck_span {
+    @body_column = column
+  }
+}
+
+fn Giraffe.is_standing(self) -> Bool {
+  @activity is :sniffing(_, _) | :feeding(_, _) | :reeling(_, _) | :waiting
+}
+
 // The tip of the branch that tempts it most, apart from its target and the other giraffe's branch.
 pub fn Giraffe.forecast(self, foliage: Crown, memory: Memory, taken: Cell?) -> Cell? {
   spec others = foliage.branches.filter(

@@ -106,6 +106,8 @@ pub fn Herd.tick(edit self, now: Int, edit foliage: Crown, edit ants: Colony) {
     second.tick(now, @leader.taken(), edit @memory, edit foliage, edit ants)
   }
 
+  @leader.step_aside(second)
+  second.step_aside(@leader)
   if @leader.has_bolted() and second.has_bolted() and not was_stampeding {
     @leader.stay_away()
     second.stay_away()

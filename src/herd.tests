@@ -237,3 +237,35 @@ test "one that runs off once the other is back makes no stampede" {
   expect visit.returns()[Int(second)] == second_at + 13 * 20 + 1
   expect visit.herd.stampedes == 0 and visit.herd.ambushes() == 2
 }
+
+test "two that feed side by side both keep their bodies in view" {
+  (leader_at, companion_at) = (each(0..tips.size), each(0..6))
+  if leader_at == companion_at { return }
+  var visit = Visit.new(List.filled_by(tips.size, at => if at == leader_at {
+    16
+  } else if at == companion_at {
+    15
+  } else {
+    0
+  }))
+
+  // They can come from the same side, after ambushes.
+  visit.herd.leader = Giraffe.new(:bull, :leader, each(true, false))
+  visit.herd.companion = Giraffe.new(:yearling, :companion, each(true, false))
+
+  // The first to get there stands at its branch until the other does.
+  while not visit.herd.giraffes().all(animal => animal.activity is :feeding(_, _)) {
+    before = copy visit
+    visit.tick()
+    if before.herd.leader.activity is :feeding(_, _) { visit.herd.leader = before.herd.leader }
+    if before.herd.companion?.activity is some(:feeding(_, _)) {
+      visit.herd.companion = before.herd.companion
+    }
+
+    visit.crown = before.crown
+  }
+
+  for _ in 0..20 { visit.tick() }
+  columns = visit.herd.giraffes().map(animal => animal.body_column)
+  expect (columns[0] - columns[1]).abs() > 12 and columns.all(column => 6 <= column <= 73)
+}
