@@ -110,10 +110,9 @@ fn put_status(edit frame: Frame, current: Season) {
 }
 
 fn put_advice(edit frame: Frame, today: Day) {
-  is_ambush = today.herd.leader.activity is :reeling(true, _)
   frame.put(1, screen_rows - 2, commentary.describe(today), Style {
     color: :yellow,
-    reverse: is_ambush,
+    reverse: commentary.is_triumph(today),
   })
 
   row = screen_rows - 1
