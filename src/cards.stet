@@ -32,9 +32,13 @@ pub fn paused() -> Card {
 }
 
 pub fn dusk(current: Season) -> Card {
-  foliage = current.today.crown
-  ambushes = current.today.herd.leader.ambushes.with_noun("ambush", "ambushes")
-  tally = "You saved {foliage.leaves()} of {foliage.at_dawn} leaves, with {ambushes}."
+  (foliage, animals) = (current.today.crown, current.today.herd)
+  var feats = animals.ambushes().with_noun("ambush", "ambushes")
+  if current.climate is :dry {
+    feats.add(" and {animals.stampedes.with_noun("stampede", "stampedes")}")
+  }
+
+  tally = "You saved {foliage.leaves()} of {foliage.at_dawn} leaves, with {feats}."
   title = "Dusk on day {current.day_number()}"
   match current.outcome() {
     :grows(grown) => Card { title, lines: [tally, ""] + tomorrow(current, grown), prompt: "sleep" }
@@ -52,13 +56,22 @@ pub fn dusk(current: Season) -> Card {
 }
 
 fn tomorrow(current: Season, grown: season.Growth) -> List<Text> {
-  visitor = Visitor.all[current.day_number()]
-  [
-    "Overnight they grow to {grown.leaves}, on {2 * grown.boughs} branches.",
-    "",
-    "Tomorrow brings {visitor.title}, who eats faster.",
-    "It takes {visitor.to_flinch} ants to guard a branch, and {visitor.to_bolt} for an ambush.",
-  ]
+  (leader, companion) = current.climate.visitors(current.day_number())
+  visitors: List<Text> = if companion is some(second) {
+    [
+      "Tomorrow brings {leader.title} and {second.title}.",
+      "For the {leader.noun}: {needs(leader)}",
+      "For the {second.noun}: {needs(second)}",
+    ]
+  } else {
+    ["Tomorrow brings {leader.title}, who eats faster.", "It takes {needs(leader)}"]
+  }
+
+  ["Overnight they grow to {grown.leaves}, on {2 * grown.boughs} branches.", ""] + visitors
+}
+
+fn needs(visitor: Visitor) -> Text {
+  "{visitor.to_flinch} ants to guard a branch, and {visitor.to_bolt} for an ambush."
 }
 
 fn ending(current: Season, title: Str, tally: Str, verdict: Str) -> Card {

@@ -1,5 +1,6 @@
 // Players with one idea each, who use only the keys and what's on the screen. They check that the
 // game rewards what the brief says it should.
+import ./cards
 import ./colony
 import ./day { Day }
 import ./giraffe { Giraffe, Role }
@@ -302,4 +303,15 @@ test "doing nothing, or only chasing, loses the tree in a dry season" {
 test "ambushing both giraffes brings the tree to flower in some dry seasons, and not in all" {
   flowered = seeds.count(seed => play_season(seed, :ambush, :dry).outcome() is :flowers)
   expect 0 < flowered < seeds.size
+}
+
+test "the dusk card counts both giraffes' ambushes, and the stampede" {
+  var played = Season.new(seeds[0], :dry)
+  edit today = played.today
+  while today.herd.stampedes == 0 {
+    expect not today.is_over()
+    take_turn(edit today, :ambush)
+  }
+
+  expect cards.dusk(played).lines[0].ends_with("with 2 ambushes and 1 stampede.")
 }
