@@ -1,6 +1,6 @@
 // Which screen the player is on, and the season behind it.
 import ./grid { Direction }
-import ./season { Season }
+import ./season { Climate, Season }
 
 // A terminal can't say that a key is held, so the same direction or Space again within this time is
 // taken for a repeat.
@@ -9,7 +9,8 @@ const repeat_limit = 100ms
 // A direction key, and how long after the program started it came.
 pub data Press { turn: Direction, at: Duration }
 
-pub type Stage = welcome | playing | paused | dusk
+// A dry season opens on a `briefing`.
+pub type Stage = welcome | briefing | playing | paused | dusk
 
 pub data App {
   season: Season,
@@ -114,7 +115,7 @@ pub fn App.tick(edit self) {
   if @season.today.is_over() { @stage = :dusk }
 }
 
-// Leaves the current card. After a season's last dusk, a new one begins.
+// Leaves the current card. After a season's last dusk, an ordinary one begins.
 pub fn App.carry_on(edit self) {
   claim @stage is :playing
   claim if old @stage is :dusk { @season.today.ticks == 0 } else { identical(@season, old @season) }
@@ -130,10 +131,29 @@ pub fn App.carry_on(edit self) {
     }
   }
 
-  if @stage is :dusk and not @season.sleep() {
-    @seed = @seed +% season.length
-    @season = Season.new(@seed)
+  if @stage is :dusk and not @season.sleep() { @plant(:ordinary) }
+  @stage = :playing
+}
+
+// On the first card or a season's last, this opens a dry season. Elsewhere it does nothing.
+pub fn App.choose_dry_season(edit self) {
+  spec is_last_day = (old @season).day_number() == 5 or (old @season).today.crown.leaves() < 16
+  claim if old @stage is :welcome or (old @stage is :dusk and is_last_day) {
+    @stage is :briefing
+      and @season.climate is :dry
+      and @season.day_number() == 1
+      and @season.today.ticks == 0
+  } else {
+    identical(self, old self)
   }
 
-  @stage = :playing
+  if @stage is :welcome or (@stage is :dusk and @season.outcome() is not :grows(_)) {
+    @plant(:dry)
+    @stage = :briefing
+  }
+}
+
+fn App.plant(edit self, climate: Climate) {
+  @seed = @seed +% season.length
+  @season = Season.new(@seed, climate)
 }

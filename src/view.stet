@@ -37,6 +37,7 @@ pub fn show(edit app: App) {
     } else {
       ui.canvas((edit frame) => put_centered(edit frame, screen(app)))
       if app.stage is :playing { play(edit app) } else if is_pressed(:enter) { app.carry_on() }
+      if is_pressed(:char('2')) { app.choose_dry_season() }
     }
   })
 
@@ -80,7 +81,8 @@ fn screen(app: App) -> Frame {
   match app.stage {
     :playing => put_advice(edit frame, app.season.today)
     :welcome => put_centered(edit frame, boxed(cards.welcome()))
-    :paused => put_centered(edit frame, boxed(cards.paused()))
+    :briefing => put_centered(edit frame, boxed(cards.briefing()))
+    :paused => put_centered(edit frame, boxed(cards.paused(app.season.climate)))
     :dusk => {
       // This card sits low, so that the crown can be seen.
       card = boxed(cards.dusk(app.season))

@@ -70,7 +70,7 @@ test "the giraffe's next branch is marked before it comes into view" {
 
 test "nothing moves until the instructions are dismissed" {
   var screen = Screen.new()
-  expect screen.play(" w", 20).contains("Press Enter to begin.")
+  expect screen.play(" w", 20).contains("Press Enter to begin an ordinary season")
   expect screen.app.season.today.ticks == 0
 }
 
@@ -83,7 +83,8 @@ test "a pause stops the clock and shows the instructions" {
 
 test "the instructions fit the smallest terminal, and say that a guarded branch can be bitten again" {
   var screen = Screen.new()
-  (stage, card) = each((app.Stage.welcome, cards.welcome()), (app.Stage.paused, cards.paused()))
+  (stage, card) =
+    each((app.Stage.welcome, cards.welcome()), (app.Stage.paused, cards.paused(:ordinary)))
   screen.app.stage = stage
   frame = boxed(card)
   expect frame.columns <= 80 and frame.rows <= 24
@@ -203,4 +204,72 @@ test "a tree that falls short of flowering just lives" {
   screen.app.season.today = Day.new(:old_bull, 7, 149, 1)
   screen.app.stage = :dusk
   expect screen.text().contains("The tree lives") and not screen.text().contains("✿")
+}
+
+fn Screen.in_dry_season() -> Screen {
+  var screen = Screen.new()
+  _ = screen.play("2")
+  _ = screen.play("\r")
+  screen
+}
+
+test "on the first card, 2 opens a dry season, whose clock waits for Enter" {
+  var screen = Screen.new()
+  expect screen.text().contains("an ordinary season, or 2 for a dry one.")
+  expect screen.play("2", 20).contains(each("The dry season", "with 110 leaves", "196", "STAMPEDE"))
+  expect screen.app.season.today.ticks == 0
+
+  dawn = screen.play("\r")
+  expect ["Day 1/5 70s", "Leaves 196/196", "70 in thorns", "A yearling", "B calf"].all(
+    words => dawn.contains(words)
+  )
+  expect dawn.count("♣") == 196
+  expect not screen.play("", 120).contains("A!")
+  expect screen.play("", 1).contains("A!") and screen.text().contains("B!")
+}
+
+test "on the first card, Enter starts an ordinary season" {
+  var screen = Screen.playing()
+  expect screen.text().contains(each("Leaves 84/84", "30 in thorns", "Here comes a calf"))
+  expect screen.app.season.today.herd.companion is none
+}
+
+test "2 does nothing in play, in a pause, on a card that has a tomorrow, or in a small terminal" {
+  var screen = if each(true, false) { Screen.in_dry_season() } else { Screen.playing() }
+  (stage, size) = each(
+    (app.Stage.playing, (80, 24)),
+    (:paused, (80, 24)),
+    (:dusk, (80, 24)),
+    (:briefing, (80, 24)),
+    (:welcome, (40, 10)),
+  )
+  screen.app.stage = stage
+  screen.session.resize(size)
+  (before, seed) = (screen.text(), screen.app.seed)
+  expect screen.play("2") == before and screen.app.stage == stage and screen.app.seed == seed
+  expect not before.contains("or 2 for")
+}
+
+test "any season's last card offers both seasons" {
+  var screen = if each(true, false) { Screen.in_dry_season() } else { Screen.playing() }
+  (is_day_five, saved) = each((false, 15), (true, 15), (true, 109), (true, 196))
+  while is_day_five and screen.app.season.sleep() {}
+  screen.app.season.today = Day.new(:calf, 7, saved, 1)
+  screen.app.stage = :dusk
+  expect screen.text().contains("an ordinary season, or 2 for a dry one.")
+
+  (key, shown) = each(("\r", "Leaves 84/84"), ("2", "The dry season"))
+  expect screen.play(key).contains(shown) and screen.text().contains("Day 1/5 70s")
+  expect (screen.app.season.climate is :dry) == (key == "2")
+}
+
+test "a pause in a dry season fits the smallest terminal, with that season's rules and the usual ones" {
+  var screen = Screen.in_dry_season()
+  (shown, card) = (screen.play("p"), cards.paused(:dry))
+  expect boxed(card).columns <= 80 and boxed(card).rows <= 24
+  expect (card.lines + cards.briefing().lines).all(line => shown.contains(line))
+  expect ["You are the scout", "GUARD", "AMBUSH", "Old trails", "Press Enter", "Day 1/5 70s"].all(
+    words => shown.contains(words)
+  )
+  expect screen.play("\r", 20).contains("Day 1/5 69s") and screen.app.season.climate is :dry
 }

@@ -14,6 +14,13 @@ fn wait_for(terminal: net.Conn, edit screen: tui.Pane, text: Str) {
 }
 
 fn main() {
+  // A trail up the trunk empties the thorn there.
+  play([("\r \x1b[A", "20 in thorns, 10 on branches")])
+  play([("2", "The dry season"), ("\r \x1b[A", "60 in thorns, 10 on branches"), ("", "B!")])
+}
+
+// Starts the program, types each step's keys and waits for its text, and then quits.
+fn play(steps: [(Str, Str)]) {
   program = settings.program("PROGRAM") else panic("PROGRAM isn't set")
   options = exec.Start {
     input: :terminal,
@@ -27,10 +34,11 @@ fn main() {
   terminal = Exec.stream(child, :input) else panic("it has no terminal")
   var screen = tui.Pane.new(80, 24, 0)
   wait_for(terminal, edit screen, "Press Enter to begin")
+  for (keys, text) in steps {
+    terminal.add(keys.bytes)
+    wait_for(terminal, edit screen, text)
+  }
 
-  // A trail up the trunk empties the thorn there.
-  terminal.add("\r \x1b[A".bytes)
-  wait_for(terminal, edit screen, "20 in thorns, 10 on branches")
   terminal.add("q".bytes)
 
   // Read to the end, since it can't end while the terminal's buffer is full.
