@@ -64,13 +64,12 @@ fn describe_pair(today: Day, companion: Giraffe) -> Text {
   }
 
   animal = subject(today)
-  (name, letter) = (name_of(animal), animal.role.letter)
+  name = name_of(animal)
   stings = today.colony.riders(animal.role)
   match animal.activity {
     :away(_) if animal.has_bolted() => "The {name} has bolted! Get ready for its return."
     :away(_) => "Here come the {name} and the {name_of(companion)}. Lead ants below a ?."
-    :approaching(_) =>
-      "The {name} is going for {letter}!. If it's too late, get ahead at {letter}?."
+    :approaching(_) => "The {name} is going for its !. If ants are far off, get ahead at its ?."
     :sniffing(tip, _) if today.colony.count_at(tip) >= animal.visitor.to_flinch =>
       "The {name} is about to bite a guarded branch."
     :sniffing(_, _) => "The {name} is about to bite. Ants at the fork? Lead them up now!"
