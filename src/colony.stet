@@ -63,6 +63,8 @@ pub fn Colony.count_inside(self, thorn: Cell) -> Int {
 pub fn Colony.march(edit self, wood: Tree, trails: Trails, edit rng: random.Rng) {
   claim @ants.size == old @ants.size
 
+  claim every role: Role { @riders(role) == (old self).riders(role) }
+
   // No ant jumps, or walks off the wood.
   claim every i in 0..@ants.size { walks((old @ants)[i], @ants[i]) }
   claim if (old self).lives_in(wood) and trails.are_on(wood) { @lives_in(wood) }
@@ -188,7 +190,9 @@ pub fn Colony.climb_aboard(edit self, role: Role, cell: Cell, most: Size) -> Siz
   claim @ants.size == old @ants.size
 
   claim result == min((old self).count_at(cell), most)
-  claim @riders(role) == (old self).riders(role) + result
+  claim every each: Role {
+    @riders(each) == (old self).riders(each) + if each == role { result } else { 0 }
+  }
 
   // Only an ant that's at the cell gets on.
   claim every i in 0..@ants.size {
@@ -211,7 +215,10 @@ pub fn Colony.climb_aboard(edit self, role: Role, cell: Cell, most: Size) -> Siz
 // Every ant on one giraffe lands at this cell.
 pub fn Colony.shake_off(edit self, role: Role, landing: Cell) {
   claim @ants.size == old @ants.size
-  claim @riders(role) == 0
+  claim every each: Role {
+    @riders(each) == if each == role { 0 } else { (old self).riders(each) }
+  }
+
   claim every i in 0..@ants.size {
     before = (old @ants)[i]
     @ants[i]

@@ -1,6 +1,7 @@
 // The leaves on each branch.
 import random
 import ./grid { Cell }
+import ./tree
 
 pub const max_leaves = 16
 
@@ -18,10 +19,12 @@ pub type Crown {
 }
   // A leaf is still on its branch unless it's been eaten.
   claim @branches.sum(branch => branch.leaves) + @eaten == @at_dawn
+  claim every branch in @branches { branch.tip != tree.foot }
 
 // Shares out the leaves among the tips.
 pub fn Crown.new(tips: [Cell], leaves: Int, edit rng: random.Rng) -> Crown {
   require 0 <= leaves <= tips.size * max_leaves
+  require not tips.has(tree.foot)
 
   claim result.at_dawn == leaves and result.eaten == 0
   claim result.branches.map(branch => branch.tip) == tips

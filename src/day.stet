@@ -31,10 +31,7 @@ pub type Day {
   claim @scout.is_on(@tree) and @trails.are_on(@tree)
   // No ant is left on a giraffe that has moved on, or isn't there, so each meal starts with no
   // stings.
-  claim every role: Role {
-    @herd.member(role)?.activity is some(:feeding(_, _) | :reeling(_, _))
-      or @colony.riders(role) == 0
-  }
+  claim @herd.has_no_stray_riders(@colony)
   // From setting off until its bite, a giraffe's branch has leaves and is within its reach.
   claim every role: Role {
     if @herd.member(role) is some(animal)
@@ -80,6 +77,8 @@ pub fn Day.toggle_scent(edit self) { @scout.toggle_scent() }
 
 // The tip of the branch that tempts a giraffe most, apart from its target and the other's branch.
 pub fn Day.forecast(self, role: Role = :leader) -> Cell? {
+  claim result is none or result != @herd.taken_from(role)
+
   animal = try @herd.member(role)
   animal.forecast(@crown, @herd.memory, @herd.taken_from(role))
 }
@@ -136,7 +135,15 @@ pub fn Day.tick(edit self) {
   @trails.fade()
   @scout.run(@tree, edit @trails)
   if @ticks % colony.ticks_per_step == 0 { @colony.march(@tree, @trails, edit @rng) }
+  prove @colony.lives_in(@tree)
+  spec marched = @colony
   @herd.tick(@ticks, edit @crown, edit @colony)
+
+  // A giraffe puts no ant on the wood, except at the foot.
+  prove every i, ant in @colony.ants {
+    ant.home == marched.ants[i].home
+      and if ant.place is :on_branch(cell) { cell == tree.foot or ant == marched.ants[i] }
+  }
 }
 
 pub fn Day.is_over(self) -> Bool {

@@ -62,6 +62,8 @@ pub type Giraffe {
   claim if @activity is :reeling(true, _) { @ambushes > 0 }
   // It never takes a branch that's too high for it.
   claim if @taken() is some(tip) { tip.row >= @visitor.top_row }
+  // It never bites at the foot, so an ant that's shaken off the other can't land on it.
+  claim @taken() != tree.foot
   // From its bite until it leaves the branch, it stands in view.
   claim if @activity is :sniffing(_, 0) | :feeding(_, _) | :reeling(_, _) {
     6 <= @body_column <= 73
@@ -165,6 +167,21 @@ pub fn Giraffe.tick(
   // An ant only gets on from the tip that's being bitten, and only gets off at the foot of the
   // trunk. None gets on or off the other giraffe.
   claim every i in 0..ants.ants.size { (old self).may_move((old ants.ants)[i], ants.ants[i]) }
+  claim every other: Role {
+    other == @role or ants.riders(other) == (old ants).riders(other)
+  }
+
+  // Its own ants all get off when it moves on, and none gets on until its next bite.
+  claim if (old self).is_moving_on() {
+    ants.riders(@role) == 0
+  } else if old @activity is not :sniffing(_, 0) | :feeding(_, _) {
+    ants.riders(@role) == (old ants).riders(@role)
+  }
+
+  // Choosing changes nothing that the other goes by.
+  claim if (old self).is_choosing() {
+    identical(memory, old memory) and identical(foliage, old foliage)
+  }
 
   // A leaf only goes while it's feeding, and then just one at a time.
   claim foliage.eaten == old foliage.eaten
@@ -331,10 +348,12 @@ pub spec fn Giraffe.may_move(self, before: Ant, after: Ant) -> Bool {
   after.home == before.home and match (before.place, after.place) {
     (:on_branch(cell), :on_giraffe(role)) =>
       role == @role and @activity is :sniffing(tip, 0) | :feeding(tip, _) and cell == tip
-    (:on_giraffe(role), :on_branch(cell)) => role == @role and cell == tree.foot
+    (:on_giraffe(role), :on_branch(cell)) => role == @role and @is_moving_on() and cell == tree.foot
     else => after.place == before.place
   }
 }
+
+pub spec fn Giraffe.is_moving_on(self) -> Bool { @is_choosing() or @activity == :reeling(true, 0) }
 
 fn Giraffe.move_on(edit self, taken: Cell?, memory: Memory, foliage: Crown, edit ants: Colony) {
   ants.shake_off(@role, tree.foot)
@@ -349,7 +368,7 @@ fn Giraffe.move_on(edit self, taken: Cell?, memory: Memory, foliage: Crown, edit
 
 // At an outer branch, the body catches up as it sniffs, a column a tick, to be in view by the bite.
 fn Giraffe.sniff(edit self, tip: Cell, ticks_left: Int) {
-  proved require @mouth == tip
+  proved require @activity is :sniffing(_, _) and @mouth == tip
 
   @body_column = @body_column.clamp(leftmost_stand - ticks_left, rightmost_stand + ticks_left)
   @activity = :sniffing(tip, ticks_left)
@@ -357,7 +376,7 @@ fn Giraffe.sniff(edit self, tip: Cell, ticks_left: Int) {
 
 // It bites gingerly, so no more guards get onto it than it takes to turn it away.
 fn Giraffe.bite(edit self, tip: Cell, edit memory: Memory, edit ants: Colony) {
-  proved require @mouth == tip
+  proved require @activity == :sniffing(tip, 0)
 
   stings = ants.climb_aboard(@role, tip, @visitor.to_flinch)
   memory.remember(tip, stings)
@@ -377,7 +396,7 @@ fn Giraffe.feed(
   edit foliage: Crown,
   edit ants: Colony,
 ) {
-  proved require @mouth == tip
+  proved require @activity is :feeding(_, _) and @mouth == tip
 
   memory.remember(tip, ants.climb_aboard(@role, tip, ants.ants.size))
   @activity = :feeding(tip, ticks_left)

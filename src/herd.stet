@@ -1,9 +1,10 @@
 // The day's giraffe, or its pair of them. They share a memory, and never a branch.
 import ./appetite { Memory, is_free_food }
-import ./colony { Colony }
+import ./colony { Ant, Colony }
 import ./crown { Crown }
 import ./giraffe { Giraffe, Role, Visitor }
 import ./grid { Cell }
+import ./tree
 
 // This is in ticks.
 const time_to_forget = 100
@@ -62,6 +63,10 @@ pub fn Herd.has_given_up(self) -> Bool { @giraffes().all(animal => animal.activi
 pub fn Herd.ambushes(self) -> Int { @giraffes().sum(animal => animal.ambushes) }
 
 pub fn Herd.is_stampeding(self) -> Bool {
+  claim result == every role: Role {
+    @member(role) is some(animal) and animal.activity is :away(_) and animal.ambushes > 0
+  }
+
   @leader.has_bolted() and @companion is some(second) and second.has_bolted()
 }
 
@@ -69,6 +74,38 @@ pub fn Herd.tick(edit self, now: Int, edit foliage: Crown, edit ants: Colony) {
   // Each giraffe moves once, by the day's clock.
   claim Giraffe.tick.calls.size == @giraffes().size
   claim before Giraffe.tick(now: time) { time == now }
+
+  // An ant only gets onto the giraffe that's biting its tip, and stays on until that one moves on.
+  claim ants.ants.size == old ants.ants.size
+  claim every i in 0..ants.ants.size { (old self).may_move((old ants.ants)[i], ants.ants[i]) }
+  claim if (old self).has_no_stray_riders(old ants) { @has_no_stray_riders(ants) }
+
+  claim foliage.at_dawn == old foliage.at_dawn
+  claim (old self).accounts_for_leaves(old foliage, foliage)
+
+  // Each sets off for the best branch that the other hasn't taken. When both choose at once, the
+  // leader goes by what the companion had, and the companion by what the leader has just taken.
+  claim if (old @leader).is_choosing() and @leader.target() is some(tip) {
+    is_first = (old @companion)?.is_choosing() == true
+    taken = if is_first { (old self).taken_from(:leader) } else { @taken_from(:leader) }
+    @memory.pick(foliage.branches, @leader.visitor.top_row, taken)?.tip == tip
+  }
+
+  claim if (old @companion)?.is_choosing() == true
+      and @companion is some(second)
+      and second.target() is some(tip) {
+    @memory.pick(foliage.branches, second.visitor.top_row, @leader.taken())?.tip == tip
+  }
+
+  // An ambush drives off only its victim, and only a stampede keeps one away for longer.
+  claim every role: Role {
+    if (old self).member(role) is some(before)
+        and @member(role)?.activity is some(:away(ticks_left)) {
+      (before.activity == :reeling(true, 0) and ticks_left == 260)
+        or (before.activity is :away(was_left)
+          and ticks_left == if @stampedes == old @stampedes { was_left - 1 } else { 260 })
+    }
+  }
 
   // A sting is remembered for each ant that gets on either, and one is forgotten at each branch
   // every five seconds.
@@ -115,6 +152,16 @@ pub fn Herd.tick(edit self, now: Int, edit foliage: Crown, edit ants: Colony) {
   }
 }
 
+spec fn Herd.may_move(self, before: Ant, after: Ant) -> Bool {
+  after.home == before.home and match (before.place, after.place) {
+    (:on_branch(cell), :on_giraffe(role)) =>
+      @member(role)?.activity is some(:sniffing(tip, 0) | :feeding(tip, _)) and cell == tip
+    (:on_giraffe(role), :on_branch(cell)) =>
+      @member(role) is some(animal) and animal.is_moving_on() and cell == tree.foot
+    else => after.place == before.place
+  }
+}
+
 spec fn Herd.is_about_to_bolt(self) -> Bool {
   @leader.activity == :reeling(true, 0) or @companion?.activity == :reeling(true, 0)
 }
@@ -139,6 +186,12 @@ pub spec fn Herd.accounts_for_leaves(self, before: Crown, after: Crown) -> Bool 
 spec fn Herd.feeds_at(self, tip: Cell) -> Bool {
   (@leader.activity is :feeding(_, _) and @leader.mouth == tip)
     or (@companion is some(second) and second.activity is :feeding(_, _) and second.mouth == tip)
+}
+
+pub spec fn Herd.has_no_stray_riders(self, ants: Colony) -> Bool {
+  every role: Role {
+    @member(role)?.activity is some(:feeding(_, _) | :reeling(_, _)) or ants.riders(role) == 0
+  }
 }
 
 pub spec fn Herd.has_no_needless_wait(self, foliage: Crown) -> Bool {
