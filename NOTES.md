@@ -50,7 +50,8 @@ In a dry season, what these say of the giraffe holds for each of the two.
 - The `?` goes by what the giraffe remembers now, so it can move as stings are forgotten. It's never
   on the branch that's being eaten, though the giraffe may choose that one again. Nor is it on one
   that the other giraffe has taken, but it doesn't allow for what the other will take next.
-- A feeding giraffe's whole body is on the screen.
+- A feeding giraffe's whole body is on the screen. Two that stand at the tree edge apart, though one
+  that's walking can pass in front of the other.
 - Any ant that reaches the tip during a meal climbs on and stings once, wherever it came from. When the
   giraffe leaves the branch, those ants land at the foot of the trunk.
 - Stings in the middle of a meal that are too few for an ambush still stop the chewing, if they'd
@@ -64,7 +65,8 @@ In a dry season, what these say of the giraffe holds for each of the two.
   that one runs off from is free to the other at that same moment.
 - A giraffe that waits stands where it is, which can be off the screen.
 - The advice is about the giraffe that's sniffing, or else one that's been ambushed, is feeding, has
-  flinched, is walking to a branch or is away, in that order.
+  flinched, is walking to a branch or is away, in that order. Of two that are doing the same, it's
+  about the one with more ants on it, or else the leader.
 - The tree has two branches for each 28 leaves or part of that, up to 14 branches, so it shrinks after
   a bad day. It always grows in the same shape, and only the spread of its leaves is random.
 - A thorn with ants in it, and a crowd of three or more, has its count beside it. A count never covers

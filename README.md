@@ -15,7 +15,8 @@ played with none.
 | Arrows, WASD or HJKL | Run to the next fork or tip. Turns can be typed ahead |
 | Space | Turn your scent on or off. Hold it to keep the scent on |
 | p, ? or Esc | Pause, and show the instructions |
-| Enter | Leave a card |
+| Enter | Leave a card. On the first card and a season's last, start an ordinary season |
+| 2 | On those two cards, start a dry season |
 | q | Quit |
 
 Letters work in either case.
@@ -38,8 +39,8 @@ off from then until the next repeat, and if you're running, that can leave a gap
 go doesn't turn the scent off.
 
 A trail past a thorn `●` draws its ants out. They march slowly, the way that you ran, and gather
-where the trail ends. The giraffe is going for the branch marked `!`, and `?` is the one that tempts
-it next most. `×3` means that it remembers three stings there.
+where the trail ends. The giraffe is going for the branch marked `!`, which stays up until its bite,
+and `?` is the one that tempts it next most. `×3` means that it remembers three stings there.
 
 - **Guard** a branch by leading ants onto it. The giraffe flinches, and chooses again. A branch that's
   still the most tempting gets a second bite.
@@ -51,14 +52,44 @@ Each night, every two leaves that you saved grow a third, and most new boughs co
 day brings a hungrier giraffe. With fewer than 16 leaves at dusk the tree dies, and with 150 at the
 end of day 5 it flowers.
 
+## The dry season
+A harder season, with two giraffes at once. It starts with 196 leaves on 14 branches, never grows past
+196, and flowers if day 5 ends with 110. Each day a leader, `A`, and a companion, `B`, come from
+opposite sides:
+
+| Day | Leader | Companion |
+|-|-|-|
+| 1 | yearling | calf |
+| 2 | cow | calf |
+| 3 | cow | yearling |
+| 4 | bull | yearling |
+| 5 | old bull | yearling |
+
+Each has its letter on its side, and its name and its numbers for a guard and an ambush are along the
+ground. The companion is smaller and paler. Their marks are `A!`, `A?`, `B!` and `B?`, and `A?B?` is a
+branch that tempts both. Leaves are bluish only if neither can reach them.
+
+- **They warn each other,** so both shun the stings that either got.
+- **They never share a branch.** One is taken from when a giraffe sets off for it until it leaves, even
+  through a flinch or a second helping. Each goes for the most tempting one that's free, and when both
+  choose at once, the leader goes first.
+- **One waits** if its only food is taken. It gives up only when there's no leaf within its reach, and
+  the day ends early only when both have.
+- **An ant counts only against the giraffe that it's on,** and an ambush drives off only that one.
+- **A stampede** is when one runs off while the other is still away after an ambush. Both stay away for
+  13 seconds from then, and choose at once.
+
+Every other rule is the same, for each giraffe.
+
 ## What's proved
 The numbers are those of the rules in NOTES.md. Each proof is about the game's state, and stops short
-of the screen and the keyboard. None says that a step of the game finishes, or can't crash.
+of the screen and the keyboard. None says that a step of the game finishes, or can't crash. What's
+said of the giraffe holds for each of a pair.
 
 - **Ants (1).** All day, there are ten ants for each thorn, and the counts in thorns, on branches and
-  on the giraffe add up to that. An ant moves by one cell at most, on every fifth tick, and never off
-  the wood. It goes into and out of only its own thorn, at the door. It gets onto the giraffe only from
-  the tip that's being bitten, and off it only at the foot of the trunk.
+  on giraffes add up to that. An ant moves by one cell at most, on every fifth tick, and never off
+  the wood. It goes into and out of only its own thorn, at the door. It gets onto a giraffe only from
+  the tip which that one is biting, and off it only at the foot of the trunk, when that one moves on.
 - **Forks (2).** When the ants march, each one that has a trail leading on from it makes a new draw
   over all the scent there, and steps the way that wins it. Each way wins a share of the possible
   draws that's equal to its share of the scent. That the draws come out evenly is only tested.
@@ -66,16 +97,20 @@ of the screen and the keyboard. None says that a step of the game finishes, or c
   way on that step. Every other trail loses the same amount each tick. A thorn with a trail at its door
   lets out one ant a step. An ant waits where a trail ends, and with no scent takes the step that the
   tree says leads home. That it gets there is only tested.
-- **The giraffe's choice (3).** It sets off only for a branch that has leaves and is within reach, and
-  no other such branch has more leaves, after taking off three for each sting remembered there. That
-  goes for a second helping too, and nothing turns it aside before its bite. It gives up only when
-  there's no such branch. It remembers a sting at that branch for each ant that gets on, and forgets one
-  at each branch every five seconds. Its forecast, for the `?`, is the best of the other branches by the
-  same measure. That it arrives is only tested.
-- **Leaves (4).** The leaves on the tree and those eaten add up to those at dawn. None goes unless the
+- **The giraffe's choice (3).** It sets off only for a branch that has leaves, is within reach and isn't
+  the other's, and no other such branch has more leaves, after taking off three for each sting
+  remembered there. That goes for a second helping too, and nothing turns it aside before its bite. It
+  gives up only when there's no leaf within reach. A sting is remembered at that branch for each ant
+  that gets on either giraffe, and one is forgotten at each branch every five seconds. Its forecast, for
+  the `?`, is the best of the other branches by the same measure, and never one that the other has
+  taken. That it arrives is only tested.
+- **A pair (14).** No branch is ever taken by both. Each keeps its branch until it chooses again or runs
+  off. After every tick, one that's waiting has no free branch that it could eat. When both choose at
+  once, the leader goes first.
+- **Leaves (4).** The leaves on the tree and those eaten add up to those at dawn. None goes unless a
   giraffe is feeding, and then only from the branch at its mouth.
-- **Growth (5).** Tomorrow starts with half as many leaves again as were saved, up to the 224 that the
-  tree can hold. Saving more never gives fewer leaves or branches. Its thorns are only tested.
+- **Growth (5).** Tomorrow starts with half as many leaves again as were saved, up to 224, or 196
+  in a dry season. Saving more never gives fewer leaves or branches. Its thorns are only tested.
 - **Steering (7, 8).** When a direction key steers the scout, its turn is the last one waiting, and no
   earlier turn is lost or overtaken. It adds exactly one turn if it came a tenth of a second or more
   after the direction key before it, and none if it's a repeat of the last turn waiting. The scout uses
@@ -91,10 +126,14 @@ of the screen and the keyboard. None says that a step of the game finishes, or c
   cuts short. Every ant that reaches the tip during the meal gets on. With as many on it as would guard
   a branch it takes no leaf, and with fewer it eats on, at that day's pace. It bolts when they come to
   that day's number for an ambush, and at no other time, and then stays away for 13 seconds. After a
-  flinch it chooses afresh, which can be the same branch.
-- **The season (10).** A day is over after 70 seconds' worth of ticks, or once the giraffe gives up.
-  Leaving the card at dusk starts the next day, or a new season if that was day 5 or fewer than 16
-  leaves were left. The tree flowers just when day 5 ends with 150 or more.
+  flinch it chooses afresh, which can be the same branch. Only the ants on it count against it.
+- **Stampedes.** There's one just when a giraffe runs off and the other is then away after an ambush.
+  Both then have the same 13 seconds to stay away, and nothing else keeps one away for longer.
+- **The season (10).** A day is over after 70 seconds' worth of ticks, or once every giraffe has given
+  up. Leaving the card at dusk starts the season's next day, or a new ordinary season if that was day 5
+  or fewer than 16 leaves were left. Choosing a dry season opens one on that last card or the first, and
+  does nothing elsewhere. A season starts with 84 leaves on 6 branches, or a dry one with 196 on 14. The
+  tree flowers just when day 5 ends with 150 or more, or 110 in a dry season.
 
 ## What's only tested
 - That chasing is too late (6): no thorn is near enough to a tip for an ant to get there during one
@@ -103,6 +142,11 @@ of the screen and the keyboard. None says that a step of the game finishes, or c
 - The balance (6). Five scripted players each play six seasons. In those, the one who chases always
   loses the tree, and only the one who sets ambushes makes it flower. In other seasons, guarding alone
   does now and then.
+- The dry season's balance. In six seasons each, a player who does nothing or only chases always loses
+  the tree, and one who ambushes both giraffes, at a quarter of a second a key, makes it flower in some.
+- That an ordinary season plays as it did before there were dry ones (15). Those five players' seasons
+  are compared with a record that was made then.
+- Which giraffes come each day, and that a pair comes from opposite sides.
 - Each giraffe's own numbers: its reach, how fast it eats, and the ants that it takes to guard against
   it or ambush it. The proofs hold for whatever its table says.
 - That a route typed ahead, with its keys at least a tenth of a second apart, ends where it would if
@@ -112,6 +156,7 @@ of the screen and the keyboard. None says that a step of the game finishes, or c
 - The keys, including that every letter does the same in either case on every screen (13), and that
   ticks keep time with the clock.
 - The screen, including that its counts of ants and leaves and its `!`, `?` and `×` match the game,
-  and that no count of ants hides anything or runs into another.
+  that no count of ants hides anything or runs into another, and that a feeding giraffe's body is in
+  view.
 
 Indexes, arithmetic and preconditions that the compiler can't prove safe are checked as the game runs.
