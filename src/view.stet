@@ -36,8 +36,13 @@ pub fn show(edit app: App) {
       )
     } else {
       ui.canvas((edit frame) => put_centered(edit frame, screen(app)))
-      if app.stage is :playing { play(edit app) } else if is_pressed(:enter) { app.carry_on() }
-      if is_pressed(:char('2')) { app.choose_dry_season() }
+      if app.stage is :playing {
+        play(edit app)
+      } else if is_pressed(:enter) {
+        app.carry_on()
+      } else if is_pressed(:char('2')) {
+        app.choose_dry_season()
+      }
     }
   })
 
