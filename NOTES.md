@@ -17,8 +17,8 @@ In a dry season, what these say of the giraffe holds for each of the two.
 6. Chasing means calling ants from their thorns once the giraffe is at the branch, and it always comes
    too late to stop that meal. An ambush pays.
 7. A route typed ahead, with its keys at least a tenth of a second apart, ends where it would if I
-   waited at every fork.
-8. However long I hold a key, its stream of repeats never piles up turns.
+   waited at every fork. That goes for one with take-backs in it too.
+8. However long I hold a key, its stream of repeats never piles up turns, or ways back.
 9. Guards on a branch make the giraffe flinch and choose again, and a branch that's still the most
    tempting gets a second bite. At an unguarded one it settles in to feed, and a column that arrives in
    mid-meal makes it bolt.
@@ -29,6 +29,8 @@ In a dry season, what these say of the giraffe holds for each of the two.
 14. No branch is ever taken by both giraffes at once, and neither waits while there's a free one that
     it could eat.
 15. An ordinary season plays exactly as it did before there were dry ones.
+16. The scout never jumps, and never leaves the wood.
+17. A game in which I never take back a turn plays exactly as it did before I could.
 
 ## Other rules that a player would notice
 - A day lasts 70 seconds. It ends early once every giraffe has given up, which each does only when it
@@ -40,6 +42,16 @@ In a dry season, what these say of the giraffe holds for each of the two.
   repeat.
 - A direction key adds no turn while the game stands still, but the next one can be a repeat of it.
 - A direction key between two Spaces makes the second a press, even while the game stands still.
+- Backspace or u takes back the last turn, as far as dawn. The scout runs back to where it took that
+  turn and stands there, and nothing else is undone. A tip that it goes back to turns the scent off.
+- A turn that's still waiting is taken back by dropping it, so the scout never sets off on it. One
+  that leads nowhere doesn't count, whether it's been skipped yet or not.
+- A take-back on the way back sends the scout straight for the earlier place, without a visit to the
+  one that it was going to. A turn typed on the way back waits until it arrives.
+- A repeat of Backspace or u does nothing while the scout is on its way back, so a hold goes back one
+  run at a time. Either key can be a repeat of the other, or of one pressed while the game stood still.
+- A direction key between two take-backs makes the second a press, and so does a take-back between two
+  direction keys. A take-back doesn't end a hold of Space.
 - A hold of Space that has run into a tip lays no more scent, even if the scout runs on or a new day
   begins. A new hold does, even if it began while the game stood still.
 - A trail lasts 24 seconds. Laying it again makes it fresh, and no stronger than that.
