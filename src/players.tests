@@ -1,10 +1,12 @@
 // Players with one idea each, who use only the keys and what's on the screen. They check that the
 // game rewards what the brief says it should.
+import random
+import ./app { App, Press }
 import ./cards
 import ./colony
 import ./day { Day }
 import ./giraffe { Giraffe, Role }
-import ./grid { Cell }
+import ./grid { Cell, Direction }
 import ./scent
 import ./tree
 import ./season { Climate, Season }
@@ -314,4 +316,35 @@ test "the dusk card counts both giraffes' ambushes, and the stampede" {
   }
 
   expect cards.dusk(played).lines[0].ends_with("with 2 ambushes and 1 stampede.")
+}
+
+// Plays a season on random turns and Spaces, many of them typed ahead or repeats. Returns one
+// number for the scout and all that `fingerprint` sees, at every tick.
+fn fingerprint_of_random_keys(climate: Climate) -> Int {
+  var game = App.new(1), whim = random.new(1), now = 0ms, sum = 0
+  if climate is :dry { game.choose_dry_season() }
+  loop {
+    game.carry_on()
+    while game.stage is :playing {
+      while whim.below(8) == 0 {
+        game.steer(Press { turn: Direction.all[whim.below(4)], at: now })
+      }
+
+      if whim.below(20) == 0 { game.press_space(now, is_still: false) }
+      game.tick()
+      now += day.tick_length
+      today = game.season.today
+      scent_on = if today.scout.is_laying { 1 } else { 0 }
+      for fact in [today.scout.cell.column, today.scout.cell.row, scent_on, fingerprint(today)] {
+        sum = (31 * sum + fact) % 1_000_000_007
+      }
+    }
+
+    if game.season.outcome() is not :grows(_) { return sum }
+  }
+}
+
+// These numbers were recorded before a turn could be taken back.
+test "with no turn taken back, both seasons play exactly as they did" {
+  expect Climate.all.map(climate => fingerprint_of_random_keys(climate)) == [236399863, 227071285]
 }
