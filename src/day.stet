@@ -73,6 +73,8 @@ pub fn Day.steer(edit self, turn: Direction, is_repeat: Bool = false) {
   @scout.steer(turn, is_repeat)
 }
 
+pub fn Day.take_back(edit self) { @scout.take_back(@tree) }
+
 pub fn Day.toggle_scent(edit self) { @scout.toggle_scent() }
 
 // The tip of the branch that tempts a giraffe most, apart from its target and the other's branch.

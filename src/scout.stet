@@ -11,9 +11,12 @@ pub type Scout {
   heading: Direction? = none,
   // Turns that were typed ahead, for the forks to come.
   pub readonly turns: List<Direction> = [],
+  // Where it took each turn that hasn't been taken back, oldest first.
+  pub readonly turned_at: List<Cell> = [],
+  pub readonly going_back_to: Cell? = none,
 }
-  // Only running uses up a turn.
-  claim every method except [run] { (old @turns).is_prefix_of(@turns) }
+  // A turn only goes by being run or taken back.
+  claim every method except [run, take_back] { (old @turns).is_prefix_of(@turns) }
 
 pub fn Scout.new() -> Scout { Scout {} }
 
@@ -29,6 +32,38 @@ pub fn Scout.steer(edit self, turn: Direction, is_repeat: Bool = false) {
 }
 
 pub fn Scout.toggle_scent(edit self) { @is_laying = not @is_laying }
+
+// Takes back the last turn that leads somewhere. If that's still waiting, it's only dropped.
+pub fn Scout.take_back(edit self, wood: Tree) {
+  if @last_waiting_turn(wood) is some(index) { return @turns.truncate(index) }
+
+  // These lead nowhere from the next stop, but they might from the one that it goes back to.
+  @turns.clear()
+  @head_back(wood, @turned_at.pop() else return)
+}
+
+// The position of the last waiting turn that won't be skipped.
+fn Scout.last_waiting_turn(self, wood: Tree) -> Int? {
+  var stop = @next_stop(wood), last: Int? = none
+  for index, turn in @turns {
+    way = way_for_turn(wood, stop, turn) else continue
+    (stop, last) = (end_of_run(wood, stop, way), index)
+  }
+
+  last
+}
+
+// Where it will be when it's ready for another turn.
+fn Scout.next_stop(self, wood: Tree) -> Cell {
+  way = @heading else return @cell
+  @going_back_to else end_of_run(wood, @cell, way)
+}
+
+// Faces the goal, or stands still if it's there. A way back can lead through forks.
+fn Scout.head_back(edit self, wood: Tree, goal: Cell) {
+  @heading = wood.way_toward(@cell, goal)
+  @going_back_to = if @cell == goal { none } else { goal }
+}
 
 // Moves one cell, if it has anywhere to go.
 pub fn Scout.run(edit self, wood: Tree, edit trails: Trails) {
@@ -73,12 +108,17 @@ pub fn Scout.run(edit self, wood: Tree, edit trails: Trails) {
     invariant if (old self).is_on(wood) { @is_on(wood) }
 
     @heading = way_for_turn(wood, @cell, @turns.remove(0))
+    if @heading is not none { @turned_at.push(@cell) }
   }
 
   way = @heading else return
   if @is_laying { trails.lay(@cell, way) }
   @cell = @cell.step(way)
-  @heading = way_onward(wood, @cell, way)
+  if @going_back_to is some(goal) {
+    @head_back(wood, goal)
+  } else {
+    @heading = way_onward(wood, @cell, way)
+  }
 
   // Otherwise, running back from the leaves would undo the trail that was just finished.
   if wood.tips.has(@cell) { @is_laying = false }
@@ -111,8 +151,13 @@ fn way_for_turn(wood: Tree, cell: Cell, turn: Direction) -> Direction? {
 
 // How far to one side the next stop is, for a run that starts with this step.
 fn columns_gained(wood: Tree, start: Cell, first_step: Direction, side: Direction) -> Int {
+  (end_of_run(wood, start, first_step).column - start.column) * side.across
+}
+
+// The fork or dead end that a run comes to, if it starts with this step.
+fn end_of_run(wood: Tree, start: Cell, first_step: Direction) -> Cell {
   var cell = start.step(first_step), last_step = first_step
   while way_onward(wood, cell, last_step) is some(way) { (cell, last_step) = (cell.step(way), way) }
 
-  (cell.column - start.column) * side.across
+  cell
 }
