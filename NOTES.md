@@ -44,6 +44,7 @@ In a dry season, what these say of the giraffe holds for each of the two.
 - A direction key between two Spaces makes the second a press, even while the game stands still.
 - Backspace or u takes back the last turn, as far as dawn. The scout runs back to where it took that
   turn and stands there, and nothing else is undone. A tip that it goes back to turns the scent off.
+- Ctrl-H counts as Backspace, since some terminals send it for that key.
 - A turn that's still waiting is taken back by dropping it, so the scout never sets off on it. One
   that leads nowhere doesn't count, whether it's been skipped yet or not.
 - A take-back on the way back sends the scout straight for the earlier place, without a visit to the

@@ -67,6 +67,10 @@ pub fn App.note_direction(edit self, press: Press) {
   @last_space = none
 }
 
+pub fn App.take_back(edit self, is_still: Bool) {
+  if not is_still { @season.today.take_back() }
+}
+
 // A tap turns the scent on or off. A repeat turns it on, unless the hold has run into a tip.
 pub fn App.press_space(edit self, at: Duration, is_still: Bool) {
   spec is_tap = if old @last_space is some(last) { at - last >= 100ms } else { true }

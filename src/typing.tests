@@ -10,6 +10,7 @@ const up = "\x1b[A"
 const down = "\x1b[B"
 const right = "\x1b[C"
 const left = "\x1b[D"
+const backspace = "\x7f"
 
 // Places on the first day's tree.
 const first_fork = Cell { column: 39, row: 15 }
@@ -493,4 +494,137 @@ test "a hold that has run into a tip gives no scent on the next day" {
   game.app.stage = :dusk
   game.type_keys(["\r", " ", " "], 30ms)
   expect game.app.season.day_number() == 2 and not game.is_laying()
+}
+
+// Presses each key and lets the scout stop. Returns where it ends up.
+fn Game.walk(edit self, keys: [Str]) -> Cell {
+  for key in keys {
+    @type_keys([key], 100ms)
+    _ = @stopping_place()
+  }
+
+  @app.season.today.scout.cell
+}
+
+test "Backspace in mid-run turns the scout around on the spot, and it stays at the fork" {
+  var game = Game.new()
+  expect game.walk([up]) == first_fork
+  game.press(left)
+  way_out = game.steps_during(500ms)
+  game.press(backspace)
+  expect way_out.size == 10
+  expect game.steps_during(500ms) == way_out.reversed().map(((from, to)) => (to, from))
+  expect game.steps_during(2s).is_empty() and game.app.season.today.scout.cell == first_fork
+}
+
+test "each Backspace takes back one more turn, as far as dawn" {
+  var game = Game.at_left_fork()
+  for (steps, place) in [(29, first_fork), (4, tree.foot), (0, tree.foot)] {
+    game.press(backspace)
+    expect game.steps_during(2s).size == steps and game.app.season.today.scout.cell == place
+  }
+}
+
+test "u takes back a turn too, in either case, and so does a Backspace that's sent as Ctrl-H" {
+  var game = Game.at_left_fork()
+  expect game.walk([each("u", "U", "\x08")]) == first_fork
+}
+
+test "neither the way back nor a turn that's been taken back can be taken back" {
+  var game = Game.new()
+  expect game.walk([up, up, up, right]) == top_right_tip
+  expect game.walk(["u"]) == top_fork
+  expect game.walk([left]) == top_left_tip
+  expect game.walk([backspace]) == top_fork
+  game.press(backspace)
+  expect game.steps_during(2s).size == 6 and game.app.season.today.scout.cell == foot_of_right_bough
+}
+
+test "taking back a turn toward the foot runs the scout out again" {
+  var game = Game.new()
+  expect game.walk([up, left, down]) == first_fork
+  expect game.walk([backspace]) == left_fork
+}
+
+test "with the scent on, the way back turns the wrong trail around" {
+  var game = Game.new()
+  _ = game.walk([" ", up])
+  game.press(left)
+  way_out = game.steps_during(500ms)
+  expect game.walk([backspace]) == first_fork and game.is_laying()
+  for (from, to) in way_out {
+    trails = game.app.season.today.trails
+    expect trails.strength(to, way(to, from)) > 0 and trails.strength(from, way(from, to)) == 0
+  }
+
+  game.wait(5s)
+  ants = game.app.season.today.colony
+  expect ants.count_at(first_fork) == 10 and ants.census().in_thorns == 20
+  expect ants.count_inside(Cell { column: 39, row: 17 }) == 0
+}
+
+test "the way back from a tip has no scent, and leaves the trail to it" {
+  var game = Game.new()
+  expect game.walk([" ", up, left, left]) == leftmost_tip and not game.is_laying()
+  expect game.walk([backspace]) == left_fork and not game.is_laying()
+  var cell = left_fork
+  while full_tree.way_toward(cell, leftmost_tip) is some(onward) {
+    expect game.app.season.today.trails.strength(cell, onward) > 0
+    cell = cell.step(onward)
+  }
+}
+
+test "the way back to a tip has scent, until the tip turns it off" {
+  var game = Game.at_left_fork()
+  expect game.walk([left, down, " ", backspace]) == leftmost_tip and not game.is_laying()
+  expect game.app.season.today.trails.arriving(leftmost_tip) > 0
+}
+
+test "Backspace does nothing while the game stands still, and each day starts with nothing" {
+  var game = Game.new()
+  _ = game.walk([up])
+  game.stand_still(is_paused: each(true, false))
+  game.type_keys([backspace], 250ms)
+  game.carry_on()
+  expect game.stopping_place() == first_fork
+
+  while game.app.stage is :playing { game.app.tick() }
+  at_dusk = copy game.app.season.today.scout
+  game.type_keys([backspace], 250ms)
+  expect game.app.stage is :dusk and game.app.season.today.scout == at_dusk
+
+  game.type_keys(["\r", backspace], 250ms)
+  expect game.app.season.day_number() == 2 and game.stopping_place() == tree.foot
+}
+
+test "a turn can be taken back in a dry season" {
+  var game = Game { app: App.new(1), session: ui.Session.new((80, 24)) }
+  game.type_keys(["2", "\r"], 250ms)
+  third_fork = Cell { column: 39, row: 12 }
+  expect game.walk([up, up, up]) == third_fork
+  game.press(left)
+  expect game.steps_during(2s).size == 15
+  expect game.walk([backspace]) == third_fork
+  expect game.walk([up]) == Cell { column: 39, row: 11 }
+}
+
+test "a take-back undoes nothing else" {
+  var game = Game.at_left_fork(), untouched = Game.at_left_fork()
+  game.press(backspace)
+  game.wait(15s)
+  untouched.wait(15s)
+  (today, usual) = (game.app.season.today, untouched.app.season.today)
+  expect today.crown.eaten > 0 and today.crown == usual.crown
+  expect today.ticks == usual.ticks and today.herd == usual.herd
+}
+
+test "a route with take-backs in it can be typed ahead" {
+  var game = Game.at_left_fork()
+
+  // The second Left leads nowhere.
+  keys = [down, up, up, left, left, backspace, "u", right, right, backspace, left]
+  game.type_keys(keys, each(100ms, 250ms, 400ms))
+  var patient = Game.at_left_fork()
+  expect patient.walk(keys) == Cell { column: 59, row: 10 }
+  expect game.stopping_place() == Cell { column: 59, row: 10 }
 }

@@ -29,6 +29,7 @@ pub fn show(edit app: App) {
     }
 
     if is_pressed(:char(' ')) { app.press_space(ui.elapsed(), is_still) }
+    if is_take_back_pressed() { app.take_back(is_still) }
 
     if is_too_small {
       ui.text(
@@ -49,7 +50,7 @@ pub fn show(edit app: App) {
   if is_pressed(:char('q')) { ui.quit() }
 }
 
-// Every key is read through this, so that a letter counts in either case.
+// Every plain key is read through this, so that a letter counts in either case.
 fn is_pressed(key: Key) -> Bool {
   ui.is_pressed(key) or (key is :char(letter) and ui.is_pressed(:char(letter.upper_ascii())))
 }
@@ -62,6 +63,11 @@ fn direction_pressed() -> Press? {
   }
 
   none
+}
+
+// Some terminals send Backspace as Ctrl-H.
+fn is_take_back_pressed() -> Bool {
+  is_pressed(:backspace) or is_pressed(:char('u')) or ui.is_pressed(:char('h'), mods: :ctrl)
 }
 
 fn play(edit app: App) {
