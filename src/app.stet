@@ -2,8 +2,8 @@
 import ./grid { Direction }
 import ./season { Climate, Season }
 
-// A terminal can't say that a key is held, so the same direction or Space again within this time is
-// taken for a repeat.
+// A terminal can't say that a key is held, so the same direction, take-back or Space again within
+// this time is taken for a repeat.
 const repeat_limit = 100ms
 
 // A direction key, and how long after the program started it came.
@@ -16,7 +16,10 @@ pub data App {
   season: Season,
   stage: Stage = :welcome,
   seed: Int,
+  // The last direction key, unless a take-back has come since.
   last_press: Press? = none,
+  // When the last take-back came, unless a direction key has come since.
+  last_take_back: Duration? = none,
   // When the last Space came, unless a direction key has come since.
   last_space: Duration? = none,
   // Whether the scout has arrived at a tip since the last Space that wasn't a repeat.
@@ -65,10 +68,16 @@ pub fn App.steer(edit self, press: Press) {
 pub fn App.note_direction(edit self, press: Press) {
   @last_press = press
   @last_space = none
+  @last_take_back = none
 }
 
-pub fn App.take_back(edit self, is_still: Bool) {
-  if not is_still { @season.today.take_back() }
+// A repeat waits for the scout to get back, or a short hold would take back the whole day.
+pub fn App.take_back(edit self, at: Duration, is_still: Bool) {
+  is_repeat = @last_take_back is some(last) and at - last < repeat_limit
+  @last_take_back = at
+  @last_press = none
+  if is_still or (is_repeat and @season.today.scout.going_back_to is not none) { return }
+  @season.today.take_back()
 }
 
 // A tap turns the scent on or off. A repeat turns it on, unless the hold has run into a tip.

@@ -628,3 +628,49 @@ test "a route with take-backs in it can be typed ahead" {
   expect patient.walk(keys) == Cell { column: 59, row: 10 }
   expect game.stopping_place() == Cell { column: 59, row: 10 }
 }
+
+test "a Backspace that's held on the way back counts once" {
+  var game = Game.at_left_fork()
+  game.type_keys(List.filled(40, backspace), 30ms)
+  expect game.stopping_place() == first_fork
+}
+
+test "a Backspace that stays held goes back one run after another" {
+  var game = Game.new()
+  expect game.walk([up, up, up, right]) == top_right_tip
+  (repeats, expected) = each((5, top_fork), (17, foot_of_right_bough), (60, tree.foot))
+  game.type_keys(List.filled(repeats, backspace), 30ms)
+  expect game.stopping_place() == expected
+}
+
+test "a take-back is a second press from a tenth of a second on, whichever key it's on" {
+  var game = Game.at_left_fork()
+  (gap, expected) = each((99ms, first_fork), (100ms, tree.foot))
+  game.wait(each(0ms, 1ms, 25ms, 49ms))
+  game.type_keys([backspace, each(backspace, "u")], gap)
+  expect game.stopping_place() == expected
+}
+
+test "a Backspace that's held while the game stands still counts once" {
+  var game = Game.at_left_fork()
+  game.press(backspace)
+  game.stand_still(is_paused: each(true, false))
+  game.type_keys(List.filled(10, backspace), 30ms)
+  game.carry_on()
+  game.press(backspace)
+  expect game.stopping_place() == first_fork
+}
+
+test "turns and take-backs count however quick they are, if they alternate" {
+  var game = Game.at_left_fork()
+  game.type_keys([backspace, up], 100ms)
+  game.press("{up}{backspace}{up}{backspace}{up}")
+  expect game.app.season.today.scout.turns == [:up, :up] and game.stopping_place() == top_fork
+}
+
+test "a take-back doesn't end a hold of Space" {
+  var game = Game.at_left_fork()
+  game.hold_space(3)
+  game.type_keys([backspace, " "], 30ms)
+  expect game.is_laying()
+}

@@ -29,7 +29,7 @@ pub fn show(edit app: App) {
     }
 
     if is_pressed(:char(' ')) { app.press_space(ui.elapsed(), is_still) }
-    if is_take_back_pressed() { app.take_back(is_still) }
+    if is_take_back_pressed() { app.take_back(ui.elapsed(), is_still) }
 
     if is_too_small {
       ui.text(
