@@ -13,6 +13,7 @@ played with none.
 | Key | What it does |
 |-|-|
 | Arrows, WASD or HJKL | Run to the next fork or tip. Turns can be typed ahead |
+| Backspace or u | Take back your last turn. Press it again for the one before |
 | Space | Turn your scent on or off. Hold it to keep the scent on |
 | p, ? or Esc | Pause, and show the instructions |
 | Enter | Leave a card. On the first card and a season's last, start an ordinary season |
@@ -23,9 +24,15 @@ Letters work in either case.
 
 Each press of a direction key is one turn, in order, and a turn that leads nowhere is skipped. A
 terminal can't say that a key is held, so a direction key is taken for a repeat if the one just before
-it was the same direction and came less than a tenth of a second earlier. A repeat adds no turn if
-that turn is already the last one waiting. A held key's first repeat comes after a longer delay, so it
-may count as a second press.
+it was the same direction and came less than a tenth of a second earlier, with no take-back between
+them. A repeat adds no turn if that turn is already the last one waiting. A held key's first repeat
+comes after a longer delay, so it may count as a second press.
+
+Taking back a turn runs you back to where you took it, even from the middle of a run, and each further
+press goes back one more, as far as dawn. Your scent stays on or off, so with it on you turn the wrong
+trail around as you go. Nothing else is undone, and the way back can't be taken back. A turn that you've
+typed ahead is just dropped, and one that leads nowhere doesn't count. Hold the key to go back one run
+after another. It does nothing while the game stands still.
 
 A Space is a repeat if it comes less than a tenth of a second after the Space before it, with no
 direction key between them. A repeat turns the scent on or leaves it on, and any other Space turns it

@@ -5,9 +5,9 @@ import ./season { Climate, Season }
 pub data Card { title: Text, lines: List<Text>, prompt: Text }
 
 const scouting: List<Text> = [
-  "You are the scout, @. Arrows run to the next fork, and Space",
-  "turns your scent on or off. A trail past a thorn ● draws its ants",
-  "out. They march slowly, and gather where the trail ends.",
+  "You are the scout, @. Arrows run to the next fork, and Space turns your",
+  "scent on or off. Backspace or u takes back a turn. A trail past a thorn ●",
+  "draws its ants out. They march slowly, and gather where the trail ends.",
 ]
 
 const one_giraffe: List<Text> = [

@@ -273,3 +273,9 @@ test "a pause in a dry season fits the smallest terminal, with that season's rul
   )
   expect screen.play("\r", 20).contains("Day 1/5 69s") and screen.app.season.climate is :dry
 }
+
+test "the first card and both pauses say how to take back a turn, and leave the top line in view" {
+  var screen = Screen.new()
+  for key in each("", "\rp", "2\rp").chars { _ = screen.play("{key}") }
+  expect screen.text().contains(each("Backspace or u takes back a turn.", "Day 1/5 70s"))
+}

@@ -17,6 +17,9 @@ fn main() {
   // A trail up the trunk empties the thorn there.
   play([("\r \x1b[A", "20 in thorns, 10 on branches")])
   play([("2", "The dry season"), ("\r \x1b[A", "60 in thorns, 10 on branches"), ("", "B!")])
+
+  // Backspace runs the scout back to the foot.
+  play([("\r", "██@██"), ("\x1b[A", "██┴██"), ("\x7f", "██@██")])
 }
 
 // Starts the program, types each step's keys and waits for its text, and then quits.
