@@ -123,6 +123,15 @@ said of the giraffe holds for each of a pair.
   after the direction key before it, and none if it's a repeat of the last turn waiting. The scout uses
   its turns in order, and skips none where the wood goes straight that way. Reading and timing the
   keys, and where a route ends, are only tested.
+- **The scout (16).** It's always on the wood. All day, only a tick moves it, and by one cell at most.
+- **Taking back.** The scout remembers where it takes each turn, and has no such place at dawn. The way
+  back adds none. With no turn waiting, a take-back uses up the last place, and the scout runs until
+  it's there, taking no turn on the way. With no place left either, nothing changes. Waiting turns are
+  only dropped from the end. The key changes nothing but the scout, and leaves its scent on or off. In
+  play, each take-back that comes a tenth of a second or more after the last counts once, and a repeat
+  on the way back does nothing (8). So does any take-back while the game stands still. Which waiting
+  turns are dropped, that the scout gets back by the shortest way, and reading and timing the keys are
+  only tested.
 - **Space (11, 12).** In play, a Space turns the scent on or off if it came a tenth of a second or more
   after the last, or a direction key has steered the scout since. Any other never turns it off, and
   turns it on unless the scout has arrived at a tip since the last Space that wasn't a repeat. Steering
@@ -153,11 +162,13 @@ said of the giraffe holds for each of a pair.
   the tree, and one who ambushes both giraffes, at a quarter of a second a key, makes it flower in some.
 - That an ordinary season plays as it did before there were dry ones (15). Those five players' seasons
   are compared with a record that was made then.
+- That a game with no take-back plays as it did before there were any (17). That record still holds, and
+  so does one of each season played on random keys.
 - Which giraffes come each day, and that a pair comes from opposite sides.
 - Each giraffe's own numbers: its reach, how fast it eats, and the ants that it takes to guard against
   it or ambush it. The proofs hold for whatever its table says.
 - That a route typed ahead, with its keys at least a tenth of a second apart, ends where it would if
-  you waited at every fork, and that a held key's repeats don't pile up turns.
+  you waited at every fork, with or without take-backs, and that a held key's repeats don't pile up turns.
 - That a held Space leaves no gap in the trail from its second repeat to a tip (11), from the keys to
   the scent on each step.
 - The keys, including that every letter does the same in either case on every screen (13), and that

@@ -1,5 +1,6 @@
 // Which screen the player is on, and the season behind it.
 import ./grid { Direction }
+import ./scout { Scout }
 import ./season { Climate, Season }
 
 // A terminal can't say that a key is held, so the same direction, take-back or Space again within
@@ -73,6 +74,23 @@ pub fn App.note_direction(edit self, press: Press) {
 
 // A repeat waits for the scout to get back, or a short hold would take back the whole day.
 pub fn App.take_back(edit self, at: Duration, is_still: Bool) {
+  spec is_press = if old @last_take_back is some(last) { at - last >= 100ms } else { true }
+  spec is_going_back = (old @season).today.scout.going_back_to is not none
+
+  // In play, every press counts once, and a repeat never sends the scout further back than it's
+  // already going.
+  claim if not is_still and (is_press or not is_going_back) {
+    Scout.take_back.calls.size == 1
+  } else {
+    identical(@season, old @season)
+  }
+
+  claim @last_take_back == at
+
+  // It leaves the scent and a hold of Space as they are.
+  claim @is_laying() == (old self).is_laying()
+  claim @last_space == old @last_space and @has_met_tip == old @has_met_tip
+
   is_repeat = @last_take_back is some(last) and at - last < repeat_limit
   @last_take_back = at
   @last_press = none

@@ -41,8 +41,12 @@ pub type Day {
     }
   }
   claim @herd.has_no_needless_wait(@crown)
+  // At dawn, there's no turn to go back to.
+  claim @scout.turned_at.size <= @ticks
   // Nothing but a tick moves an ant or a giraffe, or changes a leaf or a trail.
   claim every method except [tick] { identical(self, Day { ..old self, scout: @scout }) }
+  // Nor does anything else move the scout.
+  claim every method except [tick] { @scout.cell == old @scout.cell }
 
 pub fn Day.new(
   visitor: Visitor,
@@ -94,6 +98,8 @@ pub fn Day.tick(edit self) {
 
   // The scout takes one step, if it has anywhere to go.
   claim Scout.run.calls.size == 1
+  claim @scout.cell == old @scout.cell
+    or any way: Direction { (old @scout.cell).leads_to(@scout.cell, way) }
 
   // Every trail fades by one, apart from the step that the scout has just laid or turned around.
   claim every cell: Cell {

@@ -15,6 +15,8 @@ pub type Scout {
   pub readonly turned_at: List<Cell> = [],
   pub readonly going_back_to: Cell? = none,
 }
+  // On its way back, it never stands still short of the place or runs on past it.
+  claim if @going_back_to is some(goal) { @heading is not none and @cell != goal }
   // A turn only goes by being run or taken back.
   claim every method except [run, take_back] { (old @turns).is_prefix_of(@turns) }
 
@@ -35,11 +37,31 @@ pub fn Scout.toggle_scent(edit self) { @is_laying = not @is_laying }
 
 // Takes back the last turn that leads somewhere. If that's still waiting, it's only dropped.
 pub fn Scout.take_back(edit self, wood: Tree) {
+  claim @cell == old @cell and @is_laying == old @is_laying
+  claim if (old self).is_on(wood) { @is_on(wood) }
+
+  // It only drops turns from the end, and never undoes more than one that it has taken.
+  claim @turns.is_prefix_of(old @turns)
+  claim self == Scout { ..old self, turns: @turns }
+    or (@turns.is_empty() and old @turned_at == @turned_at + [@going_back_to else @cell])
+
+  // With no turn waiting, it goes for the place where it took the last, if there is one.
+  claim if (old @turns).is_empty() {
+    if (old @turned_at).is_empty() {
+      self == old self
+    } else {
+      old @turned_at == @turned_at + [@going_back_to else @cell]
+        and (@heading is none) == (@going_back_to is none)
+    }
+  }
+
   if @last_waiting_turn(wood) is some(index) { return @turns.truncate(index) }
 
   // These lead nowhere from the next stop, but they might from the one that it goes back to.
   @turns.clear()
-  @head_back(wood, @turned_at.pop() else return)
+  goal = @turned_at.pop() else return
+  @heading = wood.way_toward(@cell, goal)
+  @going_back_to = if @cell == goal { none } else { goal }
 }
 
 // The position of the last waiting turn that won't be skipped.
@@ -57,12 +79,6 @@ fn Scout.last_waiting_turn(self, wood: Tree) -> Int? {
 fn Scout.next_stop(self, wood: Tree) -> Cell {
   way = @heading else return @cell
   @going_back_to else end_of_run(wood, @cell, way)
-}
-
-// Faces the goal, or stands still if it's there. A way back can lead through forks.
-fn Scout.head_back(edit self, wood: Tree, goal: Cell) {
-  @heading = wood.way_toward(@cell, goal)
-  @going_back_to = if @cell == goal { none } else { goal }
 }
 
 // Moves one cell, if it has anywhere to go.
@@ -83,6 +99,17 @@ pub fn Scout.run(edit self, wood: Tree, edit trails: Trails) {
       @turns == (old @turns)[i + 1..] and @cell == (old @cell).step(turn)
     }
   }
+
+  // It remembers where it takes each turn. The way back isn't one, and ends just at its goal.
+  claim @turned_at
+    == if old @heading is none and @cell != old @cell {
+      old @turned_at + [old @cell]
+    } else {
+      old @turned_at
+    }
+
+  claim @going_back_to == if old @going_back_to == @cell { none } else { old @going_back_to }
+  claim if old @going_back_to == @cell { @heading is none }
 
   // It never jumps, which would leave a gap in its trail.
   claim @cell == old @cell or any way: Direction { (old @cell).leads_to(@cell, way) }
@@ -106,6 +133,10 @@ pub fn Scout.run(edit self, wood: Tree, edit trails: Trails) {
 
   while @heading is none and not @turns.is_empty() {
     invariant if (old self).is_on(wood) { @is_on(wood) }
+    invariant every i in 0..old @turns.size - @turns.size {
+      turn = (old @turns)[i]
+      if wood.has_way(@cell, turn) { @heading == turn and i + 1 + @turns.size == old @turns.size }
+    }
 
     @heading = way_for_turn(wood, @cell, @turns.remove(0))
     if @heading is not none { @turned_at.push(@cell) }
@@ -115,7 +146,9 @@ pub fn Scout.run(edit self, wood: Tree, edit trails: Trails) {
   if @is_laying { trails.lay(@cell, way) }
   @cell = @cell.step(way)
   if @going_back_to is some(goal) {
-    @head_back(wood, goal)
+    // A way back can lead through forks.
+    @heading = wood.way_toward(@cell, goal)
+    if @cell == goal { @going_back_to = none }
   } else {
     @heading = way_onward(wood, @cell, way)
   }
