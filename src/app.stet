@@ -43,7 +43,10 @@ pub fn App.steer(edit self, press: Press) {
     @season.today.scout.turns == waiting + [press.turn]
   }
 
-  // The same direction any sooner adds nothing while its turn is the last one waiting.
+  // So does the first one after a take-back, however soon it comes.
+  claim if old @last_press is none { @season.today.scout.turns == waiting + [press.turn] }
+
+  // Otherwise, the same direction any sooner adds nothing while its turn is the last one waiting.
   claim if old @last_press is some(last)
       and last.turn == press.turn
       and press.at - last.at < 100ms {
@@ -85,7 +88,7 @@ pub fn App.take_back(edit self, at: Duration, is_still: Bool) {
     identical(@season, old @season)
   }
 
-  claim @last_take_back == at
+  claim @last_take_back == at and @last_press is none
 
   // It leaves the scent and a hold of Space as they are.
   claim @is_laying() == (old self).is_laying()
