@@ -89,28 +89,33 @@ branch that tempts both. Leaves are bluish only if neither can reach them.
 Every other rule is the same, for each giraffe.
 
 ## What's proved
-The numbers are those of the rules in NOTES.md. Each proof is about the game's state, and stops short
-of the screen and the keyboard. None says that a step of the game finishes, or can't crash. What's
-said of the giraffe holds for each of a pair.
+The numbers are those of the rules in NOTES.md. A tick is a twentieth of a second. What's said of the
+giraffe holds for each of a pair.
+
+Each proof is about the game's state, and stops short of the screen and the keyboard. So reading the
+keys, timing them and telling when the game stands still are only tested. On a slow terminal, a press
+can be lost (see REVIEWS.md). No proof says that a step of the game finishes, or can't crash.
 
 - **Ants (1).** All day, there are ten ants for each thorn, and the counts in thorns, on branches and
   on giraffes add up to that. An ant moves by one cell at most, on every fifth tick, and never off
   the wood. It goes into and out of only its own thorn, at the door. It gets onto a giraffe only from
   the tip which that one is biting, and off it only at the foot of the trunk, when that one moves on.
-- **Forks (2).** When the ants march, each one that has a trail leading on from it makes a new draw
-  over all the scent there, and steps the way that wins it. Each way wins a share of the possible
-  draws that's equal to its share of the scent. That the draws come out evenly is only tested.
-- **Trails.** The scout's scent makes the step that it takes fresh, and wipes any that ran the other
-  way on that step. Every other trail loses the same amount each tick. A thorn with a trail at its door
-  lets out one ant a step. An ant waits where a trail ends, and with no scent takes the step that the
-  tree says leads home. That it gets there is only tested.
+- **Forks (2).** An ant with a trail leading on from it always steps along one. Each ant makes its own
+  random draw, in which a way's share of the chances is its share of the scent there. That the draws
+  come out evenly is only tested.
+- **Trails.** With its scent on, the scout lays a fresh trail on each step, and wipes any that ran the
+  other way there. Every other trail fades by the same amount each tick. A thorn with a trail leading
+  from its door lets out one ant each time the ants move. An ant waits where a trail ends, and with no
+  scent takes the step that the tree says leads home. That it gets there is only tested.
 - **The giraffe's choice (3).** It sets off only for a branch that has leaves, is within reach and isn't
   the other's, and no other such branch has more leaves, after taking off three for each sting
   remembered there. That goes for a second helping too, and nothing turns it aside before its bite. It
   gives up only when there's no leaf within reach. A sting is remembered at that branch for each ant
-  that gets on either giraffe, and one is forgotten at each branch every five seconds. Its forecast, for
-  the `?`, is the best of the other branches by the same measure, and never one that the other has
-  taken. That it arrives is only tested.
+  that gets on either giraffe, and one is forgotten at each branch every five seconds. That it gets to
+  the branch is only tested.
+- **The `?`.** It's never on a branch that the other giraffe has taken. Its rule picks the most tempting
+  free branch, apart from the one that the giraffe is going for or eating. That this rule is given the
+  day's real leaves and stings is only tested.
 - **A pair (14).** No branch is ever taken by both. Each keeps its branch until it chooses again or runs
   off. After every tick, one that's waiting has no free branch that it could eat. When both choose at
   once, the leader goes first.
@@ -118,25 +123,25 @@ said of the giraffe holds for each of a pair.
   giraffe is feeding, and then only from the branch at its mouth.
 - **Growth (5).** Tomorrow starts with half as many leaves again as were saved, up to 224, or 196
   in a dry season. Saving more never gives fewer leaves or branches. Its thorns are only tested.
-- **Steering (7, 8).** When a direction key steers the scout, its turn is the last one waiting, and no
-  earlier turn is lost or overtaken. It adds exactly one turn if it came a tenth of a second or more
-  after the direction key before it, and none if it's a repeat of the last turn waiting. The scout uses
-  its turns in order, and skips none where the wood goes straight that way. Reading and timing the
-  keys, and where a route ends, are only tested.
+- **Steering (7, 8).** In play, a direction key's turn goes last in line, and no earlier turn is lost or
+  overtaken. The key adds exactly one turn if it came a tenth of a second or more after the direction
+  key before it, and none if it's a repeat of the last turn waiting. The scout uses its turns in order,
+  and skips none where the wood goes straight that way. Where a route ends is only tested.
 - **The scout (16).** It's always on the wood. All day, only a tick moves it, and by one cell at most.
-- **Taking back.** The scout remembers where it takes each turn, and has no such place at dawn. The way
-  back adds none. With no turn waiting, a take-back uses up the last place, and the scout runs until
-  it's there, taking no turn on the way. With no place left either, nothing changes. Waiting turns are
-  only dropped from the end. The key changes nothing but the scout, and leaves its scent on or off. In
-  play, each take-back that comes a tenth of a second or more after the last counts once, and a repeat
-  on the way back does nothing (8). So does any take-back while the game stands still. Which waiting
-  turns are dropped, that the scout gets back by the shortest way, and reading and timing the keys are
-  only tested.
-- **Space (11, 12).** In play, a Space turns the scent on or off if it came a tenth of a second or more
-  after the last, or a direction key has steered the scout since. Any other never turns it off, and
-  turns it on unless the scout has arrived at a tip since the last Space that wasn't a repeat. Steering
-  leaves the scent as it is, and so does every tick but one that brings the scout to a tip. Reading and
-  timing the keys, and a hold that goes on through a card or a small terminal, are only tested.
+- **Taking back.** The scout notes the place where it takes each turn, and starts the day with none. The
+  way back adds none. With no turn waiting, taking one back sends the scout for the last place, and uses
+  that place up. With no place left either, it changes nothing. It drops waiting turns only from the
+  end, and changes no ant, giraffe, leaf or trail. The key leaves the scent on or off as it is. It does
+  nothing while the game stands still, and nor does a repeat on the way back (8). These parts are only
+  tested:
+  - that each press takes back exactly one turn, even with turns waiting, and does nothing else
+  - that the scout gets back to the place at all, and by the shortest way
+  - that steering and Space don't make it forget a place, or give up on its way back
+- **Space (11, 12).** In play, a tap of Space always turns the scent on or off. A Space is a tap if it
+  came a tenth of a second or more after the last, or a direction key has steered the scout since. Any
+  other is a repeat, which never turns the scent off. A repeat turns it on, unless the scout has arrived
+  at a tip since the last tap. Steering leaves the scent as it is, and so does running, until the scout
+  arrives at a tip. A hold that goes on through a card or a small terminal is only tested.
 - **Guards and ambushes (9).** At its bite, the giraffe flinches if the branch has that day's number of
   guards at its tip, and otherwise starts a meal of three seconds, which only a bare branch or an ambush
   cuts short. Every ant that reaches the tip during the meal gets on. With as many on it as would guard
