@@ -42,3 +42,37 @@ README.md's rules for repeats allow each of these, but a player could be caught 
 3. **With a slow keyboard repeat, a held Space flickers.** At eight repeats a second, each counts as a
    tap and turns the scent on or off. Rule 11 promises an unbroken trail, but holds only for repeats
    that are less than a tenth of a second apart.
+
+## 2027-01-09, a second look, at 51b525d
+No new bug. The code hasn't changed since the review above, so its bug and its questions are still open.
+
+### What I tried
+All but the last of these were on the built program, on a pseudo-terminal, in real time.
+
+- Twelve seasons, six of each kind, played to day 5 by a script that reads the screen and sets ambushes.
+  Seven flowered, four lived and one was stripped, and 2 then opened a dry season. Every leaf was drawn
+  at each dawn, the top line's ants always added up, and no advice was cut off.
+- 256 colors, 16 colors and none, by `TERM` and `NO_COLOR`.
+- Esc alone, twice and held, arrows in application mode, the keypad's Enter, control keys, bytes that
+  aren't UTF-8, and Ctrl-Z with `fg` and `bg`. An arrow whose bytes come 45 ms apart still steers, and
+  at 70 ms it pauses the game.
+- Taps of Space on a fast terminal, at four sizes up to 400 by 120. All 160 pairs that were 110 or 125 ms
+  apart counted as two taps, and so did 79 of 80 that were 103 ms apart.
+- 1,400 days on random keys, in a test that I didn't commit, with each day's giraffes and trees of every
+  size. Nothing panicked. There was always room for the count of a thorn or of a crowd at a fork or tip,
+  and for the letter of a giraffe in view. Two that stood at the tree never stayed on top of each other.
+
+### For the owner to decide
+1. **One slip onto `q` loses the season.** It's next to both `w` and `a`. Pressed in play, it quits at
+   once, and nothing is saved, so up to six minutes of play are gone. Should it ask first during a day?
+2. **Steering breaks the trail of a held Space, if Space goes on repeating.** Hold Space, with repeats
+   30 ms apart, and press Up, and Left half a second later, with the repeats still coming. In 19 runs of
+   20, the first step after a turn had no scent. In 12, that stranded the trunk's 10 ants at the lowest
+   fork. Rule 11 promises no gap, but README.md makes a Space after a direction key a press, and that
+   turns the scent off until the next repeat. Most keyboards stop repeating Space once another key is
+   pressed, and then there was no gap in 5 runs. Which of the two rules should give way?
+3. **With no color, nothing shows which leaves are too high.** With `NO_COLOR=1` they're the same `♣` as
+   the rest, though the first card says "Bluish leaves are too high for it", and README.md says that the
+   game can be played that way. With 16 colors (`TERM=xterm`, `linux` or `screen`) they're cyan on cyan,
+   so they show as solid patches and not as leaves. On day 1 of a dry season, that's 8 branches of 14.
+   Should they have a character of their own?
