@@ -279,3 +279,45 @@ test "the first card and both pauses say how to take back a turn, and leave the 
   for key in each("", "\rp", "2\rp").chars { _ = screen.play("{key}") }
   expect screen.text().contains(each("Backspace or u takes back a turn.", "Day 1/5 70s"))
 }
+
+const question = "Press y to quit"
+
+test "in play, q asks first, with the game standing still, and only y or Enter answers" {
+  var screen = Screen.playing()
+  expect not screen.play("y").contains(question) and not screen.session.has_quit()
+  asked = screen.play("q")
+  expect not screen.session.has_quit() and asked.contains(question)
+  for key in ["q", "\x1b[A", " ", "2"] { expect screen.play(key, 20) == asked }
+  expect not screen.session.has_quit() and screen.app.season.today.ticks == 0
+
+  expect screen.play("\r", 20).contains("Day 1/5 69s") and screen.text().contains("scent off")
+  expect screen.app.season.today.scout.cell == Cell { column: 39, row: 19 }
+  expect screen.play("Q").contains(question) and not screen.session.has_quit()
+  _ = screen.play("Y")
+  expect screen.session.has_quit()
+}
+
+test "q asks at dusk and in a pause, and Enter goes back to that card" {
+  var screen = Screen.playing()
+  card = if each(true, false) { screen.skip_to_dusk() } else { screen.play("p") }
+  expect screen.play("q").contains(question) and not screen.session.has_quit()
+  expect screen.play("\r", 20) == card and screen.app.season.day_number() == 1
+}
+
+test "q quits at once on the first card, a dry season's opening card and a season's last" {
+  var screen = Screen.new()
+  (keys, days, title) = each(
+    ("", 0, "Ants Against the Giraffe"),
+    ("2", 0, "The dry season"),
+    ("", 2, "The tree is stripped"),
+  )
+  _ = screen.play(keys)
+  for _ in 0..days {
+    _ = screen.play("\r")
+    _ = screen.skip_to_dusk()
+  }
+
+  expect screen.text().contains(title)
+  _ = screen.play("q")
+  expect screen.session.has_quit()
+}
