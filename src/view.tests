@@ -321,3 +321,23 @@ test "q quits at once on the first card, a dry season's opening card and a seaso
   _ = screen.play("q")
   expect screen.session.has_quit()
 }
+
+// Every key that's one byte, apart from Ctrl-C, and the arrows.
+fn keys_but_ctrl_c() -> List<Text> {
+  bytes = List.filled_by(128, byte => "{Char(u8(byte))}").filter(key => key != "\x03")
+  bytes + ["\x1b[A", "\x1b[B", "\x1b[C", "\x1b[D"]
+}
+
+test "no one key quits a season that's under way" {
+  var screen = if each(true, false) { Screen.in_dry_season() } else { Screen.playing() }
+  for _ in 1..each(1, 4) { expect screen.app.season.sleep() }
+  screen.app.stage = each(app.Stage.playing, :paused, :dusk)
+  screen.session.resize(each((80, 24), (120, 40)))
+  for key in keys_but_ctrl_c() {
+    var slipped = copy screen
+
+    // A finger can stay on the wrong key long enough for it to repeat.
+    for _ in 0..2 { _ = slipped.play(key) }
+    expect not slipped.session.has_quit()
+  }
+}
