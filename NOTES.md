@@ -31,6 +31,9 @@ In a dry season, what these say of the giraffe holds for each of the two.
 15. An ordinary season plays exactly as it did before there were dry ones.
 16. The scout never jumps, and never leaves the wood.
 17. A game in which I never take back a turn plays exactly as it did before I could.
+18. Unless the terminal is too small, one letter never quits a season that's under way.
+
+Rules 15 and 17 give way only to the rule in README.md for q.
 
 ## Other rules that a player would notice
 - A day lasts 70 seconds. It ends early once every giraffe has given up, which each does only when it
@@ -86,3 +89,5 @@ In a dry season, what these say of the giraffe holds for each of the two.
   the wood, a leaf, a mark or another count, so a crowd between two forks can go without one while
   there's no room.
 - The game stands still while the terminal is too small. Nothing is saved between runs.
+- A terminal that's too small hides the question about quitting until it's enlarged, and y and Enter
+  don't answer it meanwhile.

@@ -18,9 +18,13 @@ played with none.
 | p, ? or Esc | Pause, and show the instructions |
 | Enter | Leave a card. On the first card and a season's last, start an ordinary season |
 | 2 | On those two cards, start a dry season |
-| q | Quit |
+| q | Quit. During a season it asks first: y quits, and Enter goes back |
+| Ctrl-C | Quit at once |
 
 Letters work in either case.
+
+q asks in play, in a pause, and at any dusk but a season's last. The game stands still, and no other key
+answers. On the other cards, and while the terminal is too small, q quits at once.
 
 Each press of a direction key is one turn, in order, and a turn that leads nowhere is skipped. A
 terminal can't say that a key is held, so a direction key is taken for a repeat if the one just before
@@ -155,6 +159,8 @@ can be lost (see REVIEWS.md). No proof says that a step of the game finishes, or
   or fewer than 16 leaves were left. Choosing a dry season opens one on that last card or the first, and
   does nothing elsewhere. A season starts with 84 leaves on 6 branches, or a dry one with 196 on 14. The
   tree flowers just when day 5 ends with 150 or more, or 110 in a dry season.
+- **Quitting (18).** A season counts as under way just in play, in a pause, and at a dusk that has a
+  tomorrow. That q then asks first, and that no other letter quits, is only tested.
 
 ## What's only tested
 - That chasing is too late (6): no thorn is near enough to a tip for an ant to get there during one

@@ -16,6 +16,8 @@ pub type Stage = welcome | briefing | playing | paused | dusk
 pub data App {
   season: Season,
   stage: Stage = :welcome,
+  // The question covers the stage, which stays as it was.
+  is_asking_to_quit: Bool = false,
   seed: Int,
   // The last direction key, unless a take-back has come since.
   last_press: Press? = none,
@@ -30,6 +32,18 @@ pub data App {
 pub fn App.new(seed: Int) -> App { App { season: Season.new(seed), seed } }
 
 fn App.is_laying(self) -> Bool { @season.today.scout.is_laying }
+
+// Whether quitting now would throw away a season that has begun and isn't over.
+pub fn App.is_under_way(self) -> Bool {
+  spec has_tomorrow = @season.day_number() < 5 and @season.today.crown.leaves() >= 16
+  claim result == (@stage is :playing | :paused or (@stage is :dusk and has_tomorrow))
+
+  match @stage {
+    :welcome | :briefing => false
+    :playing | :paused => true
+    :dusk => @season.outcome() is :grows(_)
+  }
+}
 
 pub fn App.steer(edit self, press: Press) {
   spec waiting = (old @season).today.scout.turns

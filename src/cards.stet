@@ -68,6 +68,11 @@ pub fn paused(climate: Climate) -> Card {
   Card { title: "Paused", lines, prompt: "carry on" }
 }
 
+pub fn quitting() -> Card {
+  lines: List<Text> = ["Nothing is saved, so this season would be lost.", "", "Press y to quit."]
+  Card { title: "Quit?", lines, prompt: "go back" }
+}
+
 pub fn dusk(current: Season) -> Card {
   (foliage, animals) = (current.today.crown, current.today.herd)
   var feats = animals.ambushes().with_noun("ambush", "ambushes")

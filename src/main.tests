@@ -19,26 +19,27 @@ test "q quits, and the terminal is put back" {
   expect Stdout.out.contains("thorns")
 }
 
-test "Q quits from play, from a card, and in a terminal that's too small" {
+test "Q quits from a card and in a terminal that's too small, and Q and Y from play" {
   run_as_written()
-  (keys, size, shown) = each(
-    ("\r", (80, 24), "Here comes a calf"),
-    ("", (80, 24), "Press Enter to begin"),
-    ("", (40, 10), "waiting"),
+  (keys, quit, size, shown) = each(
+    ("\r", "QY", (80, 24), "Here comes a calf"),
+    ("", "Q", (80, 24), "Press Enter to begin"),
+    ("", "Q", (40, 10), "waiting"),
   )
 
   Terminal.columns = size.0
   Terminal.rows = size.1
   Stdin.after(1s, keys)
-  Stdin.after(2s, "Q")
+  Stdin.after(2s, quit)
 
-  // If the Q is ignored, this ends the program with another code.
+  // If those are ignored, this ends the program with another code.
   Stdin.after(3s, "\x03")
   expect main() == 0 and Stdout.out.contains(shown)
 }
 
-test "Ctrl-C isn't a success" {
+test "Ctrl-C quits at once, even in play or at the question, and isn't a success" {
   run_as_written()
+  Stdin.after(500ms, each("", "\r", "\rq"))
   Stdin.after(1s, "\x03")
   expect main() == 130
 }
@@ -59,7 +60,7 @@ test "a day runs by the clock, and leads to the next" {
   run_as_written()
   Stdin.after(1s, "\r")
   Stdin.after(75s, "\r")
-  Stdin.after(76s, "q")
+  Stdin.after(76s, "qy")
   expect main() == 0
   expect Stdout.out.contains("Dusk on day 1") and Stdout.out.contains("Here comes a yearling")
 }
@@ -71,8 +72,8 @@ test "the time between keys is taken from the clock" {
 
   // These lead to the left fork and back, so that the last two have to wait.
   for index, key in ["w", "a", "s", "w", "w"] { Stdin.after(2013ms + gap * index, key) }
-  Stdin.after(8s, "q")
-  expect main() == 0
+  Stdin.after(8s, "\x03")
+  expect main() == 130
   var screen = tui.Pane.new(80, 24, 0)
   _ = screen.push(Stdout.out[..Stdout.out.find_bytes("\x1b[?1049l") else panic("no end")])
   expect screen.frame(0).text().lines()[row].char_list()[39] == '@'

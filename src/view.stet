@@ -23,13 +23,16 @@ table keys_for(turn: Direction) -> [Key; 3] {
 pub fn show(edit app: App) {
   ui.with_size((columns, rows) => {
     is_too_small = columns < grid.columns or rows < screen_rows
-    is_still = is_too_small or app.stage is not :playing
+    is_still = is_too_small or app.is_asking_to_quit or app.stage is not :playing
     if direction_pressed() is some(press) {
       if is_still { app.note_direction(press) } else { app.steer(press) }
     }
 
     if is_pressed(:char(' ')) { app.press_space(ui.elapsed(), is_still) }
     if is_take_back_pressed() { app.take_back(ui.elapsed(), is_still) }
+    if is_pressed(:char('q')) {
+      if is_too_small or not app.is_under_way() { ui.quit() } else { app.is_asking_to_quit = true }
+    }
 
     if is_too_small {
       ui.text(
@@ -37,7 +40,10 @@ pub fn show(edit app: App) {
       )
     } else {
       ui.canvas((edit frame) => put_centered(edit frame, screen(app)))
-      if app.stage is :playing {
+      if app.is_asking_to_quit {
+        if is_pressed(:char('y')) { ui.quit() }
+        if is_pressed(:enter) { app.is_asking_to_quit = false }
+      } else if app.stage is :playing {
         play(edit app)
       } else if is_pressed(:enter) {
         app.carry_on()
@@ -46,8 +52,6 @@ pub fn show(edit app: App) {
       }
     }
   })
-
-  if is_pressed(:char('q')) { ui.quit() }
 }
 
 // Every plain key is read through this, so that a letter counts in either case.
@@ -90,6 +94,7 @@ fn screen(app: App) -> Frame {
   put_status(edit frame, app.season)
   frame.put_frame(0, 1, scene.paint(app.season.today, is_flowering))
   match app.stage {
+    _ if app.is_asking_to_quit => put_centered(edit frame, boxed(cards.quitting()))
     :playing => put_advice(edit frame, app.season.today)
     :welcome => put_centered(edit frame, boxed(cards.welcome()))
     :briefing => put_centered(edit frame, boxed(cards.briefing()))

@@ -129,6 +129,9 @@ test "any screen can be drawn at any size" (columns: u8, rows: u8, stage: app.St
   screen.app.stage = stage
   screen.session.resize((Int(columns), Int(rows)))
   _ = screen.play("q")
+  asks = columns >= 80 and rows >= 24 and stage is :playing | :paused | :dusk
+  expect screen.session.has_quit() != asks
+  _ = screen.play("y")
   expect screen.session.has_quit()
 }
 
@@ -137,6 +140,8 @@ test "every letter does the same in either case, on every screen" {
   (stage, size) = (each(app.Stage.all), each((80, 24), (40, 10)))
   var lower = Screen.new(), upper = Screen.new()
   (lower.app.stage, upper.app.stage) = (stage, stage)
+  is_asking = stage is :playing and each(false, true)
+  (lower.app.is_asking_to_quit, upper.app.is_asking_to_quit) = (is_asking, is_asking)
   lower.session.resize(size)
   upper.session.resize(size)
 
@@ -340,4 +345,29 @@ test "no one key quits a season that's under way" {
     for _ in 0..2 { _ = slipped.play(key) }
     expect not slipped.session.has_quit()
   }
+}
+
+test "no key but y or Enter answers the question, or changes what's behind it" {
+  var screen = Screen.playing()
+  screen.app.stage = each(app.Stage.playing, :paused, :dusk)
+  (behind, asked) = (screen.text(), screen.play("q"))
+
+  // Ctrl-Z suspends the program, and a Session has no way to resume.
+  for key in keys_but_ctrl_c().filter(key => key is not "y" | "Y" | "\r" | "\x1a") {
+    expect screen.play(key, 2) == asked and not screen.session.has_quit()
+  }
+
+  expect screen.play("\r") == behind and screen.app.season.today.scout.is_resting()
+}
+
+test "a terminal that's too small hides the question, so q quits at once and y doesn't" {
+  var screen = Screen.playing()
+  asked = screen.play("q")
+  screen.session.resize((79, 24))
+  expect screen.play("y\r").contains("waiting for a terminal") and not screen.session.has_quit()
+  screen.session.resize((80, 24))
+  expect screen.text() == asked
+  screen.session.resize((79, 24))
+  _ = screen.play("q")
+  expect screen.session.has_quit()
 }

@@ -43,6 +43,8 @@ fn play(steps: [(Str, Str)]) {
   }
 
   terminal.add("q".bytes)
+  wait_for(terminal, edit screen, "Press y to quit")
+  terminal.add("y".bytes)
 
   // Read to the end, since it can't end while the terminal's buffer is full.
   while tasks.limit_waits(10s, () => terminal.next()) is not none {}
