@@ -674,3 +674,36 @@ test "a take-back doesn't end a hold of Space" {
   game.type_keys([backspace, " "], 30ms)
   expect game.is_laying()
 }
+
+// Holds a key for this long, with its first repeat at 250 ms.
+fn Game.hold(edit self, key: Str, time: Duration) {
+  @type_keys([key], 250ms)
+  @type_keys(List.filled((time - 250ms).ms() / 30, key), 30ms)
+  @press(key)
+  @wait(Duration.from_ms((time - 250ms).ms() % 30))
+}
+
+test "after a long press of an arrow, Backspace turns the scout around" {
+  var game = Game.new()
+  expect game.walk([up]) == first_fork
+  game.hold(left, 500ms)
+  game.wait(150ms)
+  expect game.walk([backspace]) == first_fork
+  expect game.walk([backspace]) == tree.foot
+}
+
+test "a second press with no repeat after it is taken back by itself" {
+  var game = Game.new()
+  expect game.walk([up]) == first_fork
+  game.type_keys([left], 250ms)
+  game.type_keys([left], 400ms)
+  expect game.walk([backspace]) == left_fork
+}
+
+test "the turns that a held key has already taken go back one at a time" {
+  var game = Game.new()
+  game.hold(up, 1.5s)
+  expect game.stopping_place() == top_fork
+  game.press(backspace)
+  expect game.steps_during(2s).size == 6 and game.app.season.today.scout.cell == foot_of_right_bough
+}
