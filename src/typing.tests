@@ -1,6 +1,6 @@
 // Keys that are typed ahead or held down, sent to the view with real times between them.
 import extra/term_ui as ui
-import ./app { App }
+import ./app { App, Press }
 import ./day { Day }
 import ./grid { Cell, Direction }
 import ./tree
@@ -706,4 +706,71 @@ test "the turns that a held key has already taken go back one at a time" {
   expect game.stopping_place() == top_fork
   game.press(backspace)
   expect game.steps_during(2s).size == 6 and game.app.season.today.scout.cell == foot_of_right_bough
+}
+
+// A finger goes down on a key, and stays for some repeats. Then it may take back some turns.
+data Touch { turn: Direction, repeats: Few, ms_after: PressGap, take_backs: Two }
+type Few = Int where 0 <= it <= 4
+type Two = Int where 0 <= it <= 2
+type Touches = List<Touch> where it.size <= 8
+
+// Where a take-back should leave the scout: at the last turn that the player pressed and the scout
+// would take, or else at the last that it has taken. `were_pressed` says which of the waiting turns
+// the player pressed.
+fn place_to_go_back_to(take today: Day, were_pressed: [Bool]) -> Cell {
+  var place = today.scout.turned_at.last() else today.scout.going_back_to else today.scout.cell
+  while not today.scout.is_resting() {
+    (from, taken) = (today.scout.cell, today.scout.turned_at.size)
+    today.tick()
+    used = were_pressed.size - today.scout.turns.size
+    if today.scout.turned_at.size > taken and were_pressed[used - 1] { place = from }
+  }
+
+  place
+}
+
+// A game with no view, which is quick enough for many drawn cases.
+type Undrawn { app: App, ms: Int = 0 }
+
+fn Undrawn.now(self) -> Duration { Duration.from_ms(@ms) }
+
+fn Undrawn.wait(edit self, ms: Int) {
+  for _ in @ms / 50..(@ms + ms) / 50 { @app.tick() }
+  @ms += ms
+}
+
+fn Undrawn.waiting(self) -> Int { @app.season.today.scout.turns.size }
+
+test "however keys are held, a take-back undoes a turn that the player pressed or saw taken" (
+  start: u8,
+  touches: Touches,
+) {
+  var game = Undrawn { app: App.new(1) }, were_pressed = List<Bool>()
+  game.app.season.today = Day.new(:calf, tree.max_boughs, 224, 1)
+  _ = game.app.season.today.run_to(stops[start % stops.size])
+  for touch in touches {
+    for repeat in 0..=touch.repeats {
+      if repeat > 0 {
+        game.wait(if repeat == 1 { 250 } else { 30 })
+      }
+
+      before = game.waiting()
+      game.app.steer(Press { turn: touch.turn, at: game.now() })
+
+      // A hold with one repeat can't be told from two presses.
+      if game.waiting() > before { were_pressed.push(repeat == 0 or touch.repeats == 1) }
+    }
+
+    game.wait(touch.ms_after)
+    for _ in 0..touch.take_backs {
+      before = game.waiting()
+      expected = place_to_go_back_to(game.app.season.today, were_pressed.last_items(before))
+      game.app.take_back(game.now(), is_still: false)
+      were_pressed.truncate(were_pressed.size - (before - game.waiting()))
+      var left_alone = copy game.app.season.today
+      while not left_alone.scout.is_resting() { left_alone.tick() }
+      expect left_alone.scout.cell == expected
+      game.wait(100)
+    }
+  }
 }
