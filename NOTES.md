@@ -33,7 +33,7 @@ In a dry season, what these say of the giraffe holds for each of the two.
 17. A game in which I never take back a turn plays exactly as it did before I could.
 18. Unless the terminal is too small, one letter never quits a season that's under way.
 
-Rules 15 and 17 give way only to the rule in README.md for q.
+Rules 15 and 17 give way only to the rules in README.md for q and for a take-back after a hold.
 
 ## Other rules that a player would notice
 - A day lasts 70 seconds. It ends early once every giraffe has given up, which each does only when it
@@ -50,6 +50,9 @@ Rules 15 and 17 give way only to the rule in README.md for q.
 - Ctrl-H counts as Backspace, since some terminals send it for that key.
 - A turn that's still waiting is taken back by dropping it, so the scout never sets off on it. One
   that leads nowhere doesn't count, whether it's been skipped yet or not.
+- A take-back passes over every waiting turn from repeats that comes after the turn it takes back. A
+  press can be a first repeat even if a take-back came between it and the direction key before it, or if
+  the game stands still for the repeat that follows.
 - A take-back on the way back sends the scout straight for the earlier place, without a visit to the
   one that it was going to. A turn typed on the way back waits until it arrives.
 - A repeat of Backspace or u does nothing while the scout is on its way back, so a hold goes back one

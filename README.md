@@ -29,14 +29,18 @@ answers. On the other cards, and while the terminal is too small, q quits at onc
 Each press of a direction key is one turn, in order, and a turn that leads nowhere is skipped. A
 terminal can't say that a key is held, so a direction key is taken for a repeat if the one just before
 it was the same direction and came less than a tenth of a second earlier, with no take-back between
-them. A repeat adds no turn if that turn is already the last one waiting. A held key's first repeat
-comes after a longer delay, so it may count as a second press.
+them. A repeat adds no turn if that turn is already the last one waiting.
 
 Taking back a turn runs you back to where you took it, even from the middle of a run, and each further
 press goes back one more, as far as dawn. Your scent stays on or off, so with it on you turn the wrong
 trail around as you go. Nothing else is undone, and the way back can't be taken back. A turn that you've
 typed ahead is just dropped, and one that leads nowhere doesn't count. Hold the key to go back one run
 after another. It does nothing while the game stands still.
+
+A take-back passes over a waiting turn that only a key's repeats put there: it drops that turn, and also
+takes back the one before. For this, a press counts as a first repeat if it's the same direction as the
+direction key before it, and a repeat of it follows. So a hold with just one repeat still needs two
+take-backs. Turns that the scout has already taken go back one at a time.
 
 A Space is a repeat if it comes less than a tenth of a second after the Space before it, with no
 direction key between them. A repeat turns the scent on or leaves it on, and any other Space turns it
@@ -45,9 +49,13 @@ there's been a Space that isn't one. So a hold that runs into a tip leaves the s
 starts on a tip turns it on. While the game stands still, Space does nothing, but the next one can be
 a repeat of it.
 
-A held Space's first repeat can't be told from a second press, so it counts as one. The scent can be
-off from then until the next repeat, and if you're running, that can leave a gap in your trail. Letting
-go doesn't turn the scent off.
+Some things can't be told from the keys:
+
+- Any held key's first repeat comes after a longer delay, so it acts as a second press. Backspace's does
+  too, and takes back a second turn. After Space's, the scent can be off until the next repeat, and if
+  you're running, that can leave a gap in your trail. Letting go doesn't turn the scent off.
+- Repeats that are a tenth of a second or more apart are all presses. On a keyboard that repeats so
+  slowly, a held Space turns the scent on and off, and a held direction key piles up turns.
 
 A trail past a thorn `●` draws its ants out. They march slowly, the way that you ran, and gather
 where the trail ends. The giraffe is going for the branch marked `!`, which stays up until its bite,
@@ -139,6 +147,7 @@ can be lost (see REVIEWS.md). No proof says that a step of the game finishes, or
   nothing while the game stands still, and nor does a repeat on the way back (8). These parts are only
   tested:
   - that each press takes back exactly one turn, even with turns waiting, and does nothing else
+  - that it passes over just the waiting turns that a key's repeats put there
   - that the scout gets back to the place at all, and by the shortest way
   - that steering and Space don't make it forget a place, or give up on its way back
 - **Space (11, 12).** In play, a tap of Space always turns the scent on or off. A Space is a tap if it

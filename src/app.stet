@@ -19,8 +19,11 @@ pub data App {
   // The question covers the stage, which stays as it was.
   is_asking_to_quit: Bool = false,
   seed: Int,
-  // The last direction key, unless a take-back has come since.
+  // The last direction key.
   last_press: Press? = none,
+  // Whether that key added a turn as a press, in the same direction as the key before it. If a
+  // repeat follows, it was really a held key's first repeat.
+  may_be_first_repeat: Bool = false,
   // When the last take-back came, unless a direction key has come since.
   last_take_back: Duration? = none,
   // When the last Space came, unless a direction key has come since.
@@ -46,25 +49,29 @@ pub fn App.is_under_way(self) -> Bool {
 }
 
 pub fn App.steer(edit self, press: Press) {
-  spec waiting = (old @season).today.scout.turns
+  spec waiting = (old @season).today.scout.route()
 
   // However the keys are timed, none is ignored, and no turn is lost, overtaken or doubled.
-  claim @season.today.scout.turns.last() == press.turn
-  claim @season.today.scout.turns == waiting or @season.today.scout.turns == waiting + [press.turn]
+  claim @season.today.scout.route().last() == press.turn
+  claim @season.today.scout.route() == waiting
+    or @season.today.scout.route() == waiting + [press.turn]
 
   // Keys that are a tenth of a second apart each add their turn, whatever is waiting.
   claim if old @last_press is some(last) and press.at - last.at >= 100ms {
-    @season.today.scout.turns == waiting + [press.turn]
+    @season.today.scout.route() == waiting + [press.turn]
   }
 
   // So does the first one after a take-back, however soon it comes.
-  claim if old @last_press is none { @season.today.scout.turns == waiting + [press.turn] }
+  claim if old @last_press is none or old @last_take_back is not none {
+    @season.today.scout.route() == waiting + [press.turn]
+  }
 
   // Otherwise, the same direction any sooner adds nothing while its turn is the last one waiting.
   claim if old @last_press is some(last)
+      and old @last_take_back is none
       and last.turn == press.turn
       and press.at - last.at < 100ms {
-    if waiting.last() == press.turn { @season.today.scout.turns == waiting }
+    if waiting.last() == press.turn { @season.today.scout.route() == waiting }
   }
 
   claim @last_press == press
@@ -76,14 +83,22 @@ pub fn App.steer(edit self, press: Press) {
   // A key takes no time off the day.
   claim @season.today.ticks == old @season.today.ticks
 
-  is_repeat =
-    @last_press is some(last) and last.turn == press.turn and press.at - last.at < repeat_limit
-  @season.today.steer(press.turn, is_repeat)
+  is_repeat = @is_repeat(press)
+  is_same_again = @last_press?.turn == some(press.turn)
   @note_direction(press)
+  @season.today.steer(press.turn, is_repeat)
+  @may_be_first_repeat = is_same_again and not is_repeat
+}
+
+fn App.is_repeat(self, press: Press) -> Bool {
+  last = @last_press else return false
+  last.turn == press.turn and press.at - last.at < repeat_limit and @last_take_back is none
 }
 
 // A key can be held while the game stands still, and is still a repeat when it carries on.
 pub fn App.note_direction(edit self, press: Press) {
+  if @may_be_first_repeat and @is_repeat(press) { @season.today.note_first_repeat() }
+  @may_be_first_repeat = false
   @last_press = press
   @last_space = none
   @last_take_back = none
@@ -102,7 +117,7 @@ pub fn App.take_back(edit self, at: Duration, is_still: Bool) {
     identical(@season, old @season)
   }
 
-  claim @last_take_back == at and @last_press is none
+  claim @last_take_back == at and @last_press == old @last_press
 
   // It leaves the scent and a hold of Space as they are.
   claim @is_laying() == (old self).is_laying()
@@ -110,7 +125,6 @@ pub fn App.take_back(edit self, at: Duration, is_still: Bool) {
 
   is_repeat = @last_take_back is some(last) and at - last < repeat_limit
   @last_take_back = at
-  @last_press = none
   if is_still or (is_repeat and @season.today.scout.going_back_to is not none) { return }
   @season.today.take_back()
 }

@@ -77,6 +77,8 @@ pub fn Day.steer(edit self, turn: Direction, is_repeat: Bool = false) {
   @scout.steer(turn, is_repeat)
 }
 
+pub fn Day.note_first_repeat(edit self) { @scout.note_first_repeat() }
+
 pub fn Day.take_back(edit self) { @scout.take_back(@tree) }
 
 pub fn Day.toggle_scent(edit self) { @scout.toggle_scent() }

@@ -4,13 +4,16 @@ import ./grid { Cell, Direction, opposite }
 import ./scent { Trails }
 import ./tree { Tree }
 
+// It's `from_repeats` if only a held key put it in line, so that the player doesn't know of it.
+pub data Turn { direction: Direction, from_repeats: Bool = false }
+
 pub type Scout {
   pub readonly cell: Cell = tree.foot,
   pub readonly is_laying: Bool = false,
   // The way that it will step next, or none if it's standing at a fork or a dead end.
   heading: Direction? = none,
   // Turns that were typed ahead, for the forks to come.
-  pub readonly turns: List<Direction> = [],
+  pub readonly turns: List<Turn> = [],
   // Where it took each turn that hasn't been taken back, oldest first.
   pub readonly turned_at: List<Cell> = [],
   pub readonly going_back_to: Cell? = none,
@@ -18,24 +21,34 @@ pub type Scout {
   // On its way back, it never stands still short of the place or runs on past it.
   claim if @going_back_to is some(goal) { @heading is not none and @cell != goal }
   // A turn only goes by being run or taken back.
-  claim every method except [run, take_back] { (old @turns).is_prefix_of(@turns) }
+  claim every method except [run, take_back] { (old self).route().is_prefix_of(@route()) }
 
 pub fn Scout.new() -> Scout { Scout {} }
 
 pub fn Scout.is_resting(self) -> Bool { @heading is none and @turns.is_empty() }
+
+pub spec fn Scout.route(self) -> [Direction] { @turns.map(turn => turn.direction) }
 
 pub spec fn Scout.is_on(self, wood: Tree) -> Bool {
   wood.has(@cell) and if @heading is some(way) { wood.has_way(@cell, way) }
 }
 
 // Each press adds a turn. A key that's held down repeats, and shouldn't pile up turns.
-pub fn Scout.steer(edit self, turn: Direction, is_repeat: Bool = false) {
-  if not is_repeat or @turns.last() != some(turn) { @turns.push(turn) }
+pub fn Scout.steer(edit self, direction: Direction, is_repeat: Bool = false) {
+  if not is_repeat or @turns.last()?.direction != some(direction) {
+    @turns.push(Turn { direction, from_repeats: is_repeat })
+  }
+}
+
+// The last turn has proved to be a held key's first repeat. If it's been taken, none is waiting.
+pub fn Scout.note_first_repeat(edit self) {
+  if not @turns.is_empty() { @turns[@turns.size - 1].from_repeats = true }
 }
 
 pub fn Scout.toggle_scent(edit self) { @is_laying = not @is_laying }
 
-// Takes back the last turn that leads somewhere. If that's still waiting, it's only dropped.
+// Takes back the last turn that leads somewhere, passing over any waiting turns from repeats. If
+// that's still waiting, it's only dropped.
 pub fn Scout.take_back(edit self, wood: Tree) {
   claim @cell == old @cell and @is_laying == old @is_laying
   claim if (old self).is_on(wood) { @is_on(wood) }
@@ -57,19 +70,21 @@ pub fn Scout.take_back(edit self, wood: Tree) {
 
   if @last_waiting_turn(wood) is some(index) { return @turns.truncate(index) }
 
-  // These lead nowhere from the next stop, but they might from the one that it goes back to.
+  // These are from repeats, or lead nowhere from the next stop. They might lead on from the one
+  // that it goes back to.
   @turns.clear()
   goal = @turned_at.pop() else return
   @heading = wood.way_toward(@cell, goal)
   @going_back_to = if @cell == goal { none } else { goal }
 }
 
-// The position of the last waiting turn that won't be skipped.
+// The position of the last waiting turn that the player pressed, and that won't be skipped.
 fn Scout.last_waiting_turn(self, wood: Tree) -> Int? {
   var stop = @next_stop(wood), last: Int? = none
   for index, turn in @turns {
-    way = way_for_turn(wood, stop, turn) else continue
-    (stop, last) = (end_of_run(wood, stop, way), index)
+    way = way_for_turn(wood, stop, turn.direction) else continue
+    stop = end_of_run(wood, stop, way)
+    if not turn.from_repeats { last = index }
   }
 
   last
@@ -94,7 +109,7 @@ pub fn Scout.run(edit self, wood: Tree, edit trails: Trails) {
   claim @turns.size <= old @turns.size and @turns == (old @turns)[old @turns.size - @turns.size..]
   claim old @heading is none or @turns == old @turns
   claim every i in 0..old @turns.size - @turns.size {
-    turn = (old @turns)[i]
+    turn = (old @turns)[i].direction
     if wood.has_way(old @cell, turn) {
       @turns == (old @turns)[i + 1..] and @cell == (old @cell).step(turn)
     }
@@ -134,11 +149,11 @@ pub fn Scout.run(edit self, wood: Tree, edit trails: Trails) {
   while @heading is none and not @turns.is_empty() {
     invariant if (old self).is_on(wood) { @is_on(wood) }
     invariant every i in 0..old @turns.size - @turns.size {
-      turn = (old @turns)[i]
+      turn = (old @turns)[i].direction
       if wood.has_way(@cell, turn) { @heading == turn and i + 1 + @turns.size == old @turns.size }
     }
 
-    @heading = way_for_turn(wood, @cell, @turns.remove(0))
+    @heading = way_for_turn(wood, @cell, @turns.remove(0).direction)
     if @heading is not none { @turned_at.push(@cell) }
   }
 

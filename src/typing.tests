@@ -255,6 +255,10 @@ test "a long route isn't lost or cut short, with Space pressed along the way" {
   expect game.stopping_place() == full_tree.tips[6]
 }
 
+fn Game.directions_waiting(self) -> List<Direction> {
+  @app.season.today.scout.turns.map(turn => turn.direction)
+}
+
 type RepeatGap = Int where 0 <= it < 100
 type Repeats = List<RepeatGap> where it.size <= 60
 
@@ -270,7 +274,7 @@ test "a held key never has more than one turn waiting" (
   for ms in ms_between {
     game.wait(Duration.from_ms(ms))
     game.press(layout.key(turn))
-    expect game.app.season.today.scout.turns == [turn]
+    expect game.directions_waiting() == [turn]
   }
 }
 
@@ -665,7 +669,7 @@ test "turns and take-backs count however quick they are, if they alternate" {
   var game = Game.at_left_fork()
   game.type_keys([backspace, up], 100ms)
   game.press("{up}{backspace}{up}{backspace}{up}")
-  expect game.app.season.today.scout.turns == [:up, :up] and game.stopping_place() == top_fork
+  expect game.directions_waiting() == [:up, :up] and game.stopping_place() == top_fork
 }
 
 test "a take-back doesn't end a hold of Space" {
@@ -706,6 +710,29 @@ test "the turns that a held key has already taken go back one at a time" {
   expect game.stopping_place() == top_fork
   game.press(backspace)
   expect game.steps_during(2s).size == 6 and game.app.season.today.scout.cell == foot_of_right_bough
+}
+
+test "a hold's first repeat is passed over even if the game stands still for the next" {
+  var game = Game.new()
+  expect game.walk([up]) == first_fork
+  game.type_keys([left], 250ms)
+  game.type_keys([left, "p", left, "\r"], 10ms)
+  expect game.walk([backspace]) == first_fork
+}
+
+test "a hold that begins while the game stands still doesn't hide a turn that was pressed" {
+  var game = Game.new()
+  expect game.walk([up]) == first_fork
+  game.type_keys([left, left, "p"], 250ms)
+  game.type_keys([left, "\r", left], 10ms)
+  expect game.walk([backspace]) == left_fork
+}
+
+test "a press can be a first repeat of the direction key before a take-back" {
+  var game = Game.at_left_fork()
+  game.type_keys([down, up, up, backspace], 100ms)
+  game.type_keys([up, up, backspace], 30ms)
+  expect game.stopping_place() == first_fork
 }
 
 // A finger goes down on a key, and stays for some repeats. Then it may take back some turns.
