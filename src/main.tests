@@ -1,6 +1,8 @@
 // These tests run the real main on a fake terminal. Time is simulated, so waiting takes no time.
+import sim
 import sockets { FakeSignals }
 import system { FakeEnv, FakeLog, FakeStdin, FakeStdout }
+import tasks
 import unix { FakeTerminal }
 import extra/tui
 
@@ -74,7 +76,61 @@ test "the time between keys is taken from the clock" {
   for index, key in ["w", "a", "s", "w", "w"] { Stdin.after(2013ms + gap * index, key) }
   Stdin.after(8s, "\x03")
   expect main() == 130
+  expect last_screen()[row].char_list()[39] == '@'
+}
+
+// A terminal that takes only this many bytes in each 10 ms between two times, and is otherwise
+// quick.
+type SlowTerminal { bytes_per_10ms: Int, from: MonotonicTime, until: MonotonicTime }
+
+fn SlowTerminal.new(bytes_per_10ms: Int, from: Duration, until: Duration) -> SlowTerminal {
+  now = Clock.monotonic()
+  SlowTerminal { bytes_per_10ms, from: now + from, until: now + until }
+}
+
+SlowTerminal is Stdout {
+  forward write, flush
+
+  fn write_unbuffered(self, data: [u8], more_ms: Int) -> Stdout.write_unbuffered {
+    now = Clock.monotonic()
+    needed = if @bytes_per_10ms == 0 { 1h } else { 10ms * data.size / @bytes_per_10ms }
+
+    // It has taken the first byte, so the write can't be called off.
+    tasks.uncanceled(forever, () => {
+      if @from <= now < @until { _ = tasks.sleep(min(needed, @until - now)) }
+      Stdout.write_unbuffered(data, more_ms)
+    })
+  }
+}
+
+// Plays a dry season's first 14 seconds with 256 colors, on a terminal that's slow from the seventh
+// to the eleventh. The keys' times are from the ninth. Returns the last screen's lines.
+fn play_slowly(bytes_per_10ms: Int, keys: [(Duration, Str)]) -> List<Text> {
+  sim.set_max_delay(0ms)
+  Env.vars["TERM"] = "xterm-256color"
+  Stdin.after(0s, "2\r")
+  for (time, key) in keys { Stdin.after(9s + time, key) }
+  Stdin.after(14s, "\x03")
+  with Stdout = SlowTerminal.new(bytes_per_10ms, 7s, 11s) { expect main() == 130 }
+  last_screen()
+}
+
+fn last_screen() -> List<Text> {
   var screen = tui.Pane.new(80, 24, 0)
   _ = screen.push(Stdout.out[..Stdout.out.find_bytes("\x1b[?1049l") else panic("no end")])
-  expect screen.frame(0).text().lines()[row].char_list()[39] == '@'
+  screen.frame(0).text().lines().map(line => copy line)
+}
+
+test "three presses on a slow or stalled terminal are three turns" {
+  run_as_written()
+  screen = play_slowly(each(250, 50, 0), [(0ms, "w"), (200ms, "w"), (400ms, "w")])
+  expect screen[13].char_list()[39] == '@'
+}
+
+test "on a stalled terminal, two taps of Space leave the scent off, and a hold leaves it on" {
+  run_as_written()
+  (first_gap, more, shown) =
+    each((200ms, 1, "scent off"), (400ms, 10, "SCENT ON"), (400ms, 11, "SCENT ON"))
+  times = [0ms] + List.filled_by(more, index => first_gap + 30ms * index)
+  expect play_slowly(0, times.map(time => (time, " ")))[23].contains(shown)
 }
