@@ -5,6 +5,7 @@ import system { FakeEnv, FakeLog, FakeStdin, FakeStdout }
 import tasks
 import unix { FakeTerminal }
 import extra/tui
+import ./grid { Direction }
 
 with Env = FakeEnv.new(),
   Log = FakeLog.new(),
@@ -133,4 +134,115 @@ test "on a stalled terminal, two taps of Space leave the scent off, and a hold l
     each((200ms, 1, "scent off"), (400ms, 10, "SCENT ON"), (400ms, 11, "SCENT ON"))
   times = [0ms] + List.filled_by(more, index => first_gap + 30ms * index)
   expect play_slowly(0, times.map(time => (time, " ")))[23].contains(shown)
+}
+
+type Speed = Int where 0 <= it <= 500
+type Millis = Int where 0 <= it <= 300
+data Link { bytes_per_10ms: Speed, slow_after_ms: Millis }
+
+// Plays an ordinary season's first seconds, on a terminal that's slow until after the last key.
+// Each key has the time to wait before it. Returns the game as it was then.
+fn play_over(link: Link, keys: [(Duration, Text)]) -> App {
+  sim.set_max_delay(0ms)
+  Env.vars["TERM"] = "xterm-256color"
+  var app = App.new(1), time = 0ms
+  app.carry_on()
+  for (gap, key) in keys {
+    time += gap
+    Stdin.after(time, key)
+  }
+
+  Stdin.after(time + 100ms, "\x03")
+  slow_from = Duration.from_ms(link.slow_after_ms)
+  with Stdout = SlowTerminal.new(link.bytes_per_10ms, slow_from, time + 100ms) {
+    expect run_on_screen(edit app) is :interrupted
+  }
+
+  app
+}
+
+table Typed | bytes: Str | turn: Direction? {
+  up        | "\x1b[A"   | :up
+  down      | "s"        | :down
+  left      | "a"        | :left
+  right     | "\x1b[C"   | :right
+  space     | " "        | none
+  take_back | "\x7f"     | none
+}
+
+type Typing = List<(Millis, Typed)> where it.size <= 8
+
+test "however slow the screen is, a key's time is when it reached the game" (
+  link: Link,
+  typing: Typing,
+) {
+  run_as_written()
+  keys = typing.map(((gap, key)) => (Duration.from_ms(gap), copy key.bytes))
+  app = play_over(link, keys)
+  var time = 0ms, turned: Duration? = none, spaced: Duration? = none, took_back: Duration? = none
+  for (gap, key) in typing {
+    time += Duration.from_ms(gap)
+    match key {
+      :space => spaced = time
+      :take_back => took_back = time
+      else => (turned, took_back) = (time, none)
+    }
+  }
+
+  expect app.last_press?.at == turned and app.last_take_back == took_back
+  if app.last_space is not none { expect app.last_space == spaced }
+}
+
+fn App.come_to_rest(edit self) {
+  while not @season.today.scout.is_resting() { @tick() }
+}
+
+test "however slow the screen is, keys a tenth of a second apart each count" (
+  link: Link,
+  typing: Typing,
+) {
+  run_as_written()
+
+  // An Esc that's run together with the next key would be read as Alt.
+  var keys: List<(Duration, Text)> = [(100ms, "w"), (100ms, "w"), (100ms, "\x1b"), (100ms, "\r")]
+  var patient = App.new(1)
+  for key in [Typed.up, :up][..] + typing.map(((_, key)) => key) {
+    if key.turn is some(turn) { patient.season.today.steer(turn) }
+    if key is :take_back { patient.season.today.take_back() }
+    patient.come_to_rest()
+  }
+
+  for (gap, key) in typing { keys.push((Duration.from_ms(100 + gap), copy key.bytes)) }
+  var app = play_over(link, keys)
+  app.come_to_rest()
+  expect app.stage is :playing and app.season.today.scout.cell == patient.season.today.scout.cell
+}
+
+type RepeatGap = Int where 1 <= it < 100
+
+test "however slow the screen is, a held key never piles up turns" (link: Link, gap: RepeatGap) {
+  run_as_written()
+
+  // The hold ends before the run up the left bough does.
+  route: List<(Duration, Text)> = [(0ms, "w"), (0ms, "a")]
+  hold = List.filled(min(1200 / gap, 40), (Duration.from_ms(gap), Text("d")))
+  waiting = play_over(link, route + hold).season.today.scout.turns
+  expect waiting.count(turn => turn.direction is :right) == 1
+}
+
+test "a slow terminal's picture is never more than two frames behind" {
+  run_as_written()
+  sim.set_max_delay(0ms)
+  Env.vars["TERM"] = "xterm-256color"
+  Stdin.after(0s, "2\r")
+  for index in 0..each(0, 60) { Stdin.after(9s + 30ms * index, "w") }
+  Stdin.after(11s, "p")
+  Stdin.after(12s, "\x03")
+
+  // No frame is as much as 6 KB, which takes 240 ms.
+  (_, shown) = tasks.all(
+    () => with Stdout = SlowTerminal.new(250, 7s, 12s) { main() },
+    () => tasks.sleep(11480ms) is :woke and Stdout.out.contains("Paused"),
+  )
+  expect shown
 }
