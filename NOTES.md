@@ -32,6 +32,8 @@ In a dry season, what these say of the giraffe holds for each of the two.
 16. The scout never jumps, and never leaves the wood.
 17. A game in which I never take back a turn plays exactly as it did before I could.
 18. Unless the terminal is too small, one letter never quits a season that's under way.
+19. Keys that reach the game a tenth of a second apart each count, and a held key never piles up turns,
+    however slow the screen is.
 
 Rules 15 and 17 give way only to the rules in README.md for q and for a take-back after a hold.
 
@@ -91,6 +93,7 @@ Rules 15 and 17 give way only to the rules in README.md for q and for a take-bac
 - A thorn with ants in it, and a crowd of three or more, has its count beside it. A count never covers
   the wood, a leaf, a mark or another count, so a crowd between two forks can go without one while
   there's no room.
+- The game keeps time on a slow or stalled terminal, and skips the frames that there's no time to send.
 - The game stands still while the terminal is too small. Nothing is saved between runs.
 - A terminal that's too small hides the question about quitting until it's enlarged, and y and Enter
   don't answer it meanwhile.

@@ -56,6 +56,8 @@ Some things can't be told from the keys:
   you're running, that can leave a gap in your trail. Letting go doesn't turn the scent off.
 - Repeats that are a tenth of a second or more apart are all presses. On a keyboard that repeats so
   slowly, a held Space turns the scent on and off, and a held direction key piles up turns.
+- A key's time is when it reaches the game, however slow the screen is. But keys that arrive in a bunch,
+  as they can over a poor link, can't be told from repeats.
 
 A trail past a thorn `●` draws its ants out. They march slowly, the way that you ran, and gather
 where the trail ends. The giraffe is going for the branch marked `!`, which stays up until its bite,
@@ -105,8 +107,8 @@ The numbers are those of the rules in NOTES.md. A tick is a twentieth of a secon
 giraffe holds for each of a pair.
 
 Each proof is about the game's state, and stops short of the screen and the keyboard. So reading the
-keys, timing them and telling when the game stands still are only tested. On a slow terminal, a press
-can be lost (see REVIEWS.md). No proof says that a step of the game finishes, or can't crash.
+keys, timing them and telling when the game stands still are only tested. No proof says that a step of
+the game finishes, or can't crash.
 
 - **Ants (1).** All day, there are ten ants for each thorn, and the counts in thorns, on branches and
   on giraffes add up to that. An ant moves by one cell at most, on every fifth tick, and never off
@@ -193,6 +195,8 @@ can be lost (see REVIEWS.md). No proof says that a step of the game finishes, or
   the scent on each step.
 - The keys, including that every letter does the same in either case on every screen (13), and that
   ticks keep time with the clock.
+- That a slow or stalled terminal doesn't change a key's time (19), and that the game holds back no old
+  frames for it.
 - The screen, including that its counts of ants and leaves and its `!`, `?` and `×` match the game,
   that no count of ants hides anything or runs into another, and that a feeding giraffe's body is in
   view.

@@ -20,9 +20,14 @@ fn main() {
 
   // Backspace runs the scout back to the foot.
   play([("\r", "██@██"), ("\x1b[A", "██┴██"), ("\x7f", "██@██")])
+
+  // Nothing reads the screen while a step's keys are typed, so these redraws stall the terminal.
+  // Each w is still a turn, as far as the fork below the middle pair of tips.
+  play([("\r", "██@██"), ("\x0c|".repeat(16) + "w|w|w", "╰────@────╯")])
 }
 
-// Starts the program, types each step's keys and waits for its text, and then quits.
+// Starts the program, types each step's keys and waits for its text, and then quits. A |
+// among the keys is a wait of a quarter of a second.
 fn play(steps: [(Str, Str)]) {
   program = settings.program("PROGRAM") else panic("PROGRAM isn't set")
   options = exec.Start {
@@ -38,7 +43,11 @@ fn play(steps: [(Str, Str)]) {
   var screen = tui.Pane.new(80, 24, 0)
   wait_for(terminal, edit screen, "Press Enter to begin")
   for (keys, text) in steps {
-    terminal.add(keys.bytes)
+    for index, part in keys.split('|').list() {
+      if index > 0 { _ = tasks.sleep(250ms) }
+      terminal.add(part.bytes)
+    }
+
     wait_for(terminal, edit screen, text)
   }
 
