@@ -1,4 +1,5 @@
 // What the screen says about a day, set beside the day itself while ants march, guard and ambush.
+import colors { ColorSupport }
 import random
 import extra/term_ui as ui
 import extra/tui
@@ -421,4 +422,28 @@ test "the ! stays up all through the sniff, and goes at the bite" {
   }
 
   expect text_at(screen_for(today), left_tip.shifted(-2, 0), 1) != "!"
+}
+
+// What a terminal with these colors makes of the screen.
+fn frame_on(palette: ColorSupport, today: Day) -> tui.Frame {
+  var display = tui.Display.new(tui.Modes { palette }), pane = tui.Pane.new(80, 24, 0)
+  _ = pane.push(display.draw(frame_for(today)).bytes)
+  pane.frame(0)
+}
+
+fn is_legible(style: tui.Style) -> Bool { style.color is :usual or style.color != style.background }
+
+test "with no color, the leaves that are too high at a dry season's dawn have their own character" {
+  today = dry_day(0, tree.max_boughs, 196, 1)
+  shown = frame_on(each(ColorSupport.no_color, :ansi16), today).text()
+  high = today.crown.branches.filter(branch => branch.tip.row < 6)
+  expect high.size == 8 and shown.count("^") == high.sum(branch => branch.leaves)
+  expect shown.count("♣") + shown.count("^") == 196
+}
+
+test "with 16 colors, no leaf is the color of its background" {
+  runs = frame_on(:ansi16, dry_day(0, tree.max_boughs, 196, 1)).runs().flat_map(row => row)
+  for run in runs {
+    if run.text.contains("♣") or run.text.contains("^") { expect is_legible(run.style) }
+  }
 }
