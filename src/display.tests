@@ -447,3 +447,31 @@ test "with 16 colors, no leaf is the color of its background" {
     if run.text.contains("♣") or run.text.contains("^") { expect is_legible(run.style) }
   }
 }
+
+test "on any terminal, each leaf's character says whether it's too high" {
+  days_past = each(0..5)
+  (leader, companion) = each(Climate.all).visitors(days_past)
+  today = Day.new(leader, tree.max_boughs, 196, 1, companion)
+  screen = frame_on(each(ColorSupport.all), today).text().lines().map(line => line.pad_end(240))
+  for branch in today.crown.branches {
+    is_too_high = today.herd.giraffes().all(animal => branch.tip.row < animal.visitor.top_row)
+    spray = [-1, -2].map(row => text_at(screen, branch.tip.shifted(-4, row), 9)).join("")
+    expect spray.count(if is_too_high { "^" } else { "♣" }) == branch.leaves
+  }
+}
+
+// Blocks are left out, since their two colors are both parts of a picture.
+test "on any terminal, no character is the color of its background, from dawn to dusk" {
+  palette = each(ColorSupport.all)
+  var today = dry_day(0, tree.max_boughs, 196, 1)
+  today.toggle_scent()
+  today.run([:up, :left, :left])
+  while not today.is_over() {
+    today.tick()
+    if today.ticks % 50 != 0 { continue }
+    for run in frame_on(palette, today).runs().flat_map(row => row) {
+      marks = run.text.char_list().filter(char => not " █▀▄▌▐".contains("{char}"))
+      if not is_legible(run.style) { expect marks == [] }
+    }
+  }
+}
