@@ -34,6 +34,7 @@ In a dry season, what these say of the giraffe holds for each of the two.
 18. Unless the terminal is too small, one letter never quits a season that's under way.
 19. Keys that reach the game a tenth of a second apart each count, and a held key never piles up turns,
     however slow the screen is.
+20. On any terminal, I can see each leaf that's drawn, and whether it's too high.
 
 Rules 15 and 17 give way only to the rules in README.md for q and for a take-back after a hold.
 

@@ -61,7 +61,8 @@ Some things can't be told from the keys:
 
 A trail past a thorn `●` draws its ants out. They march slowly, the way that you ran, and gather
 where the trail ends. The giraffe is going for the branch marked `!`, which stays up until its bite,
-and `?` is the one that tempts it next most. `×3` means that it remembers three stings there.
+and `?` is the one that tempts it next most. `×3` means that it remembers three stings there. It can
+reach leaves drawn as `♣`, and those drawn as `^` are too high for it.
 
 - **Guard** a branch by leading ants onto it. The giraffe flinches, and chooses again. A branch that's
   still the most tempting gets a second bite.
@@ -88,7 +89,7 @@ opposite sides:
 
 Each has its letter on its side, and its name and its numbers for a guard and an ambush are along the
 ground. The companion is smaller and paler. Their marks are `A!`, `A?`, `B!` and `B?`, and `A?B?` is a
-branch that tempts both. Leaves are bluish only if neither can reach them.
+branch that tempts both. Leaves are drawn as `^` only if neither can reach them.
 
 - **They warn each other,** so both shun the stings that either got.
 - **They never share a branch.** One is taken from when a giraffe sets off for it until it leaves, even
@@ -200,5 +201,7 @@ the game finishes, or can't crash.
 - The screen, including that its counts of ants and leaves and its `!`, `?` and `×` match the game,
   that no count of ants hides anything or runs into another, and that a feeding giraffe's body is in
   view.
+- That with any colors or none, a leaf's character says whether it's too high, and no leaf is the color
+  of its background (20).
 
 Indexes, arithmetic and preconditions that the compiler can't prove safe are checked as the game runs.

@@ -13,14 +13,14 @@ const scouting: List<Text> = [
 const one_giraffe: List<Text> = [
   "The giraffe is going for the branch marked !, and fancies ? next.",
   "It likes leaves, and shuns branches where it remembers stings ×.",
-  "Bluish leaves are too high for it.",
+  "Leaves like ^ are too high for it.",
 ]
 
 const two_giraffes: List<Text> = [
   "Two giraffes come each day, A and B. Each is going for its own !, fancies",
   "its own ? next, and shuns the stings × that either got. They never share",
-  "a branch: A picks first, and one waits if its only food is taken. Bluish",
-  "leaves are too high for both. An ant stings only the giraffe that it's on,",
+  "a branch: A picks first, and one waits if its only food is taken. Leaves",
+  "like ^ are too high for both. An ant stings only the giraffe that it's on,",
   "and an ambush drives off only that one. If the other is still away after",
   "an ambush, that's a STAMPEDE, and both stay away for 13 seconds from then.",
 ]

@@ -28,3 +28,8 @@ test "a dry season that falls short says what it needed" {
   played.today = Day.new(:old_bull, 7, 109, 1, :yearling)
   expect dusk(played).lines.has("With 110, it would have flowered.")
 }
+
+test "each card with the instructions shows a leaf that's too high" {
+  card = each(welcome(), briefing(), paused(:ordinary), paused(:dry))
+  expect card.lines.join(" ").contains("Leaves like ^ are too high")
+}

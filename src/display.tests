@@ -199,12 +199,17 @@ fn expect_pair_named(screen: [Text], today: Day) {
   }
 }
 
+fn is_too_high(today: Day, tip: Cell) -> Bool {
+  today.herd.giraffes().all(animal => tip.row < animal.visitor.top_row)
+}
+
 // Only the giraffe, which is drawn in blocks, may be in front of a leaf.
 fn expect_leaves_shown(screen: [Text], today: Day) {
   for branch in today.crown.branches {
     spray = [-1, -2].map(row => text_at(screen, branch.tip.shifted(-4, row), 9)).join("")
     blocks = spray.char_list().count(char => char is '█' | '▀' | '▄')
-    expect spray.count("♣") <= branch.leaves <= spray.count("♣") + blocks
+    drawn = spray.count(if is_too_high(today, branch.tip) { "^" } else { "♣" })
+    expect drawn <= branch.leaves <= drawn + blocks
   }
 }
 
@@ -306,7 +311,7 @@ test "with two giraffes, leaves are bluer only if neither can reach them" {
     branch => today.herd.giraffes().all(animal => branch.tip.row < animal.visitor.top_row)
   )
   bluish = runs_for(today).filter(run => run.style.color == :rgb(96, 178, 160))
-  expect bluish.sum(run => run.text.count("♣")) == too_high.sum(branch => branch.leaves)
+  expect bluish.sum(run => run.text.count("^")) == too_high.sum(branch => branch.leaves)
 }
 
 test "the top line counts the ants on both giraffes" {
@@ -454,9 +459,8 @@ test "on any terminal, each leaf's character says whether it's too high" {
   today = Day.new(leader, tree.max_boughs, 196, 1, companion)
   screen = frame_on(each(ColorSupport.all), today).text().lines().map(line => line.pad_end(240))
   for branch in today.crown.branches {
-    is_too_high = today.herd.giraffes().all(animal => branch.tip.row < animal.visitor.top_row)
     spray = [-1, -2].map(row => text_at(screen, branch.tip.shifted(-4, row), 9)).join("")
-    expect spray.count(if is_too_high { "^" } else { "♣" }) == branch.leaves
+    expect spray.count(if is_too_high(today, branch.tip) { "^" } else { "♣" }) == branch.leaves
   }
 }
 

@@ -10,7 +10,9 @@ import ./picture { Picture, Rgb, blend, rgb }
 import ./scent
 import ./tree
 
-// The dark colors are saturated enough not to turn gray on a terminal with 256 colors.
+// The dark colors are saturated enough not to turn gray on a terminal with 256 colors. One
+// with 16 goes mostly by hue, so a character needs another hue than its background, or a bright
+// one.
 const zenith: Rgb = (6, 20, 78)
 const horizon: Rgb = (20, 88, 128)
 const dusk_zenith: Rgb = (70, 12, 80)
@@ -18,9 +20,9 @@ const dusk_horizon: Rgb = (168, 74, 44)
 const sun: Rgb = (255, 236, 170)
 const blossom: Rgb = (255, 226, 90)
 const safe_leaf: Rgb = (96, 178, 160)
-const safe_shade: Rgb = (14, 88, 88)
+const safe_shade: Rgb = (14, 60, 120)
 const earth: Rgb = (92, 68, 30)
-const grass: Rgb = (196, 164, 74)
+const grass: Rgb = (214, 182, 90)
 const bark: Rgb = (214, 178, 132)
 const leaf: Rgb = (134, 214, 84)
 const leaf_shade: Rgb = (18, 94, 32)
@@ -119,13 +121,18 @@ const leaf_places: [(Int, Int); crown.max_leaves] = [
   (-3, -2),
 ]
 
-// Leaves that are too high for all of today's giraffes are bluer.
+// Leaves that are too high for all of today's giraffes are bluer, and have their own character.
 fn paint_leaves(edit scene: Picture, branch: Branch, is_in_reach: Bool, is_flowering: Bool) {
-  (color, shade) = if is_in_reach { (leaf, leaf_shade) } else { (safe_leaf, safe_shade) }
+  (glyph, color, shade) = if is_in_reach {
+    ("♣", leaf, leaf_shade)
+  } else {
+    ("^", safe_leaf, safe_shade)
+  }
+
   for (across, downward) in leaf_places[..branch.leaves] {
     is_blossom = is_flowering and (across + downward) % 2 == 0
     style = Style { color: rgb(if is_blossom { blossom } else { color }), background: rgb(shade) }
-    scene.write(branch.tip.shifted(across, downward), if is_blossom { "✿" } else { "♣" }, style)
+    scene.write(branch.tip.shifted(across, downward), if is_blossom { "✿" } else { glyph }, style)
   }
 }
 

@@ -54,7 +54,8 @@ test "a trail past a thorn draws its ants out" {
 
 test "every leaf is drawn at dawn" {
   var screen = Screen.playing()
-  expect screen.text().count("♣") == screen.app.season.today.crown.leaves()
+  expect screen.text().count("♣") + screen.text().count("^")
+    == screen.app.season.today.crown.leaves()
 }
 
 test "the giraffe's next branch is marked before it comes into view" {
@@ -228,7 +229,7 @@ test "on the first card, 2 opens a dry season, whose clock waits for Enter" {
   expect ["Day 1/5 70s", "Leaves 196/196", "70 in thorns", "A yearling", "B calf"].all(
     words => dawn.contains(words)
   )
-  expect dawn.count("♣") == 196
+  expect dawn.count("♣") + dawn.count("^") == 196
   expect not screen.play("", 120).contains("A!")
   expect screen.play("", 1).contains("A!") and screen.text().contains("B!")
 }
