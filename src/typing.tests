@@ -801,3 +801,24 @@ test "however keys are held, a take-back undoes a turn that the player pressed o
     }
   }
 }
+
+test "steering leaves no gap in the trail of a Space that goes on repeating" {
+  var game = Game.new(), now = 0ms
+  late = each(0ms, 1ms, 10ms, 20ms, 29ms, 45ms)
+  var keys: List<(Duration, Str)> = [(0ms, " "), (1s + late, up), (1.5s + late, left)]
+  for ms in 400..=3200 by 30 { keys.push((Duration.from_ms(ms), " ")) }
+  for (time, key) in keys.sorted_by(((time, _)) => time) {
+    game.wait(time - now)
+    game.press(key)
+    now = time
+  }
+
+  var cell = tree.foot
+  while full_tree.way_toward(cell, left_fork) is some(onward) {
+    expect game.app.season.today.trails.strength(cell, onward) > 0
+    cell = cell.step(onward)
+  }
+
+  while game.app.season.today.ticks < 19 * 20 { game.app.tick() }
+  expect game.app.season.today.colony.count_at(left_fork) == 20
+}
