@@ -822,3 +822,28 @@ test "steering leaves no gap in the trail of a Space that goes on repeating" {
   while game.app.season.today.ticks < 19 * 20 { game.app.tick() }
   expect game.app.season.today.colony.count_at(left_fork) == 20
 }
+
+// The keys that do something, and one that doesn't.
+const other_keys = [up, down, left, right, "w", "A", backspace, "u", "p", "q", "\r", "2", "x"]
+
+data Interruption { key: u8, ms_before: RepeatGap, ms_to_space: RepeatGap }
+type Interruptions = List<Interruption> where it.size <= 12
+
+test "whatever keys come between a held Space's repeats, the scent stays on as far as a tip" (
+  start: u8,
+  interruptions: Interruptions,
+) {
+  var game = Game.full_grown(), has_met_tip = false
+  _ = game.app.season.today.run_to(stops[start % stops.size])
+  game.type_keys([" ", " "], 0ms)
+  for other in interruptions {
+    // Together, the two waits are under a tenth of a second.
+    keys = [(other.ms_before, other_keys[other.key % other_keys.size]), (other.ms_to_space, " ")]
+    for (ms, key) in keys {
+      steps = game.steps_during(Duration.from_ms(ms / 2))
+      if steps.any(((_, to)) => full_tree.tips.has(to)) { has_met_tip = true }
+      game.press(key)
+      expect game.is_laying() != has_met_tip
+    }
+  }
+}
