@@ -36,7 +36,8 @@ In a dry season, what these say of the giraffe holds for each of the two.
     however slow the screen is.
 20. On any terminal, I can see each leaf that's drawn, and whether it's too high.
 
-Rules 15 and 17 give way only to the rules in README.md for q and for a take-back after a hold.
+Rules 15 and 17 give way only to the rules in README.md for q, for a take-back after a hold, and
+for a quick Space after a direction key.
 
 ## Other rules that a player would notice
 - A day lasts 70 seconds. It ends early once every giraffe has given up, which each does only when it
@@ -47,7 +48,6 @@ Rules 15 and 17 give way only to the rules in README.md for q and for a take-bac
 - A direction is the same on arrows, WASD and HJKL, in either case, so W just after w or Up can be a
   repeat.
 - A direction key adds no turn while the game stands still, but the next one can be a repeat of it.
-- A direction key between two Spaces makes the second a press, even while the game stands still.
 - Backspace or u takes back the last turn, as far as dawn. The scout runs back to where it took that
   turn and stands there, and nothing else is undone. A tip that it goes back to turns the scent off.
 - Ctrl-H counts as Backspace, since some terminals send it for that key.
@@ -61,7 +61,7 @@ Rules 15 and 17 give way only to the rules in README.md for q and for a take-bac
 - A repeat of Backspace or u does nothing while the scout is on its way back, so a hold goes back one
   run at a time. Either key can be a repeat of the other, or of one pressed while the game stood still.
 - A direction key between two take-backs makes the second a press, and so does a take-back between two
-  direction keys. A take-back doesn't end a hold of Space.
+  direction keys.
 - A hold of Space that has run into a tip lays no more scent, even if the scout runs on or a new day
   begins. A new hold does, even if it began while the game stood still.
 - A trail lasts 24 seconds. Laying it again makes it fresh, and no stronger than that.

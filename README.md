@@ -42,8 +42,8 @@ takes back the one before. For this, a press counts as a first repeat if it's th
 direction key before it, and a repeat of it follows. So a hold with just one repeat still needs two
 take-backs. Turns that the scout has already taken go back one at a time.
 
-A Space is a repeat if it comes less than a tenth of a second after the Space before it, with no
-direction key between them. A repeat turns the scent on or leaves it on, and any other Space turns it
+A Space is a repeat if it comes less than a tenth of a second after the Space before it, whatever
+key came between. A repeat turns the scent on or leaves it on, and any other Space turns it
 on or off. The scent turns itself off when you arrive at a tip, and then repeats change nothing until
 there's been a Space that isn't one. So a hold that runs into a tip leaves the scent off, and one that
 starts on a tip turns it on. While the game stands still, Space does nothing, but the next one can be
@@ -154,10 +154,10 @@ the game finishes, or can't crash.
   - that the scout gets back to the place at all, and by the shortest way
   - that steering and Space don't make it forget a place, or give up on its way back
 - **Space (11, 12).** In play, a tap of Space always turns the scent on or off. A Space is a tap if it
-  came a tenth of a second or more after the last, or a direction key has steered the scout since. Any
-  other is a repeat, which never turns the scent off. A repeat turns it on, unless the scout has arrived
-  at a tip since the last tap. Steering leaves the scent as it is, and so does running, until the scout
-  arrives at a tip. A hold that goes on through a card or a small terminal is only tested.
+  came a tenth of a second or more after the last. Any other is a repeat, which never turns the scent
+  off. A repeat turns it on, unless the scout has arrived at a tip since the last tap. Steering and taking
+  back leave the scent and a hold as they are, and so does running, until the scout arrives at a tip. A
+  hold that goes on through a card or a small terminal is only tested.
 - **Guards and ambushes (9).** At its bite, the giraffe flinches if the branch has that day's number of
   guards at its tip, and otherwise starts a meal of three seconds, which only a bare branch or an ambush
   cuts short. Every ant that reaches the tip during the meal gets on. With as many on it as would guard
@@ -186,14 +186,14 @@ the game finishes, or can't crash.
 - That an ordinary season plays as it did before there were dry ones (15). Those five players' seasons
   are compared with a record that was made then.
 - That a game with no take-back plays as it did before there were any (17). That record still holds, and
-  so does one of each season played on random keys.
+  so does one of each season played on random keys, with no quick Space after a direction key.
 - Which giraffes come each day, and that a pair comes from opposite sides.
 - Each giraffe's own numbers: its reach, how fast it eats, and the ants that it takes to guard against
   it or ambush it. The proofs hold for whatever its table says.
 - That a route typed ahead, with its keys at least a tenth of a second apart, ends where it would if
   you waited at every fork, with or without take-backs, and that a held key's repeats don't pile up turns.
 - That a held Space leaves no gap in the trail from its second repeat to a tip (11), from the keys to
-  the scent on each step.
+  the scent on each step, whatever keys come between its repeats.
 - The keys, including that every letter does the same in either case on every screen (13), and that
   ticks keep time with the clock.
 - That a slow or stalled terminal doesn't change a key's time (19), and that the game holds back no old

@@ -26,7 +26,7 @@ pub data App {
   may_be_first_repeat: Bool = false,
   // When the last take-back came, unless a direction key has come since.
   last_take_back: Duration? = none,
-  // When the last Space came, unless a direction key has come since.
+  // When the last Space came.
   last_space: Duration? = none,
   // Whether the scout has arrived at a tip since the last Space that wasn't a repeat.
   has_met_tip: Bool = false,
@@ -76,8 +76,8 @@ pub fn App.steer(edit self, press: Press) {
 
   claim @last_press == press
 
-  // It ends a hold of Space, and leaves the scent as it is.
-  claim @last_space is none and @has_met_tip == old @has_met_tip
+  // It leaves the scent and a hold of Space as they are.
+  claim @last_space == old @last_space and @has_met_tip == old @has_met_tip
   claim @is_laying() == (old self).is_laying()
 
   // A key takes no time off the day.
@@ -100,7 +100,6 @@ pub fn App.note_direction(edit self, press: Press) {
   if @may_be_first_repeat and @is_repeat(press) { @season.today.note_first_repeat() }
   @may_be_first_repeat = false
   @last_press = press
-  @last_space = none
   @last_take_back = none
 }
 

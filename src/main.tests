@@ -190,7 +190,7 @@ test "however slow the screen is, a key's time is when it reached the game" (
   }
 
   expect app.last_press?.at == turned and app.last_take_back == took_back
-  if app.last_space is not none { expect app.last_space == spaced }
+  expect app.last_space == spaced
 }
 
 fn App.come_to_rest(edit self) {

@@ -322,15 +322,20 @@ test "the dusk card counts both giraffes' ambushes, and the stampede" {
 // number for the scout and all that `fingerprint` sees, at every tick.
 fn fingerprint_of_random_keys(climate: Climate) -> Int {
   var game = App.new(1), whim = random.new(1), now = 0ms, sum = 0
+
+  // When the record was made, a Space after a direction key was always a tap. Putting off the
+  // Spaces at each direction key keeps it one.
+  var space_delay = 0ms
   if climate is :dry { game.choose_dry_season() }
   loop {
     game.carry_on()
     while game.stage is :playing {
       while whim.below(8) == 0 {
         game.steer(Press { turn: Direction.all[whim.below(4)], at: now })
+        space_delay += 100ms
       }
 
-      if whim.below(20) == 0 { game.press_space(now, is_still: false) }
+      if whim.below(20) == 0 { game.press_space(now + space_delay, is_still: false) }
       game.tick()
       now += day.tick_length
       today = game.season.today

@@ -316,10 +316,10 @@ test "Space is a second tap from a tenth of a second on" {
   }
 }
 
-test "a direction key between two Spaces makes both count, however quick they are" {
+test "a quick second Space is a repeat, even with a direction key between them" {
   var game = Game.new()
   game.press(" {up} ")
-  expect game.stopping_place() == first_fork and not game.is_laying()
+  expect game.stopping_place() == first_fork and game.is_laying()
 }
 
 test "a hold lays an unbroken trail to a tip, and then the scent is off until a new press" {
@@ -401,7 +401,7 @@ type FewRepeats = Int where 0 <= it <= 8
 type Moves = List<Move> where it.size <= 12
 
 // What Space should do, worked out the slow way from all that has happened.
-type Event = space(at: Duration, is_repeat: Bool) | direction | tip
+type Event = space(at: Duration, is_repeat: Bool) | tip
 
 fn is_repeat(history: [Event], now: Duration) -> Bool {
   history.last_where(event => event is not :tip) is some(:space(at, _)) and now - at < 100ms
@@ -429,10 +429,7 @@ test "whatever came before, a tap turns the scent on or off, and a repeat only o
           expect game.is_laying()
             == if is_still or is_past_tip(history) { was_on } else { is_held or not was_on }
         }
-        :steer(turn) => {
-          history.push(:direction)
-          game.press(Layout.arrows.key(turn))
-        }
+        :steer(turn) => game.press(Layout.arrows.key(turn))
         :pause => game.press("p")
         :enter => game.press("\r")
         :shrink | :enlarge => {
@@ -470,14 +467,14 @@ test "Space does nothing while the game stands still, but the next one can be a 
   expect game.is_laying()
 }
 
-test "a direction key between two Spaces counts even while the game stands still" {
+test "a direction key doesn't end a hold of Space while the game stands still either" {
   var game = Game.new()
   game.press(" ")
   game.stand_still(is_paused: each(true, false))
   game.press(up)
   game.carry_on()
   game.press(" ")
-  expect not game.is_laying()
+  expect game.is_laying()
 }
 
 test "after a tip, a new hold gives scent even if it began while the game stood still" {
