@@ -144,13 +144,15 @@ the game finishes, or can't crash.
   and skips none where the wood goes straight that way. Where a route ends is only tested.
 - **The scout (16).** It's always on the wood. All day, only a tick moves it, and by one cell at most.
 - **Taking back.** The scout notes the place where it takes each turn, and starts the day with none. The
-  way back adds none. With no turn waiting, taking one back sends the scout for the last place, and uses
-  that place up. With no place left either, it changes nothing. It drops waiting turns only from the
-  end, and changes no ant, giraffe, leaf or trail. The key leaves the scent on or off as it is. It does
+  way back adds none. With no turn waiting but those marked as from repeats, taking one back drops those,
+  sends the scout for the last place, and uses that place up. With no place left, it only drops them.
+  While there's a place left, it never stops at a marked turn. It drops waiting turns only from the end,
+  and changes no ant, giraffe, leaf or trail. The key leaves the scent on or off as it is. It does
   nothing while the game stands still, and nor does a repeat on the way back (8). These parts are only
   tested:
-  - that each press takes back exactly one turn, even with turns waiting, and does nothing else
-  - that it passes over just the waiting turns that a key's repeats put there
+  - that each press takes back exactly one turn besides those that it passes over, even with turns
+    waiting, and does nothing else
+  - that the marked turns are just those that a key's repeats put there
   - that the scout gets back to the place at all, and by the shortest way
   - that steering and Space don't make it forget a place, or give up on its way back
 - **Space (11, 12).** In play, a tap of Space always turns the scent on or off. A Space is a tap if it

@@ -1,6 +1,6 @@
 // Which screen the player is on, and the season behind it.
 import ./grid { Direction }
-import ./scout { Scout }
+import ./scout { Scout, Turn }
 import ./season { Climate, Season }
 
 // A terminal can't say that a key is held, so the same direction, take-back or Space again within
@@ -56,9 +56,10 @@ pub fn App.steer(edit self, press: Press) {
   claim @season.today.scout.route() == waiting
     or @season.today.scout.route() == waiting + [press.turn]
 
-  // Keys that are a tenth of a second apart each add their turn, whatever is waiting.
+  // Keys that are a tenth of a second apart each add their turn as a press, whatever is waiting.
   claim if old @last_press is some(last) and press.at - last.at >= 100ms {
-    @season.today.scout.route() == waiting + [press.turn]
+    @season.today.scout.turns
+      == (old @season).today.scout.turns + [Turn { direction: press.turn, from_repeats: false }]
   }
 
   // So does the first one after a take-back, however soon it comes.
@@ -74,7 +75,7 @@ pub fn App.steer(edit self, press: Press) {
     if waiting.last() == press.turn { @season.today.scout.route() == waiting }
   }
 
-  claim @last_press == press
+  claim @last_press == press and @last_take_back is none
 
   // It leaves the scent and a hold of Space as they are.
   claim @last_space == old @last_space and @has_met_tip == old @has_met_tip

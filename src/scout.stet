@@ -58,10 +58,16 @@ pub fn Scout.take_back(edit self, wood: Tree) {
   claim self == Scout { ..old self, turns: @turns }
     or (@turns.is_empty() and old @turned_at == @turned_at + [@going_back_to else @cell])
 
-  // With no turn waiting, it goes for the place where it took the last, if there is one.
-  claim if (old @turns).is_empty() {
+  // It's never used up on a turn that the player doesn't know of.
+  claim (old @turned_at).is_empty()
+    or @turned_at != old @turned_at
+    or (@turns.size < old @turns.size and not (old @turns)[@turns.size].from_repeats)
+
+  // With no turn waiting but those from repeats, it goes for the place where it took the last, if
+  // there is one.
+  claim if (old @turns).all(turn => turn.from_repeats) {
     if (old @turned_at).is_empty() {
-      self == old self
+      self == Scout { ..old self, turns: [] }
     } else {
       old @turned_at == @turned_at + [@going_back_to else @cell]
         and (@heading is none) == (@going_back_to is none)
@@ -80,6 +86,8 @@ pub fn Scout.take_back(edit self, wood: Tree) {
 
 // The position of the last waiting turn that the player pressed, and that won't be skipped.
 fn Scout.last_waiting_turn(self, wood: Tree) -> Int? {
+  claim if result is some(index) { 0 <= index < @turns.size and not @turns[index].from_repeats }
+
   var stop = @next_stop(wood), last: Int? = none
   for index, turn in @turns {
     way = way_for_turn(wood, stop, turn.direction) else continue
