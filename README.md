@@ -37,7 +37,7 @@ trail around as you go. Nothing else is undone, and the way back can't be taken 
 typed ahead is just dropped, and one that leads nowhere doesn't count. Hold the key to go back one run
 after another. It does nothing while the game stands still.
 
-A take-back passes over a waiting turn that only a key's repeats put there: it drops that turn, and also
+A take-back passes over any waiting turns that only a key's repeats put there: it drops those, and also
 takes back the one before. For this, a press counts as a first repeat if it's the same direction as the
 direction key before it, and a repeat of it follows. So a hold with just one repeat still needs two
 take-backs. Turns that the scout has already taken go back one at a time.
@@ -104,25 +104,24 @@ branch that tempts both. Leaves are drawn as `^` only if neither can reach them.
 Every other rule is the same, for each giraffe.
 
 ## What's proved
-The numbers are those of the rules in NOTES.md. A tick is a twentieth of a second. What's said of the
-giraffe holds for each of a pair.
+A tick is a twentieth of a second. What's said of the giraffe holds for each of a pair.
 
 Each proof is about the game's state, and stops short of the screen and the keyboard. So reading the
 keys, timing them and telling when the game stands still are only tested. No proof says that a step of
 the game finishes, or can't crash.
 
-- **Ants (1).** All day, there are ten ants for each thorn, and the counts in thorns, on branches and
+- **Ants.** All day, there are ten ants for each thorn, and the counts in thorns, on branches and
   on giraffes add up to that. An ant moves by one cell at most, on every fifth tick, and never off
   the wood. It goes into and out of only its own thorn, at the door. It gets onto a giraffe only from
   the tip which that one is biting, and off it only at the foot of the trunk, when that one moves on.
-- **Forks (2).** An ant with a trail leading on from it always steps along one. Each ant makes its own
+- **Forks.** An ant with a trail leading on from it always steps along one. Each ant makes its own
   random draw, in which a way's share of the chances is its share of the scent there. That the draws
   come out evenly is only tested.
 - **Trails.** With its scent on, the scout lays a fresh trail on each step, and wipes any that ran the
   other way there. Every other trail fades by the same amount each tick. A thorn with a trail leading
   from its door lets out one ant each time the ants move. An ant waits where a trail ends, and with no
   scent takes the step that the tree says leads home. That it gets there is only tested.
-- **The giraffe's choice (3).** It sets off only for a branch that has leaves, is within reach and isn't
+- **The giraffe's choice.** It sets off only for a branch that has leaves, is within reach and isn't
   the other's, and no other such branch has more leaves, after taking off three for each sting
   remembered there. That goes for a second helping too, and nothing turns it aside before its bite. It
   gives up only when there's no leaf within reach. A sting is remembered at that branch for each ant
@@ -131,36 +130,36 @@ the game finishes, or can't crash.
 - **The `?`.** It's never on a branch that the other giraffe has taken. Its rule picks the most tempting
   free branch, apart from the one that the giraffe is going for or eating. That this rule is given the
   day's real leaves and stings is only tested.
-- **A pair (14).** No branch is ever taken by both. Each keeps its branch until it chooses again or runs
+- **A pair.** No branch is ever taken by both. Each keeps its branch until it chooses again or runs
   off. After every tick, one that's waiting has no free branch that it could eat. When both choose at
   once, the leader goes first.
-- **Leaves (4).** The leaves on the tree and those eaten add up to those at dawn. None goes unless a
+- **Leaves.** The leaves on the tree and those eaten add up to those at dawn. None goes unless a
   giraffe is feeding, and then only from the branch at its mouth.
-- **Growth (5).** Tomorrow starts with half as many leaves again as were saved, up to 224, or 196
+- **Growth.** Tomorrow starts with half as many leaves again as were saved, up to 224, or 196
   in a dry season. Saving more never gives fewer leaves or branches. Its thorns are only tested.
-- **Steering (7, 8).** In play, a direction key's turn goes last in line, and no earlier turn is lost or
+- **Steering.** In play, a direction key's turn goes last in line, and no earlier turn is lost or
   overtaken. The key adds exactly one turn if it came a tenth of a second or more after the direction
   key before it, and none if it's a repeat of the last turn waiting. The scout uses its turns in order,
   and skips none where the wood goes straight that way. Where a route ends is only tested.
-- **The scout (16).** It's always on the wood. All day, only a tick moves it, and by one cell at most.
+- **The scout.** It's always on the wood. All day, only a tick moves it, and by one cell at most.
 - **Taking back.** The scout notes the place where it takes each turn, and starts the day with none. The
   way back adds none. With no turn waiting but those marked as from repeats, taking one back drops those,
   sends the scout for the last place, and uses that place up. With no place left, it only drops them.
   While there's a place left, it never stops at a marked turn. It drops waiting turns only from the end,
   and changes no ant, giraffe, leaf or trail. The key leaves the scent on or off as it is. It does
-  nothing while the game stands still, and nor does a repeat on the way back (8). These parts are only
+  nothing while the game stands still, and nor does a repeat on the way back. These parts are only
   tested:
   - that each press takes back exactly one turn besides those that it passes over, even with turns
     waiting, and does nothing else
   - that the marked turns are just those that a key's repeats put there
   - that the scout gets back to the place at all, and by the shortest way
   - that steering and Space don't make it forget a place, or give up on its way back
-- **Space (11, 12).** In play, a tap of Space always turns the scent on or off. A Space is a tap if it
+- **Space.** In play, a tap of Space always turns the scent on or off. A Space is a tap if it
   came a tenth of a second or more after the last. Any other is a repeat, which never turns the scent
   off. A repeat turns it on, unless the scout has arrived at a tip since the last tap. Steering and taking
   back leave the scent and a hold as they are, and so does running, until the scout arrives at a tip. A
   hold that goes on through a card or a small terminal is only tested.
-- **Guards and ambushes (9).** At its bite, the giraffe flinches if the branch has that day's number of
+- **Guards and ambushes.** At its bite, the giraffe flinches if the branch has that day's number of
   guards at its tip, and otherwise starts a meal of three seconds, which only a bare branch or an ambush
   cuts short. Every ant that reaches the tip during the meal gets on. With as many on it as would guard
   a branch it takes no leaf, and with fewer it eats on, at that day's pace. It bolts when they come to
@@ -168,42 +167,42 @@ the game finishes, or can't crash.
   flinch it chooses afresh, which can be the same branch. Only the ants on it count against it.
 - **Stampedes.** There's one just when a giraffe runs off and the other is then away after an ambush.
   Both then have the same 13 seconds to stay away, and nothing else keeps one away for longer.
-- **The season (10).** A day is over after 70 seconds' worth of ticks, or once every giraffe has given
+- **The season.** A day is over after 70 seconds' worth of ticks, or once every giraffe has given
   up. Leaving the card at dusk starts the season's next day, or a new ordinary season if that was day 5
   or fewer than 16 leaves were left. Choosing a dry season opens one on that last card or the first, and
   does nothing elsewhere. A season starts with 84 leaves on 6 branches, or a dry one with 196 on 14. The
   tree flowers just when day 5 ends with 150 or more, or 110 in a dry season.
-- **Quitting (18).** A season counts as under way just in play, in a pause, and at a dusk that has a
+- **Quitting.** A season counts as under way just in play, in a pause, and at a dusk that has a
   tomorrow. That q then asks first, and that no other letter quits, is only tested.
 
 ## What's only tested
-- That chasing is too late (6): no thorn is near enough to a tip for an ant to get there during one
+- That chasing is too late: no thorn is near enough to a tip for an ant to get there during one
   meal, or for enough to stop the chewing if they're called at the sniff. Ants that are already out can
   be in time, and that isn't chasing.
-- The balance (6). Five scripted players each play six seasons. In those, the one who chases always
+- The balance. Five scripted players each play six seasons. In those, the one who chases always
   loses the tree, and only the one who sets ambushes makes it flower. In other seasons, guarding alone
   does now and then.
 - The dry season's balance. In six seasons each, a player who does nothing or only chases always loses
   the tree, and one who ambushes both giraffes, at a quarter of a second a key, makes it flower in some.
-- That an ordinary season plays as it did before there were dry ones (15). Those five players' seasons
+- That an ordinary season plays as it did before there were dry ones. Those five players' seasons
   are compared with a record that was made then.
-- That a game with no take-back plays as it did before there were any (17). That record still holds, and
+- That a game with no take-back plays as it did before there were any. That record still holds, and
   so does one of each season played on random keys, with no quick Space after a direction key.
 - Which giraffes come each day, and that a pair comes from opposite sides.
 - Each giraffe's own numbers: its reach, how fast it eats, and the ants that it takes to guard against
   it or ambush it. The proofs hold for whatever its table says.
 - That a route typed ahead, with its keys at least a tenth of a second apart, ends where it would if
   you waited at every fork, with or without take-backs, and that a held key's repeats don't pile up turns.
-- That a held Space leaves no gap in the trail from its second repeat to a tip (11), from the keys to
+- That a held Space leaves no gap in the trail from its second repeat to a tip, from the keys to
   the scent on each step, whatever keys come between its repeats.
-- The keys, including that every letter does the same in either case on every screen (13), and that
+- The keys, including that every letter does the same in either case on every screen, and that
   ticks keep time with the clock.
-- That a slow or stalled terminal doesn't change a key's time (19), and that the game holds back no old
+- That a slow or stalled terminal doesn't change a key's time, and that the game holds back no old
   frames for it.
 - The screen, including that its counts of ants and leaves and its `!`, `?` and `×` match the game,
   that no count of ants hides anything or runs into another, and that a feeding giraffe's body is in
   view.
 - That with any colors or none, a leaf's character says whether it's too high, and no leaf is the color
-  of its background (20).
+  of its background.
 
 Indexes, arithmetic and preconditions that the compiler can't prove safe are checked as the game runs.
