@@ -104,14 +104,14 @@ SlowTerminal is Stdout {
   }
 }
 
-// Plays a dry season's first 14 seconds with 256 colors, on a terminal that's slow from the seventh
-// to the eleventh. The keys' times are from the ninth. Returns the last screen's lines.
-fn play_slowly(bytes_per_10ms: Int, keys: [(Duration, Str)]) -> List<Text> {
+// Plays the start of a dry season with 256 colors, on a terminal that's slow from the seventh
+// second to the eleventh. The keys' times are from the ninth. Returns the last screen's lines.
+fn play_slowly(bytes_per_10ms: Int, keys: [(Duration, Str)], until: Duration = 14s) -> List<Text> {
   sim.set_max_delay(0ms)
   Env.vars["TERM"] = "xterm-256color"
   Stdin.after(0s, "2\r")
   for (time, key) in keys { Stdin.after(9s + time, key) }
-  Stdin.after(14s, "\x03")
+  Stdin.after(until, "\x03")
   with Stdout = SlowTerminal.new(bytes_per_10ms, 7s, 11s) { expect main() == 130 }
   last_screen()
 }
@@ -120,6 +120,11 @@ fn last_screen() -> List<Text> {
   var screen = tui.Pane.new(80, 24, 0)
   _ = screen.push(Stdout.out[..Stdout.out.find_bytes("\x1b[?1049l") else panic("no end")])
   screen.frame(0).text().lines().map(line => copy line)
+}
+
+test "the day's clock keeps time on a slow or stalled terminal" {
+  run_as_written()
+  expect play_slowly(each(250, 0), [], until: 14.5s)[0].contains("Day 1/5 56s")
 }
 
 test "three presses on a slow or stalled terminal are three turns" {

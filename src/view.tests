@@ -34,6 +34,26 @@ test "the screen shows the tree, the scout and the keys" {
   expect screen.text().contains(each("╰────┬────╯", "@", "quit"))
 }
 
+// Where some text starts on the screen.
+fn place_of(text: Str, shown: Str) -> Cell? {
+  for row, line in shown.lines() {
+    if line.cut_text(text) is (before, some(_)) { return Cell { column: before.char_count(), row } }
+  }
+
+  none
+}
+
+test "the game is centered in a larger terminal" {
+  (size, day_at, scout_at) = each(
+    ((80, 24), Cell { column: 1, row: 0 }, Cell { column: 39, row: 20 }),
+    ((100, 30), Cell { column: 11, row: 3 }, Cell { column: 49, row: 23 }),
+    ((101, 31), Cell { column: 11, row: 3 }, Cell { column: 49, row: 23 }),
+  )
+  var screen = Screen.playing()
+  screen.session.resize(size)
+  expect place_of("Day 1/5", screen.text()) == day_at and place_of("@", screen.text()) == scout_at
+}
+
 test "arrows, WASD and HJKL all steer the scout" {
   var screen = Screen.playing()
   _ = screen.play(each("\x1b[A\x1b[D", "wa", "kh"), 40)
@@ -50,6 +70,20 @@ test "a trail past a thorn draws its ants out" {
   var screen = Screen.playing()
   expect screen.text().contains("30 in thorns, 0 on branches")
   expect screen.play(" w", 80).contains("20 in thorns, 10 on branches")
+}
+
+test "an empty thorn is hollow and has no count, until its ants come home" {
+  var screen = Screen.playing()
+  expect around_trunk_thorn(screen.play(" \x1b[A", 5 * 20)) == ("○", "")
+  later = screen.play("", 25 * 20)
+  expect around_trunk_thorn(later) == ("●", "10") and later.contains("Ants: 30 in thorns")
+}
+
+// How the trunk's thorn is drawn, and the digits that are near it.
+fn around_trunk_thorn(shown: Str) -> (Text, Text) {
+  rows = shown.lines()[17..=19].map(line => line.pad_end(240).char_list())
+  digits = rows.flat_map(row => row[37..=41].filter(char => char.is_digit()))
+  ("{rows[1][39]}", digits.map(char => "{char}").join(""))
 }
 
 test "every leaf is drawn at dawn" {
@@ -98,6 +132,13 @@ test "Esc pauses too" {
   expect screen.play("\x1b", 40).contains("Paused")
 }
 
+test "in a pause, the pause keys leave the card up, and Enter carries on" {
+  var screen = Screen.playing()
+  card = screen.play("p")
+  expect card.contains("Paused") and screen.play(each("p", "?", "\x1b"), 20) == card
+  expect not screen.play("\r", 20).contains("Paused") and screen.text().contains("Day 1/5 69s")
+}
+
 test "a terminal that's too small holds the game until it's enlarged" {
   var screen = Screen.playing()
   screen.session.resize(each((79, 24), (80, 23)))
@@ -123,6 +164,39 @@ test "dusk reports the day, and a lost season can be started again" {
   expect screen.play("\r").contains("Leaves {saved * 3 / 2}/{saved * 3 / 2}")
   expect screen.skip_to_dusk().contains("The tree is stripped")
   expect screen.play("\r").contains("Day 1/5 70s")
+}
+
+// Left alone, this tree has 33 leaves after one day, and none after two.
+fn Screen.at_doomed_tree() -> Screen {
+  var screen = Screen { ..Screen.new(), app: App.new(11) }
+  _ = screen.play("\r")
+  screen
+}
+
+test "the card at dusk says what was saved, what it grows to and who comes tomorrow" {
+  var screen = Screen.at_doomed_tree()
+  expect screen.skip_to_dusk().contains(
+    each(
+      "You saved 33 of 84 leaves, with 0 ambushes.",
+      "Overnight they grow to 49, on 4 branches.",
+      "Tomorrow brings a yearling, who eats faster.",
+      "It takes 4 ants to guard a branch, and 8 for an ambush.",
+    )
+  )
+}
+
+test "a stripped tree's card sums up the season, and the next tree's leaves are spread afresh" {
+  var screen = Screen.at_doomed_tree()
+  first_spread = copy screen.app.season.today.crown.branches
+  _ = screen.skip_to_dusk()
+  _ = screen.play("\r")
+  card = screen.skip_to_dusk()
+  for words in ["The tree is stripped", "It needed 16 to live.", "Saved each day: 33, 0 "] {
+    expect card.contains(words)
+  }
+
+  expect screen.play("\r").contains("Day 1/5 70s") and screen.text().contains("Leaves 84/84")
+  expect screen.app.season.today.crown.branches != first_spread
 }
 
 test "any screen can be drawn at any size" (columns: u8, rows: u8, stage: app.Stage) {
