@@ -1,14 +1,7 @@
 // Which screen the player is on, and the season behind it.
-import ./grid { Direction }
+import ./keyboard { Keyboard, Press }
 import ./scout { Scout, Turn }
 import ./season { Climate, Season }
-
-// A terminal can't say that a key is held, so the same direction, take-back or Space again within
-// this time is taken for a repeat.
-const repeat_limit = 100ms
-
-// A direction key, and how long after the program started it came.
-pub data Press { turn: Direction, at: Duration }
 
 // A dry season opens on a `briefing`.
 pub type Stage = welcome | briefing | playing | paused | dusk
@@ -19,20 +12,12 @@ pub data App {
   // The question covers the stage, which stays as it was.
   is_asking_to_quit: Bool = false,
   seed: Int,
-  // The last direction key.
-  last_press: Press? = none,
-  // Whether that key added a turn as a press, in the same direction as the key before it. If a
-  // repeat follows, it was really a held key's first repeat.
-  may_be_first_repeat: Bool = false,
-  // When the last take-back came, unless a direction key has come since.
-  last_take_back: Duration? = none,
-  // When the last Space came.
-  last_space: Duration? = none,
-  // Whether the scout has arrived at a tip since the last Space that wasn't a repeat.
-  has_met_tip: Bool = false,
+  keyboard: Keyboard,
 }
 
-pub fn App.new(seed: Int) -> App { App { season: Season.new(seed), seed } }
+pub fn App.new(seed: Int) -> App {
+  App { season: Season.new(seed), seed, keyboard: Keyboard.new() }
+}
 
 fn App.is_laying(self) -> Bool { @season.today.scout.is_laying }
 
@@ -48,65 +33,58 @@ pub fn App.is_under_way(self) -> Bool {
   }
 }
 
-pub fn App.steer(edit self, press: Press) {
+// Each of the scout's keys is read even while the game stands still, since one that's held then is
+// still a repeat when the game carries on.
+pub fn App.steer(edit self, press: Press, is_still: Bool) {
   spec waiting = (old @season).today.scout.route()
+  spec before = old @keyboard
 
-  // However the keys are timed, none is ignored, and no turn is lost, overtaken or doubled.
-  claim @season.today.scout.route().last() == press.turn
+  // In play, however the keys are timed, none is ignored, and no turn is lost, overtaken or
+  // doubled.
+  claim if not is_still { @season.today.scout.route().last() == press.turn }
   claim @season.today.scout.route() == waiting
-    or @season.today.scout.route() == waiting + [press.turn]
+    or (not is_still and @season.today.scout.route() == waiting + [press.turn])
 
   // Keys that are a tenth of a second apart each add their turn as a press, whatever is waiting.
-  claim if old @last_press is some(last) and press.at - last.at >= 100ms {
+  claim if not is_still and before.last_press is some(last) and press.at - last.at >= 100ms {
     @season.today.scout.turns
       == (old @season).today.scout.turns + [Turn { direction: press.turn, from_repeats: false }]
   }
 
   // So does the first one after a take-back, however soon it comes.
-  claim if old @last_press is none or old @last_take_back is not none {
+  claim if not is_still and (before.last_press is none or before.last_take_back is not none) {
     @season.today.scout.route() == waiting + [press.turn]
   }
 
   // Otherwise, the same direction any sooner adds nothing while its turn is the last one waiting.
-  claim if old @last_press is some(last)
-      and old @last_take_back is none
+  claim if before.last_press is some(last)
+      and before.last_take_back is none
       and last.turn == press.turn
       and press.at - last.at < 100ms {
     if waiting.last() == press.turn { @season.today.scout.route() == waiting }
   }
 
-  claim @last_press == press and @last_take_back is none
+  claim @keyboard.last_press == press and @keyboard.last_take_back is none
 
   // It leaves the scent and a hold of Space as they are.
-  claim @last_space == old @last_space and @has_met_tip == old @has_met_tip
+  claim @keyboard.last_space == before.last_space and @keyboard.has_met_tip == before.has_met_tip
   claim @is_laying() == (old self).is_laying()
 
   // A key takes no time off the day.
   claim @season.today.ticks == old @season.today.ticks
 
-  is_repeat = @is_repeat(press)
-  is_same_again = @last_press?.turn == some(press.turn)
-  @note_direction(press)
-  @season.today.steer(press.turn, is_repeat)
-  @may_be_first_repeat = is_same_again and not is_repeat
-}
+  key = @keyboard.read_direction(press, is_still)
 
-fn App.is_repeat(self, press: Press) -> Bool {
-  last = @last_press else return false
-  last.turn == press.turn and press.at - last.at < repeat_limit and @last_take_back is none
-}
-
-// A key can be held while the game stands still, and is still a repeat when it carries on.
-pub fn App.note_direction(edit self, press: Press) {
-  if @may_be_first_repeat and @is_repeat(press) { @season.today.note_first_repeat() }
-  @may_be_first_repeat = false
-  @last_press = press
-  @last_take_back = none
+  // The first repeat's turn is the last in line until this key adds one, so it's marked first.
+  if key is :second_repeat { @season.today.mark_last_turn_as_repeat() }
+  if not is_still {
+    @season.today.steer(press.turn, is_repeat: key is not :press)
+  }
 }
 
 // A repeat waits for the scout to get back, or a short hold would take back the whole day.
 pub fn App.take_back(edit self, at: Duration, is_still: Bool) {
-  spec is_press = if old @last_take_back is some(last) { at - last >= 100ms } else { true }
+  spec is_press = if old @keyboard.last_take_back is some(last) { at - last >= 100ms } else { true }
   spec is_going_back = (old @season).today.scout.going_back_to is not none
 
   // In play, every press counts once, and a repeat never sends the scout further back than it's
@@ -117,39 +95,37 @@ pub fn App.take_back(edit self, at: Duration, is_still: Bool) {
     identical(@season, old @season)
   }
 
-  claim @last_take_back == at and @last_press == old @last_press
+  claim @keyboard.last_take_back == at and @keyboard.last_press == old @keyboard.last_press
 
   // It leaves the scent and a hold of Space as they are.
   claim @is_laying() == (old self).is_laying()
-  claim @last_space == old @last_space and @has_met_tip == old @has_met_tip
+  claim @keyboard.last_space == old @keyboard.last_space
+    and @keyboard.has_met_tip == old @keyboard.has_met_tip
 
-  is_repeat = @last_take_back is some(last) and at - last < repeat_limit
-  @last_take_back = at
-  if is_still or (is_repeat and @season.today.scout.going_back_to is not none) { return }
+  key = @keyboard.read_take_back(at)
+  if is_still or (key is :repeat and @season.today.scout.going_back_to is not none) { return }
   @season.today.take_back()
 }
 
 // A tap turns the scent on or off. A repeat turns it on, unless the hold has run into a tip.
 pub fn App.press_space(edit self, at: Duration, is_still: Bool) {
-  spec is_tap = if old @last_space is some(last) { at - last >= 100ms } else { true }
+  spec is_tap = if old @keyboard.last_space is some(last) { at - last >= 100ms } else { true }
   spec was_on = (old self).is_laying()
 
   // Every tap counts, whatever came before it.
   claim if is_tap and not is_still { @is_laying() != was_on }
 
   // A repeat never breaks a trail, and only a tip keeps it from giving scent.
-  claim if not is_tap and not is_still { @is_laying() == (was_on or not old @has_met_tip) }
-  claim @has_met_tip == (old @has_met_tip and not is_tap)
+  claim if not is_tap and not is_still { @is_laying() == (was_on or not old @keyboard.has_met_tip) }
+  claim @keyboard.has_met_tip == (old @keyboard.has_met_tip and not is_tap)
 
   // While the game stands still it does nothing, but the next one can be a repeat of it.
   claim if is_still { identical(@season, old @season) }
-  claim @last_space == at
+  claim @keyboard.last_space == at
 
-  is_repeat = @last_space is some(last) and at - last < repeat_limit
-  @last_space = at
-  if not is_repeat { @has_met_tip = false }
-  if is_still or @has_met_tip { return }
-  if not is_repeat or not @is_laying() { @season.today.toggle_scent() }
+  key = @keyboard.read_space(at)
+  if is_still { return }
+  if key is :tap or (key is :repeat and not @is_laying()) { @season.today.toggle_scent() }
 }
 
 pub fn App.tick(edit self) {
@@ -163,17 +139,17 @@ pub fn App.tick(edit self) {
   spec scout = (old @season).today.scout
   claim if @season.today.scout.cell != scout.cell
       and @season.today.tree.tips.has(@season.today.scout.cell) {
-    @has_met_tip and not @is_laying()
+    @keyboard.has_met_tip and not @is_laying()
   } else {
-    @has_met_tip == old @has_met_tip and @is_laying() == scout.is_laying
+    @keyboard.has_met_tip == old @keyboard.has_met_tip and @is_laying() == scout.is_laying
   }
 
-  claim @last_space == old @last_space
+  claim @keyboard.last_space == old @keyboard.last_space
 
   from = @season.today.scout.cell
   @season.today.tick()
   to = @season.today.scout.cell
-  if to != from and @season.today.tree.tips.has(to) { @has_met_tip = true }
+  if to != from and @season.today.tree.tips.has(to) { @keyboard.note_tip() }
   if @season.today.is_over() { @stage = :dusk }
 }
 

@@ -77,7 +77,7 @@ pub fn Day.steer(edit self, turn: Direction, is_repeat: Bool = false) {
   @scout.steer(turn, is_repeat)
 }
 
-pub fn Day.note_first_repeat(edit self) { @scout.note_first_repeat() }
+pub fn Day.mark_last_turn_as_repeat(edit self) { @scout.mark_last_turn_as_repeat() }
 
 pub fn Day.take_back(edit self) { @scout.take_back(@tree) }
 

@@ -194,8 +194,8 @@ test "however slow the screen is, a key's time is when it reached the game" (
     }
   }
 
-  expect app.last_press?.at == turned and app.last_take_back == took_back
-  expect app.last_space == spaced
+  expect app.keyboard.last_press?.at == turned and app.keyboard.last_take_back == took_back
+  expect app.keyboard.last_space == spaced
 }
 
 fn App.come_to_rest(edit self) {

@@ -1,12 +1,13 @@
 // Players with one idea each, who use only the keys and what's on the screen. They check that the
 // game rewards what the brief says it should.
 import random
-import ./app { App, Press }
+import ./app { App }
 import ./cards
 import ./colony
 import ./day { Day }
 import ./giraffe { Giraffe, Role }
 import ./grid { Cell, Direction }
+import ./keyboard { Press }
 import ./scent
 import ./tree
 import ./season { Climate, Season }
@@ -331,7 +332,7 @@ fn fingerprint_of_random_keys(climate: Climate) -> Int {
     game.carry_on()
     while game.stage is :playing {
       while whim.below(8) == 0 {
-        game.steer(Press { turn: Direction.all[whim.below(4)], at: now })
+        game.steer(Press { turn: Direction.all[whim.below(4)], at: now }, is_still: false)
         space_delay += 100ms
       }
 

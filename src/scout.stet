@@ -41,7 +41,7 @@ pub fn Scout.steer(edit self, direction: Direction, is_repeat: Bool = false) {
 }
 
 // The last turn has proved to be a held key's first repeat. If it's been taken, none is waiting.
-pub fn Scout.note_first_repeat(edit self) {
+pub fn Scout.mark_last_turn_as_repeat(edit self) {
   if not @turns.is_empty() { @turns[@turns.size - 1].from_repeats = true }
 }
 

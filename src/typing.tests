@@ -1,8 +1,9 @@
 // Keys that are typed ahead or held down, sent to the view with real times between them.
 import extra/term_ui as ui
-import ./app { App, Press }
+import ./app { App }
 import ./day { Day }
 import ./grid { Cell, Direction }
+import ./keyboard { Press }
 import ./tree
 import ./view
 
@@ -779,7 +780,7 @@ test "however keys are held, a take-back undoes a turn that the player pressed o
       }
 
       before = game.waiting()
-      game.app.steer(Press { turn: touch.turn, at: game.now() })
+      game.app.steer(Press { turn: touch.turn, at: game.now() }, is_still: false)
 
       // A hold with one repeat can't be told from two presses.
       if game.waiting() > before { were_pressed.push(repeat == 0 or touch.repeats == 1) }

@@ -1,11 +1,12 @@
 // What the screen shows, and what each key does.
 import extra/term_ui as ui
 import extra/tui { Frame, Key, Style }
-import ./app { App, Press }
+import ./app { App }
 import ./cards { Card }
 import ./commentary
 import ./day { Day }
 import ./grid { Direction }
+import ./keyboard { Press }
 import ./scene
 import ./season { Season }
 
@@ -24,10 +25,7 @@ pub fn show(edit app: App) {
   ui.with_size((columns, rows) => {
     is_too_small = columns < grid.columns or rows < screen_rows
     is_still = is_too_small or app.is_asking_to_quit or app.stage is not :playing
-    if direction_pressed() is some(press) {
-      if is_still { app.note_direction(press) } else { app.steer(press) }
-    }
-
+    if direction_pressed() is some(press) { app.steer(press, is_still) }
     if is_pressed(:char(' ')) { app.press_space(ui.elapsed(), is_still) }
     if is_take_back_pressed() { app.take_back(ui.elapsed(), is_still) }
     if is_pressed(:char('q')) {

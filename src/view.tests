@@ -222,7 +222,8 @@ test "every letter does the same in either case, on every screen" {
 
   expect upper.play("{letter.upper_ascii()}") == lower.play("{letter}")
   expect upper.session.has_quit() == lower.session.has_quit()
-  expect upper.app.stage == lower.app.stage and upper.app.last_press == lower.app.last_press
+  expect upper.app.stage == lower.app.stage
+    and upper.app.keyboard.last_press == lower.app.keyboard.last_press
   expect upper.app.season.today.scout == lower.app.season.today.scout
 }
 
