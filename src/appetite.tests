@@ -1,6 +1,8 @@
+import ./places { left_tip, right_tip }
+
 const high = Branch { tip: Cell { column: 34, row: 2 }, leaves: 16 }
-const lush = Branch { tip: Cell { column: 9, row: 10 }, leaves: 14 }
-const thin = Branch { tip: Cell { column: 19, row: 10 }, leaves: 9 }
+const lush = Branch { tip: left_tip, leaves: 14 }
+const thin = Branch { tip: right_tip, leaves: 9 }
 
 test "it picks the leafiest branch that it can reach" {
   expect Memory.new().pick([thin, high, lush], 10) == lush

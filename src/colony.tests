@@ -1,6 +1,7 @@
+import ./places { full_tree, left_fork }
+
 const wood = Tree.new(1)
 const limb_thorn = Cell { column: 23, row: 13 }
-const fork = Cell { column: 14, row: 11 }
 
 type Nest { colony: Colony, trails: Trails, rng: random.Rng }
 
@@ -25,25 +26,25 @@ fn Nest.march(edit self, steps: Int) {
 
 test "ants stay in a thorn that no trail passes" {
   var nest = Nest.new()
-  nest.lay(fork, wood.tips[0])
+  nest.lay(left_fork, wood.tips[0])
   nest.march(30)
   expect nest.colony.census().on_branches == 0
 }
 
 test "ants leave in single file, gather where the trail ends, and go home when it fades" {
   var nest = Nest.new()
-  nest.lay(limb_thorn, fork)
+  nest.lay(limb_thorn, left_fork)
   nest.march(4)
   expect nest.colony.count_inside(limb_thorn) == 6 and nest.colony.count_at(limb_thorn) == 1
   nest.march(30)
-  expect nest.colony.count_at(fork) == 10
+  expect nest.colony.count_at(left_fork) == 10
   nest.march(100)
   expect nest.colony.ants == Nest.new().colony.ants
 }
 
 test "an old trail splits the column at a fork" {
   var nest = Nest.new()
-  nest.lay(fork, wood.tips[0])
+  nest.lay(left_fork, wood.tips[0])
   nest.march(10)
   nest.lay(tree.foot, wood.tips[1])
   nest.march(60)
@@ -56,12 +57,11 @@ test "a trail back from a tip calls its guards off" {
   nest.lay(limb_thorn, wood.tips[0])
   nest.march(30)
   expect nest.colony.count_at(wood.tips[0]) == 10
-  nest.lay(wood.tips[0], fork)
+  nest.lay(wood.tips[0], left_fork)
   nest.march(6)
-  expect nest.colony.count_at(fork) == 10
+  expect nest.colony.count_at(left_fork) == 10
 }
 
-const full_tree = Tree.new(tree.max_boughs)
 const forks = full_tree.cells().filter(cell => full_tree.ways(cell).size > 2)
 
 test "a crowd splits by the scent at any fork, whichever ways the trails lead" {
@@ -117,8 +117,12 @@ test "the faintest trail draws an ant from every thorn at once, and holds it at 
 
 test "ants on one giraffe aren't counted on the other, or shaken off with its ants" {
   (first, second) = each((Role.leader, Role.companion), (:companion, :leader))
-  var crowd = Colony { ants: List.filled(10, Ant { home: limb_thorn, place: :on_branch(fork) }) }
-  expect crowd.climb_aboard(first, fork, 6) == 6 and crowd.climb_aboard(second, fork, 6) == 4
+  var crowd = Colony {
+    ants: List.filled(10, Ant { home: limb_thorn, place: :on_branch(left_fork) }),
+  }
+
+  expect crowd.climb_aboard(first, left_fork, 6) == 6
+    and crowd.climb_aboard(second, left_fork, 6) == 4
   expect crowd.riders(first) == 6 and crowd.riders(second) == 4 and crowd.census().on_giraffe == 10
   crowd.shake_off(first, tree.foot)
   expect crowd.count_at(tree.foot) == 6 and crowd.riders(first) == 0 and crowd.riders(second) == 4

@@ -1,10 +1,10 @@
+import ./places { left_fork }
 import ./season { Climate }
 
 // A day on one bough, with a column that's led up to each giraffe as it sniffs.
 fn moments_of(days_past: Int, seed: Int) -> List<Day> {
   (leader, companion) = Climate.dry.visitors(days_past)
   var today = Day.new(leader, 1, 32, seed, companion), moments = List<Day>()
-  fork = today.tree.tips[0].shifted(5, 1)
   today.toggle_scent()
   today.steer(:up)
   while not today.is_over() {
@@ -13,9 +13,9 @@ fn moments_of(days_past: Int, seed: Int) -> List<Day> {
     if not today.scout.is_resting() { continue }
     if not today.scout.is_laying { today.toggle_scent() }
     biter = today.herd.giraffes().first_where(animal => animal.activity is :sniffing(_, _))
-    if today.scout.cell == fork and biter is some(animal) {
-      today.steer(if animal.mouth.column < fork.column { :left } else { :right })
-    } else if today.scout.cell != fork
+    if today.scout.cell == left_fork and biter is some(animal) {
+      today.steer(if animal.mouth.column < left_fork.column { :left } else { :right })
+    } else if today.scout.cell != left_fork
         and today.herd.giraffes().all(animal => animal.target() != today.scout.cell) {
       today.steer(:down)
     }

@@ -1,7 +1,6 @@
-const fork = Cell { column: 14, row: 11 }
-const tip = Cell { column: 9, row: 10 }
+import ./places { left_fork, left_tip }
 
-// A tree of one bough with every leaf on, so the calf starts at `tip`.
+// A tree of one bough with every leaf on, so the calf starts at `left_tip`.
 fn small_day() -> Day { Day.new(:calf, 1, 32, 1) }
 
 fn Day.run(edit self, turns: [Direction]) {
@@ -33,7 +32,8 @@ test "guards make it flinch, and it remembers where" {
   today.wait_until(activity => activity is :reeling(false, _))
   expect today.crown.eaten == 0 and today.colony.census().on_giraffe == 3
   today.wait_until(activity => activity is :approaching(_))
-  expect today.herd.leader.target() == today.tree.tips[1] and today.herd.memory.stings_at(tip) > 0
+  expect today.herd.leader.target() == today.tree.tips[1]
+    and today.herd.memory.stings_at(left_tip) > 0
   expect today.colony.census().on_giraffe == 0 and today.colony.count_at(tree.foot) == 3
 }
 
@@ -42,7 +42,7 @@ test "ants held at the fork until it bites send it bolting" {
   today.toggle_scent()
   today.run([:up])
   today.wait_until(activity => activity is :sniffing(_, _))
-  expect today.scout.cell == fork and today.colony.count_at(fork) >= 8
+  expect today.scout.cell == left_fork and today.colony.count_at(left_fork) >= 8
   today.run([:left])
   today.wait_until(activity => activity is :away(_))
   expect today.herd.leader.ambushes == 1 and today.crown.eaten <= 1

@@ -7,15 +7,10 @@ import ./app { App }
 import ./day { Day }
 import ./giraffe { Giraffe, Visitor }
 import ./grid { Cell, Direction }
+import ./places { left_fork, left_tip, right_tip, trunk_thorn }
 import ./season { Climate }
 import ./tree
 import ./view
-
-// Places on the first bough.
-const left_tip = Cell { column: 9, row: 10 }
-const right_tip = Cell { column: 19, row: 10 }
-const fork = Cell { column: 14, row: 11 }
-const trunk_thorn = Cell { column: 39, row: 17 }
 
 fn frame_for(today: Day) -> tui.Frame {
   var state = App.new(1), session = ui.Session.new((80, 24))
@@ -372,7 +367,7 @@ fn crowd_at_fork() -> Day {
   var today = Day.new(:calf, 1, 32, 1)
   today.toggle_scent()
   today.run([:up])
-  today.wait_until(now => now.colony.count_at(fork) >= 10)
+  today.wait_until(now => now.colony.count_at(left_fork) >= 10)
   today
 }
 

@@ -1,9 +1,7 @@
 import random
 import ./herd { Herd }
+import ./places { left_tip, right_tip }
 import ./scent { Trails }
-
-const left_tip = Cell { column: 9, row: 10 }
-const right_tip = Cell { column: 19, row: 10 }
 
 const door = left_tip.step(:down)
 

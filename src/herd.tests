@@ -1,13 +1,9 @@
 import random
+import ./places { far_tip, full_tree, left_tip, right_tip }
 import ./scent { Trails }
 import ./tree { Tree }
 
-const tips = Tree.new(tree.max_boughs).tips
-
-// Three of the four lowest branches.
-const left_tip = tips[0]
-const right_tip = tips[1]
-const far_tip = tips[3]
+const tips = full_tree.tips
 
 // A yearling and a calf at a full-grown tree, with twenty ants hidden just below each low tip.
 type Visit { herd: Herd, crown: Crown, colony: Colony, ticks: Int = 0 }

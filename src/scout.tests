@@ -1,28 +1,28 @@
-const wood = Tree.new(tree.max_boughs)
+import ./places { first_fork, full_tree, left_fork, left_tip, right_tip }
 
-fn cell_after(turns: [Direction]) -> (Int, Int) {
+fn cell_after(turns: [Direction]) -> Cell {
   var scout = Scout.new(), trails = Trails.new()
   for turn in turns {
     scout.steer(turn)
-    while not scout.is_resting() { scout.run(wood, edit trails) }
+    while not scout.is_resting() { scout.run(full_tree, edit trails) }
   }
 
-  (scout.cell.column, scout.cell.row)
+  scout.cell
 }
 
 test "one key runs around bends, as far as the next fork or tip" {
-  expect cell_after([:up]) == (39, 15)
-  expect cell_after([:up, :left]) == (14, 11)
-  expect cell_after([:up, :left, :left]) == (9, 10)
+  expect cell_after([:up]) == first_fork
+  expect cell_after([:up, :left]) == left_fork
+  expect cell_after([:up, :left, :left]) == left_tip
 }
 
 test "a key that leads nowhere is ignored" {
-  expect cell_after([:down, :left, :right]) == (39, 19)
-  expect cell_after([:up, :left, :left, :left, :up]) == (9, 10)
+  expect cell_after([:down, :left, :right]) == tree.foot
+  expect cell_after([:up, :left, :left, :left, :up]) == left_tip
 }
 
 test "a tip can be left by down, or by the side that its twig leads to" {
-  expect cell_after([:up, :left, :left, each(Direction.down, :right)]) == (14, 11)
+  expect cell_after([:up, :left, :left, each(Direction.down, :right)]) == left_fork
 }
 
 test "turns can be typed ahead, and a held key counts once" {
@@ -30,8 +30,8 @@ test "turns can be typed ahead, and a held key counts once" {
   scout.steer(:up)
   for _ in 0..2 { scout.steer(:up, is_repeat: true) }
   for turn in [Direction.left, :right] { scout.steer(turn) }
-  while not scout.is_resting() { scout.run(wood, edit trails) }
-  expect scout.cell == Cell { column: 19, row: 10 }
+  while not scout.is_resting() { scout.run(full_tree, edit trails) }
+  expect scout.cell == right_tip
 }
 
 test "the scout never leaves the wood" (boughs: tree.BoughCount, keys: List<Direction?>) {
@@ -47,21 +47,17 @@ test "the scout never leaves the wood" (boughs: tree.BoughCount, keys: List<Dire
 test "scent is laid only while it's on, and a tip turns it off" {
   var scout = Scout.new(), trails = Trails.new()
   scout.steer(:up)
-  while not scout.is_resting() { scout.run(wood, edit trails) }
+  while not scout.is_resting() { scout.run(full_tree, edit trails) }
   scout.toggle_scent()
   for turn in [Direction.left, :right, :down] { scout.steer(turn) }
-  while not scout.is_resting() { scout.run(wood, edit trails) }
+  while not scout.is_resting() { scout.run(full_tree, edit trails) }
 
-  fork = Cell { column: 14, row: 11 }
-  expect scout.cell == fork and not scout.is_laying
-  expect trails.leaving(tree.foot) == 0 and trails.strength(fork, :right) == scent.fresh
+  expect scout.cell == left_fork and not scout.is_laying
+  expect trails.leaving(tree.foot) == 0 and trails.strength(left_fork, :right) == scent.fresh
 }
 
-const lowest_fork = Cell { column: 39, row: 15 }
-const left_fork = Cell { column: 14, row: 11 }
-
 // Runs until it stands still, and returns how many steps that took.
-fn Scout.finish(edit self, grown: Tree = wood) -> Int {
+fn Scout.finish(edit self, grown: Tree = full_tree) -> Int {
   var trails = Trails.new(), steps = 0
   while not @is_resting() {
     from = @cell
@@ -76,42 +72,42 @@ fn Scout.finish(edit self, grown: Tree = wood) -> Int {
 fn scout_with(turns: [Direction], ticks: Int) -> Scout {
   var scout = Scout.new(), trails = Trails.new()
   for turn in turns { scout.steer(turn) }
-  for _ in 0..ticks { scout.run(wood, edit trails) }
+  for _ in 0..ticks { scout.run(full_tree, edit trails) }
   scout
 }
 
 test "a take-back turns the scout around, however far it has got" {
   steps_out = each(1..=29)
   var scout = scout_with([:up, :left], ticks: 4 + steps_out)
-  scout.take_back(wood)
-  expect scout.finish() == steps_out and scout.cell == lowest_fork
+  scout.take_back(full_tree)
+  expect scout.finish() == steps_out and scout.cell == first_fork
 }
 
 test "a turn that's taken back while it's waiting is never run" {
   var scout = scout_with([:up, :left, :left], ticks: 4)
-  scout.take_back(wood)
+  scout.take_back(full_tree)
   expect scout.finish() == 29 and scout.cell == left_fork
 }
 
 test "a turn that leads nowhere isn't the one that's taken back, whether or not it's been skipped" {
   // Up leads nowhere from the left fork, but it does from the lowest one.
   var scout = scout_with([:up, :left, :up], ticks: each(0, 4, 10, 33, 40))
-  scout.take_back(wood)
+  scout.take_back(full_tree)
   _ = scout.finish()
-  expect scout.cell == lowest_fork
+  expect scout.cell == first_fork
 }
 
 test "a second take-back on the way back sends it straight for the earlier place" {
   var scout = scout_with([:up, :left, :down], ticks: 100), trails = Trails.new()
-  scout.take_back(wood)
-  for _ in 0..5 { scout.run(wood, edit trails) }
-  scout.take_back(wood)
-  expect scout.finish() == 5 and scout.cell == lowest_fork
+  scout.take_back(full_tree)
+  for _ in 0..5 { scout.run(full_tree, edit trails) }
+  scout.take_back(full_tree)
+  expect scout.finish() == 5 and scout.cell == first_fork
 }
 
 test "a turn typed on the way back is taken where that ends, and not at a fork on the way" {
   var scout = scout_with([:up, :up, :up, :left], ticks: 100)
-  for _ in 0..3 { scout.take_back(wood) }
+  for _ in 0..3 { scout.take_back(full_tree) }
   scout.steer(:left)
   _ = scout.finish()
   expect scout.cell == left_fork
@@ -119,10 +115,10 @@ test "a turn typed on the way back is taken where that ends, and not at a fork o
 
 test "with nothing to take back, nothing changes" {
   var scout = scout_with([:up], ticks: 4), trails = Trails.new()
-  scout.take_back(wood)
-  for _ in 0..each(0, 2, 4) { scout.run(wood, edit trails) }
+  scout.take_back(full_tree)
+  for _ in 0..each(0, 2, 4) { scout.run(full_tree, edit trails) }
   before = copy scout
-  scout.take_back(wood)
+  scout.take_back(full_tree)
   expect scout == before
 }
 

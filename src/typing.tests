@@ -4,6 +4,10 @@ import ./app { App }
 import ./day { Day }
 import ./grid { Cell, Direction }
 import ./keyboard { Press }
+import ./places {
+  far_tip, first_fork, full_tree, left_fork, left_tip, second_fork, top_fork, top_left_tip,
+  top_right_tip, trunk_thorn,
+}
 import ./tree
 import ./view
 
@@ -12,16 +16,6 @@ const down = "\x1b[B"
 const right = "\x1b[C"
 const left = "\x1b[D"
 const backspace = "\x7f"
-
-// Places on the first day's tree.
-const first_fork = Cell { column: 39, row: 15 }
-const left_fork = Cell { column: 14, row: 11 }
-const leftmost_tip = Cell { column: 9, row: 10 }
-const foot_of_right_bough = Cell { column: 39, row: 14 }
-const top_fork = Cell { column: 39, row: 8 }
-const top_left_tip = Cell { column: 34, row: 7 }
-const top_right_tip = Cell { column: 44, row: 6 }
-const rightmost_tip = Cell { column: 69, row: 10 }
 
 type Game { app: App, session: ui.Session }
 
@@ -109,7 +103,7 @@ test "a trail typed ahead leaves the bough beside it alone" {
 test "a quick pair of the same turn counts twice" {
   var game = Game.at_left_fork()
   game.type_keys([down, up, right, right], 150ms)
-  expect game.stopping_place() == rightmost_tip
+  expect game.stopping_place() == far_tip
 }
 
 test "a turn typed ahead that leads nowhere is skipped" {
@@ -121,7 +115,7 @@ test "a turn typed ahead that leads nowhere is skipped" {
 test "a key that's held on the way to a fork counts once" {
   var game = Game.at_left_fork()
   game.type_keys([down] + List.filled(10, up), 30ms)
-  expect game.stopping_place() == foot_of_right_bough
+  expect game.stopping_place() == second_fork
 }
 
 test "a key that stays held runs through one fork after another" {
@@ -132,7 +126,7 @@ test "a key that stays held runs through one fork after another" {
 
 test "the same direction is a second press from a tenth of a second on, whichever key it's on" {
   var game = Game.at_left_fork()
-  (gap, expected) = each((99ms, foot_of_right_bough), (100ms, top_fork))
+  (gap, expected) = each((99ms, second_fork), (100ms, top_fork))
 
   // The limit mustn't depend on where the keys fall between two ticks.
   game.type_keys([down], each(1ms, 25ms, 49ms, 50ms))
@@ -149,7 +143,7 @@ test "capital letters steer too" {
 test "a letter can be a repeat of itself in the other case" {
   var game = Game.at_left_fork()
   game.type_keys(["S", "W", "w", "W", "w", "W", "w", "W", "w", "W"], 30ms)
-  expect game.stopping_place() == foot_of_right_bough
+  expect game.stopping_place() == second_fork
 }
 
 test "keys count however quick they are, if each differs from the one before" {
@@ -161,13 +155,13 @@ test "keys count however quick they are, if each differs from the one before" {
 test "Space doesn't turn a held key's next repeat into a press" {
   var game = Game.at_left_fork()
   game.type_keys([down, up, " ", up], 30ms)
-  expect game.stopping_place() == foot_of_right_bough
+  expect game.stopping_place() == second_fork
 }
 
 test "a key that's held through a pause counts once" {
   var game = Game.at_left_fork()
   game.type_keys([down, up, "p"] + List.filled(10, up) + ["\r", up], 30ms)
-  expect game.stopping_place() == foot_of_right_bough
+  expect game.stopping_place() == second_fork
 }
 
 test "a key that's held while the terminal is too small counts once" {
@@ -178,7 +172,7 @@ test "a key that's held while the terminal is too small counts once" {
     game.type_keys(List.filled(10, up), 30ms)
   }
 
-  expect game.stopping_place() == foot_of_right_bough
+  expect game.stopping_place() == second_fork
 }
 
 test "direction keys add no turn while the game stands still" {
@@ -214,7 +208,6 @@ fn Day.run_to(edit self, goal: Cell) -> List<Direction> {
 }
 
 // The foot, the forks and the tips of the full-grown tree.
-const full_tree = tree.Tree.new(tree.max_boughs)
 const stops = full_tree.cells().filter(cell => full_tree.ways(cell).size != 2)
 
 test "every route to a tip can be typed ahead at ten keys a second" {
@@ -331,9 +324,9 @@ test "a hold lays an unbroken trail to a tip, and then the scent is off until a 
   game.type_keys(List.filled(each(100, 101) - 1, " "), 30ms)
 
   today = copy game.app.season.today
-  expect today.scout.cell == leftmost_tip and not game.is_laying()
+  expect today.scout.cell == left_tip and not game.is_laying()
   expect cell.column > left_fork.column
-  while today.tree.way_toward(cell, leftmost_tip) is some(way) {
+  while today.tree.way_toward(cell, left_tip) is some(way) {
     expect today.trails.strength(cell, way) > 0
     cell = cell.step(way)
   }
@@ -481,7 +474,7 @@ test "a direction key doesn't end a hold of Space while the game stands still ei
 test "after a tip, a new hold gives scent even if it began while the game stood still" {
   var game = Game.at_left_fork()
   game.press(left)
-  expect game.stopping_place() == leftmost_tip
+  expect game.stopping_place() == left_tip
   game.stand_still(is_paused: each(true, false))
   game.hold_space(3)
   game.carry_on()
@@ -539,7 +532,7 @@ test "neither the way back nor a turn that's been taken back can be taken back" 
   expect game.walk([left]) == top_left_tip
   expect game.walk([backspace]) == top_fork
   game.press(backspace)
-  expect game.steps_during(2s).size == 6 and game.app.season.today.scout.cell == foot_of_right_bough
+  expect game.steps_during(2s).size == 6 and game.app.season.today.scout.cell == second_fork
 }
 
 test "taking back a turn toward the foot runs the scout out again" {
@@ -562,15 +555,15 @@ test "with the scent on, the way back turns the wrong trail around" {
   game.wait(5s)
   ants = game.app.season.today.colony
   expect ants.count_at(first_fork) == 10 and ants.census().in_thorns == 20
-  expect ants.count_inside(Cell { column: 39, row: 17 }) == 0
+  expect ants.count_inside(trunk_thorn) == 0
 }
 
 test "the way back from a tip has no scent, and leaves the trail to it" {
   var game = Game.new()
-  expect game.walk([" ", up, left, left]) == leftmost_tip and not game.is_laying()
+  expect game.walk([" ", up, left, left]) == left_tip and not game.is_laying()
   expect game.walk([backspace]) == left_fork and not game.is_laying()
   var cell = left_fork
-  while full_tree.way_toward(cell, leftmost_tip) is some(onward) {
+  while full_tree.way_toward(cell, left_tip) is some(onward) {
     expect game.app.season.today.trails.strength(cell, onward) > 0
     cell = cell.step(onward)
   }
@@ -578,8 +571,8 @@ test "the way back from a tip has no scent, and leaves the trail to it" {
 
 test "the way back to a tip has scent, until the tip turns it off" {
   var game = Game.at_left_fork()
-  expect game.walk([left, down, " ", backspace]) == leftmost_tip and not game.is_laying()
-  expect game.app.season.today.trails.arriving(leftmost_tip) > 0
+  expect game.walk([left, down, " ", backspace]) == left_tip and not game.is_laying()
+  expect game.app.season.today.trails.arriving(left_tip) > 0
 }
 
 test "Backspace does nothing while the game stands still, and each day starts with nothing" {
@@ -640,7 +633,7 @@ test "a Backspace that's held on the way back counts once" {
 test "a Backspace that stays held goes back one run after another" {
   var game = Game.new()
   expect game.walk([up, up, up, right]) == top_right_tip
-  (repeats, expected) = each((5, top_fork), (17, foot_of_right_bough), (60, tree.foot))
+  (repeats, expected) = each((5, top_fork), (17, second_fork), (60, tree.foot))
   game.type_keys(List.filled(repeats, backspace), 30ms)
   expect game.stopping_place() == expected
 }
@@ -707,7 +700,7 @@ test "the turns that a held key has already taken go back one at a time" {
   game.hold(up, 1.5s)
   expect game.stopping_place() == top_fork
   game.press(backspace)
-  expect game.steps_during(2s).size == 6 and game.app.season.today.scout.cell == foot_of_right_bough
+  expect game.steps_during(2s).size == 6 and game.app.season.today.scout.cell == second_fork
 }
 
 test "a hold's first repeat is passed over even if the game stands still for the next" {

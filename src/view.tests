@@ -1,5 +1,6 @@
 // A Session runs the view with no terminal.
 import ./grid { Cell }
+import ./places { left_fork }
 
 type Screen { app: App, session: ui.Session }
 
@@ -57,7 +58,7 @@ test "the game is centered in a larger terminal" {
 test "arrows, WASD and HJKL all steer the scout" {
   var screen = Screen.playing()
   _ = screen.play(each("\x1b[A\x1b[D", "wa", "kh"), 40)
-  expect screen.app.season.today.scout.cell == Cell { column: 14, row: 11 }
+  expect screen.app.season.today.scout.cell == left_fork
 }
 
 test "Space lays a trail, which shows its direction without color" {
