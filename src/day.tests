@@ -1,25 +1,12 @@
+import ./days { take_turns, wait_until }
 import ./places { left_fork, left_tip }
 
 // A tree of one bough with every leaf on, so the calf starts at `left_tip`.
 fn small_day() -> Day { Day.new(:calf, 1, 32, 1) }
 
-fn Day.run(edit self, turns: [Direction]) {
-  for turn in turns {
-    @steer(turn)
-    while not @scout.is_resting() { @tick() }
-  }
-}
-
-fn Day.wait_until(edit self, is_done: fn(giraffe.Activity) -> Bool) {
-  while not is_done(@herd.leader.activity) {
-    expect not @is_over()
-    @tick()
-  }
-}
-
 test "an unguarded branch loses a meal, and the giraffe moves to a leafier one" {
   var today = small_day()
-  today.wait_until(activity => activity is :feeding(_, 0))
+  wait_until(edit today, now => now.herd.leader.activity is :feeding(_, 0))
   expect today.crown.branches.map(branch => branch.leaves) == [10, 16]
   today.tick()
   expect today.herd.leader.target() == today.tree.tips[1]
@@ -28,10 +15,10 @@ test "an unguarded branch loses a meal, and the giraffe moves to a leafier one" 
 test "guards make it flinch, and it remembers where" {
   var today = small_day()
   today.toggle_scent()
-  today.run([:up, :left])
-  today.wait_until(activity => activity is :reeling(false, _))
+  take_turns(edit today, [:up, :left])
+  wait_until(edit today, now => now.herd.leader.activity is :reeling(false, _))
   expect today.crown.eaten == 0 and today.colony.census().on_giraffe == 3
-  today.wait_until(activity => activity is :approaching(_))
+  wait_until(edit today, now => now.herd.leader.activity is :approaching(_))
   expect today.herd.leader.target() == today.tree.tips[1]
     and today.herd.memory.stings_at(left_tip) > 0
   expect today.colony.census().on_giraffe == 0 and today.colony.count_at(tree.foot) == 3
@@ -40,21 +27,21 @@ test "guards make it flinch, and it remembers where" {
 test "ants held at the fork until it bites send it bolting" {
   var today = small_day()
   today.toggle_scent()
-  today.run([:up])
-  today.wait_until(activity => activity is :sniffing(_, _))
+  take_turns(edit today, [:up])
+  wait_until(edit today, now => now.herd.leader.activity is :sniffing(_, _))
   expect today.scout.cell == left_fork and today.colony.count_at(left_fork) >= 8
-  today.run([:left])
-  today.wait_until(activity => activity is :away(_))
+  take_turns(edit today, [:left])
+  wait_until(edit today, now => now.herd.leader.activity is :away(_))
   expect today.herd.leader.ambushes == 1 and today.crown.eaten <= 1
 }
 
 test "after an ambush it stays away for 13 seconds, and then has to walk back" {
   var today = small_day()
   today.toggle_scent()
-  today.run([:up])
-  today.wait_until(activity => activity is :sniffing(_, _))
-  today.run([:left])
-  today.wait_until(activity => activity is :away(_))
+  take_turns(edit today, [:up])
+  wait_until(edit today, now => now.herd.leader.activity is :sniffing(_, _))
+  take_turns(edit today, [:left])
+  wait_until(edit today, now => now.herd.leader.activity is :away(_))
   left_at = today.ticks
   while tick_length * (today.ticks - left_at) < 13s { today.tick() }
   expect today.herd.leader.activity is :away(_) and not today.herd.leader.mouth.is_in_scene()
@@ -65,9 +52,9 @@ test "after an ambush it stays away for 13 seconds, and then has to walk back" {
 test "a column splits between two trails as the day runs" {
   var today = Day.new(:calf, 1, 32, each(0..5))
   today.toggle_scent()
-  today.run([:up, :left, :down])
+  take_turns(edit today, [:up, :left, :down])
   today.toggle_scent()
-  today.run([:right])
+  take_turns(edit today, [:right])
   for _ in 0..130 { today.tick() }
   expect today.tree.tips.all(each_tip => today.colony.count_at(each_tip) > 0)
 }
@@ -117,7 +104,7 @@ test "whatever the scout does, each ant is somewhere real" (
   }
 
   today.toggle_scent()
-  today.run([:up])
+  take_turns(edit today, [:up])
   for move in moves {
     match move {
       :run(turn) => today.steer(turn)

@@ -5,6 +5,7 @@ import extra/term_ui as ui
 import extra/tui
 import ./app { App }
 import ./day { Day }
+import ./days { take_turns, wait_until }
 import ./giraffe { Giraffe, Visitor }
 import ./grid { Cell, Direction }
 import ./places { left_fork, left_tip, right_tip, trunk_thorn }
@@ -35,18 +36,13 @@ fn text_at(screen: [Text], start: Cell, width: Int) -> Text {
   text
 }
 
-fn Day.run(edit self, turns: [Direction]) {
-  for turn in turns { @steer(turn) }
-  while not @scout.is_resting() { @tick() }
-}
-
 // Plays a day on one bough, with an ambush at the first bite and guards on that branch afterward.
 // Keeps the day as it was each time that the number of ants on the giraffe changed, and every
 // second.
 fn moments_of(visitor: Visitor) -> List<Day> {
   var today = Day.new(visitor, 1, 32, 1), moments = List<Day>(), is_sprung = false
   today.toggle_scent()
-  today.run([:up])
+  take_turns(edit today, [:up])
   while today.ticks < 900 and not today.is_over() {
     riders = today.colony.census().on_giraffe
     today.tick()
@@ -261,7 +257,7 @@ test "with two giraffes too, no mark or count hides another, wherever the ants a
 test "two giraffes can have their ? on one branch, until one of them takes it" {
   var today = dry_day(0, 1, 32, 1)
   expect text_at(screen_for(today), left_tip.shifted(-4, 0), 4) == "A?B?"
-  today.wait_until(now => now.herd.leader.target() is not none)
+  wait_until(edit today, now => now.herd.leader.target() is not none)
   screen = screen_for(today)
   expect text_at(screen, left_tip.shifted(-4, 0), 4) == "  A!"
   expect text_at(screen, right_tip.shifted(-4, 0), 4) == "  B!"
@@ -312,9 +308,9 @@ test "with two giraffes, leaves are bluer only if neither can reach them" {
 test "the top line counts the ants on both giraffes" {
   var today = dry_day(0, 1, 32, 1), was_on_both = false
   today.toggle_scent()
-  today.run([:up, :left, :down])
+  take_turns(edit today, [:up, :left, :down])
   today.toggle_scent()
-  today.run([:right])
+  take_turns(edit today, [:right])
   while today.ticks < 600 {
     today.tick()
     (first, second) = (today.colony.riders(:leader), today.colony.riders(:companion))
@@ -338,7 +334,7 @@ test "as ants file onto the giraffe in mid-meal, they're shown on it, and the th
   }
 
   today.toggle_scent()
-  today.run([:up, :left, :left])
+  take_turns(edit today, [:up, :left, :left])
 
   red = tui.Color.rgb(255, 40, 30)
   for riders in 0..6 {
@@ -355,25 +351,18 @@ test "as ants file onto the giraffe in mid-meal, they're shown on it, and the th
   }
 }
 
-fn Day.wait_until(edit self, is_done: fn(Day) -> Bool) {
-  while not is_done(self) {
-    expect not @is_over()
-    @tick()
-  }
-}
-
 // A day on one bough, with ten ants waiting at the fork below the leaves.
 fn crowd_at_fork() -> Day {
   var today = Day.new(:calf, 1, 32, 1)
   today.toggle_scent()
-  today.run([:up])
-  today.wait_until(now => now.colony.count_at(left_fork) >= 10)
+  take_turns(edit today, [:up])
+  wait_until(edit today, now => now.colony.count_at(left_fork) >= 10)
   today
 }
 
 test "the count of a crowd on its way up to a branch doesn't cover the ?" {
   var today = crowd_at_fork()
-  today.run([:right])
+  take_turns(edit today, [:right])
   while today.colony.count_at(right_tip) == 0 {
     today.tick()
     expect text_at(screen_for(today), right_tip.shifted(-2, 0), 1) == "?"
@@ -382,10 +371,10 @@ test "the count of a crowd on its way up to a branch doesn't cover the ?" {
 
 test "the count of guards that are called off a branch doesn't cover its stings" {
   var today = crowd_at_fork()
-  today.run([:left])
-  today.wait_until(now => now.herd.leader.activity is :reeling(_, _))
+  take_turns(edit today, [:left])
+  wait_until(edit today, now => now.herd.leader.activity is :reeling(_, _))
   today.toggle_scent()
-  today.run([:down])
+  take_turns(edit today, [:down])
   for _ in 0..30 {
     today.tick()
     expect text_at(screen_for(today), left_tip.shifted(1, 0), 1) == "×"
@@ -395,27 +384,27 @@ test "the count of guards that are called off a branch doesn't cover its stings"
 test "the count of a branch's guards doesn't cover its leaves" {
   var today = Day.new(:calf, 1, 4, 1)
   today.toggle_scent()
-  today.run([:up, :left])
-  today.wait_until(now => now.colony.count_at(left_tip) > 2)
+  take_turns(edit today, [:up, :left])
+  wait_until(edit today, now => now.colony.count_at(left_tip) > 2)
   expect frame_for(today).text().count("♣") == 4
 }
 
 test "three ants that walk past a thorn of ten aren't shown as thirty" {
   var today = Day.new(:calf, 1, 32, 1)
   today.steer(:up)
-  today.wait_until(now => now.scout.cell.row < trunk_thorn.row)
+  wait_until(edit today, now => now.scout.cell.row < trunk_thorn.row)
   today.toggle_scent()
-  today.run([:left])
+  take_turns(edit today, [:left])
 
   // These are the guards that made the giraffe flinch, on their way home from the foot.
-  today.wait_until(now => now.colony.count_at(trunk_thorn) == 3)
+  wait_until(edit today, now => now.colony.count_at(trunk_thorn) == 3)
   expect today.colony.count_inside(trunk_thorn) == 10
   expect not screen_for(today)[1..].any(line => line.contains("30"))
 }
 
 test "the ! stays up all through the sniff, and goes at the bite" {
   var today = Day.new(:calf, 1, 32, 1)
-  today.wait_until(now => now.herd.leader.activity is :sniffing(_, _))
+  wait_until(edit today, now => now.herd.leader.activity is :sniffing(_, _))
   while today.herd.leader.activity is :sniffing(_, _) {
     expect text_at(screen_for(today), left_tip.shifted(-2, 0), 1) == "!"
     today.tick()
@@ -464,7 +453,7 @@ test "on any terminal, no character is the color of its background, from dawn to
   palette = each(ColorSupport.all)
   var today = dry_day(0, tree.max_boughs, 196, 1)
   today.toggle_scent()
-  today.run([:up, :left, :left])
+  take_turns(edit today, [:up, :left, :left])
   while not today.is_over() {
     today.tick()
     if today.ticks % 50 != 0 { continue }

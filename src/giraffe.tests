@@ -1,67 +1,33 @@
 import random
 import ./herd { Herd }
 import ./places { left_tip, right_tip }
-import ./scent { Trails }
-
-const door = left_tip.step(:down)
-
-// A giraffe at a tree of one bough, with twenty ants hidden just below the left tip.
-type Visit { herd: Herd, crown: Crown, colony: Colony, ticks: Int = 0 }
-
-fn Visit.new(visitor: Visitor, left_leaves: Int = 16, right_leaves: Int = 16) -> Visit {
-  var rng = random.new(1), foliage = Crown.new([left_tip, right_tip], 32, edit rng)
-  for _ in left_leaves..16 { expect foliage.eat_leaf(left_tip) }
-  for _ in right_leaves..16 { expect foliage.eat_leaf(right_tip) }
-  Visit { herd: Herd.new(visitor, none, true), crown: foliage, colony: Colony.new([door, door]) }
-}
-
-fn Visit.tick(edit self) {
-  @ticks += 1
-  @herd.tick(@ticks, edit @crown, edit @colony)
-}
-
-// Returns how many ticks it took.
-fn Visit.wait_until(edit self, is_done: fn(Activity) -> Bool) -> Int {
-  start = @ticks
-  while not is_done(@herd.leader.activity) {
-    expect @ticks - start < 1000
-    @tick()
-  }
-
-  @ticks - start
-}
-
-// Puts more ants on the left tip, in no time.
-fn Visit.send(edit self, count: Int) {
-  var trails = Trails.new(), rng = random.new(1)
-  trails.lay(door, :up)
-  wanted = @colony.count_at(left_tip) + count
-  while @colony.count_at(left_tip) < wanted { @colony.march(tree.Tree.new(1), trails, edit rng) }
-}
+import ./visit { Visit }
 
 fn Visit.leaves(self) -> List<Int> { @crown.branches.map(branch => Int(branch.leaves)) }
 
 test "a meal ends when its branch is bare, and the next branch is left alone" {
-  var visit = Visit.new(each(Visitor.all), left_leaves: 3, right_leaves: 2)
-  _ = visit.wait_until(activity => activity is :feeding(_, _))
-  expect visit.wait_until(activity => activity is not :feeding(_, _)) < meal_time
+  var visit = Visit.alone(each(Visitor.all), left_leaves: 3, right_leaves: 2)
+  visit.wait_until(now => now.herd.leader.activity is :feeding(_, _))
+  began_at = visit.ticks
+  visit.wait_until(now => now.herd.leader.activity is not :feeding(_, _))
+  expect visit.ticks - began_at < meal_time
   expect visit.leaves() == [0, 2] and visit.herd.leader.target() == right_tip
-  _ = visit.wait_until(activity => activity is :finished)
+  visit.wait_until(now => now.herd.leader.activity is :finished)
   expect visit.leaves() == [0, 0]
 }
 
 test "each day's giraffe takes more leaves in a meal" {
-  var visit = Visit.new(each(Visitor.all))
-  _ = visit.wait_until(activity => activity is :feeding(_, _))
-  _ = visit.wait_until(activity => activity is not :feeding(_, _))
+  var visit = Visit.alone(each(Visitor.all))
+  visit.wait_until(now => now.herd.leader.activity is :feeding(_, _))
+  visit.wait_until(now => now.herd.leader.activity is not :feeding(_, _))
   expect visit.leaves() == [16 - [6, 8, 10, 12, 15][Int(visit.herd.leader.visitor)], 16]
 }
 
 test "it remembers the stings of a meal, and goes by them" {
   // Without the stings, the ten leaves that its meal leaves would beat the five.
-  var visit = Visit.new(:calf, right_leaves: 5)
-  _ = visit.wait_until(activity => activity is :feeding(_, 1))
-  visit.send(2)
+  var visit = Visit.alone(:calf, right_leaves: 5)
+  visit.wait_until(now => now.herd.leader.activity is :feeding(_, 1))
+  visit.send([left_tip], 2)
   visit.tick()
   expect visit.herd.memory.stings_at(left_tip) == 2 and visit.leaves() == [10, 5]
   expect visit.herd.memory.stings_at(right_tip) == 0
@@ -71,9 +37,9 @@ test "it remembers the stings of a meal, and goes by them" {
 
 test "the forecast is the other branch, as long as it has a leaf" {
   leaves = each(0..=16)
-  var visit = Visit.new(:calf, right_leaves: leaves)
+  var visit = Visit.alone(:calf, right_leaves: leaves)
   expect visit.herd.leader.forecast(visit.crown, visit.herd.memory, none) == left_tip
-  _ = visit.wait_until(activity => activity is :approaching(_))
+  visit.wait_until(now => now.herd.leader.activity is :approaching(_))
   expect visit.herd.leader.forecast(visit.crown, visit.herd.memory, none)
     == if leaves > 0 { some(right_tip) } else { none }
 }
@@ -96,24 +62,24 @@ table stings_to_bolt(visitor: Visitor) -> Int {
 
 test "it takes exactly its number of guards to make each giraffe flinch and choose again" {
   (visitor, guards) = (each(Visitor.all), each(0..=20))
-  var visit = Visit.new(visitor)
-  visit.send(guards)
-  _ = visit.wait_until(activity => activity is :feeding(_, _) | :reeling(_, _))
+  var visit = Visit.alone(visitor)
+  visit.send([left_tip], guards)
+  visit.wait_until(now => now.herd.leader.activity is :feeding(_, _) | :reeling(_, _))
   expect visit.colony.census().on_giraffe == min(guards, guards_needed(visitor))
   expect (visit.herd.leader.activity is :feeding(_, _)) == (guards < guards_needed(visitor))
-  _ = visit.wait_until(activity => activity is :approaching(_))
+  visit.wait_until(now => now.herd.leader.activity is :approaching(_))
   expect (visit.crown.eaten == 0) == (guards >= guards_needed(visitor))
   expect visit.herd.leader.target() == right_tip and visit.herd.leader.ambushes == 0
 }
 
 test "stings in mid-meal are chewed through, stop the chewing or make it bolt, by their number" {
   (visitor, stings) = (each(Visitor.all), each(0..=20))
-  var visit = Visit.new(visitor), unstung = Visit.new(visitor)
-  _ = unstung.wait_until(activity => activity is :feeding(_, 0))
-  _ = visit.wait_until(activity => activity is :feeding(_, 30))
+  var visit = Visit.alone(visitor), unstung = Visit.alone(visitor)
+  unstung.wait_until(now => now.herd.leader.activity is :feeding(_, 0))
+  visit.wait_until(now => now.herd.leader.activity is :feeding(_, 30))
   eaten_before = visit.crown.eaten
-  visit.send(stings)
-  _ = visit.wait_until(activity => activity is :approaching(_) | :away(_))
+  visit.send([left_tip], stings)
+  visit.wait_until(now => now.herd.leader.activity is :approaching(_) | :away(_))
 
   is_sore = stings >= guards_needed(visitor)
   expect visit.crown.eaten == if is_sore { eaten_before } else { unstung.crown.eaten }
@@ -124,11 +90,11 @@ test "stings in mid-meal are chewed through, stop the chewing or make it bolt, b
 }
 
 test "stings add up over a meal, along with those of too few guards" {
-  var visit = Visit.new(:calf)
-  visit.send(2)
-  _ = visit.wait_until(activity => activity is :feeding(_, _))
+  var visit = Visit.alone(:calf)
+  visit.send([left_tip], 2)
+  visit.wait_until(now => now.herd.leader.activity is :feeding(_, _))
   for stings in 3..=6 {
-    visit.send(1)
+    visit.send([left_tip], 1)
     visit.tick()
     expect (visit.herd.leader.activity is :reeling(true, _)) == (stings == 6)
   }
@@ -136,13 +102,13 @@ test "stings add up over a meal, along with those of too few guards" {
 
 test "after a flinch it goes back to the same branch, if that still tempts it most" {
   (right_leaves, expected) = each((4, left_tip), (11, right_tip))
-  var visit = Visit.new(:calf, right_leaves: right_leaves)
+  var visit = Visit.alone(:calf, right_leaves: right_leaves)
 
   // It may or may not forget a sting as it flinches.
   visit.ticks = each(0..100)
-  visit.send(3)
-  _ = visit.wait_until(activity => activity is :reeling(false, _))
-  _ = visit.wait_until(activity => activity is :approaching(_))
+  visit.send([left_tip], 3)
+  visit.wait_until(now => now.herd.leader.activity is :reeling(false, _))
+  visit.wait_until(now => now.herd.leader.activity is :approaching(_))
   expect visit.herd.leader.target() == expected
 }
 

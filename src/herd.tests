@@ -1,51 +1,12 @@
 import random
 import ./places { far_tip, full_tree, left_tip, right_tip }
-import ./scent { Trails }
-import ./tree { Tree }
+import ./visit { Visit }
 
 const tips = full_tree.tips
-
-// A yearling and a calf at a full-grown tree, with twenty ants hidden just below each low tip.
-type Visit { herd: Herd, crown: Crown, colony: Colony, ticks: Int = 0 }
-
-// The first branches have these leaves, and all the rest have `others`.
-fn Visit.new(leaves: [Int], others: Int = 0) -> Visit {
-  var rng = random.new(1), foliage = Crown.new(tips, 16 * tips.size, edit rng)
-  for index, tip in tips {
-    for _ in (leaves.get(index) else others)..16 { expect foliage.eat_leaf(tip) }
-  }
-
-  doors = tips[..4].map(tip => tip.step(:down))
-  Visit {
-    herd: Herd.new(:yearling, :calf, true),
-    crown: foliage,
-    colony: Colony.new(doors + doors),
-  }
-}
 
 fn Visit.yearling(self) -> Giraffe { @herd.leader }
 
 fn Visit.calf(self) -> Giraffe { @herd.companion else panic("a visit has a pair") }
-
-fn Visit.tick(edit self) {
-  @ticks += 1
-  @herd.tick(@ticks, edit @crown, edit @colony)
-}
-
-fn Visit.wait_until(edit self, is_done: fn(Visit) -> Bool) {
-  while not is_done(self) {
-    expect @ticks < 1400
-    @tick()
-  }
-}
-
-// Puts this many ants on each of some low tips, in no time. Any on the other tips walk home.
-fn Visit.send(edit self, goals: [Cell], count: Int) {
-  var trails = Trails.new(), rng = random.new(1)
-  for tip in goals { trails.lay(tip.step(:down), :up) }
-  while @colony.count_at(goals[0]) < count { @colony.march(Tree.new(2), trails, edit rng) }
-  expect goals.all(tip => @colony.count_at(tip) == count)
-}
 
 test "one giraffe or two forget one sting at each branch every five seconds" {
   var rng = random.new(1), foliage = Crown.new([left_tip, right_tip], 32, edit rng)
@@ -72,7 +33,7 @@ test "one giraffe or two forget one sting at each branch every five seconds" {
 
 test "when both choose at once, the leader has the most tempting branch and the companion the next" {
   (stings, picks) = each((0, (left_tip, right_tip)), (3, (right_tip, tips[2])))
-  var visit = Visit.new([16, 12, 9, 5], others: 8)
+  var visit = Visit.pair([16, 12, 9, 5], others: 8)
   visit.wait_until(now => now.ticks == 120)
   expect visit.yearling().mouth.column < 0 and visit.calf().mouth.column >= grid.columns
   visit.herd.memory.remember(left_tip, stings)
@@ -82,7 +43,7 @@ test "when both choose at once, the leader has the most tempting branch and the 
 
 test "the stings that one gets warn the other" {
   // Unwarned, the calf would leave the 9 leaves of its own branch for the 16.
-  var visit = Visit.new([16, 0, 14, 15])
+  var visit = Visit.pair([16, 0, 14, 15])
   visit.send([left_tip], 4)
   visit.wait_until(now => now.calf().activity is :feeding(_, 0))
   expect visit.yearling().taken() == tips[2] and visit.crown.branches[0].leaves == 16
@@ -91,7 +52,7 @@ test "the stings that one gets warn the other" {
 }
 
 test "with one branch for two, the calf waits through every helping, and then both give up" {
-  var visit = Visit.new([16])
+  var visit = Visit.pair([16])
   visit.wait_until(now => now.ticks == 121)
   while visit.crown.leaves() > 0 {
     expect visit.yearling().taken() == left_tip and visit.calf().activity is :waiting
@@ -104,7 +65,7 @@ test "with one branch for two, the calf waits through every helping, and then bo
 }
 
 test "a branch stays taken through a flinch" {
-  var visit = Visit.new([16])
+  var visit = Visit.pair([16])
   visit.send([left_tip], 4)
   visit.wait_until(now => now.yearling().activity is :reeling(false, _))
   while visit.yearling().activity is not :feeding(_, _) {
@@ -114,7 +75,7 @@ test "a branch stays taken through a flinch" {
 }
 
 test "one that's waiting sets off as the other runs off, and not while that's still reeling" {
-  var visit = Visit.new([16])
+  var visit = Visit.pair([16])
   visit.wait_until(now => now.yearling().activity is :feeding(_, _))
   visit.send([left_tip], 8)
   while visit.yearling().activity is not :away(_) {
@@ -138,7 +99,7 @@ test "one that's waiting sets off as the other runs off, and not while that's st
 
 test "one with no leaf in reach walks off, and the other eats on" {
   low_leaves = each(0, 1)
-  var visit = Visit.new([0, low_leaves, 0, 0, 16])
+  var visit = Visit.pair([0, low_leaves, 0, 0, 16])
   expect visit.herd.can_reach(tips[4]) and not visit.herd.can_reach(tips[6])
   visit.wait_until(now => now.calf().activity is :finished)
   expect visit.calf().mouth.is_in_scene() == (low_leaves > 0) and visit.crown.leaves() > 0
@@ -147,14 +108,14 @@ test "one with no leaf in reach walks off, and the other eats on" {
 }
 
 test "three guards make the calf flinch, and not the yearling" {
-  var visit = Visit.new([16, 0, 0, 15])
+  var visit = Visit.pair([16, 0, 0, 15])
   visit.send([left_tip, far_tip], 3)
   visit.wait_until(now => now.colony.census().on_giraffe == 6)
   expect visit.calf().activity is :reeling(false, _) and visit.yearling().activity is :feeding(_, _)
 }
 
 test "an ambush counts only its victim's ants, and drives off only its victim" {
-  var visit = Visit.new([16, 0, 0, 15])
+  var visit = Visit.pair([16, 0, 0, 15])
   visit.wait_until(now => now.herd.giraffes().all(animal => animal.activity is :feeding(_, _)))
   visit.send([left_tip, far_tip], 5)
   visit.tick()
@@ -176,7 +137,7 @@ test "an ambush counts only its victim's ants, and drives off only its victim" {
 
 // A giraffe that will run off from a branch on its next tick.
 fn about_to_bolt(visitor: Visitor, role: Role, tip: Cell) -> Giraffe {
-  var visit = Visit.new(tips[..4].map(each => if each == tip { 16 } else { 0 }))
+  var visit = Visit.pair(tips[..4].map(each => if each == tip { 16 } else { 0 }))
   var animal = Giraffe.new(visitor, role, true), memory = Memory.new(), now = 0
   while animal.activity != :reeling(true, 0) {
     if animal.activity is :feeding(_, _) { visit.send([tip], visitor.to_bolt) }
@@ -210,7 +171,7 @@ fn Visit.returns(edit self) -> List<Int> {
 test "one that runs off while the other is still away makes a stampede, and they return together" {
   (first, second) = each((Role.companion, Role.leader), (:leader, :companion))
   second_at = each(20 * 20, 20 * 20 + 1, 28 * 20, 33 * 20)
-  var visit = Visit.new([], others: 16)
+  var visit = Visit.pair([], others: 16)
   visit.run_off_at(first, 20 * 20)
   visit.run_off_at(second, second_at)
   back_at = second_at + 13 * 20 + 1
@@ -226,7 +187,7 @@ test "one that runs off while the other is still away makes a stampede, and they
 test "one that runs off once the other is back makes no stampede" {
   (first, second) = each((Role.companion, Role.leader), (:leader, :companion))
   second_at = each(33 * 20 + 1, 34 * 20)
-  var visit = Visit.new([4, 4, 16, 4, 16])
+  var visit = Visit.pair([4, 4, 16, 4, 16])
   visit.run_off_at(first, 20 * 20)
   expect visit.returns()[Int(first)] == 33 * 20 + 1
   visit.run_off_at(second, second_at)
@@ -237,7 +198,7 @@ test "one that runs off once the other is back makes no stampede" {
 test "two that feed side by side both keep their bodies in view" {
   (leader_at, companion_at) = (each(0..tips.size), each(0..6))
   if leader_at == companion_at { return }
-  var visit = Visit.new(List.filled_by(tips.size, at => if at == leader_at {
+  var visit = Visit.pair(List.filled_by(tips.size, at => if at == leader_at {
     16
   } else if at == companion_at {
     15

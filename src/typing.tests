@@ -2,6 +2,7 @@
 import extra/term_ui as ui
 import ./app { App }
 import ./day { Day }
+import ./days { go_to, take_turns }
 import ./grid { Cell, Direction }
 import ./keyboard { Press }
 import ./places {
@@ -190,32 +191,15 @@ table Layout | keys: [Str; 4] {
 
 fn Layout.key(self, turn: Direction) -> Str { @keys[Int(turn)] }
 
-// Takes a turn without the keyboard, and waits for the scout to stand still.
-fn Day.run(edit self, turn: Direction) {
-  @steer(turn)
-  while not @scout.is_resting() { @tick() }
-}
-
-// Runs to a goal a fork at a time, and returns the turns that it took.
-fn Day.run_to(edit self, goal: Cell) -> List<Direction> {
-  var route = List<Direction>()
-  while @tree.way_toward(@scout.cell, goal) is some(turn) {
-    route.push(turn)
-    @run(turn)
-  }
-
-  route
-}
-
 // The foot, the forks and the tips of the full-grown tree.
 const stops = full_tree.cells().filter(cell => full_tree.ways(cell).size != 2)
 
 test "every route to a tip can be typed ahead at ten keys a second" {
   var game = Game.full_grown()
-  _ = game.app.season.today.run_to(each(stops))
+  _ = go_to(edit game.app.season.today, each(stops))
   tip = each(full_tree.tips)
   var patient = copy game.app.season.today
-  game.type_keys(patient.run_to(tip).map(turn => Layout.arrows.key(turn)), 100ms)
+  game.type_keys(go_to(edit patient, tip).map(turn => Layout.arrows.key(turn)), 100ms)
   expect game.stopping_place() == tip
 }
 
@@ -228,10 +212,10 @@ test "any keys typed ahead end where they would with a wait at every fork" (
   route: Route,
 ) {
   var game = Game.full_grown()
-  _ = game.app.season.today.run_to(stops[start % stops.size])
+  _ = go_to(edit game.app.season.today, stops[start % stops.size])
   var patient = copy game.app.season.today
   for stroke in route {
-    patient.run(stroke.turn)
+    take_turns(edit patient, [stroke.turn])
     game.press(stroke.layout.key(stroke.turn))
     game.wait(Duration.from_ms(stroke.ms_after))
   }
@@ -242,7 +226,7 @@ test "any keys typed ahead end where they would with a wait at every fork" (
 test "a long route isn't lost or cut short, with Space pressed along the way" {
   var game = Game.full_grown(), patient = copy game.app.season.today
   for tip in [full_tree.tips[10], full_tree.tips[13], full_tree.tips[0], full_tree.tips[6]] {
-    game.type_keys(patient.run_to(tip).map(turn => Layout.arrows.key(turn)) + [" "], 100ms)
+    game.type_keys(go_to(edit patient, tip).map(turn => Layout.arrows.key(turn)) + [" "], 100ms)
   }
 
   expect game.app.season.today.scout.turns.size > 12
@@ -263,7 +247,7 @@ test "a held key never has more than one turn waiting" (
   ms_between: Repeats,
 ) {
   var game = Game.full_grown()
-  _ = game.app.season.today.run_to(stops[start % stops.size])
+  _ = go_to(edit game.app.season.today, stops[start % stops.size])
   game.press(layout.key(turn))
   for ms in ms_between {
     game.wait(Duration.from_ms(ms))
@@ -359,12 +343,13 @@ test "from a held Space's second repeat, every step has scent as far as a tip, a
   ms_between: RepeatGap,
 ) {
   var game = Game.full_grown()
-  _ = game.app.season.today.run_to(stops[start % stops.size])
+  _ = go_to(edit game.app.season.today, stops[start % stops.size])
   if began_on { game.type_keys([" "], 1s) }
 
   // The route goes to a tip, and on to the foot.
   var patient = copy game.app.season.today
-  route = patient.run_to(full_tree.tips[goal % full_tree.tips.size]) + patient.run_to(tree.foot)
+  route =
+    go_to(edit patient, full_tree.tips[goal % full_tree.tips.size]) + go_to(edit patient, tree.foot)
   for turn in route { game.app.season.today.steer(turn) }
   game.type_keys([" "], Duration.from_ms(first_delay))
   game.press(" ")
@@ -410,7 +395,7 @@ test "whatever came before, a tap turns the scent on or off, and a repeat only o
   moves: Moves,
 ) {
   var game = Game.full_grown(), history = List<Event>(), now = 0ms, is_too_small = false
-  _ = game.app.season.today.run_to(stops[start % stops.size])
+  _ = go_to(edit game.app.season.today, stops[start % stops.size])
   for move in moves {
     for action in [move.action] + List.filled(move.spaces_after, Action.space) {
       match action {
@@ -765,7 +750,7 @@ test "however keys are held, a take-back undoes a turn that the player pressed o
 ) {
   var game = Undrawn { app: App.new(1) }, were_pressed = List<Bool>()
   game.app.season.today = Day.new(:calf, tree.max_boughs, 224, 1)
-  _ = game.app.season.today.run_to(stops[start % stops.size])
+  _ = go_to(edit game.app.season.today, stops[start % stops.size])
   for touch in touches {
     for repeat in 0..=touch.repeats {
       if repeat > 0 {
@@ -825,7 +810,7 @@ test "whatever keys come between a held Space's repeats, the scent stays on as f
   interruptions: Interruptions,
 ) {
   var game = Game.full_grown(), has_met_tip = false
-  _ = game.app.season.today.run_to(stops[start % stops.size])
+  _ = go_to(edit game.app.season.today, stops[start % stops.size])
   game.type_keys([" ", " "], 0ms)
   for other in interruptions {
     // Together, the two waits are under a tenth of a second.
