@@ -1,23 +1,21 @@
 // What the screen says about a day, set beside the day itself while ants march, guard and ambush.
 import colors { ColorSupport }
 import random
-import extra/term_ui as ui
 import extra/tui
-import ./app { App }
 import ./day { Day }
 import ./days { take_turns, wait_until }
+import ./game { Game }
 import ./giraffe { Giraffe, Visitor }
 import ./grid { Cell, Direction }
 import ./places { left_fork, left_tip, right_tip, trunk_thorn }
 import ./season { Climate }
 import ./tree
-import ./view
 
 fn frame_for(today: Day) -> tui.Frame {
-  var state = App.new(1), session = ui.Session.new((80, 24))
-  state.season.today = today
-  state.stage = :playing
-  session.render((edit provider) => with ui.View = edit provider { view.show(edit state) })
+  var game = Game.new()
+  game.app.season.today = today
+  game.app.carry_on()
+  game.frame()
 }
 
 // The screen's lines. The scene starts on the second.

@@ -6,6 +6,7 @@ import tasks
 import unix { FakeTerminal }
 import extra/tui
 import ./grid { Direction }
+import ./keystrokes { RepeatGap }
 
 with Env = FakeEnv.new(),
   Log = FakeLog.new(),
@@ -223,14 +224,12 @@ test "however slow the screen is, keys a tenth of a second apart each count" (
   expect app.stage is :playing and app.season.today.scout.cell == patient.season.today.scout.cell
 }
 
-type RepeatGap = Int where 1 <= it < 100
-
 test "however slow the screen is, a held key never piles up turns" (link: Link, gap: RepeatGap) {
   run_as_written()
 
   // The hold ends before the run up the left bough does.
   route: List<(Duration, Text)> = [(0ms, "w"), (0ms, "a")]
-  hold = List.filled(min(1200 / gap, 40), (Duration.from_ms(gap), Text("d")))
+  hold = List.filled(min(1200 / max(gap, 1), 40), (Duration.from_ms(gap), Text("d")))
   waiting = play_over(link, route + hold).season.today.scout.turns
   expect waiting.count(turn => turn.direction is :right) == 1
 }

@@ -1,81 +1,16 @@
 // Keys that are typed ahead or held down, sent to the view with real times between them.
-import extra/term_ui as ui
 import ./app { App }
 import ./day { Day }
 import ./days { go_to, take_turns }
+import ./game { Game }
 import ./grid { Cell, Direction }
 import ./keyboard { Press }
+import ./keystrokes { KeySet, PressGap, RepeatGap, backspace, down, left, right, up }
 import ./places {
   far_tip, first_fork, full_tree, left_fork, left_tip, second_fork, top_fork, top_left_tip,
   top_right_tip, trunk_thorn,
 }
 import ./tree
-import ./view
-
-const up = "\x1b[A"
-const down = "\x1b[B"
-const right = "\x1b[C"
-const left = "\x1b[D"
-const backspace = "\x7f"
-
-type Game { app: App, session: ui.Session }
-
-fn Game.new() -> Game {
-  var game = Game { app: App.new(1), session: ui.Session.new((80, 24)) }
-  game.press("\r")
-  game
-}
-
-fn Game.full_grown() -> Game {
-  var game = Game.new()
-  game.app.season.today = Day.new(:calf, tree.max_boughs, 224, 1)
-  game
-}
-
-fn Game.at_left_fork() -> Game {
-  var game = Game.new()
-  for key in [up, left] {
-    game.press(key)
-    _ = game.stopping_place()
-  }
-
-  expect game.app.season.today.scout.cell == left_fork
-  game
-}
-
-fn Game.draw(edit self) {
-  edit state = @app
-  _ = @session.render((edit provider) => with ui.View = edit provider { view.show(edit state) })
-}
-
-fn Game.press(edit self, key: Str) {
-  @session.send_keys(key)
-  @draw()
-}
-
-// Stops at each of the view's timers, so that no tick is missed.
-fn Game.wait(edit self, time: Duration) {
-  var remaining = time
-  while remaining > 0ms {
-    step = min(remaining, @session.next_timeout() else remaining)
-    @session.advance(step)
-    @draw()
-    remaining -= step
-  }
-}
-
-fn Game.type_keys(edit self, keys: [Str], gap: Duration) {
-  for key in keys {
-    @press(key)
-    @wait(gap)
-  }
-}
-
-// Plays on until the scout stands still. It draws nothing, which would be slow.
-fn Game.stopping_place(edit self) -> Cell {
-  while not @app.season.today.scout.is_resting() { @app.tick() }
-  @app.season.today.scout.cell
-}
 
 test "a turn typed ahead counts even if it's the same as the one before" {
   var game = Game.at_left_fork()
@@ -120,7 +55,7 @@ test "a key that's held on the way to a fork counts once" {
 }
 
 test "a key that stays held runs through one fork after another" {
-  var game = Game.new()
+  var game = Game.playing()
   game.type_keys(List.filled(67, up), 30ms)
   expect game.stopping_place() == top_fork
 }
@@ -136,7 +71,7 @@ test "the same direction is a second press from a tenth of a second on, whicheve
 }
 
 test "capital letters steer too" {
-  var game = Game.new()
+  var game = Game.playing()
   game.type_keys(each(["W", "A"], ["K", "H"]), 250ms)
   expect game.stopping_place() == left_fork
 }
@@ -177,46 +112,35 @@ test "a key that's held while the terminal is too small counts once" {
 }
 
 test "direction keys add no turn while the game stands still" {
-  var game = Game.new()
+  var game = Game.playing()
   if each(true, false) { game.press("p") } else { game.session.resize((79, 24)) }
   game.type_keys([up, left], 250ms)
   expect game.stopping_place() == tree.foot
 }
 
-table Layout | keys: [Str; 4] {
-  arrows     | [up, down, left, right]
-  wasd       | ["w", "s", "a", "d"]
-  hjkl       | ["k", "j", "h", "l"]
-}
-
-fn Layout.key(self, turn: Direction) -> Str { @keys[Int(turn)] }
-
 // The foot, the forks and the tips of the full-grown tree.
 const stops = full_tree.cells().filter(cell => full_tree.ways(cell).size != 2)
 
 test "every route to a tip can be typed ahead at ten keys a second" {
-  var game = Game.full_grown()
-  _ = go_to(edit game.app.season.today, each(stops))
+  var game = Game.full_grown(each(stops))
   tip = each(full_tree.tips)
   var patient = copy game.app.season.today
-  game.type_keys(go_to(edit patient, tip).map(turn => Layout.arrows.key(turn)), 100ms)
+  game.type_keys(go_to(edit patient, tip).map(turn => KeySet.arrows.key(turn)), 100ms)
   expect game.stopping_place() == tip
 }
 
-type PressGap = Int where 100 <= it <= 400
-data Keystroke { turn: Direction, layout: Layout, ms_after: PressGap }
+data Keystroke { turn: Direction, keys: KeySet, ms_after: PressGap }
 type Route = List<Keystroke> where it.size <= 12
 
 test "any keys typed ahead end where they would with a wait at every fork" (
   start: u8,
   route: Route,
 ) {
-  var game = Game.full_grown()
-  _ = go_to(edit game.app.season.today, stops[start % stops.size])
+  var game = Game.full_grown(stops[start % stops.size])
   var patient = copy game.app.season.today
   for stroke in route {
     take_turns(edit patient, [stroke.turn])
-    game.press(stroke.layout.key(stroke.turn))
+    game.press(stroke.keys.key(stroke.turn))
     game.wait(Duration.from_ms(stroke.ms_after))
   }
 
@@ -226,7 +150,7 @@ test "any keys typed ahead end where they would with a wait at every fork" (
 test "a long route isn't lost or cut short, with Space pressed along the way" {
   var game = Game.full_grown(), patient = copy game.app.season.today
   for tip in [full_tree.tips[10], full_tree.tips[13], full_tree.tips[0], full_tree.tips[6]] {
-    game.type_keys(go_to(edit patient, tip).map(turn => Layout.arrows.key(turn)) + [" "], 100ms)
+    game.type_keys(go_to(edit patient, tip).map(turn => KeySet.arrows.key(turn)) + [" "], 100ms)
   }
 
   expect game.app.season.today.scout.turns.size > 12
@@ -237,21 +161,19 @@ fn Game.directions_waiting(self) -> List<Direction> {
   @app.season.today.scout.turns.map(turn => turn.direction)
 }
 
-type RepeatGap = Int where 0 <= it < 100
 type Repeats = List<RepeatGap> where it.size <= 60
 
 test "a held key never has more than one turn waiting" (
   start: u8,
   turn: Direction,
-  layout: Layout,
+  keys: KeySet,
   ms_between: Repeats,
 ) {
-  var game = Game.full_grown()
-  _ = go_to(edit game.app.season.today, stops[start % stops.size])
-  game.press(layout.key(turn))
+  var game = Game.full_grown(stops[start % stops.size])
+  game.press(keys.key(turn))
   for ms in ms_between {
     game.wait(Duration.from_ms(ms))
-    game.press(layout.key(turn))
+    game.press(keys.key(turn))
     expect game.directions_waiting() == [turn]
   }
 }
@@ -266,14 +188,14 @@ fn Game.hold_space(edit self, repeats: Int) {
 }
 
 test "holding Space leaves the scent on, whether it began on or off" {
-  var game = Game.new()
+  var game = Game.playing()
   if each(true, false) { game.type_keys([" "], 1s) }
   game.hold_space(each(2, 3, 10, 11))
   expect game.is_laying()
 }
 
 test "a run after holding Space draws the ants out" {
-  var game = Game.new()
+  var game = Game.playing()
   game.hold_space(11)
   game.type_keys([up, left], 250ms)
   game.wait(16s)
@@ -283,7 +205,7 @@ test "a run after holding Space draws the ants out" {
 }
 
 test "Space is a second tap from a tenth of a second on" {
-  var game = Game.new()
+  var game = Game.playing()
   (gap, expected) = each((100ms, [true, false, true, false]), (99ms, [true, true, true, true]))
 
   // The limit mustn't depend on where the keys fall between two ticks.
@@ -295,13 +217,13 @@ test "Space is a second tap from a tenth of a second on" {
 }
 
 test "a quick second Space is a repeat, even with a direction key between them" {
-  var game = Game.new()
+  var game = Game.playing()
   game.press(" {up} ")
   expect game.stopping_place() == first_fork and game.is_laying()
 }
 
 test "a hold lays an unbroken trail to a tip, and then the scent is off until a new press" {
-  var game = Game.new()
+  var game = Game.playing()
   game.type_keys([up, left, left], 250ms)
   game.hold_space(1)
   var cell = game.app.season.today.scout.cell
@@ -342,8 +264,7 @@ test "from a held Space's second repeat, every step has scent as far as a tip, a
   first_delay: FirstDelay,
   ms_between: RepeatGap,
 ) {
-  var game = Game.full_grown()
-  _ = go_to(edit game.app.season.today, stops[start % stops.size])
+  var game = Game.full_grown(stops[start % stops.size])
   if began_on { game.type_keys([" "], 1s) }
 
   // The route goes to a tip, and on to the foot.
@@ -394,8 +315,10 @@ test "whatever came before, a tap turns the scent on or off, and a repeat only o
   start: u8,
   moves: Moves,
 ) {
-  var game = Game.full_grown(), history = List<Event>(), now = 0ms, is_too_small = false
-  _ = go_to(edit game.app.season.today, stops[start % stops.size])
+  var game = Game.full_grown(stops[start % stops.size])
+  var history = List<Event>()
+  var now = 0ms
+  var is_too_small = false
   for move in moves {
     for action in [move.action] + List.filled(move.spaces_after, Action.space) {
       match action {
@@ -408,7 +331,7 @@ test "whatever came before, a tap turns the scent on or off, and a repeat only o
           expect game.is_laying()
             == if is_still or is_past_tip(history) { was_on } else { is_held or not was_on }
         }
-        :steer(turn) => game.press(Layout.arrows.key(turn))
+        :steer(turn) => game.press(KeySet.arrows.key(turn))
         :pause => game.press("p")
         :enter => game.press("\r")
         :shrink | :enlarge => {
@@ -435,7 +358,7 @@ fn Game.carry_on(edit self) {
 }
 
 test "Space does nothing while the game stands still, but the next one can be a repeat of it" {
-  var game = Game.new()
+  var game = Game.playing()
   began_on = each(true, false)
   if began_on { game.type_keys([" "], 1s) }
   game.stand_still(is_paused: each(true, false))
@@ -447,7 +370,7 @@ test "Space does nothing while the game stands still, but the next one can be a 
 }
 
 test "a direction key doesn't end a hold of Space while the game stands still either" {
-  var game = Game.new()
+  var game = Game.playing()
   game.press(" ")
   game.stand_still(is_paused: each(true, false))
   game.press(up)
@@ -468,7 +391,7 @@ test "after a tip, a new hold gives scent even if it began while the game stood 
 }
 
 test "a hold that has run into a tip gives no scent on the next day" {
-  var game = Game.new()
+  var game = Game.playing()
   game.type_keys([up, left, left], 250ms)
   game.hold_space(100)
   game.app.stage = :dusk
@@ -487,7 +410,7 @@ fn Game.walk(edit self, keys: [Str]) -> Cell {
 }
 
 test "Backspace in mid-run turns the scout around on the spot, and it stays at the fork" {
-  var game = Game.new()
+  var game = Game.playing()
   expect game.walk([up]) == first_fork
   game.press(left)
   way_out = game.steps_during(500ms)
@@ -511,7 +434,7 @@ test "u takes back a turn too, in either case, and so does a Backspace that's se
 }
 
 test "neither the way back nor a turn that's been taken back can be taken back" {
-  var game = Game.new()
+  var game = Game.playing()
   expect game.walk([up, up, up, right]) == top_right_tip
   expect game.walk(["u"]) == top_fork
   expect game.walk([left]) == top_left_tip
@@ -521,13 +444,13 @@ test "neither the way back nor a turn that's been taken back can be taken back" 
 }
 
 test "taking back a turn toward the foot runs the scout out again" {
-  var game = Game.new()
+  var game = Game.playing()
   expect game.walk([up, left, down]) == first_fork
   expect game.walk([backspace]) == left_fork
 }
 
 test "with the scent on, the way back turns the wrong trail around" {
-  var game = Game.new()
+  var game = Game.playing()
   _ = game.walk([" ", up])
   game.press(left)
   way_out = game.steps_during(500ms)
@@ -544,7 +467,7 @@ test "with the scent on, the way back turns the wrong trail around" {
 }
 
 test "the way back from a tip has no scent, and leaves the trail to it" {
-  var game = Game.new()
+  var game = Game.playing()
   expect game.walk([" ", up, left, left]) == left_tip and not game.is_laying()
   expect game.walk([backspace]) == left_fork and not game.is_laying()
   var cell = left_fork
@@ -561,7 +484,7 @@ test "the way back to a tip has scent, until the tip turns it off" {
 }
 
 test "Backspace does nothing while the game stands still, and each day starts with nothing" {
-  var game = Game.new()
+  var game = Game.playing()
   _ = game.walk([up])
   game.stand_still(is_paused: each(true, false))
   game.type_keys([backspace], 250ms)
@@ -578,8 +501,7 @@ test "Backspace does nothing while the game stands still, and each day starts wi
 }
 
 test "a turn can be taken back in a dry season" {
-  var game = Game { app: App.new(1), session: ui.Session.new((80, 24)) }
-  game.type_keys(["2", "\r"], 250ms)
+  var game = Game.in_dry_season()
   third_fork = Cell { column: 39, row: 12 }
   expect game.walk([up, up, up]) == third_fork
   game.press(left)
@@ -616,7 +538,7 @@ test "a Backspace that's held on the way back counts once" {
 }
 
 test "a Backspace that stays held goes back one run after another" {
-  var game = Game.new()
+  var game = Game.playing()
   expect game.walk([up, up, up, right]) == top_right_tip
   (repeats, expected) = each((5, top_fork), (17, second_fork), (60, tree.foot))
   game.type_keys(List.filled(repeats, backspace), 30ms)
@@ -664,7 +586,7 @@ fn Game.hold(edit self, key: Str, time: Duration) {
 }
 
 test "after a long press of an arrow, Backspace turns the scout around" {
-  var game = Game.new()
+  var game = Game.playing()
   expect game.walk([up]) == first_fork
   game.hold(left, 500ms)
   game.wait(150ms)
@@ -673,7 +595,7 @@ test "after a long press of an arrow, Backspace turns the scout around" {
 }
 
 test "a second press with no repeat after it is taken back by itself" {
-  var game = Game.new()
+  var game = Game.playing()
   expect game.walk([up]) == first_fork
   game.type_keys([left], 250ms)
   game.type_keys([left], 400ms)
@@ -681,7 +603,7 @@ test "a second press with no repeat after it is taken back by itself" {
 }
 
 test "the turns that a held key has already taken go back one at a time" {
-  var game = Game.new()
+  var game = Game.playing()
   game.hold(up, 1.5s)
   expect game.stopping_place() == top_fork
   game.press(backspace)
@@ -689,7 +611,7 @@ test "the turns that a held key has already taken go back one at a time" {
 }
 
 test "a hold's first repeat is passed over even if the game stands still for the next" {
-  var game = Game.new()
+  var game = Game.playing()
   expect game.walk([up]) == first_fork
   game.type_keys([left], 250ms)
   game.type_keys([left, "p", left, "\r"], 10ms)
@@ -697,7 +619,7 @@ test "a hold's first repeat is passed over even if the game stands still for the
 }
 
 test "a hold that begins while the game stands still doesn't hide a turn that was pressed" {
-  var game = Game.new()
+  var game = Game.playing()
   expect game.walk([up]) == first_fork
   game.type_keys([left, left, "p"], 250ms)
   game.type_keys([left, "\r", left], 10ms)
@@ -779,7 +701,7 @@ test "however keys are held, a take-back undoes a turn that the player pressed o
 }
 
 test "steering leaves no gap in the trail of a Space that goes on repeating" {
-  var game = Game.new(), now = 0ms
+  var game = Game.playing(), now = 0ms
   late = each(0ms, 1ms, 10ms, 20ms, 29ms, 45ms)
   var keys: List<(Duration, Str)> = [(0ms, " "), (1s + late, up), (1.5s + late, left)]
   for ms in 400..=3200 by 30 { keys.push((Duration.from_ms(ms), " ")) }
@@ -809,8 +731,7 @@ test "whatever keys come between a held Space's repeats, the scent stays on as f
   start: u8,
   interruptions: Interruptions,
 ) {
-  var game = Game.full_grown(), has_met_tip = false
-  _ = go_to(edit game.app.season.today, stops[start % stops.size])
+  var game = Game.full_grown(stops[start % stops.size]), has_met_tip = false
   game.type_keys([" ", " "], 0ms)
   for other in interruptions {
     // Together, the two waits are under a tenth of a second.

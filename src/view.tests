@@ -1,38 +1,10 @@
-// A Session runs the view with no terminal.
+import ./game { Game }
 import ./grid { Cell }
 import ./places { left_fork }
 
-type Screen { app: App, session: ui.Session }
-
-fn Screen.new() -> Screen {
-  Screen { app: App.new(1), session: ui.Session.new((80, 24)) }
-}
-
-fn Screen.text(edit self) -> Text {
-  edit app = @app
-  @session.render((edit provider) => with ui.View = edit provider { show(edit app) }).text()
-}
-
-// Types the keys, lets some ticks pass, and returns what's on the screen.
-fn Screen.play(edit self, keys: Str, ticks: Int = 0) -> Text {
-  @session.send_keys(keys)
-  for _ in 0..ticks {
-    _ = @text()
-    @session.advance(day.tick_length)
-  }
-
-  @text()
-}
-
-fn Screen.playing() -> Screen {
-  var screen = Screen.new()
-  _ = screen.play("\r")
-  screen
-}
-
 test "the screen shows the tree, the scout and the keys" {
-  var screen = Screen.playing()
-  expect screen.text().contains(each("╰────┬────╯", "@", "quit"))
+  var game = Game.playing()
+  expect game.text().contains(each("╰────┬────╯", "@", "quit"))
 }
 
 // Where some text starts on the screen.
@@ -50,33 +22,33 @@ test "the game is centered in a larger terminal" {
     ((100, 30), Cell { column: 11, row: 3 }, Cell { column: 49, row: 23 }),
     ((101, 31), Cell { column: 11, row: 3 }, Cell { column: 49, row: 23 }),
   )
-  var screen = Screen.playing()
-  screen.session.resize(size)
-  expect place_of("Day 1/5", screen.text()) == day_at and place_of("@", screen.text()) == scout_at
+  var game = Game.playing()
+  game.session.resize(size)
+  expect place_of("Day 1/5", game.text()) == day_at and place_of("@", game.text()) == scout_at
 }
 
 test "arrows, WASD and HJKL all steer the scout" {
-  var screen = Screen.playing()
-  _ = screen.play(each("\x1b[A\x1b[D", "wa", "kh"), 40)
-  expect screen.app.season.today.scout.cell == left_fork
+  var game = Game.playing()
+  _ = game.play(each("\x1b[A\x1b[D", "wa", "kh"), 40)
+  expect game.app.season.today.scout.cell == left_fork
 }
 
 test "Space lays a trail, which shows its direction without color" {
-  var screen = Screen.playing()
-  expect not screen.play("w", 10).contains("↑")
-  expect screen.play(" a", 20).contains("←──←")
+  var game = Game.playing()
+  expect not game.play("w", 10).contains("↑")
+  expect game.play(" a", 20).contains("←──←")
 }
 
 test "a trail past a thorn draws its ants out" {
-  var screen = Screen.playing()
-  expect screen.text().contains("30 in thorns, 0 on branches")
-  expect screen.play(" w", 80).contains("20 in thorns, 10 on branches")
+  var game = Game.playing()
+  expect game.text().contains("30 in thorns, 0 on branches")
+  expect game.play(" w", 80).contains("20 in thorns, 10 on branches")
 }
 
 test "an empty thorn is hollow and has no count, until its ants come home" {
-  var screen = Screen.playing()
-  expect around_trunk_thorn(screen.play(" \x1b[A", 5 * 20)) == ("○", "")
-  later = screen.play("", 25 * 20)
+  var game = Game.playing()
+  expect around_trunk_thorn(game.play(" \x1b[A", 5 * 20)) == ("○", "")
+  later = game.play("", 25 * 20)
   expect around_trunk_thorn(later) == ("●", "10") and later.contains("Ants: 30 in thorns")
 }
 
@@ -88,95 +60,90 @@ fn around_trunk_thorn(shown: Str) -> (Text, Text) {
 }
 
 test "every leaf is drawn at dawn" {
-  var screen = Screen.playing()
-  expect screen.text().count("♣") + screen.text().count("^")
-    == screen.app.season.today.crown.leaves()
+  var game = Game.playing()
+  expect game.text().count("♣") + game.text().count("^") == game.app.season.today.crown.leaves()
 }
 
 test "the giraffe's next branch is marked before it comes into view" {
-  var screen = Screen.playing()
-  dawn = screen.text()
+  var game = Game.playing()
+  dawn = game.text()
   expect dawn.contains(" ? ") and not dawn.contains(" ! ")
-  expect screen.play("", 125).contains(" ! ")
+  expect game.play("", 125).contains(" ! ")
 
   // The sun is the only thing with this glyph until the giraffe walks in.
-  expect screen.text().count("▀") == 2
-  expect screen.play("", 100).count("▀") > 2
+  expect game.text().count("▀") == 2
+  expect game.play("", 100).count("▀") > 2
 }
 
 test "nothing moves until the instructions are dismissed" {
-  var screen = Screen.new()
-  expect screen.play(" w", 20).contains("Press Enter to begin an ordinary season")
-  expect screen.app.season.today.ticks == 0
+  var game = Game.new()
+  expect game.play(" w", 20).contains("Press Enter to begin an ordinary season")
+  expect game.app.season.today.ticks == 0
 }
 
 test "a pause stops the clock and shows the instructions" {
-  var screen = Screen.playing()
-  expect screen.play(each("p", "P", "?"), 40).contains("AMBUSH")
-  expect screen.app.season.today.ticks == 0
-  expect screen.play("\r", 20).contains("Day 1/5 69s")
+  var game = Game.playing()
+  expect game.play(each("p", "P", "?"), 40).contains("AMBUSH")
+  expect game.app.season.today.ticks == 0
+  expect game.play("\r", 20).contains("Day 1/5 69s")
 }
 
 test "the instructions fit the smallest terminal, and say that a guarded branch can be bitten again" {
-  var screen = Screen.new()
+  var game = Game.new()
   (stage, card) =
     each((app.Stage.welcome, cards.welcome()), (app.Stage.paused, cards.paused(:ordinary)))
-  screen.app.stage = stage
+  game.app.stage = stage
   frame = boxed(card)
   expect frame.columns <= 80 and frame.rows <= 24
-  expect card.lines.all(line => screen.text().contains(line))
-  expect screen.text().contains(each("choose again", "most tempting gets a second bite"))
+  expect card.lines.all(line => game.text().contains(line))
+  expect game.text().contains(each("choose again", "most tempting gets a second bite"))
 }
 
 test "Esc pauses too" {
-  var screen = Screen.playing()
-  expect screen.play("\x1b", 40).contains("Paused")
+  var game = Game.playing()
+  expect game.play("\x1b", 40).contains("Paused")
 }
 
 test "in a pause, the pause keys leave the card up, and Enter carries on" {
-  var screen = Screen.playing()
-  card = screen.play("p")
-  expect card.contains("Paused") and screen.play(each("p", "?", "\x1b"), 20) == card
-  expect not screen.play("\r", 20).contains("Paused") and screen.text().contains("Day 1/5 69s")
+  var game = Game.playing()
+  card = game.play("p")
+  expect card.contains("Paused") and game.play(each("p", "?", "\x1b"), 20) == card
+  expect not game.play("\r", 20).contains("Paused") and game.text().contains("Day 1/5 69s")
 }
 
 test "a terminal that's too small holds the game until it's enlarged" {
-  var screen = Screen.playing()
-  screen.session.resize(each((79, 24), (80, 23)))
-  expect screen.play("", 20).contains("waiting for a terminal of 80 by 24")
-  expect screen.app.season.today.ticks == 0
-  screen.session.resize((120, 40))
-  expect screen.play("", 20).contains("Day 1/5 69s")
+  var game = Game.playing()
+  game.session.resize(each((79, 24), (80, 23)))
+  expect game.play("", 20).contains("waiting for a terminal of 80 by 24")
+  expect game.app.season.today.ticks == 0
+  game.session.resize((120, 40))
+  expect game.play("", 20).contains("Day 1/5 69s")
 }
 
-fn Screen.skip_to_dusk(edit self) -> Text {
+fn Game.skip_to_dusk(edit self) -> Text {
   while @app.stage is :playing { @app.tick() }
   @text()
 }
 
 test "dusk reports the day, and a lost season can be started again" {
-  var screen = Screen.playing()
-  card = screen.skip_to_dusk()
-  saved = screen.app.season.today.crown.leaves()
+  var game = Game.playing()
+  card = game.skip_to_dusk()
+  saved = game.app.season.today.crown.leaves()
   expect card.contains("You saved {saved} of 84 leaves") and card.contains("a yearling")
 
   // Keys that were meant for the scout don't dismiss the card.
-  expect screen.play(" wasd", 5).contains("Dusk on day 1")
-  expect screen.play("\r").contains("Leaves {saved * 3 / 2}/{saved * 3 / 2}")
-  expect screen.skip_to_dusk().contains("The tree is stripped")
-  expect screen.play("\r").contains("Day 1/5 70s")
+  expect game.play(" wasd", 5).contains("Dusk on day 1")
+  expect game.play("\r").contains("Leaves {saved * 3 / 2}/{saved * 3 / 2}")
+  expect game.skip_to_dusk().contains("The tree is stripped")
+  expect game.play("\r").contains("Day 1/5 70s")
 }
 
-// Left alone, this tree has 33 leaves after one day, and none after two.
-fn Screen.at_doomed_tree() -> Screen {
-  var screen = Screen { ..Screen.new(), app: App.new(11) }
-  _ = screen.play("\r")
-  screen
-}
+// Left alone, this seed's tree has 33 leaves after one day, and none after two.
+const doomed_seed = 11
 
 test "the card at dusk says what was saved, what it grows to and who comes tomorrow" {
-  var screen = Screen.at_doomed_tree()
-  expect screen.skip_to_dusk().contains(
+  var game = Game.playing(doomed_seed)
+  expect game.skip_to_dusk().contains(
     each(
       "You saved 33 of 84 leaves, with 0 ambushes.",
       "Overnight they grow to 49, on 4 branches.",
@@ -187,34 +154,34 @@ test "the card at dusk says what was saved, what it grows to and who comes tomor
 }
 
 test "a stripped tree's card sums up the season, and the next tree's leaves are spread afresh" {
-  var screen = Screen.at_doomed_tree()
-  first_spread = copy screen.app.season.today.crown.branches
-  _ = screen.skip_to_dusk()
-  _ = screen.play("\r")
-  card = screen.skip_to_dusk()
+  var game = Game.playing(doomed_seed)
+  first_spread = copy game.app.season.today.crown.branches
+  _ = game.skip_to_dusk()
+  game.press("\r")
+  card = game.skip_to_dusk()
   for words in ["The tree is stripped", "It needed 16 to live.", "Saved each day: 33, 0 "] {
     expect card.contains(words)
   }
 
-  expect screen.play("\r").contains("Day 1/5 70s") and screen.text().contains("Leaves 84/84")
-  expect screen.app.season.today.crown.branches != first_spread
+  expect game.play("\r").contains("Day 1/5 70s") and game.text().contains("Leaves 84/84")
+  expect game.app.season.today.crown.branches != first_spread
 }
 
 test "any screen can be drawn at any size" (columns: u8, rows: u8, stage: app.Stage) {
-  var screen = Screen.new()
-  screen.app.stage = stage
-  screen.session.resize((Int(columns), Int(rows)))
-  _ = screen.play("q")
+  var game = Game.new()
+  game.app.stage = stage
+  game.session.resize((Int(columns), Int(rows)))
+  game.press("q")
   asks = columns >= 80 and rows >= 24 and stage is :playing | :paused | :dusk
-  expect screen.session.has_quit() != asks
-  _ = screen.play("y")
-  expect screen.session.has_quit()
+  expect game.session.has_quit() != asks
+  game.press("y")
+  expect game.session.has_quit()
 }
 
 test "every letter does the same in either case, on every screen" {
   letter = each("abcdefghijklmnopqrstuvwxyz".char_list())
   (stage, size) = (each(app.Stage.all), each((80, 24), (40, 10)))
-  var lower = Screen.new(), upper = Screen.new()
+  var lower = Game.new(), upper = Game.new()
   (lower.app.stage, upper.app.stage) = (stage, stage)
   is_asking = stage is :playing and each(false, true)
   (lower.app.is_asking_to_quit, upper.app.is_asking_to_quit) = (is_asking, is_asking)
@@ -229,95 +196,84 @@ test "every letter does the same in either case, on every screen" {
 }
 
 test "an ambush, played by its keys, is announced" {
-  var screen = Screen.playing()
-  side = if screen.app.season.today.forecast() is some(tip) and tip.column < 40 {
-    "a"
-  } else {
-    "wd"
-  }
+  var game = Game.playing()
+  side = if game.app.season.today.forecast() is some(tip) and tip.column < 40 { "a" } else { "wd" }
 
-  expect screen.play(" w", 10).contains("SCENT ON")
-  _ = screen.play(side, 40)
-  while not screen.play("", 1).contains("lead them up now") { expect screen.app.stage is :playing }
+  expect game.play(" w", 10).contains("SCENT ON")
+  _ = game.play(side, 40)
+  while not game.play("", 1).contains("lead them up now") { expect game.app.stage is :playing }
 
-  today = screen.app.season.today
-  _ = screen.play(if today.herd.leader.mouth.column < today.scout.cell.column { "a" } else { "d" })
-  expect screen.play("", 40).contains("AMBUSH!")
-  expect screen.play("", 40).contains("It has bolted")
+  today = game.app.season.today
+  _ = game.play(if today.herd.leader.mouth.column < today.scout.cell.column { "a" } else { "d" })
+  expect game.play("", 40).contains("AMBUSH!")
+  expect game.play("", 40).contains("It has bolted")
 }
 
 test "a tree that flowers is shown in blossom" {
-  var screen = Screen.playing()
-  while screen.app.season.sleep() {}
-  screen.app.stage = :dusk
-  expect screen.text().contains(each("The tree flowers!", "✿", "84, 126, 189, 224, 224"))
+  var game = Game.playing()
+  while game.app.season.sleep() {}
+  game.app.stage = :dusk
+  expect game.text().contains(each("The tree flowers!", "✿", "84, 126, 189, 224, 224"))
 }
 
 test "the count of a branch's guards doesn't cover the count of its stings" {
-  var screen = Screen.playing()
-  tip = screen.app.season.today.forecast() else panic("bare")
-  _ = screen.play(if tip.column < 40 { " wa" } else { " wdwd" }, 50)
-  _ = screen.play(if tip.column < screen.app.season.today.scout.cell.column { "a" } else { "d" })
-  while not screen.play("", 1).contains("it flinches") { expect screen.app.stage is :playing }
-  expect screen.app.season.today.colony.count_at(tip) > 2 and screen.text().contains("@×3")
+  var game = Game.playing()
+  tip = game.app.season.today.forecast() else panic("bare")
+  _ = game.play(if tip.column < 40 { " wa" } else { " wdwd" }, 50)
+  _ = game.play(if tip.column < game.app.season.today.scout.cell.column { "a" } else { "d" })
+  while not game.play("", 1).contains("it flinches") { expect game.app.stage is :playing }
+  expect game.app.season.today.colony.count_at(tip) > 2 and game.text().contains("@×3")
 }
 
 test "Enter leads through five days, and then to a new tree" {
-  var screen = Screen.playing()
+  var game = Game.playing()
   for number in 1..=5 {
-    expect screen.text().contains("Day {number}/5 70s")
-    screen.app.stage = :dusk
-    _ = screen.play("\r")
+    expect game.text().contains("Day {number}/5 70s")
+    game.app.stage = :dusk
+    game.press("\r")
   }
 
-  expect screen.text().contains("Day 1/5 70s") and screen.text().contains("Leaves 84/84")
+  expect game.text().contains("Day 1/5 70s") and game.text().contains("Leaves 84/84")
 }
 
 test "dusk comes early to a tree that's been stripped" {
-  var screen = Screen.playing()
-  screen.app.season.today = Day.new(:calf, 1, 4, 1)
-  expect screen.skip_to_dusk().contains("The tree is stripped")
-  expect screen.app.season.today.ticks < day.length / 2
+  var game = Game.playing()
+  game.app.season.today = Day.new(:calf, 1, 4, 1)
+  expect game.skip_to_dusk().contains("The tree is stripped")
+  expect game.app.season.today.ticks < day.length / 2
 }
 
 test "a tree that falls short of flowering just lives" {
-  var screen = Screen.playing()
-  while screen.app.season.sleep() {}
-  screen.app.season.today = Day.new(:old_bull, 7, 149, 1)
-  screen.app.stage = :dusk
-  expect screen.text().contains("The tree lives") and not screen.text().contains("✿")
-}
-
-fn Screen.in_dry_season() -> Screen {
-  var screen = Screen.new()
-  _ = screen.play("2")
-  _ = screen.play("\r")
-  screen
+  var game = Game.playing()
+  while game.app.season.sleep() {}
+  game.app.season.today = Day.new(:old_bull, 7, 149, 1)
+  game.app.stage = :dusk
+  expect game.text().contains("The tree lives") and not game.text().contains("✿")
 }
 
 test "on the first card, 2 opens a dry season, whose clock waits for Enter" {
-  var screen = Screen.new()
-  expect screen.text().contains("an ordinary season, or 2 for a dry one.")
-  expect screen.play("2", 20).contains(each("The dry season", "with 110 leaves", "196", "STAMPEDE"))
-  expect screen.app.season.today.ticks == 0
+  var game = Game.new()
+  expect game.text().contains("an ordinary season, or 2 for a dry one.")
+  expect game.play("2", 20).contains(each("The dry season", "with 110 leaves", "196", "STAMPEDE"))
+  expect game.app.season.today.ticks == 0
 
-  dawn = screen.play("\r")
+  dawn = game.play("\r")
   expect ["Day 1/5 70s", "Leaves 196/196", "70 in thorns", "A yearling", "B calf"].all(
     words => dawn.contains(words)
   )
   expect dawn.count("♣") + dawn.count("^") == 196
-  expect not screen.play("", 120).contains("A!")
-  expect screen.play("", 1).contains("A!") and screen.text().contains("B!")
+  expect not game.play("", 120).contains("A!")
+  expect game.play("", 1).contains("A!") and game.text().contains("B!")
 }
 
 test "on the first card, Enter starts an ordinary season" {
-  var screen = Screen.playing()
-  expect screen.text().contains(each("Leaves 84/84", "30 in thorns", "Here comes a calf"))
-  expect screen.app.season.today.herd.companion is none
+  var game = Game.playing()
+  expect game.text().contains(each("Leaves 84/84", "30 in thorns", "Here comes a calf"))
+  expect game.app.season.today.herd.companion is none
 }
 
 test "2 does nothing in play, in a pause, on a card that has a tomorrow, or in a small terminal" {
-  var screen = if each(true, false) { Screen.in_dry_season() } else { Screen.playing() }
+  var game = if each(true, false) { Game.in_dry_season() } else { Game.playing() }
   (stage, size) = each(
     (app.Stage.playing, (80, 24)),
     (:paused, (80, 24)),
@@ -325,83 +281,83 @@ test "2 does nothing in play, in a pause, on a card that has a tomorrow, or in a
     (:briefing, (80, 24)),
     (:welcome, (40, 10)),
   )
-  screen.app.stage = stage
-  screen.session.resize(size)
-  (before, seed) = (screen.text(), screen.app.seed)
-  expect screen.play("2") == before and screen.app.stage == stage and screen.app.seed == seed
+  game.app.stage = stage
+  game.session.resize(size)
+  (before, seed) = (game.text(), game.app.seed)
+  expect game.play("2") == before and game.app.stage == stage and game.app.seed == seed
   expect not before.contains("or 2 for")
 }
 
 test "any season's last card offers both seasons" {
-  var screen = if each(true, false) { Screen.in_dry_season() } else { Screen.playing() }
+  var game = if each(true, false) { Game.in_dry_season() } else { Game.playing() }
   (is_day_five, saved) = each((false, 15), (true, 15), (true, 109), (true, 196))
-  while is_day_five and screen.app.season.sleep() {}
-  screen.app.season.today = Day.new(:calf, 7, saved, 1)
-  screen.app.stage = :dusk
-  expect screen.text().contains("an ordinary season, or 2 for a dry one.")
+  while is_day_five and game.app.season.sleep() {}
+  game.app.season.today = Day.new(:calf, 7, saved, 1)
+  game.app.stage = :dusk
+  expect game.text().contains("an ordinary season, or 2 for a dry one.")
 
   (key, shown) = each(("\r", "Leaves 84/84"), ("2", "The dry season"))
-  expect screen.play(key).contains(shown) and screen.text().contains("Day 1/5 70s")
-  expect (screen.app.season.climate is :dry) == (key == "2")
+  expect game.play(key).contains(shown) and game.text().contains("Day 1/5 70s")
+  expect (game.app.season.climate is :dry) == (key == "2")
 }
 
 test "a pause in a dry season fits the smallest terminal, with that season's rules and the usual ones" {
-  var screen = Screen.in_dry_season()
-  (shown, card) = (screen.play("p"), cards.paused(:dry))
+  var game = Game.in_dry_season()
+  (shown, card) = (game.play("p"), cards.paused(:dry))
   expect boxed(card).columns <= 80 and boxed(card).rows <= 24
   expect (card.lines + cards.briefing().lines).all(line => shown.contains(line))
   expect ["You are the scout", "GUARD", "AMBUSH", "Old trails", "Press Enter", "Day 1/5 70s"].all(
     words => shown.contains(words)
   )
-  expect screen.play("\r", 20).contains("Day 1/5 69s") and screen.app.season.climate is :dry
+  expect game.play("\r", 20).contains("Day 1/5 69s") and game.app.season.climate is :dry
 }
 
 test "the first card and both pauses say how to take back a turn, and leave the top line in view" {
-  var screen = Screen.new()
-  for key in each("", "\rp", "2\rp").chars { _ = screen.play("{key}") }
-  expect screen.text().contains(each("Backspace or u takes back a turn.", "Day 1/5 70s"))
+  var game = Game.new()
+  for key in each("", "\rp", "2\rp").chars { game.press("{key}") }
+  expect game.text().contains(each("Backspace or u takes back a turn.", "Day 1/5 70s"))
 }
 
 const question = "Press y to quit"
 
 test "in play, q asks first, with the game standing still, and only y or Enter answers" {
-  var screen = Screen.playing()
-  expect not screen.play("y").contains(question) and not screen.session.has_quit()
-  asked = screen.play("q")
-  expect not screen.session.has_quit() and asked.contains(question)
-  for key in ["q", "\x1b[A", " ", "2"] { expect screen.play(key, 20) == asked }
-  expect not screen.session.has_quit() and screen.app.season.today.ticks == 0
+  var game = Game.playing()
+  expect not game.play("y").contains(question) and not game.session.has_quit()
+  asked = game.play("q")
+  expect not game.session.has_quit() and asked.contains(question)
+  for key in ["q", "\x1b[A", " ", "2"] { expect game.play(key, 20) == asked }
+  expect not game.session.has_quit() and game.app.season.today.ticks == 0
 
-  expect screen.play("\r", 20).contains("Day 1/5 69s") and screen.text().contains("scent off")
-  expect screen.app.season.today.scout.cell == Cell { column: 39, row: 19 }
-  expect screen.play("Q").contains(question) and not screen.session.has_quit()
-  _ = screen.play("Y")
-  expect screen.session.has_quit()
+  expect game.play("\r", 20).contains("Day 1/5 69s") and game.text().contains("scent off")
+  expect game.app.season.today.scout.cell == Cell { column: 39, row: 19 }
+  expect game.play("Q").contains(question) and not game.session.has_quit()
+  game.press("Y")
+  expect game.session.has_quit()
 }
 
 test "q asks at dusk and in a pause, and Enter goes back to that card" {
-  var screen = Screen.playing()
-  card = if each(true, false) { screen.skip_to_dusk() } else { screen.play("p") }
-  expect screen.play("q").contains(question) and not screen.session.has_quit()
-  expect screen.play("\r", 20) == card and screen.app.season.day_number() == 1
+  var game = Game.playing()
+  card = if each(true, false) { game.skip_to_dusk() } else { game.play("p") }
+  expect game.play("q").contains(question) and not game.session.has_quit()
+  expect game.play("\r", 20) == card and game.app.season.day_number() == 1
 }
 
 test "q quits at once on the first card, a dry season's opening card and a season's last" {
-  var screen = Screen.new()
+  var game = Game.new()
   (keys, days, title) = each(
     ("", 0, "Ants Against the Giraffe"),
     ("2", 0, "The dry season"),
     ("", 2, "The tree is stripped"),
   )
-  _ = screen.play(keys)
+  game.press(keys)
   for _ in 0..days {
-    _ = screen.play("\r")
-    _ = screen.skip_to_dusk()
+    game.press("\r")
+    _ = game.skip_to_dusk()
   }
 
-  expect screen.text().contains(title)
-  _ = screen.play("q")
-  expect screen.session.has_quit()
+  expect game.text().contains(title)
+  game.press("q")
+  expect game.session.has_quit()
 }
 
 // Every key that's one byte, apart from Ctrl-C, and the arrows.
@@ -411,40 +367,40 @@ fn keys_but_ctrl_c() -> List<Text> {
 }
 
 test "no one key quits a season that's under way" {
-  var screen = if each(true, false) { Screen.in_dry_season() } else { Screen.playing() }
-  for _ in 1..each(1, 4) { expect screen.app.season.sleep() }
-  screen.app.stage = each(app.Stage.playing, :paused, :dusk)
-  screen.session.resize(each((80, 24), (120, 40)))
+  var game = if each(true, false) { Game.in_dry_season() } else { Game.playing() }
+  for _ in 1..each(1, 4) { expect game.app.season.sleep() }
+  game.app.stage = each(app.Stage.playing, :paused, :dusk)
+  game.session.resize(each((80, 24), (120, 40)))
   for key in keys_but_ctrl_c() {
-    var slipped = copy screen
+    var slipped = copy game
 
     // A finger can stay on the wrong key long enough for it to repeat.
-    for _ in 0..2 { _ = slipped.play(key) }
+    for _ in 0..2 { slipped.press(key) }
     expect not slipped.session.has_quit()
   }
 }
 
 test "no key but y or Enter answers the question, or changes what's behind it" {
-  var screen = Screen.playing()
-  screen.app.stage = each(app.Stage.playing, :paused, :dusk)
-  (behind, asked) = (screen.text(), screen.play("q"))
+  var game = Game.playing()
+  game.app.stage = each(app.Stage.playing, :paused, :dusk)
+  (behind, asked) = (game.text(), game.play("q"))
 
   // Ctrl-Z suspends the program, and a Session has no way to resume.
   for key in keys_but_ctrl_c().filter(key => key is not "y" | "Y" | "\r" | "\x1a") {
-    expect screen.play(key, 2) == asked and not screen.session.has_quit()
+    expect game.play(key, 2) == asked and not game.session.has_quit()
   }
 
-  expect screen.play("\r") == behind and screen.app.season.today.scout.is_resting()
+  expect game.play("\r") == behind and game.app.season.today.scout.is_resting()
 }
 
 test "a terminal that's too small hides the question, so q quits at once and y doesn't" {
-  var screen = Screen.playing()
-  asked = screen.play("q")
-  screen.session.resize((79, 24))
-  expect screen.play("y\r").contains("waiting for a terminal") and not screen.session.has_quit()
-  screen.session.resize((80, 24))
-  expect screen.text() == asked
-  screen.session.resize((79, 24))
-  _ = screen.play("q")
-  expect screen.session.has_quit()
+  var game = Game.playing()
+  asked = game.play("q")
+  game.session.resize((79, 24))
+  expect game.play("y\r").contains("waiting for a terminal") and not game.session.has_quit()
+  game.session.resize((80, 24))
+  expect game.text() == asked
+  game.session.resize((79, 24))
+  game.press("q")
+  expect game.session.has_quit()
 }
