@@ -96,3 +96,31 @@ pub fn Game.stopping_place(edit self) -> Cell {
   while not @app.season.today.scout.is_resting() { @app.tick() }
   @app.season.today.scout.cell
 }
+
+// Lets time pass, and returns each step that the scout took.
+pub fn Game.steps_during(edit self, time: Duration) -> List<(Cell, Cell)> {
+  var steps = List<(Cell, Cell)>(), remaining = time
+  while remaining > 0ms {
+    from = @app.season.today.scout.cell
+    @wait(min(remaining, day.tick_length))
+    remaining -= day.tick_length
+    if @app.season.today.scout.cell != from { steps.push((from, @app.season.today.scout.cell)) }
+  }
+
+  steps
+}
+
+pub fn Game.stand_still(edit self, is_paused: Bool) {
+  if is_paused { @press("p") } else { @session.resize((79, 24)) }
+}
+
+pub fn Game.carry_on(edit self) {
+  @session.resize((80, 24))
+  @press("\r")
+}
+
+pub fn Game.is_laying(self) -> Bool { @app.season.today.scout.is_laying }
+
+pub fn Game.directions_waiting(self) -> List<Direction> {
+  @app.season.today.scout.turns.map(turn => turn.direction)
+}

@@ -1,8 +1,11 @@
 // Places on the tree, for any test to use. A bough is in the same place on every tree that has it.
-import ./grid { Cell }
+import ./grid { Cell, Direction }
 import ./tree { Tree }
 
 pub const full_tree = Tree.new(tree.max_boughs)
+
+// The foot, the forks and the tips of the full-grown tree.
+pub const stops = full_tree.cells().filter(cell => full_tree.ways(cell).size != 2)
 
 // Up the trunk.
 pub const trunk_thorn = Cell { column: 39, row: 17 }
@@ -21,3 +24,8 @@ pub const far_tip = Cell { column: 69, row: 10 }
 pub const top_fork = Cell { column: 39, row: 8 }
 pub const top_left_tip = Cell { column: 34, row: 7 }
 pub const top_right_tip = Cell { column: 44, row: 6 }
+
+// The direction of a step from one cell to the next.
+pub fn way(from: Cell, to: Cell) -> Direction {
+  full_tree.way_toward(from, to) else panic("a step leads to another cell")
+}
