@@ -1,175 +1,16 @@
-// Keys that are typed ahead or held down, sent to the view with real times between them.
+// Take-backs, sent to the view with real times between the keys.
 import ./app { App }
 import ./day { Day }
-import ./days { go_to, take_turns }
+import ./days { go_to }
 import ./game { Game }
 import ./grid { Cell, Direction }
 import ./keyboard { Press }
-import ./keystrokes { KeySet, PressGap, RepeatGap, backspace, down, left, right, up }
+import ./keystrokes { PressGap, backspace, down, left, right, up }
 import ./places {
-  far_tip, first_fork, full_tree, left_fork, left_tip, second_fork, stops, top_fork, top_left_tip,
+  first_fork, full_tree, left_fork, left_tip, second_fork, stops, top_fork, top_left_tip,
   top_right_tip, trunk_thorn, way,
 }
 import ./tree
-
-test "a turn typed ahead counts even if it's the same as the one before" {
-  var game = Game.at_left_fork()
-  game.type_keys(each([down, up, up, right], ["s", "w", "k", "d"]), 250ms)
-  expect game.stopping_place() == top_right_tip
-}
-
-test "a trail typed ahead leaves the bough beside it alone" {
-  var game = Game.at_left_fork()
-  game.type_keys([" ", down, up, up, right], 250ms)
-  expect game.stopping_place() == top_right_tip
-
-  today = game.app.season.today
-  expect not today.scout.is_laying
-  var cell = left_fork
-  while today.tree.way_toward(cell, top_right_tip) is some(way) {
-    expect today.trails.strength(cell, way) > 0
-    cell = cell.step(way)
-  }
-
-  right_bough = today.tree.cells().filter(each => each.column > 39 and each.row >= 10)
-  expect right_bough.all(each => today.trails.leaving(each) + today.trails.arriving(each) == 0)
-  expect today.colony.count_inside(Cell { column: 53, row: 13 }) == 10
-}
-
-test "a quick pair of the same turn counts twice" {
-  var game = Game.at_left_fork()
-  game.type_keys([down, up, right, right], 150ms)
-  expect game.stopping_place() == far_tip
-}
-
-test "a turn typed ahead that leads nowhere is skipped" {
-  var game = Game.at_left_fork()
-  game.type_keys([down, up, up, up, left], 250ms)
-  expect game.stopping_place() == top_left_tip
-}
-
-test "a key that's held on the way to a fork counts once" {
-  var game = Game.at_left_fork()
-  game.type_keys([down] + List.filled(10, up), 30ms)
-  expect game.stopping_place() == second_fork
-}
-
-test "a key that stays held runs through one fork after another" {
-  var game = Game.playing()
-  game.type_keys(List.filled(67, up), 30ms)
-  expect game.stopping_place() == top_fork
-}
-
-test "the same direction is a second press from a tenth of a second on, whichever key it's on" {
-  var game = Game.at_left_fork()
-  (gap, expected) = each((99ms, second_fork), (100ms, top_fork))
-
-  // The limit mustn't depend on where the keys fall between two ticks.
-  game.type_keys([down], each(1ms, 25ms, 49ms, 50ms))
-  game.type_keys([up, each(up, "w", "k")], gap)
-  expect game.stopping_place() == expected
-}
-
-test "capital letters steer too" {
-  var game = Game.playing()
-  game.type_keys(each(["W", "A"], ["K", "H"]), 250ms)
-  expect game.stopping_place() == left_fork
-}
-
-test "a letter can be a repeat of itself in the other case" {
-  var game = Game.at_left_fork()
-  game.type_keys(["S", "W", "w", "W", "w", "W", "w", "W", "w", "W"], 30ms)
-  expect game.stopping_place() == second_fork
-}
-
-test "keys count however quick they are, if each differs from the one before" {
-  var game = Game.at_left_fork()
-  game.type_keys([down, up, left, up], 10ms)
-  expect game.stopping_place() == top_fork
-}
-
-test "Space doesn't turn a held key's next repeat into a press" {
-  var game = Game.at_left_fork()
-  game.type_keys([down, up, " ", up], 30ms)
-  expect game.stopping_place() == second_fork
-}
-
-test "a key that's held through a pause counts once" {
-  var game = Game.at_left_fork()
-  game.type_keys([down, up, "p"] + List.filled(10, up) + ["\r", up], 30ms)
-  expect game.stopping_place() == second_fork
-}
-
-test "a key that's held while the terminal is too small counts once" {
-  var game = Game.at_left_fork()
-  game.type_keys([down, up], 30ms)
-  for size in [(79, 24), (80, 24)] {
-    game.session.resize(size)
-    game.type_keys(List.filled(10, up), 30ms)
-  }
-
-  expect game.stopping_place() == second_fork
-}
-
-test "direction keys add no turn while the game stands still" {
-  var game = Game.playing()
-  if each(true, false) { game.press("p") } else { game.session.resize((79, 24)) }
-  game.type_keys([up, left], 250ms)
-  expect game.stopping_place() == tree.foot
-}
-
-test "every route to a tip can be typed ahead at ten keys a second" {
-  var game = Game.full_grown(each(stops))
-  tip = each(full_tree.tips)
-  var patient = copy game.app.season.today
-  game.type_keys(go_to(edit patient, tip).map(turn => KeySet.arrows.key(turn)), 100ms)
-  expect game.stopping_place() == tip
-}
-
-data Keystroke { turn: Direction, keys: KeySet, ms_after: PressGap }
-type Route = List<Keystroke> where it.size <= 12
-
-test "any keys typed ahead end where they would with a wait at every fork" (
-  start: u8,
-  route: Route,
-) {
-  var game = Game.full_grown(stops[start % stops.size])
-  var patient = copy game.app.season.today
-  for stroke in route {
-    take_turns(edit patient, [stroke.turn])
-    game.press(stroke.keys.key(stroke.turn))
-    game.wait(Duration.from_ms(stroke.ms_after))
-  }
-
-  expect game.stopping_place() == patient.scout.cell
-}
-
-test "a long route isn't lost or cut short, with Space pressed along the way" {
-  var game = Game.full_grown(), patient = copy game.app.season.today
-  for tip in [full_tree.tips[10], full_tree.tips[13], full_tree.tips[0], full_tree.tips[6]] {
-    game.type_keys(go_to(edit patient, tip).map(turn => KeySet.arrows.key(turn)) + [" "], 100ms)
-  }
-
-  expect game.app.season.today.scout.turns.size > 12
-  expect game.stopping_place() == full_tree.tips[6]
-}
-
-type Repeats = List<RepeatGap> where it.size <= 60
-
-test "a held key never has more than one turn waiting" (
-  start: u8,
-  turn: Direction,
-  keys: KeySet,
-  ms_between: Repeats,
-) {
-  var game = Game.full_grown(stops[start % stops.size])
-  game.press(keys.key(turn))
-  for ms in ms_between {
-    game.wait(Duration.from_ms(ms))
-    game.press(keys.key(turn))
-    expect game.directions_waiting() == [turn]
-  }
-}
 
 // Presses each key and lets the scout stop. Returns where it ends up.
 fn Game.walk(edit self, keys: [Str]) -> Cell {
@@ -180,6 +21,8 @@ fn Game.walk(edit self, keys: [Str]) -> Cell {
 
   @app.season.today.scout.cell
 }
+
+// ---- Going back ----
 
 test "Backspace in mid-run turns the scout around on the spot, and it stays at the fork" {
   var game = Game.playing()
@@ -221,6 +64,45 @@ test "taking back a turn toward the foot runs the scout out again" {
   expect game.walk([backspace]) == left_fork
 }
 
+test "a turn can be taken back in a dry season" {
+  var game = Game.in_dry_season()
+  third_fork = Cell { column: 39, row: 12 }
+  expect game.walk([up, up, up]) == third_fork
+  game.press(left)
+  expect game.steps_during(2s).size == 15
+  expect game.walk([backspace]) == third_fork
+  expect game.walk([up]) == Cell { column: 39, row: 11 }
+}
+
+test "a take-back undoes nothing else" {
+  var game = Game.at_left_fork(), untouched = Game.at_left_fork()
+  game.press(backspace)
+  game.wait(15s)
+  untouched.wait(15s)
+  (today, usual) = (game.app.season.today, untouched.app.season.today)
+  expect today.crown.eaten > 0 and today.crown == usual.crown
+  expect today.ticks == usual.ticks and today.herd == usual.herd
+}
+
+test "Backspace does nothing while the game stands still, and each day starts with nothing" {
+  var game = Game.playing()
+  _ = game.walk([up])
+  game.stand_still(is_paused: each(true, false))
+  game.type_keys([backspace], 250ms)
+  game.carry_on()
+  expect game.stopping_place() == first_fork
+
+  while game.app.stage is :playing { game.app.tick() }
+  at_dusk = copy game.app.season.today.scout
+  game.type_keys([backspace], 250ms)
+  expect game.app.stage is :dusk and game.app.season.today.scout == at_dusk
+
+  game.type_keys(["\r", backspace], 250ms)
+  expect game.app.season.day_number() == 2 and game.stopping_place() == tree.foot
+}
+
+// ---- The scent on the way back ----
+
 test "with the scent on, the way back turns the wrong trail around" {
   var game = Game.playing()
   _ = game.walk([" ", up])
@@ -255,42 +137,7 @@ test "the way back to a tip has scent, until the tip turns it off" {
   expect game.app.season.today.trails.arriving(left_tip) > 0
 }
 
-test "Backspace does nothing while the game stands still, and each day starts with nothing" {
-  var game = Game.playing()
-  _ = game.walk([up])
-  game.stand_still(is_paused: each(true, false))
-  game.type_keys([backspace], 250ms)
-  game.carry_on()
-  expect game.stopping_place() == first_fork
-
-  while game.app.stage is :playing { game.app.tick() }
-  at_dusk = copy game.app.season.today.scout
-  game.type_keys([backspace], 250ms)
-  expect game.app.stage is :dusk and game.app.season.today.scout == at_dusk
-
-  game.type_keys(["\r", backspace], 250ms)
-  expect game.app.season.day_number() == 2 and game.stopping_place() == tree.foot
-}
-
-test "a turn can be taken back in a dry season" {
-  var game = Game.in_dry_season()
-  third_fork = Cell { column: 39, row: 12 }
-  expect game.walk([up, up, up]) == third_fork
-  game.press(left)
-  expect game.steps_during(2s).size == 15
-  expect game.walk([backspace]) == third_fork
-  expect game.walk([up]) == Cell { column: 39, row: 11 }
-}
-
-test "a take-back undoes nothing else" {
-  var game = Game.at_left_fork(), untouched = Game.at_left_fork()
-  game.press(backspace)
-  game.wait(15s)
-  untouched.wait(15s)
-  (today, usual) = (game.app.season.today, untouched.app.season.today)
-  expect today.crown.eaten > 0 and today.crown == usual.crown
-  expect today.ticks == usual.ticks and today.herd == usual.herd
-}
+// ---- Quick and held take-backs ----
 
 test "a route with take-backs in it can be typed ahead" {
   var game = Game.at_left_fork()
@@ -301,6 +148,13 @@ test "a route with take-backs in it can be typed ahead" {
   var patient = Game.at_left_fork()
   expect patient.walk(keys) == Cell { column: 59, row: 10 }
   expect game.stopping_place() == Cell { column: 59, row: 10 }
+}
+
+test "turns and take-backs count however quick they are, if they alternate" {
+  var game = Game.at_left_fork()
+  game.type_keys([backspace, up], 100ms)
+  game.press("{up}{backspace}{up}{backspace}{up}")
+  expect game.directions_waiting() == [:up, :up] and game.stopping_place() == top_fork
 }
 
 test "a Backspace that's held on the way back counts once" {
@@ -335,12 +189,7 @@ test "a Backspace that's held while the game stands still counts once" {
   expect game.stopping_place() == first_fork
 }
 
-test "turns and take-backs count however quick they are, if they alternate" {
-  var game = Game.at_left_fork()
-  game.type_keys([backspace, up], 100ms)
-  game.press("{up}{backspace}{up}{backspace}{up}")
-  expect game.directions_waiting() == [:up, :up] and game.stopping_place() == top_fork
-}
+// ---- Passing over the turns from a held direction key ----
 
 // Holds a key for this long, with its first repeat at 250 ms.
 fn Game.hold(edit self, key: Str, time: Duration) {
