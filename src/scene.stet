@@ -1,5 +1,6 @@
 // Paints the savanna and the tree.
 import extra/tui { Frame, Style }
+import ./commentary
 import ./crown { Branch }
 import ./day { Day }
 import ./giraffe { Giraffe, Role }
@@ -296,7 +297,7 @@ fn paint_name(edit scene: Picture, edit room: Layout, animal: Giraffe) {
     scene.write(cell, role.letter, bold_on(role))
   }
 
-  text = " {role.letter} {visitor.noun}: guard {visitor.to_flinch}, ambush {visitor.to_bolt} ants "
+  text = " {role.letter} {visitor.noun}: {commentary.ants_needed(visitor)} "
   column = if role is :leader { 0 } else { grid.columns - text.size }
   style = Style { color: rgb(color_of(role)), background: rgb(ink) }
   scene.write(Cell { column, row: grid.ground_row }, text, style)

@@ -142,8 +142,7 @@ fn put_advice(edit frame: Frame, today: Day) {
 
   // A pair's numbers don't fit here, so the scene has them.
   if today.herd.companion is none {
-    visitor = today.herd.leader.visitor
-    needs = "guard {visitor.to_flinch}, ambush {visitor.to_bolt} ants"
+    needs = commentary.ants_needed(today.herd.leader.visitor)
     frame.put(grid.columns - 1 - needs.size, row, needs, Style {})
   }
 }
