@@ -34,6 +34,8 @@ pub fn Herd.new(leader: Visitor, companion: Visitor?, leads_from_left: Bool) -> 
   }
 }
 
+pub fn Herd.is_pair(self) -> Bool { @companion is not none }
+
 // The leader is first.
 pub fn Herd.giraffes(self) -> List<Giraffe> {
   if @companion is some(second) { [@leader, second] } else { [@leader] }

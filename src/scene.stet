@@ -6,6 +6,7 @@ import ./day { Day }
 import ./giraffe { Giraffe, Role }
 import ./giraffe_art
 import ./grid { Cell, Direction }
+import ./herd { Herd }
 import ./layout { Layout }
 import ./picture { Picture, Rgb, blend, rgb }
 import ./scent
@@ -40,11 +41,13 @@ const amber: Rgb = (255, 176, 120)
 const alarm: Rgb = (176, 40, 160)
 const stale_alarm: Rgb = (84, 26, 112)
 
+// The leaves, the wood and the marks each reserve their cells in `room` as they're painted, so that
+// the counts of ants stay off them.
 pub fn paint(today: Day, is_flowering: Bool) -> Frame {
-  var scene = Picture.new()
+  var scene = Picture.new(), room = Layout.new()
   paint_savanna(edit scene, today.ticks)
   for branch in today.crown.branches {
-    paint_leaves(edit scene, branch, today.herd.can_reach(branch.tip), is_flowering)
+    paint_leaves(edit scene, edit room, branch, today.herd.can_reach(branch.tip), is_flowering)
   }
 
   // The companion is the smaller, so it goes in front.
@@ -52,12 +55,12 @@ pub fn paint(today: Day, is_flowering: Bool) -> Frame {
     scene.draw(giraffe_art.paint(animal, today.colony.riders(animal.role), today.ticks))
   }
 
-  paint_wood(edit scene, today)
-  for mark in marks(today) { scene.write(mark.start, mark.text, mark.style) }
+  paint_wood(edit scene, edit room, today)
+  paint_stings(edit scene, edit room, today)
+  paint_signs(edit scene, edit room, today)
   paint_ants(edit scene, today)
-  var room = room_for_counts(today)
   paint_counts(edit scene, edit room, today)
-  if today.herd.companion is not none {
+  if today.herd.is_pair() {
     for animal in today.herd.giraffes() { paint_name(edit scene, edit room, animal) }
   }
 
@@ -123,7 +126,13 @@ const leaf_places: [(Int, Int); crown.max_leaves] = [
 ]
 
 // Leaves that are too high for all of today's giraffes are bluer, and have their own character.
-fn paint_leaves(edit scene: Picture, branch: Branch, is_in_reach: Bool, is_flowering: Bool) {
+fn paint_leaves(
+  edit scene: Picture,
+  edit room: Layout,
+  branch: Branch,
+  is_in_reach: Bool,
+  is_flowering: Bool,
+) {
   (glyph, color, shade) = if is_in_reach {
     ("♣", leaf, leaf_shade)
   } else {
@@ -133,7 +142,9 @@ fn paint_leaves(edit scene: Picture, branch: Branch, is_in_reach: Bool, is_flowe
   for (across, downward) in leaf_places[..branch.leaves] {
     is_blossom = is_flowering and (across + downward) % 2 == 0
     style = Style { color: rgb(if is_blossom { blossom } else { color }), background: rgb(shade) }
-    scene.write(branch.tip.shifted(across, downward), if is_blossom { "✿" } else { glyph }, style)
+    cell = branch.tip.shifted(across, downward)
+    scene.write(cell, if is_blossom { "✿" } else { glyph }, style)
+    room.reserve(cell)
   }
 }
 
@@ -167,7 +178,7 @@ fn trail_arrow(today: Day, cell: Cell) -> Str? {
   if (distance_along - today.ticks / 4).floor_mod(3) == 0 { arrow(way) } else { none }
 }
 
-fn paint_wood(edit scene: Picture, today: Day) {
+fn paint_wood(edit scene: Picture, edit room: Layout, today: Day) {
   for above, girth in trunk {
     scene.write(tree.foot.shifted(-girth.char_count() / 2, -above), girth, Style {
       color: rgb(heartwood),
@@ -184,6 +195,7 @@ fn paint_wood(edit scene: Picture, today: Day) {
     }
 
     scene.write(cell, glyph, Style { color: rgb(bark), background: glow })
+    room.reserve(cell)
   }
 
   for cell in today.tree.thorns {
@@ -192,8 +204,6 @@ fn paint_wood(edit scene: Picture, today: Day) {
     scene.write(cell, if inside > 0 { "●" } else { "○" }, style)
   }
 }
-
-data Mark { start: Cell, text: Text, style: Style }
 
 table color_of(role: Role) -> Rgb {
   :leader    => warning
@@ -204,45 +214,55 @@ fn bold_on(role: Role) -> Style {
   Style { color: rgb(ink), background: rgb(color_of(role)), bold: true }
 }
 
-// What each giraffe is going for, what it may want next, and where stings are remembered.
-fn marks(today: Day) -> List<Mark> {
-  var found = List<Mark>()
+fn write_mark(edit scene: Picture, edit room: Layout, start: Cell, text: Str, style: Style) {
+  scene.write(start, text, style)
+  room.reserve_label(start, text.char_count())
+}
+
+// The stings that are remembered at a branch go to the right of its tip.
+fn paint_stings(edit scene: Picture, edit room: Layout, today: Day) {
+  style = Style { color: rgb(sore), background: rgb(ink) }
   for tip in today.tree.tips {
     stings = today.herd.memory.stings_at(tip)
-    style = Style { color: rgb(sore), background: rgb(ink) }
     if stings > 0 {
-      found.push(Mark { start: tip.shifted(1, 0), text: "×{stings}", style })
+      write_mark(edit scene, edit room, tip.step(:right), "×{stings}", style)
     }
   }
+}
 
-  // In a pair, each sign has its giraffe's letter, and two on one branch stand side by side.
-  var signed = List<Cell>()
+// A branch's signs line up to the left of its tip. They're written from the tip outward, so the
+// leader's goes last, to be read first.
+fn paint_signs(edit scene: Picture, edit room: Layout, today: Day) {
+  var widths = Map<Cell, Int>()
   for animal in reverse today.herd.giraffes() {
-    for (tip, sign, style) in signs(today, animal) {
-      text = if today.herd.companion is none { " {sign} " } else { "{animal.role.letter}{sign}" }
-      signed.push(tip)
-      start = tip.shifted(-text.size * signed.count(each => each == tip), 0)
-      found.push(Mark { start, text, style })
+    for sign in signs(today, animal) {
+      edit width = widths.get_or_insert(sign.tip, 0)
+      width += sign.text.size
+      write_mark(edit scene, edit room, sign.tip.shifted(-width, 0), sign.text, sign.style)
     }
+  }
+}
+
+data Sign { tip: Cell, text: Text, style: Style }
+
+// A `?` for the branch that a giraffe may want next, and a `!` for the one that it's going for.
+fn signs(today: Day, animal: Giraffe) -> List<Sign> {
+  var found = List<Sign>()
+  role = animal.role
+  if today.forecast(role) is some(tip) {
+    style = Style { color: rgb(color_of(role)), background: rgb(ink), bold: true }
+    found.push(Sign { tip, text: sign_text("?", role, today.herd), style })
+  }
+
+  if animal.activity is :approaching(tip) | :sniffing(tip, _) {
+    found.push(Sign { tip, text: sign_text("!", role, today.herd), style: bold_on(role) })
   }
 
   found
 }
 
-// A giraffe's `?` and `!`, with their tips.
-fn signs(today: Day, animal: Giraffe) -> List<(Cell, Text, Style)> {
-  var found = List<(Cell, Text, Style)>()
-  if today.forecast(animal.role) is some(tip) {
-    found.push(
-      (tip, "?", Style { color: rgb(color_of(animal.role)), background: rgb(ink), bold: true })
-    )
-  }
-
-  if animal.activity is :approaching(tip) | :sniffing(tip, _) {
-    found.push((tip, "!", bold_on(animal.role)))
-  }
-
-  found
+fn sign_text(symbol: Str, role: Role, animals: Herd) -> Text {
+  if animals.is_pair() { "{role.letter}{symbol}" } else { " {symbol} " }
 }
 
 const ant_style = Style { color: rgb(ant_white), background: rgb(ant_red), bold: true }
@@ -254,20 +274,6 @@ fn paint_ants(edit scene: Picture, today: Day) {
       scene.write(cell, if crowd == 1 { "•" } else { "∷" }, ant_style)
     }
   }
-}
-
-// Counts stay off the wood, the leaves and the giraffes' marks.
-fn room_for_counts(today: Day) -> Layout {
-  var room = Layout.new()
-  for cell in today.tree.cells() { room.reserve(cell) }
-  for branch in today.crown.branches {
-    for (across, downward) in leaf_places[..branch.leaves] {
-      room.reserve(branch.tip.shifted(across, downward))
-    }
-  }
-
-  for mark in marks(today) { room.reserve_label(mark.start, mark.text.char_count()) }
-  room
 }
 
 // A crowd's size is written beside it, since the scout may be standing on top.

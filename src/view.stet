@@ -120,7 +120,7 @@ fn put_status(edit frame: Frame, current: Season) {
   })
 
   ants = today.colony.census()
-  animals = if today.herd.companion is none { "giraffe" } else { "giraffes" }
+  animals = if today.herd.is_pair() { "giraffes" } else { "giraffe" }
   census = "Ants: {ants.in_thorns} in thorns, {ants.on_branches} on branches, {ants.on_giraffe} on {animals}"
   frame.put(grid.columns - 1 - census.size, 0, census, Style {})
 }
@@ -141,7 +141,7 @@ fn put_advice(edit frame: Frame, today: Day) {
   frame.put(13, row, "Space scent  arrows run  p help  q quit", Style { dim: true })
 
   // A pair's numbers don't fit here, so the scene has them.
-  if today.herd.companion is none {
+  if not today.herd.is_pair() {
     needs = commentary.ants_needed(today.herd.leader.visitor)
     frame.put(grid.columns - 1 - needs.size, row, needs, Style {})
   }
