@@ -21,6 +21,11 @@ pub fn App.new(seed: Int) -> App {
 
 fn App.is_laying(self) -> Bool { @season.today.scout.is_laying }
 
+// Whether the clock and the scout are stopped.
+pub fn App.is_still(self, is_too_small: Bool) -> Bool {
+  is_too_small or @is_asking_to_quit or @stage is not :playing
+}
+
 // Whether quitting now would throw away a season that has begun and isn't over.
 pub fn App.is_under_way(self) -> Bool {
   spec has_tomorrow = @season.day_number() < 5 and @season.today.crown.leaves() >= 16
@@ -152,6 +157,18 @@ pub fn App.tick(edit self) {
   if to != from and @season.today.tree.tips.has(to) { @keyboard.note_tip() }
   if @season.today.is_over() { @stage = :dusk }
 }
+
+pub fn App.pause(edit self) { @stage = :paused }
+
+// Returns true to quit at once, and otherwise puts up the question. A terminal that's too small
+// couldn't show it.
+pub fn App.ask_to_quit(edit self, is_too_small: Bool) -> Bool {
+  if is_too_small or not @is_under_way() { return true }
+  @is_asking_to_quit = true
+  false
+}
+
+pub fn App.cancel_quit(edit self) { @is_asking_to_quit = false }
 
 // Leaves the current card. After a season's last dusk, an ordinary one begins.
 pub fn App.carry_on(edit self) {

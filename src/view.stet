@@ -1,81 +1,31 @@
-// What the screen shows, and what each key does.
+// What the screen shows.
 import extra/term_ui as ui
-import extra/tui { Frame, Key, Style }
+import extra/tui { Frame, Style }
 import ./app { App }
 import ./cards { Card }
 import ./commentary
+import ./controls
 import ./day { Day }
-import ./grid { Direction }
-import ./keyboard { Press }
+import ./grid
 import ./scene
 import ./season { Season }
 
 // The scene has a row above it and two below.
 const screen_rows = grid.rows + 3
 
-table keys_for(turn: Direction) -> [Key; 3] {
-  :up    => [:up, :char('w'), :char('k')]
-  :down  => [:down, :char('s'), :char('j')]
-  :left  => [:left, :char('a'), :char('h')]
-  :right => [:right, :char('d'), :char('l')]
-}
-
-// This runs again after every key or timer, so it changes the state only inside a handler.
+// This runs again after every key or timer.
 pub fn show(edit app: App) {
   ui.with_size((columns, rows) => {
     is_too_small = columns < grid.columns or rows < screen_rows
-    is_still = is_too_small or app.is_asking_to_quit or app.stage is not :playing
-    if direction_pressed() is some(press) { app.steer(press, is_still) }
-    if is_pressed(:char(' ')) { app.press_space(ui.elapsed(), is_still) }
-    if is_take_back_pressed() { app.take_back(ui.elapsed(), is_still) }
-    if is_pressed(:char('q')) {
-      if is_too_small or not app.is_under_way() { ui.quit() } else { app.is_asking_to_quit = true }
-    }
-
+    controls.respond(edit app, is_too_small)
     if is_too_small {
       ui.text(
         "The game is waiting for a terminal of {grid.columns} by {screen_rows}. This one is {columns} by {rows}. Press q to quit."
       )
     } else {
       ui.canvas((edit frame) => put_centered(edit frame, screen(app)))
-      if app.is_asking_to_quit {
-        if is_pressed(:char('y')) { ui.quit() }
-        if is_pressed(:enter) { app.is_asking_to_quit = false }
-      } else if app.stage is :playing {
-        play(edit app)
-      } else if is_pressed(:enter) {
-        app.carry_on()
-      } else if is_pressed(:char('2')) {
-        app.choose_dry_season()
-      }
     }
   })
-}
-
-// Every plain key is read through this, so that a letter counts in either case.
-fn is_pressed(key: Key) -> Bool {
-  ui.is_pressed(key) or (key is :char(letter) and ui.is_pressed(:char(letter.upper_ascii())))
-}
-
-fn direction_pressed() -> Press? {
-  for turn in Direction.all {
-    for key in keys_for(turn) {
-      if is_pressed(key) { return Press { turn, at: ui.elapsed() } }
-    }
-  }
-
-  none
-}
-
-// Some terminals send Backspace as Ctrl-H.
-fn is_take_back_pressed() -> Bool {
-  is_pressed(:backspace) or is_pressed(:char('u')) or ui.is_pressed(:char('h'), mods: :ctrl)
-}
-
-fn play(edit app: App) {
-  if is_pressed(:char('p')) or is_pressed(:char('?')) or is_pressed(:escape) { app.stage = :paused }
-
-  if ui.every("tick", day.tick_length) { app.tick() }
 }
 
 fn put_centered(edit frame: Frame, inner: Frame) {
