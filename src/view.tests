@@ -1,3 +1,4 @@
+import ./day { Day }
 import ./game { Game }
 import ./grid { Cell }
 import ./places { left_fork }
