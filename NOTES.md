@@ -61,10 +61,10 @@ In a dry season, what these say of the giraffe holds for each of the two.
 - If every branch has hurt it, it still goes for the most tempting. It gives up only when it comes to
   choose.
 - When its time away after an ambush is up, it has to walk back.
-- Two giraffes that run off at the same moment make one stampede. One that runs off just as the other
+- Two giraffes that bolt at the same moment make one stampede. One that bolts just as the other
   chooses again makes none.
 - When both choose at once, the leader can't have the branch that the companion is still at. A branch
-  that one runs off from is free to the other at that same moment.
+  that one bolts from is free to the other at that same moment.
 - A giraffe that waits stands where it is, which can be off the screen.
 - Two that stand at the tree edge apart, though one that's walking can pass in front of the other.
 

@@ -98,7 +98,7 @@ branch that tempts both. Leaves are drawn as `^` only if neither can reach them.
 - **One waits** if its only food is taken. It gives up only when there's no leaf within its reach, and
   the day ends early only when both have.
 - **An ant counts only against the giraffe that it's on,** and an ambush drives off only that one.
-- **A stampede** is when one runs off while the other is still away after an ambush. Both stay away for
+- **A stampede** is when one bolts while the other is still away after an ambush. Both stay away for
   13 seconds from then, and choose at once.
 
 Every other rule is the same, for each giraffe.
@@ -130,8 +130,8 @@ the game finishes, or can't crash.
 - **The `?`.** It's never on a branch that the other giraffe has taken. Its rule picks the most tempting
   free branch, apart from the one that the giraffe is going for or eating. That this rule is given the
   day's real leaves and stings is only tested.
-- **A pair.** No branch is ever taken by both. Each keeps its branch until it chooses again or runs
-  off. After every tick, one that's waiting has no free branch that it could eat. When both choose at
+- **A pair.** No branch is ever taken by both. Each keeps its branch until it chooses again or bolts.
+  After every tick, one that's waiting has no free branch that it could eat. When both choose at
   once, the leader goes first.
 - **Leaves.** The leaves on the tree and those eaten add up to those at dawn. None goes unless a
   giraffe is feeding, and then only from the branch at its mouth.
@@ -165,7 +165,7 @@ the game finishes, or can't crash.
   a branch it takes no leaf, and with fewer it eats on, at that day's pace. It bolts when they come to
   that day's number for an ambush, and at no other time, and then stays away for 13 seconds. After a
   flinch it chooses afresh, which can be the same branch. Only the ants on it count against it.
-- **Stampedes.** There's one just when a giraffe runs off and the other is then away after an ambush.
+- **Stampedes.** There's one just when a giraffe bolts and the other is then away after an ambush.
   Both then have the same 13 seconds to stay away, and nothing else keeps one away for longer.
 - **The season.** A day is over after 70 seconds' worth of ticks, or once every giraffe has given
   up. Leaving the card at dusk starts the season's next day, or a new ordinary season if that was day 5

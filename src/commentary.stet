@@ -36,7 +36,7 @@ pub fn describe(today: Day) -> Text {
 
 // Whether that line is news of an ambush or a stampede.
 pub fn is_triumph(today: Day) -> Bool {
-  today.herd.is_stampeding() or subject(today).activity is :reeling(true, _)
+  today.herd.is_stampeding() or subject(today).activity is :ambushed(_)
 }
 
 pub fn ants_needed(visitor: Visitor) -> Text {
@@ -46,9 +46,9 @@ pub fn ants_needed(visitor: Visitor) -> Text {
 // A bite comes before a walk, and a sniff before all else, since that's when to spring an ambush.
 table urgency(activity: Activity) -> Int {
   :sniffing(_, _)       => 6
-  :reeling(true, _)     => 5
+  :ambushed(_)          => 5
   :feeding(_, _)        => 4
-  :reeling(false, _)    => 3
+  :flinching(_)         => 3
   :approaching(_)       => 2
   :away(_)              => 1
   :waiting or :finished => 0
@@ -71,8 +71,8 @@ fn news_of(animal: Giraffe, stings: Int, ants: Colony) -> News {
     :feeding(_, _) if stings >= animal.visitor.to_flinch => :too_sore
     :feeding(_, _) if stings > 0 => :stung
     :feeding(_, _) => :munching
-    :reeling(false, _) => :flinching
-    :reeling(true, _) => :ambushed
+    :flinching(_) => :flinching
+    :ambushed(_) => :ambushed
     :waiting => :waiting
     :finished => :finished
   }

@@ -25,7 +25,7 @@ fn moments_of(days_past: Int, seed: Int) -> List<Day> {
 }
 
 fn is_biting(animal: Giraffe) -> Bool {
-  animal.activity is :sniffing(_, _) | :feeding(_, _) | :reeling(_, _)
+  animal.activity is :sniffing(_, _) | :feeding(_, _) | :flinching(_) | :ambushed(_)
 }
 
 test "the advice fits, names its giraffe, puts a bite before a walk and announces a stampede" {

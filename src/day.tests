@@ -16,7 +16,7 @@ test "guards make it flinch, and it remembers where" {
   var today = small_day()
   today.toggle_scent()
   take_turns(edit today, [:up, :left])
-  wait_until(edit today, now => now.herd.leader.activity is :reeling(false, _))
+  wait_until(edit today, now => now.herd.leader.activity is :flinching(_))
   expect today.crown.eaten == 0 and today.colony.census().on_giraffe == 3
   wait_until(edit today, now => now.herd.leader.activity is :approaching(_))
   expect today.herd.leader.target() == today.tree.tips[1]
@@ -118,7 +118,7 @@ test "whatever the scout does, each ant is somewhere real" (
         :in_thorn => today.tree.thorns.has(ant.home)
         :on_branch(cell) => today.tree.has(cell)
         :on_giraffe(role) =>
-          today.herd.member(role)?.activity is some(:feeding(_, _) | :reeling(_, _))
+          today.herd.member(role)?.activity is some(:feeding(_, _) | :flinching(_) | :ambushed(_))
       }
     }
   }

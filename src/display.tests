@@ -370,7 +370,7 @@ test "the count of a crowd on its way up to a branch doesn't cover the ?" {
 test "the count of guards that are called off a branch doesn't cover its stings" {
   var today = crowd_at_fork()
   take_turns(edit today, [:left])
-  wait_until(edit today, now => now.herd.leader.activity is :reeling(_, _))
+  wait_until(edit today, now => now.herd.leader.activity is :flinching(_) | :ambushed(_))
   today.toggle_scent()
   take_turns(edit today, [:down])
   for _ in 0..30 {

@@ -1,18 +1,18 @@
 // The giraffe walks to the branch that tempts it most, sniffs it and bites. Guards make it flinch
 // and choose again. Otherwise its tongue is in among the thorns for a whole meal, and enough stings
-// in that time send it bolting.
+// in that time are an ambush. Then it bolts, which is to leave the branch and stay away.
 import ./appetite { Memory, is_food, is_free_food }
 import ./colony { Ant, Colony }
 import ./crown { Crown }
 import ./grid { Cell }
 import ./tree
 
-// These are in ticks.
+// These are in ticks. It reels at the branch for as long after a flinch as after an ambush.
 const dawn_wait = 120
 pub const sniff_time = 16
 pub const meal_time = 60
 const reel_time = 24
-const bolt_time = 260
+const away_time = 260
 const stride_time = 2
 
 // These are in columns.
@@ -45,9 +45,10 @@ pub type Activity =
   | approaching(tip: Cell)
   | sniffing(tip: Cell, ticks_left: Int)
   | feeding(tip: Cell, ticks_left: Int)
-  | reeling(is_routed: Bool, ticks_left: Int)
-  | waiting   // Its only food is the other giraffe's branch.
-  | finished  // There's no leaf left that it can reach.
+  | flinching(ticks_left: Int)  // Guards met its bite. Next it chooses again.
+  | ambushed(ticks_left: Int)   // It was stung enough in mid-meal. Next it bolts.
+  | waiting                     // Its only food is the other giraffe's branch.
+  | finished                    // There's no leaf left that it can reach.
 
 pub type Giraffe {
   pub readonly visitor: Visitor,
@@ -59,13 +60,13 @@ pub type Giraffe {
 }
   // It only sniffs or eats what's at its mouth.
   claim if @activity is :sniffing(tip, _) | :feeding(tip, _) { @mouth == tip }
-  claim if @activity is :reeling(true, _) { @ambushes > 0 }
+  claim if @activity is :ambushed(_) { @ambushes > 0 }
   // It never takes a branch that's too high for it.
   claim if @taken() is some(tip) { tip.row >= @visitor.top_row }
   // It never bites at the foot, so an ant that's shaken off the other can't land on it.
   claim @taken() != tree.foot
   // From its bite until it leaves the branch, it stands in view.
-  claim if @activity is :sniffing(_, 0) | :feeding(_, _) | :reeling(_, _) {
+  claim if @activity is :sniffing(_, 0) | :feeding(_, _) | :flinching(_) | :ambushed(_) {
     6 <= @body_column <= 73
   }
 
@@ -84,7 +85,7 @@ pub fn Giraffe.target(self) -> Cell? {
 
   match @activity {
     :approaching(tip) | :sniffing(tip, _) | :feeding(tip, _) => tip
-    :away(_) | :reeling(_, _) | :waiting | :finished => none
+    :away(_) | :flinching(_) | :ambushed(_) | :waiting | :finished => none
   }
 }
 
@@ -92,16 +93,16 @@ pub fn Giraffe.target(self) -> Cell? {
 pub fn Giraffe.taken(self) -> Cell? {
   claim match @activity {
     :approaching(tip) | :sniffing(tip, _) | :feeding(tip, _) => result == tip
-    :reeling(_, _) => result == @mouth
+    :flinching(_) | :ambushed(_) => result == @mouth
     :away(_) | :waiting | :finished => result is none
   }
 
-  if @activity is :reeling(_, _) { @mouth } else { @target() }
+  if @activity is :flinching(_) | :ambushed(_) { @mouth } else { @target() }
 }
 
 // Whether it picks a branch on its next tick.
 pub fn Giraffe.is_choosing(self) -> Bool {
-  @activity is :away(0) | :reeling(false, 0) | :feeding(_, 0) | :waiting
+  @activity is :away(0) | :flinching(0) | :feeding(_, 0) | :waiting
 }
 
 // Whether it's away after an ambush, and not just at dawn.
@@ -111,7 +112,7 @@ pub fn Giraffe.has_bolted(self) -> Bool { @activity is :away(_) and @ambushes > 
 pub fn Giraffe.stay_away(edit self) {
   proved require @activity is :away(_)
 
-  @activity = :away(bolt_time)
+  @activity = :away(away_time)
 }
 
 // Two that stand at the tree edge apart, a column a tick, so that neither's body hides the other's.
@@ -128,7 +129,7 @@ pub fn Giraffe.step_aside(edit self, other: Giraffe) {
 }
 
 fn Giraffe.is_standing(self) -> Bool {
-  @activity is :sniffing(_, _) | :feeding(_, _) | :reeling(_, _) | :waiting
+  @activity is :sniffing(_, _) | :feeding(_, _) | :flinching(_) | :ambushed(_) | :waiting
 }
 
 // The tip of the branch that tempts it most, apart from its target and the other giraffe's branch.
@@ -208,9 +209,9 @@ pub fn Giraffe.tick(
       and every branch in foliage.branches { not is_free_food(branch, @visitor.top_row, taken) }
   }
 
-  // It keeps its branch until it chooses again or runs off, and takes one only by choosing.
+  // It keeps its branch until it chooses again or bolts, and takes one only by choosing.
   claim (old self).is_choosing()
-    or @taken() == if old @activity is :reeling(true, 0) { none } else { (old self).taken() }
+    or @taken() == if old @activity is :ambushed(0) { none } else { (old self).taken() }
 
   // Once it has given up, it doesn't come back.
   claim if old @activity is :finished { @activity is :finished }
@@ -238,7 +239,7 @@ pub fn Giraffe.tick(
   // At its bite, it flinches if the branch has enough guards, and otherwise settles in to feed.
   claim if old @activity is :sniffing(tip, 0) {
     if (old ants).count_at(tip) >= @visitor.to_flinch {
-      @activity is :reeling(false, _)
+      @activity is :flinching(_)
     } else {
       @activity == :feeding(tip, 60)
     }
@@ -253,14 +254,14 @@ pub fn Giraffe.tick(
   // No meal starts without that bite.
   claim if @activity is :feeding(_, _) { old @activity is :sniffing(_, 0) | :feeding(_, _) }
 
-  // In mid-meal, every ant at the tip gets on, and it bolts just when they come to enough.
+  // In mid-meal, every ant at the tip gets on, and it's ambushed just when they come to enough.
   claim if old @activity is :feeding(tip, ticks_left) and ticks_left != 0 {
     ants.riders(@role) == (old ants).riders(@role) + (old ants).count_at(tip)
-      and (@activity is :reeling(true, _)) == (ants.riders(@role) >= @visitor.to_bolt)
+      and (@activity is :ambushed(_)) == (ants.riders(@role) >= @visitor.to_bolt)
   }
 
-  // Nothing else makes it bolt, and each bolt counts as one ambush.
-  claim if @activity is :reeling(true, _) and old @activity is not :reeling(true, _) {
+  // Nothing else is an ambush, and each one is counted once.
+  claim if @activity is :ambushed(_) and old @activity is not :ambushed(_) {
     old @activity is :feeding(_, _)
       and ants.riders(@role) >= @visitor.to_bolt
       and @ambushes == old @ambushes + 1
@@ -285,9 +286,10 @@ pub fn Giraffe.tick(
     ticks_left != 0 and (ticks_left - 1) % @visitor.ticks_per_leaf == 0
   }
 
-  // Unless it bolts, only a bare branch cuts a meal short, so a column has all of it to arrive in.
+  // Apart from an ambush, only a bare branch cuts a meal short, so a column has all of it to arrive
+  // in.
   claim if old @activity is :feeding(tip, ticks_left) and ticks_left != 0 {
-    @activity is :reeling(true, _)
+    @activity is :ambushed(_)
       or @activity == :feeding(tip, ticks_left - 1)
       or (@activity == :feeding(tip, 0)
         and every branch in foliage.branches { branch.tip != tip or branch.leaves == 0 })
@@ -299,18 +301,18 @@ pub fn Giraffe.tick(
   }
 
   // A flinch only runs down, so guards never drive it off.
-  claim if old @activity is :reeling(false, ticks_left) and ticks_left != 0 {
-    @activity == :reeling(false, ticks_left - 1)
+  claim if old @activity is :flinching(ticks_left) and ticks_left != 0 {
+    @activity == :flinching(ticks_left - 1)
   }
 
   // When a meal or a flinch is over, it chooses again, as it does all through a wait.
-  claim if old @activity is :feeding(_, 0) | :reeling(false, 0) | :waiting {
+  claim if old @activity is :feeding(_, 0) | :flinching(0) | :waiting {
     @activity is :approaching(_) | :waiting | :finished
   }
 
-  // After an ambush it counts off 13 seconds away, and then sets off again.
-  claim if old @activity is :reeling(true, ticks_left) {
-    @activity == if ticks_left == 0 { Activity.away(260) } else { :reeling(true, ticks_left - 1) }
+  // After an ambush it bolts, counts off 13 seconds away, and then sets off again.
+  claim if old @activity is :ambushed(ticks_left) {
+    @activity == if ticks_left == 0 { Activity.away(260) } else { :ambushed(ticks_left - 1) }
   }
 
   claim if old @activity is :away(ticks_left) {
@@ -322,7 +324,7 @@ pub fn Giraffe.tick(
   }
 
   match @activity {
-    :away(0) | :reeling(false, 0) | :feeding(_, 0) | :waiting =>
+    :away(0) | :flinching(0) | :feeding(_, 0) | :waiting =>
       @move_on(taken, memory, foliage, edit ants)
     :away(ticks_left) => {
       @stride_toward(@nearest_exit())
@@ -335,11 +337,12 @@ pub fn Giraffe.tick(
     :sniffing(tip, 0) => @bite(tip, edit memory, edit ants)
     :sniffing(tip, ticks_left) => @sniff(tip, ticks_left - 1)
     :feeding(tip, ticks_left) => @feed(tip, ticks_left - 1, edit memory, edit foliage, edit ants)
-    :reeling(true, 0) => {
+    :flinching(ticks_left) => @activity = :flinching(ticks_left - 1)
+    :ambushed(0) => {
       ants.shake_off(@role, tree.foot)
-      @activity = :away(bolt_time)
+      @activity = :away(away_time)
     }
-    :reeling(is_routed, ticks_left) => @activity = :reeling(is_routed, ticks_left - 1)
+    :ambushed(ticks_left) => @activity = :ambushed(ticks_left - 1)
     :finished => @stride_toward(@nearest_exit())
   }
 }
@@ -353,7 +356,7 @@ pub spec fn Giraffe.may_move(self, before: Ant, after: Ant) -> Bool {
   }
 }
 
-pub spec fn Giraffe.is_moving_on(self) -> Bool { @is_choosing() or @activity == :reeling(true, 0) }
+pub spec fn Giraffe.is_moving_on(self) -> Bool { @is_choosing() or @activity == :ambushed(0) }
 
 fn Giraffe.move_on(edit self, taken: Cell?, memory: Memory, foliage: Crown, edit ants: Colony) {
   ants.shake_off(@role, tree.foot)
@@ -381,7 +384,7 @@ fn Giraffe.bite(edit self, tip: Cell, edit memory: Memory, edit ants: Colony) {
   stings = ants.climb_aboard(@role, tip, @visitor.to_flinch)
   memory.remember(tip, stings)
   @activity = if stings == @visitor.to_flinch {
-    :reeling(false, reel_time)
+    :flinching(reel_time)
   } else {
     :feeding(tip, meal_time)
   }
@@ -403,7 +406,7 @@ fn Giraffe.feed(
   stings = ants.riders(@role)
   if stings >= @visitor.to_bolt {
     @ambushes += 1
-    @activity = :reeling(true, reel_time)
+    @activity = :ambushed(reel_time)
   } else if stings < @visitor.to_flinch and ticks_left % @visitor.ticks_per_leaf == 0 {
     if not foliage.eat_leaf(tip) { @activity = :feeding(tip, 0) }
   }

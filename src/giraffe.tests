@@ -64,7 +64,7 @@ test "it takes exactly its number of guards to make each giraffe flinch and choo
   (visitor, guards) = (each(Visitor.all), each(0..=20))
   var visit = Visit.alone(visitor)
   visit.send([left_tip], guards)
-  visit.wait_until(now => now.herd.leader.activity is :feeding(_, _) | :reeling(_, _))
+  visit.wait_until(now => now.herd.leader.activity is :feeding(_, _) | :flinching(_) | :ambushed(_))
   expect visit.colony.census().on_giraffe == min(guards, guards_needed(visitor))
   expect (visit.herd.leader.activity is :feeding(_, _)) == (guards < guards_needed(visitor))
   visit.wait_until(now => now.herd.leader.activity is :approaching(_))
@@ -96,7 +96,7 @@ test "stings add up over a meal, along with those of too few guards" {
   for stings in 3..=6 {
     visit.send([left_tip], 1)
     visit.tick()
-    expect (visit.herd.leader.activity is :reeling(true, _)) == (stings == 6)
+    expect (visit.herd.leader.activity is :ambushed(_)) == (stings == 6)
   }
 }
 
@@ -107,7 +107,7 @@ test "after a flinch it goes back to the same branch, if that still tempts it mo
   // It may or may not forget a sting as it flinches.
   visit.ticks = each(0..100)
   visit.send([left_tip], 3)
-  visit.wait_until(now => now.herd.leader.activity is :reeling(false, _))
+  visit.wait_until(now => now.herd.leader.activity is :flinching(_))
   visit.wait_until(now => now.herd.leader.activity is :approaching(_))
   expect visit.herd.leader.target() == expected
 }

@@ -38,7 +38,7 @@ table leg_length(visitor: Visitor) -> Int {
 pub fn paint(animal: Giraffe, riders: Int, ticks: Int) -> Pixels {
   facing = if animal.mouth.column >= animal.body_column { 1 } else { -1 }
   belly = belly_of(animal)
-  shake = if animal.activity is :reeling(_, _) { 2 + ticks / 2 % 2 * 2 } else { 0 }
+  shake = if animal.activity is :flinching(_) | :ambushed(_) { 2 + ticks / 2 % 2 * 2 } else { 0 }
   mouth = Cell { column: animal.mouth.column - facing * shake, row: 2 * animal.mouth.row - 1 }
 
   var pixels = Pixels()

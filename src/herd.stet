@@ -103,7 +103,7 @@ pub fn Herd.tick(edit self, now: Int, edit foliage: Crown, edit ants: Colony) {
   claim every role: Role {
     if (old self).member(role) is some(before)
         and @member(role)?.activity is some(:away(ticks_left)) {
-      (before.activity == :reeling(true, 0) and ticks_left == 260)
+      (before.activity == :ambushed(0) and ticks_left == 260)
         or (before.activity is :away(was_left)
           and ticks_left == if @stampedes == old @stampedes { was_left - 1 } else { 260 })
     }
@@ -122,7 +122,7 @@ pub fn Herd.tick(edit self, now: Int, edit foliage: Crown, edit ants: Colony) {
   // Neither waits while there's a free branch that it could eat.
   claim @has_no_needless_wait(foliage)
 
-  // It's a stampede just when one runs off and the other is then away after an ambush. Both stay
+  // It's a stampede just when one bolts and the other is then away after an ambush. Both stay
   // away for 13 seconds from then.
   claim if (old self).is_about_to_bolt() and @is_stampeding() {
     @stampedes == old @stampedes + 1 and @leader.activity == :away(260)
@@ -135,7 +135,7 @@ pub fn Herd.tick(edit self, now: Int, edit foliage: Crown, edit ants: Colony) {
   edit second =
     @companion else return @leader.tick(now, none, edit @memory, edit foliage, edit ants)
 
-  // One that's choosing goes last, so that it sees at once if the other has run off from a branch.
+  // One that's choosing goes last, so that it sees at once if the other has bolted from a branch.
   // When both are, the leader goes first.
   if @leader.is_choosing() and not second.is_choosing() {
     second.tick(now, @leader.taken(), edit @memory, edit foliage, edit ants)
@@ -165,7 +165,7 @@ spec fn Herd.may_move(self, before: Ant, after: Ant) -> Bool {
 }
 
 spec fn Herd.is_about_to_bolt(self) -> Bool {
-  @leader.activity == :reeling(true, 0) or @companion?.activity == :reeling(true, 0)
+  @leader.activity == :ambushed(0) or @companion?.activity == :ambushed(0)
 }
 
 // How many ants have got onto one giraffe at a tip.
@@ -192,7 +192,8 @@ spec fn Herd.feeds_at(self, tip: Cell) -> Bool {
 
 pub spec fn Herd.has_no_stray_riders(self, ants: Colony) -> Bool {
   every role: Role {
-    @member(role)?.activity is some(:feeding(_, _) | :reeling(_, _)) or ants.riders(role) == 0
+    @member(role)?.activity is some(:feeding(_, _) | :flinching(_) | :ambushed(_))
+      or ants.riders(role) == 0
   }
 }
 

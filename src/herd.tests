@@ -67,14 +67,14 @@ test "with one branch for two, the calf waits through every helping, and then bo
 test "a branch stays taken through a flinch" {
   var visit = Visit.pair([16])
   visit.send([left_tip], 4)
-  visit.wait_until(now => now.yearling().activity is :reeling(false, _))
+  visit.wait_until(now => now.yearling().activity is :flinching(_))
   while visit.yearling().activity is not :feeding(_, _) {
     expect visit.yearling().taken() == left_tip and visit.calf().activity is :waiting
     visit.tick()
   }
 }
 
-test "one that's waiting sets off as the other runs off, and not while that's still reeling" {
+test "one that's waiting sets off as the other bolts, and not while that's still at the branch" {
   var visit = Visit.pair([16])
   visit.wait_until(now => now.yearling().activity is :feeding(_, _))
   visit.send([left_tip], 8)
@@ -111,7 +111,7 @@ test "three guards make the calf flinch, and not the yearling" {
   var visit = Visit.pair([16, 0, 0, 15])
   visit.send([left_tip, far_tip], 3)
   visit.wait_until(now => now.colony.census().on_giraffe == 6)
-  expect visit.calf().activity is :reeling(false, _) and visit.yearling().activity is :feeding(_, _)
+  expect visit.calf().activity is :flinching(_) and visit.yearling().activity is :feeding(_, _)
 }
 
 test "an ambush counts only its victim's ants, and drives off only its victim" {
@@ -124,7 +124,7 @@ test "an ambush counts only its victim's ants, and drives off only its victim" {
 
   visit.send([far_tip], 1)
   visit.tick()
-  expect visit.calf().activity is :reeling(true, _)
+  expect visit.calf().activity is :ambushed(_)
   visit.wait_until(now => now.calf().activity is :away(_))
   expect visit.colony.count_at(tree.foot) == 6 and visit.yearling().activity is :feeding(_, _)
   while visit.yearling().activity is :feeding(_, _) {
@@ -135,11 +135,11 @@ test "an ambush counts only its victim's ants, and drives off only its victim" {
   expect visit.colony.count_at(tree.foot) == 11 and visit.herd.ambushes() == 1
 }
 
-// A giraffe that will run off from a branch on its next tick.
+// A giraffe that will bolt from a branch on its next tick.
 fn about_to_bolt(visitor: Visitor, role: Role, tip: Cell) -> Giraffe {
   var visit = Visit.pair(tips[..4].map(each => if each == tip { 16 } else { 0 }))
   var animal = Giraffe.new(visitor, role, true), memory = Memory.new(), now = 0
-  while animal.activity != :reeling(true, 0) {
+  while animal.activity != :ambushed(0) {
     if animal.activity is :feeding(_, _) { visit.send([tip], visitor.to_bolt) }
     now += 1
     animal.tick(now, none, edit memory, edit visit.crown, edit visit.colony)
@@ -148,8 +148,8 @@ fn about_to_bolt(visitor: Visitor, role: Role, tip: Cell) -> Giraffe {
   animal
 }
 
-// Plays on until this tick, on which one of the two runs off from a branch.
-fn Visit.run_off_at(edit self, role: Role, ticks: Int) {
+// Plays on until this tick, on which one of the two bolts from a branch.
+fn Visit.bolt_at(edit self, role: Role, ticks: Int) {
   while @ticks < ticks - 1 { @tick() }
   match role {
     :leader => @herd.leader = about_to_bolt(:yearling, role, left_tip)
@@ -168,12 +168,12 @@ fn Visit.returns(edit self) -> List<Int> {
 }
 
 // There are 20 ticks to a second, and a giraffe chooses on the tick after its time is up.
-test "one that runs off while the other is still away makes a stampede, and they return together" {
+test "one that bolts while the other is still away makes a stampede, and they return together" {
   (first, second) = each((Role.companion, Role.leader), (:leader, :companion))
   second_at = each(20 * 20, 20 * 20 + 1, 28 * 20, 33 * 20)
   var visit = Visit.pair([], others: 16)
-  visit.run_off_at(first, 20 * 20)
-  visit.run_off_at(second, second_at)
+  visit.bolt_at(first, 20 * 20)
+  visit.bolt_at(second, second_at)
   back_at = second_at + 13 * 20 + 1
   expect visit.returns() == [back_at, back_at]
   expect visit.herd.is_stampeding() and visit.herd.ambushes() == 2
@@ -184,13 +184,13 @@ test "one that runs off while the other is still away makes a stampede, and they
   expect visit.yearling().target() == best?.tip and visit.calf().activity is :approaching(_)
 }
 
-test "one that runs off once the other is back makes no stampede" {
+test "one that bolts once the other is back makes no stampede" {
   (first, second) = each((Role.companion, Role.leader), (:leader, :companion))
   second_at = each(33 * 20 + 1, 34 * 20)
   var visit = Visit.pair([4, 4, 16, 4, 16])
-  visit.run_off_at(first, 20 * 20)
+  visit.bolt_at(first, 20 * 20)
   expect visit.returns()[Int(first)] == 33 * 20 + 1
-  visit.run_off_at(second, second_at)
+  visit.bolt_at(second, second_at)
   expect visit.returns()[Int(second)] == second_at + 13 * 20 + 1
   expect visit.herd.stampedes == 0 and visit.herd.ambushes() == 2
 }

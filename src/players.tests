@@ -260,7 +260,8 @@ fn fingerprint(today: Day) -> Int {
     :approaching(tip) => [2, tip.column]
     :sniffing(_, ticks_left) => [3, ticks_left]
     :feeding(_, ticks_left) => [4, ticks_left]
-    :reeling(is_routed, ticks_left) => [if is_routed { 5 } else { 6 }, ticks_left]
+    :ambushed(ticks_left) => [5, ticks_left]
+    :flinching(ticks_left) => [6, ticks_left]
     else => [7]
   }
 
