@@ -165,31 +165,12 @@ pub fn Giraffe.tick(
   claim @visitor == old @visitor and @role == old @role
   claim ants.ants.size == old ants.ants.size and foliage.at_dawn == old foliage.at_dawn
 
-  // An ant only gets on from the tip that's being bitten, and only gets off at the foot of the
-  // trunk. None gets on or off the other giraffe.
-  claim every i in 0..ants.ants.size { (old self).may_move((old ants.ants)[i], ants.ants[i]) }
-  claim every other: Role {
-    other == @role or ants.riders(other) == (old ants).riders(other)
+  // ---- Choosing a branch ----
+
+  // When a meal or a flinch is over, it chooses again, as it does all through a wait.
+  claim if old @activity is :feeding(_, 0) | :flinching(0) | :waiting {
+    @activity is :approaching(_) | :waiting | :finished
   }
-
-  // Its own ants all get off when it moves on, and none gets on until its next bite.
-  claim if (old self).is_moving_on() {
-    ants.riders(@role) == 0
-  } else if old @activity is not :sniffing(_, 0) | :feeding(_, _) {
-    ants.riders(@role) == (old ants).riders(@role)
-  }
-
-  // Choosing changes nothing that the other goes by.
-  claim if (old self).is_choosing() {
-    identical(memory, old memory) and identical(foliage, old foliage)
-  }
-
-  // A leaf only goes while it's feeding, and then just one at a time.
-  claim foliage.eaten == old foliage.eaten
-    or (old @activity is :feeding(_, _) and foliage.eaten == old foliage.eaten + 1)
-
-  // That leaf comes from the branch at its mouth.
-  claim foliage.is_eaten_only_at(old @mouth, old foliage)
 
   // It sets off only for the branch that its appetite picks, and bites no other. That goes for a
   // second helping at the same branch too.
@@ -198,34 +179,30 @@ pub fn Giraffe.tick(
     memory.pick(foliage.branches, @visitor.top_row, taken) is some(picked) and picked.tip == tip
   }
 
-  // It gives up for the day only when there's no leaf left within reach.
-  claim if @activity is :finished and old @activity is not :finished {
-    every branch in foliage.branches { not is_food(branch, @visitor.top_row) }
-  }
-
   // It waits just when its only food is taken.
   claim if @activity is :waiting {
     (any branch in foliage.branches { is_food(branch, @visitor.top_row) })
       and every branch in foliage.branches { not is_free_food(branch, @visitor.top_row, taken) }
   }
 
-  // It keeps its branch until it chooses again or bolts, and takes one only by choosing.
-  claim (old self).is_choosing()
-    or @taken() == if old @activity is :ambushed(0) { none } else { (old self).taken() }
+  // It gives up for the day only when there's no leaf left within reach.
+  claim if @activity is :finished and old @activity is not :finished {
+    every branch in foliage.branches { not is_food(branch, @visitor.top_row) }
+  }
 
   // Once it has given up, it doesn't come back.
   claim if old @activity is :finished { @activity is :finished }
 
-  // A sting is remembered at its mouth for each ant that gets on.
-  claim every tip: Cell {
-    stings = if tip == old @mouth {
-      max(ants.riders(@role) - (old ants).riders(@role), 0)
-    } else {
-      0
-    }
+  // It keeps its branch until it chooses again or bolts, and takes one only by choosing.
+  claim (old self).is_choosing()
+    or @taken() == if old @activity is :ambushed(0) { none } else { (old self).taken() }
 
-    memory.stings_at(tip) == (old memory).stings_at(tip) + stings
+  // Choosing changes nothing that the other goes by.
+  claim if (old self).is_choosing() {
+    identical(memory, old memory) and identical(foliage, old foliage)
   }
+
+  // ---- The walk and the bite ----
 
   // It can't see ants, so nothing turns it from its branch before the bite.
   claim if old @activity is :approaching(tip) {
@@ -251,8 +228,24 @@ pub fn Giraffe.tick(
       == (old ants).riders(@role) + min((old ants).count_at(tip), @visitor.to_flinch)
   }
 
+  // A flinch only runs down, so guards never drive it off.
+  claim if old @activity is :flinching(ticks_left) and ticks_left != 0 {
+    @activity == :flinching(ticks_left - 1)
+  }
+
+  // ---- The meal and the ambush ----
+
   // No meal starts without that bite.
   claim if @activity is :feeding(_, _) { old @activity is :sniffing(_, 0) | :feeding(_, _) }
+
+  // Apart from an ambush, only a bare branch cuts a meal short, and nothing makes one longer. So a
+  // column has all of it to arrive in, and the giraffe never waits for a late one.
+  claim if old @activity is :feeding(tip, ticks_left) and ticks_left != 0 {
+    @activity is :ambushed(_)
+      or @activity == :feeding(tip, ticks_left - 1)
+      or (@activity == :feeding(tip, 0)
+        and every branch in foliage.branches { branch.tip != tip or branch.leaves == 0 })
+  }
 
   // In mid-meal, every ant at the tip gets on, and it's ambushed just when they come to enough.
   claim if old @activity is :feeding(tip, ticks_left) and ticks_left != 0 {
@@ -268,6 +261,28 @@ pub fn Giraffe.tick(
   } else {
     @ambushes == old @ambushes
   }
+
+  // After an ambush it bolts, counts off 13 seconds away, and then sets off again.
+  claim if old @activity is :ambushed(ticks_left) {
+    @activity == if ticks_left == 0 { Activity.away(260) } else { :ambushed(ticks_left - 1) }
+  }
+
+  claim if old @activity is :away(ticks_left) {
+    if ticks_left == 0 {
+      @activity is :approaching(_) | :waiting | :finished
+    } else {
+      @activity == :away(ticks_left - 1)
+    }
+  }
+
+  // ---- Leaves ----
+
+  // A leaf only goes while it's feeding, and then just one at a time.
+  claim foliage.eaten == old foliage.eaten
+    or (old @activity is :feeding(_, _) and foliage.eaten == old foliage.eaten + 1)
+
+  // That leaf comes from the branch at its mouth.
+  claim foliage.is_eaten_only_at(old @mouth, old foliage)
 
   // With as many ants on it as would guard a branch, it's too sore to chew.
   claim if ants.riders(@role) >= @visitor.to_flinch { foliage.eaten == old foliage.eaten }
@@ -286,41 +301,31 @@ pub fn Giraffe.tick(
     ticks_left != 0 and (ticks_left - 1) % @visitor.ticks_per_leaf == 0
   }
 
-  // Apart from an ambush, only a bare branch cuts a meal short, so a column has all of it to arrive
-  // in.
-  claim if old @activity is :feeding(tip, ticks_left) and ticks_left != 0 {
-    @activity is :ambushed(_)
-      or @activity == :feeding(tip, ticks_left - 1)
-      or (@activity == :feeding(tip, 0)
-        and every branch in foliage.branches { branch.tip != tip or branch.leaves == 0 })
+  // ---- Ants and their stings ----
+
+  // An ant only gets on from the tip that's being bitten, and only gets off at the foot of the
+  // trunk. None gets on or off the other giraffe.
+  claim every i in 0..ants.ants.size { (old self).may_move((old ants.ants)[i], ants.ants[i]) }
+  claim every other: Role {
+    other == @role or ants.riders(other) == (old ants).riders(other)
   }
 
-  // A meal only runs down, so it never waits for a late column.
-  claim if old @activity is :feeding(_, before) and @activity is :feeding(_, after) {
-    after == before - 1 or after == 0
+  // Its own ants all get off when it moves on, and none gets on until its next bite.
+  claim if (old self).is_moving_on() {
+    ants.riders(@role) == 0
+  } else if old @activity is not :sniffing(_, 0) | :feeding(_, _) {
+    ants.riders(@role) == (old ants).riders(@role)
   }
 
-  // A flinch only runs down, so guards never drive it off.
-  claim if old @activity is :flinching(ticks_left) and ticks_left != 0 {
-    @activity == :flinching(ticks_left - 1)
-  }
-
-  // When a meal or a flinch is over, it chooses again, as it does all through a wait.
-  claim if old @activity is :feeding(_, 0) | :flinching(0) | :waiting {
-    @activity is :approaching(_) | :waiting | :finished
-  }
-
-  // After an ambush it bolts, counts off 13 seconds away, and then sets off again.
-  claim if old @activity is :ambushed(ticks_left) {
-    @activity == if ticks_left == 0 { Activity.away(260) } else { :ambushed(ticks_left - 1) }
-  }
-
-  claim if old @activity is :away(ticks_left) {
-    if ticks_left == 0 {
-      @activity is :approaching(_) | :waiting | :finished
+  // A sting is remembered at its mouth for each ant that gets on.
+  claim every tip: Cell {
+    stings = if tip == old @mouth {
+      max(ants.riders(@role) - (old ants).riders(@role), 0)
     } else {
-      @activity == :away(ticks_left - 1)
+      0
     }
+
+    memory.stings_at(tip) == (old memory).stings_at(tip) + stings
   }
 
   match @activity {
