@@ -274,7 +274,7 @@ test "leaves vanish from the screen as they're eaten, down to a bare branch" {
   while not today.is_over() {
     today.tick()
 
-    // Its own branch's leaves aren't counted, since a mark or a count may cover some.
+    // Its own branch's leaves aren't counted, since its head may be in front of some.
     if today.herd.leader.activity is :feeding(tip, 0) {
       other = today.crown.branches.first_where(branch => branch.tip != tip) else panic("two tips")
       screen = screen_for(today)
@@ -286,21 +286,13 @@ test "leaves vanish from the screen as they're eaten, down to a bare branch" {
   expect today.crown.leaves() == 0
 }
 
-test "leaves that are too high for today's giraffe are bluer" {
-  today = Day.new(each(Visitor.all), tree.max_boughs, 224, 1)
-  too_high =
-    today.crown.branches.count(branch => branch.tip.row < today.herd.leader.visitor.top_row)
+test "the bluer leaves are just those that none of the day's giraffes can reach" {
+  climate = each(Climate.all)
+  (leader, companion) = climate.visitors(each(0..5))
+  today = Day.new(leader, tree.max_boughs, climate.most_leaves, 1, companion)
+  too_high = today.crown.branches.filter(branch => is_too_high(today, branch.tip))
   bluish = runs_for(today).filter(run => run.style.color == :rgb(96, 178, 160))
-  expect bluish.is_empty() == (too_high == 0)
-}
-
-test "with two giraffes, leaves are bluer only if neither can reach them" {
-  today = dry_day(each(0..5), tree.max_boughs, 196, 1)
-  too_high = today.crown.branches.filter(
-    branch => today.herd.giraffes().all(animal => branch.tip.row < animal.visitor.top_row)
-  )
-  bluish = runs_for(today).filter(run => run.style.color == :rgb(96, 178, 160))
-  expect bluish.sum(run => run.text.count("^")) == too_high.sum(branch => branch.leaves)
+  expect bluish.map(run => run.text).join("") == "^".repeat(too_high.sum(branch => branch.leaves))
 }
 
 test "the top line counts the ants on both giraffes" {

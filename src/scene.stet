@@ -21,13 +21,13 @@ const dusk_zenith: Rgb = (70, 12, 80)
 const dusk_horizon: Rgb = (168, 74, 44)
 const sun: Rgb = (255, 236, 170)
 const blossom: Rgb = (255, 226, 90)
-const safe_leaf: Rgb = (96, 178, 160)
-const safe_shade: Rgb = (14, 60, 120)
 const earth: Rgb = (92, 68, 30)
 const grass: Rgb = (214, 182, 90)
 const bark: Rgb = (214, 178, 132)
 const leaf: Rgb = (134, 214, 84)
 const leaf_shade: Rgb = (18, 94, 32)
+const high_leaf: Rgb = (96, 178, 160)
+const high_leaf_shade: Rgb = (14, 60, 120)
 const warning: Rgb = (255, 222, 70)
 const second_warning: Rgb = (200, 206, 255)
 const sore: Rgb = (255, 130, 120)
@@ -136,7 +136,7 @@ fn paint_leaves(
   (glyph, color, shade) = if is_in_reach {
     ("♣", leaf, leaf_shade)
   } else {
-    ("^", safe_leaf, safe_shade)
+    ("^", high_leaf, high_leaf_shade)
   }
 
   for (across, downward) in leaf_places[..branch.leaves] {
