@@ -39,8 +39,7 @@ In a dry season, what these say of the giraffe holds for each of the two.
 - Ctrl-H counts as Backspace, since some terminals send it for that key.
 - Keys that do the same thing can be repeats of each other, such as W just after w or Up, or u just
   after Backspace. A direction key between two take-backs makes the second a press.
-- A direction key adds no turn while the game stands still. But the next one can be a repeat of it, and
-  the same goes for a take-back.
+- A direction key or a take-back can be a repeat of one that came while the game stood still.
 - A press can be a first repeat even if a take-back came between it and the direction key before it, or
   if the game stands still for the repeat that follows.
 - A take-back on the way back sends the scout straight for the earlier place, without a visit to the
@@ -50,8 +49,7 @@ In a dry season, what these say of the giraffe holds for each of the two.
   does, even if it began while the game stood still.
 
 ### The tree and its ants
-- The scout runs five times as fast as the column.
-- A trail lasts 24 seconds. Laying it again makes it fresh, and no stronger than that.
+- Laying a trail again makes it fresh, and no stronger than that.
 - The tree has two branches for each 28 leaves or part of that, up to 14 branches, so it shrinks after
   a bad day. It always grows in the same shape, and only the spread of its leaves is random.
 
@@ -60,7 +58,6 @@ In a dry season, what these say of the giraffe holds for each of the two.
   that tempt it equally, it takes the one that grew first.
 - If every branch has hurt it, it still goes for the most tempting. It gives up only when it comes to
   choose.
-- When its time away after an ambush is up, it has to walk back.
 - Two giraffes that bolt at the same moment make one stampede. One that bolts just as the other
   chooses again makes none.
 - When both choose at once, the leader can't have the branch that the companion is still at. A branch
@@ -78,7 +75,5 @@ In a dry season, what these say of the giraffe holds for each of the two.
 - A thorn with ants in it, and a crowd of three or more, has its count beside it. A count never covers
   the wood, a leaf, a mark or another count, so a crowd between two forks can go without one while
   there's no room.
-- The game keeps time on a slow or stalled terminal, and skips the frames that there's no time to send.
-- The game stands still while the terminal is too small. Nothing is saved between runs.
 - A terminal that's too small hides the question about quitting until it's enlarged, and y and Enter
   don't answer it meanwhile.

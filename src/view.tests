@@ -46,6 +46,17 @@ test "a trail past a thorn draws its ants out" {
   expect game.play(" w", 80).contains("20 in thorns, 10 on branches")
 }
 
+test "the first trail goes as README.md shows, whatever the giraffe does" {
+  var game = Game.playing(seed: each(0..4))
+  expect game.text().contains("Ants: 30 in thorns, 0 on branches, 0 on giraffe")
+  expect game.play(" ", 10).contains("SCENT ON")
+  _ = game.play("\x1b[A", each(0, 40))
+  shown = game.play("\x1b[D", 12 * 20)
+  expect shown.contains("Ants: 10 in thorns, 20 on branches, 0 on giraffe")
+  expect game.app.season.today.colony.count_at(left_fork) == 20
+  expect game.app.season.today.scout.cell == left_fork and shown.lines()[11].contains("20")
+}
+
 test "an empty thorn is hollow and has no count, until its ants come home" {
   var game = Game.playing()
   expect around_trunk_thorn(game.play(" \x1b[A", 5 * 20)) == ("○", "")
